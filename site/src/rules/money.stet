@@ -1,0 +1,13 @@
+// Sums of money are whole numbers of cents, so they add up exactly.
+
+pub type Cents = Int
+
+pub const dollar = 100
+
+// The limit on a deal or a quota keeps every product in a payout within an Int.
+pub const max_amount = 1_000_000_000 * dollar
+
+pub type Quota = Cents where 1 <= it <= max_amount
+
+// A refund is a deal with a negative amount.
+pub type Amount = Cents where -max_amount <= it <= max_amount
