@@ -1,31 +1,27 @@
-// It pays $100 a point from 50%, then a step of $1,000 and $200 a point from 100%, up to $16,000.
-const plan = Plan {
-  tiers: [Tier { from: 50, rate: 100_00 }, Tier { from: 100, step: 1_000_00, rate: 200_00 }],
-  cap: 16_000_00,
-}
+import ./examples { capped_plan }
 
 const quota = 200_000_00
 
 test "nothing is paid up to the first threshold" {
-  expect plan.pay(each(-5_000_00, 0, 99_999_99, 100_000_00), quota) == 0
+  expect capped_plan.pay(each(-5_000_00, 0, 99_999_99, 100_000_00), quota) == 0
 }
 
 test "a step is paid at its threshold, and not a cent before" {
-  expect plan.pay(199_999_99, quota) == 4_999_99
-  expect plan.pay(200_000_00, quota) == 6_000_00
+  expect capped_plan.pay(199_999_99, quota) == 4_999_99
+  expect capped_plan.pay(200_000_00, quota) == 6_000_00
 }
 
 test "an accelerator applies only to the sales past its threshold" {
-  expect plan.pay(251_000_00, quota) == 11_100_00
+  expect capped_plan.pay(251_000_00, quota) == 11_100_00
 }
 
 test "the cap limits the pay" {
-  expect plan.pay(299_000_00, quota) == 15_900_00
-  expect plan.pay(400_000_00, quota) == 16_000_00
-  expect plan.pay_before_cap(400_000_00, quota) == 26_000_00
+  expect capped_plan.pay(299_000_00, quota) == 15_900_00
+  expect capped_plan.pay(400_000_00, quota) == 16_000_00
+  expect capped_plan.pay_before_cap(400_000_00, quota) == 26_000_00
 }
 
-test "a fraction of a cent is dropped" { expect plan.pay(2_00, 3_00) == 1_666_66 }
+test "a fraction of a cent is dropped" { expect capped_plan.pay(2_00, 3_00) == 1_666_66 }
 
 test "a plan with no tiers pays nothing" { expect Plan { tiers: [] }.pay(quota, quota) == 0 }
 

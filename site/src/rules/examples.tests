@@ -1,0 +1,19 @@
+// A plan and a team that are small enough to work out by hand.
+import ./money { Amount, Quota }
+import ./plan { Plan, Tier }
+import ./quarter { Quarter, QuarterNumber }
+import ./team { Deal, Period, Rep }
+
+// It pays $100 a point from 50%, then a step of $1,000 and $200 a point from 100%, up to $16,000.
+pub const capped_plan = Plan {
+  tiers: [Tier { from: 50, rate: 100_00 }, Tier { from: 100, step: 1_000_00, rate: 200_00 }],
+  cap: 16_000_00,
+}
+
+// Each deal is named after its amount in dollars.
+pub fn period(number: QuarterNumber, amounts: [Amount], quota: Quota = 100_000_00) -> Period {
+  deals = amounts.map(amount => Deal { name: "{amount / 100}", amount })
+  Period { quarter: Quarter { year: 2026, number }, quota, deals }
+}
+
+pub fn rep(name: Str, periods: [Period]) -> Rep { Rep { name, periods } }

@@ -1,0 +1,16 @@
+// Last year's record: who had what quota, and which deals they closed.
+import ./money { Amount, Cents, Quota }
+import ./quarter { Quarter }
+
+pub data Deal { name: Text, amount: Amount }
+
+// One quarter of one rep's year.
+pub data Period { quarter: Quarter, quota: Quota, deals: List<Deal> = [] }
+
+pub data Rep { name: Text, periods: List<Period> = [] }
+
+pub fn Period.sales(self) -> Cents { @deals.sum(deal => deal.amount) }
+
+pub fn count_deals(reps: [Rep]) -> Int {
+  reps.sum(rep => rep.periods.sum(period => period.deals.size))
+}
