@@ -1,6 +1,6 @@
 // A plan and a team that are small enough to work out by hand.
 import ./money { Amount, Quota }
-import ./plan { Plan, Tier }
+import ./plan { Pay, Plan, Tier }
 import ./quarter { Quarter, QuarterNumber }
 import ./team { Deal, Period, Rep }
 
@@ -17,3 +17,9 @@ pub fn period(number: QuarterNumber, amounts: [Amount], quota: Quota = 100_000_0
 }
 
 pub fn rep(name: Str, periods: [Period]) -> Rep { Rep { name, periods } }
+
+// Generated tiers are seldom in order, so this sorts them and drops those that repeat a threshold.
+pub fn plan_of(tiers: [Tier], cap: Pay?) -> Plan {
+  by_threshold = Map.of(tiers, tier => (tier.from, tier))
+  Plan { tiers: by_threshold.values().sorted_by(tier => tier.from), cap }
+}
