@@ -1,0 +1,99 @@
+// Reads amounts, quarters and dates as a spreadsheet writes them. A cell that could be misread is
+// refused.
+import decimal
+import json { Json }
+import time
+import ../rules/money { Cents }
+import ../rules/quarter { Quarter, QuarterNumber, unnamed_year }
+
+// How to read a date such as 3/4/2026.
+pub type DateOrder = month_first | day_first
+pub DateOrder is Json
+
+const months: List<Text> = [
+  "january", "february", "march", "april", "may", "june", "july", "august", "september", "october",
+  "november", "december",
+]
+
+// Reads "1234.5" or "$1,234.50". A minus sign or parentheses make it negative.
+pub fn read_amount(cell: Str) -> Cents? {
+  bare = cell.replace("$", "")
+  text = bare.trim()
+  if text.strip_prefix("-") is some(rest) { return -(try read_unsigned(rest)) }
+  if text.strip_prefix("(") is some(rest) {
+    return -(try read_unsigned(try rest.strip_suffix(")")))
+  }
+
+  read_unsigned(text)
+}
+
+fn read_unsigned(text: Str) -> Cents? {
+  (whole, fraction) = text.trim().cut('.')
+  groups = whole.split(',').list()
+  if not groups.all(group => group.bytes.all(byte => byte.is_digit())) { return none }
+
+  // Any other comma may be a decimal mark, and dropping it would multiply the amount.
+  is_in_thousands = 1 <= groups[0].size <= 3 and groups[1..].all(group => group.size == 3)
+  if groups.size > 1 and not is_in_thousands { return none }
+
+  // In the same way, 1.500 may mean fifteen hundred.
+  cents = fraction else "0"
+  if text.is_blank() or cents.size > 2 or cents.parse_digits(10) is none { return none }
+  decimal.read("0{whole.replace(",", "")}.{cents}", 2)
+}
+
+// Reads "Q3", "Q3 2026", "2026-Q3" or "FY26 Q3".
+pub fn read_quarter(cell: Str) -> Quarter? {
+  (year, number) = match words_of(cell).filter(word => word != "fy")[..] {
+    ["q", n] => (unnamed_year, try n.to_int())
+    ["q", n, y] | [y, "q", n] => (try read_year(y), try n.to_int())
+    else => return none
+  }
+
+  Quarter { year, number: try QuarterNumber.of(number) }
+}
+
+// Reads a quarter, or else a date, which falls in a quarter of the calendar year.
+pub fn read_quarter_or_date(cell: Str, order: DateOrder) -> Quarter? {
+  if read_quarter(cell) is some(quarter) { return quarter }
+  date = try read_date(cell, order)
+  Quarter { year: date.year, number: (date.month + 2) / 3 }
+}
+
+// Reads "2026-03-04", "3/4/26", "4 Mar 2026" or "March 4, 2026", and ignores a time after it.
+fn read_date(cell: Str, order: DateOrder) -> time.Date? {
+  words = words_of(cell)
+  [first, second, third, ..] = words[..] else return none
+  if first.size == 4 and is_number(first) { return date_of(first, second, third) }
+  is_day_first = not is_number(second) or (is_number(first) and order == :day_first)
+  if is_day_first { date_of(third, second, first) } else { date_of(third, first, second) }
+}
+
+fn date_of(year: Str, month: Str, day: Str) -> time.Date? {
+  time.Date.of(try read_year(year), try read_month(month), try day.to_int())
+}
+
+fn read_month(word: Str) -> Int? {
+  if is_number(word) { return word.to_int() }
+  if word.size < 3 { return none }
+  (try months.find_where(month => month.starts_with(word))) + 1
+}
+
+fn read_year(word: Str) -> Int? {
+  year = try word.to_int()
+  if word.size == 2 { 2000 + year } else if 1000 <= year <= 9999 { year } else { none }
+}
+
+fn is_number(word: Str) -> Bool { word.to_int() is not none }
+
+// Splits a cell into its runs of letters and its runs of digits, in lower case.
+pub fn words_of(cell: Str) -> List<Text> {
+  var spaced = "", was_digit = false
+  for byte in cell.lower_ascii().bytes {
+    if byte.is_digit() != was_digit { spaced.push(' ') }
+    spaced.push(if byte is 'a'..='z' | '0'..='9' { byte } else { ' ' })
+    was_digit = byte.is_digit()
+  }
+
+  spaced.words().list().map(word => Text(word))
+}

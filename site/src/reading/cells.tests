@@ -1,0 +1,39 @@
+test "amounts are read to the cent" {
+  expect read_amount(each("1234.5", "$1,234.50", " $ 1234.50 ")) == 1_234_50
+  expect read_amount(each("-500", "-$500", "$-500", "($500.00)", "$ (500)")) == -500_00
+  expect read_amount("1,000,000") == 1_000_000_00
+  expect read_amount(".07") == 7
+}
+
+test "an amount that could be misread is refused" {
+  expect read_amount(each("1.234,50", "12,50", "1.500", "1234,567", ",500", "1e3", "1.e3")) is none
+  expect read_amount(each("", "$", "-", "()", "(5", "--5", "12k", "€5", "1 200", ".")) is none
+  expect read_amount("99999999999999999999") is none
+}
+
+test "any amount reads back from how it's written" (cents: money.Amount) {
+  expect read_amount(decimal.text(cents, 2).with_commas()) == cents
+}
+
+fn label(cell: Str, order: DateOrder = :month_first) -> Text? {
+  read_quarter_or_date(cell, order).map(quarter => quarter.label())
+}
+
+test "quarters are read with the year on either side, or with none" {
+  expect label(each("Q3 2026", "2026-Q3", "2026q3", "FY26 Q3", "Q3 '26")) == "2026 Q3"
+  expect label("q3") == "Q3"
+  expect label(each("Q5", "Q0 2026", "3", "", "Q3 202", "soon")) is none
+}
+
+test "a date falls in its calendar quarter" {
+  expect label(each("2026-03-31", "3/31/26", "31 Mar 2026", "March 31, 2026")) == "2026 Q1"
+  expect label(each("2026-04-01T09:30:00Z", "4/1/2026 9:30 AM", "June 30 2026")) == "2026 Q2"
+  expect label(each("1-Oct-26", "2026/12/31")) == "2026 Q4"
+  expect label(each("2026-02-30", "31/3/2026", "1 Ju 2026")) is none
+}
+
+test "the order of day and month matters only when both are numbers" {
+  expect label("3/4/2026", order: :month_first) == "2026 Q1"
+  expect label("3/4/2026", order: :day_first) == "2026 Q2"
+  expect label(each("2026-03-04", "Mar 4 2026"), order: :day_first) == "2026 Q1"
+}
