@@ -1,0 +1,110 @@
+import decimal
+import ../rules/money
+
+const quotas = "Rep,Quarter,Quota\nAnn Lee,2026 Q2,200\nAnn Lee,2026 Q1,100"
+
+// A line for each quarter of each rep, or else for each problem.
+fn outcome(quota_text: Str, deal_text: Str) -> List<Text> {
+  reps = Sheets { quotas: quota_text, deals: deal_text }.read() catch problems {
+    return (problems.quotas + problems.deals).map(problem => "{problem.line}: {problem.message}")
+  }
+
+  reps.flat_map(rep => rep.periods.map(period => {
+    deals = period.deals.map(deal => " {deal.name}={deal.amount}").join("")
+    "{rep.name} {period.quarter.label()} {period.quota}{deals}"
+  }))
+}
+
+test "deals go to their rep and quarter, whatever the case of the name" {
+  deals = "Deal,Rep,Date,Amount\nAcme, ann lee ,2026-04-01,70\n\n,,,\nBolt,ANN LEE,Q2 2026,(5.25)"
+  expect outcome(quotas, deals)
+    == ["Ann Lee 2026 Q1 10000", "Ann Lee 2026 Q2 20000 Acme=7000 Bolt=-525"]
+}
+
+test "cells copied from a spreadsheet are read by their headings" {
+  deals = "Stage\tAmount\tAccount Name\tOpportunity Name\tClose Date\tOpportunity Owner\r\nWon\t$1,200.50\tAcme\t9\" nails\t3/31/2026\tAnn Lee\r\n"
+  expect outcome(quotas, deals)[0] == "Ann Lee 2026 Q1 10000 9\" nails=120050"
+}
+
+test "quotas can have a column for each quarter, and take the deals' year" {
+  expect outcome("Rep,Region,Q1,Q2\nBo,West,,9", "Rep,Date,Amount\nBo,2025-05-05,1")
+    == ["Bo 2025 Q2 900 Deal on line 2=100"]
+}
+
+test "a quarter with no year isn't guessed when the deals span two" {
+  expect outcome("Rep,Q1\nBo,9", "Rep,Date,Amount\nBo,2025-01-05,1\nBo,2026-01-05,1")
+    == ["2: Bo has no quota for 2025 Q1.", "3: Bo has no quota for 2026 Q1."]
+}
+
+test "deals that share a name are told apart" {
+  expect outcome("Rep,Q1\nBo,9", "Deal,Rep,Quarter,Amount\nAcme,Bo,Q1,1\nAcme,Bo,Q1,1")
+    == ["Bo Q1 900 Acme (line 2)=100 Acme (line 3)=100"]
+}
+
+test "each bad deal is reported by its line" {
+  deals = """
+    Rep,Date,Amount
+    Ann Lee,2026-01-05,12,500
+    Ann Lee,soon,1
+    Ann Lee,2026-01-05,lots
+    ,2026-01-05,1
+    Ann Lee,2026-01-05,1000000000.01
+    Ann Lee,2026-07-01,1
+    Cy,2026-01-05,1
+    """
+  expect outcome(quotas, deals) == [
+    "2: It has more cells than there are headings. Put quotes round any with a comma.",
+    "3: “soon” isn't a quarter, or a date in the chosen order.",
+    "4: “lots” isn't an amount such as $12,500.00.",
+    "5: The rep's name is missing.",
+    "6: A deal can't be over $1 billion.",
+    "7: Ann Lee has no quota for 2026 Q3.",
+    "8: Cy has no quota for 2026 Q1.",
+  ]
+}
+
+test "each bad quota is reported by its line" {
+  expect outcome(
+    "Rep,Quarter,Quota\nBo,Q1,0\nBo,H1,5\nBo,Q2,5\nbo,Q2,6",
+    "Rep,Quarter,Amount\nBo,Q1,1",
+  )
+    == [
+      "2: A quota has to be above zero, and at most $1 billion.",
+      "3: “H1” isn't a quarter such as Q1 2026.",
+      "5: bo already has a quota for Q2.",
+    ]
+}
+
+test "a sheet needs its headings and a row" {
+  expect outcome(each("", "Rep,Q1"), "Rep,Amount\nBo,1") == [
+    "1: Paste a row of headings, and the rows under it.",
+    "1: No column is headed Close date or Quarter.",
+  ]
+}
+
+test "sales are limited by the quota of their own quarter and of the next" {
+  expect outcome("Rep,Q1\nBo,1", "Rep,Quarter,Amount\nBo,Q1,1000\nBo,Q1,0.01")
+    == ["3: This takes Bo past 1,000 times the quota for Q1."]
+  expect outcome("Rep,Q1,Q2\nBo,5000,1", "Rep,Quarter,Amount\nBo,Q1,2000")
+    == ["2: This takes Bo past 1,000 times the quota for Q2."]
+}
+
+test "no deal is lost or changed" (sales: [(Bool, quarter.QuarterNumber, money.Amount)]) {
+  var deals = "Rep,Quarter,Amount\nAnn,Q1,0"
+  for (is_ann, number, amount) in sales {
+    deals.add("\n{if is_ann { "Ann" } else { "Bo" }},Q{number},{decimal.text(amount, 2)}")
+  }
+
+  largest = ",1000000000".repeat(4)
+  for rep in (Sheets { quotas: "Rep,Q1,Q2,Q3,Q4\nAnn{largest}\nBo{largest}", deals }).read() {
+    for period in rep.periods {
+      own = sales.filter(sale => sale.0 == (rep.name == "Ann") and sale.1 == period.quarter.number)
+      expect period.sales() == own.sum(sale => sale.2)
+    }
+  }
+}
+
+test "any text is read or refused without a panic" (a: Text, b: Text) {
+  expect not outcome(a, b).is_empty()
+  expect not outcome(quotas, "Rep\tDate\tAmount\nAnn Lee\t{a}\t1\nAnn Lee\tQ1\t{b}").is_empty()
+}
