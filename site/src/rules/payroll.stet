@@ -55,3 +55,9 @@ pub fn Statement.sales(self) -> Cents { @payouts.sum(payout => payout.sales) }
 pub fn Statement.quota(self) -> Cents { @payouts.sum(payout => payout.quota) }
 
 pub fn Payroll.sales(self) -> Cents { @statements.sum(statement => statement.sales()) }
+
+// Every quarter in which somebody is paid, from the earliest.
+pub fn Payroll.quarters(self) -> List<Quarter> {
+  paid = @statements.flat_map(statement => statement.payouts.map(payout => payout.quarter))
+  Set.of(paid).keys().sorted()
+}

@@ -1,0 +1,29 @@
+// How the page writes its figures.
+import decimal
+import ./rules/money { Cents }
+
+// As in "$1,234.50".
+pub fn exact(cents: Cents) -> Text {
+  "{if cents < 0 { "−" } else { "" }}${decimal.text(cents.abs(), 2).with_commas()}"
+}
+
+// Leaves out the cents if there are none.
+pub fn short(cents: Cents) -> Text {
+  text = exact(cents)
+  text.strip_suffix(".00") else text
+}
+
+pub fn change(cents: Cents) -> Text {
+  if cents > 0 { "+{exact(cents)}" } else { exact(cents) }
+}
+
+// It's rounded down, so that a quarter that just misses a threshold doesn't seem to reach it.
+pub fn share(part: Cents, whole: Cents) -> Text {
+  tenths = part.mul_div(1000, whole, :floor) else return "–"
+  "{decimal.text(tenths, 1)}%"
+}
+
+expect exact(1_234_50) == "$1,234.50" and exact(-5) == "−$0.05"
+expect short(1_000_00) == "$1,000" and short(1_000_10) == "$1,000.10"
+expect change(7_00) == "+$7.00" and change(0) == "$0.00"
+expect share(99_999, 100_000) == "99.9%" and share(1, 0) == "–"

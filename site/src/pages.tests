@@ -1,0 +1,42 @@
+// What the page tests share: a small team, whose figures are worked out by hand here.
+//
+// The plan pays $100 a point from 50%, then $1,000 and $200 a point from 100%, up to $16,000.
+//
+//   Ann Q1: 170% pays the cap of $16,000. Ann Q2: 90% pays $4,000.
+//   Bo Q1: 30% pays nothing. Bo Q2: 60% of a doubled quota pays $1,000.
+//   Cy Q2: 55.5% pays $550. Cy had no quota in Q1.
+//
+// Holding Birch leaves Ann's Q1 at the cap and lifts her Q2 to 110%, which gains $4,000. Holding
+// Dune lifts Bo's Q2 to 70%, which gains $1,000, and holding Elm lifts it to 65%, which gains $500.
+import json
+import test_tabs { BrowserTab, css, open_tab }
+import ./reading/sheets { Sheets }
+import ./rules/examples { capped_plan }
+
+pub const quotas = "Rep,Q1 2026,Q2 2026\nAnn,100000,100000\nBo,100000,200000\nCy,,100000"
+
+pub const deals = """
+  Deal,Rep,Close date,Amount
+  Acme,Ann,2026-02-01,150000
+  Birch,Ann,2026-03-30,20000
+  Cedar,Ann,2026-05-01,90000
+  Elm,Bo,2026-03-01,10000
+  Dune,Bo,2026-01-15,20000
+  Fir,Bo,2026-06-30,120000
+  Gorse,Cy,2026-04-01,55500
+  """
+
+pub fn open_small_team() -> BrowserTab {
+  tab = open_tab("/")
+  tab.store(:local, "sheets", json.encode(Sheets { quotas, deals }))
+  tab.store(:local, "plan", json.encode(capped_plan))
+  tab
+}
+
+pub fn cost(tab: BrowserTab) -> Text { tab.texts(css("#cost dd"))[0] }
+
+// Each row of the table that's showing, with bars between its cells.
+pub fn table_rows(tab: BrowserTab) -> List<Text> {
+  cells = tab.texts(css("tbody :is(th, td)"))
+  cells.chunks(tab.count(css("thead th"))).list().map(row => row.join(" | "))
+}

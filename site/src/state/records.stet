@@ -1,0 +1,17 @@
+// The deals and quotas that the plan is tried on. They're kept as they were pasted, so that they
+// can be corrected later.
+import storage
+import ../reading/sheets { Sheets }
+import ../rules/team { Rep }
+
+const sample_quotas: Str = embed "../sample/quotas.csv"
+const sample_deals: Str = embed "../sample/deals.csv"
+pub const sample = Sheets { quotas: sample_quotas, deals: sample_deals }
+
+live saved = storage.slot("sheets", sample)
+
+pub live pasted = @saved.value
+pub live is_sample = @pasted == sample
+
+// Only sheets that can be read are saved, so this is empty only if the storage has been damaged.
+pub live reps: List<Rep> = @pasted.read() catch _ { [] }

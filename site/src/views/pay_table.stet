@@ -1,0 +1,67 @@
+import fields
+import extra/data_table { Column, DataTable, column }
+import ../format
+import ../rules/money { Cents }
+import ../rules/payroll { Statement }
+import ../rules/quarter { Quarter }
+import ../state/records
+import ../state/results
+
+// The table sorts by these fields. `index` is the position of the rep's statement.
+data PayRow { index: Int, rep: Text, sales: Cents, share: F64, total: Cents }
+PayRow is fields.Fields
+
+pub view PayTable() {
+  live quarters = results.pay.quarters()
+  live rows =
+    List.filled_by(records.reps.size, index => row_for(index, results.pay.statements[index]))
+  live columns = columns_for(@quarters)
+  live table = data_table.table(@rows, row => row.rep, @columns, default_sort: "-total")
+
+  <DataTable table={@table} label="Pay" empty="There's nobody to pay.">
+    view cell(row, field) {
+      statement = results.pay.statements.get(row.index) else return
+      match field {
+        "rep" => "{row.rep}"
+        "sales" => "{format.short(row.sales)}"
+        "share" => "{format.share(row.sales, statement.quota())}"
+        "total" => <strong>{format.exact(row.total)}</strong>
+        else => <QuarterPay statement={statement} label={field}/>
+      }
+    }
+  </DataTable>
+  <p class="grand-total">
+    "Everyone's pay adds up to " <strong>{format.exact(results.pay.cost)}</strong>
+  </p>
+}
+
+view QuarterPay(statement: Statement, label: Str) {
+  if statement.payouts.first_where(it => it.quarter.label() == label) is some(payout) {
+    <span class="two-lines">
+      "{format.exact(payout.pay)} "
+      <small>"at {format.share(payout.sales, payout.quota)}"</small>
+    </span>
+  } else {
+    <span class="muted">"No quota"</span>
+  }
+}
+
+fn row_for(index: Int, statement: Statement) -> PayRow {
+  sales = statement.sales()
+  share = F64(sales) / F64(statement.quota())
+  PayRow { index, rep: statement.rep, sales, share, total: statement.total }
+}
+
+fn columns_for(quarters: [Quarter]) -> List<Column> {
+  var columns: List<Column> = [
+    column("rep", "Rep"),
+    column("sales", "Sales", searchable: false),
+    column("share", "Of quota", searchable: false),
+  ]
+  for quarter in quarters {
+    columns.push(column(quarter.label(), quarter.label(), numeric: true, has_data: false))
+  }
+
+  columns.push(column("total", "Total pay", searchable: false))
+  columns
+}
