@@ -1,6 +1,8 @@
 // A page for designing a sales commission plan, which shows its cost and the delays it would
 // reward.
 import icons { Icon }
+import widgets/tooltips
+import ./chart/chart { Chart }
 import ./rules/team
 import ./state/records
 import ./views/pay_table { PayTable }
@@ -11,8 +13,13 @@ view Page() {
     <Masthead/>
     <main>
       <Summary/>
+      <section class="panel">
+        <header><h2>"A quarter's pay, by share of quota reached"</h2></header>
+        <Chart/>
+      </section>
       <section class="panel"><PayTable/></section>
     </main>
+    <tooltips.Tooltips/>
   </div>
 }
 

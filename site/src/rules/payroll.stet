@@ -58,6 +58,14 @@ pub fn Payroll.sales(self) -> Cents { @statements.sum(statement => statement.sal
 
 // Every quarter in which somebody is paid, from the earliest.
 pub fn Payroll.quarters(self) -> List<Quarter> {
-  paid = @statements.flat_map(statement => statement.payouts.map(payout => payout.quarter))
-  Set.of(paid).keys().sorted()
+  Set.of(@payouts().map(payout => payout.quarter)).keys().sorted()
+}
+
+// The highest share of quota that anyone reached in a quarter, rounded up.
+pub fn Payroll.best_percent(self) -> Int {
+  @payouts().map(payout => (payout.sales * 100).ceil_div(payout.quota)).max() else 0
+}
+
+pub fn Payroll.payouts(self) -> List<Payout> {
+  @statements.flat_map(statement => statement.payouts)
 }

@@ -1,0 +1,15 @@
+.chart { display: flex; flex: 1; flex-direction: column; padding: 1.9rem 1rem 0 2.9rem; user-select: none }
+
+#plot { position: relative; flex: 1; min-height: clamp(16rem, 100dvh - 29rem, 30rem) }
+#plot > svg { position: absolute; width: 100%; height: 100%; overflow: visible }
+
+.grid { stroke: var(--border) }
+text { fill: var(--muted-foreground); font-size: 0.75rem; font-variant-numeric: tabular-nums }
+.pay-tick { text-anchor: end; dominant-baseline: middle }
+.percent-tick { text-anchor: middle }
+
+polyline { fill: none; stroke-linejoin: round; vector-effect: non-scaling-stroke }
+.unclipped { overflow: visible }
+.area { fill: var(--plan); opacity: 0.09 }
+.curve { stroke: var(--plan); stroke-width: 3 }
+.uncapped { stroke: var(--plan); stroke-width: 1.5; stroke-dasharray: 2 4; opacity: 0.6 }

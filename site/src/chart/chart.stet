@@ -1,0 +1,53 @@
+import ../format
+import ../rules/plan { Plan }
+import ../state/draft
+import ../state/results
+import ./crowd { Crowd }
+import ./geometry { Point, Scale }
+
+pub view Chart() {
+  live scale = Scale.fitting(draft.plan, results.pay.best_percent())
+
+  <div class="chart">
+    <div id="plot">
+      <svg role="img" aria-label="A quarter's pay against the share of quota reached">
+        <Axes scale={@scale}/>
+        <Curve plan={draft.plan} scale={@scale}/>
+      </svg>
+    </div>
+    <Crowd scale={@scale}/>
+  </div>
+}
+
+view Axes(scale: Scale) {
+  for pay in scale.pay_ticks() {
+    <line class="grid" x1="0" x2="100%" y1="{scale.y(pay)}%" y2="{scale.y(pay)}%"/>
+    <text class="pay-tick" x="-10" y="{scale.y(pay)}%">{format.compact(pay)}</text>
+  }
+  for percent in scale.percent_ticks() {
+    <text class="percent-tick" x="{scale.x(F64(percent))}%" y="100%" dy="22">"{percent}%"</text>
+  }
+}
+
+// This is drawn in a square of 100 by 100, which is stretched over the plot.
+view Curve(plan: Plan, scale: Scale) {
+  points = polyline(geometry.outline(plan, scale.max_percent), scale)
+
+  <svg viewBox="0 0 100 100" preserveAspectRatio="none">
+    <polygon class="area" points="{points} 100,100"/>
+    <polyline
+      class="uncapped"
+      points={polyline(geometry.uncapped_outline(plan, scale.max_percent), scale)}
+    />
+  </svg>
+  <svg class="unclipped" viewBox="0 0 100 100" preserveAspectRatio="none">
+    <polyline class="curve" points={points}/>
+  </svg>
+}
+
+// Heights aren't held to the plot, since that would bend a line which leaves by the top.
+fn polyline(points: [Point], scale: Scale) -> Text {
+  points
+    .map(it => "{scale.x(it.percent).to_fixed(2)},{scale.unlimited_y(it.pay).to_fixed(2)}")
+    .join(" ")
+}
