@@ -4,12 +4,13 @@ import icons { Icon }
 import widgets/tooltips
 import ./chart/chart { Chart }
 import ./rules/team
+import ./state/draft
 import ./state/records
 import ./views/pay_table { PayTable }
 import ./views/summary { Summary }
 
 view Page() {
-  <div class="app">
+  <div class="app" on.keydown.escape={draft.cancel_drag()}>
     <Masthead/>
     <main>
       <Summary/>

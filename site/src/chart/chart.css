@@ -4,6 +4,7 @@
 #plot > svg { position: absolute; width: 100%; height: 100%; overflow: visible }
 
 .grid { stroke: var(--border) }
+.guide { stroke: var(--input); stroke-dasharray: 4 4; opacity: 0.7 }
 text { fill: var(--muted-foreground); font-size: 0.75rem; font-variant-numeric: tabular-nums }
 .pay-tick { text-anchor: end; dominant-baseline: middle }
 .percent-tick { text-anchor: middle }

@@ -4,16 +4,19 @@ import ../state/draft
 import ../state/results
 import ./crowd { Crowd }
 import ./geometry { Point, Scale }
+import ./handles { Handles }
 
 pub view Chart() {
-  live scale = Scale.fitting(draft.plan, results.pay.best_percent())
+  live scale = draft.drag?.scale else Scale.fitting(draft.plan, results.pay.best_percent())
 
   <div class="chart">
     <div id="plot">
       <svg role="img" aria-label="A quarter's pay against the share of quota reached">
         <Axes scale={@scale}/>
+        <Guides plan={draft.plan} scale={@scale}/>
         <Curve plan={draft.plan} scale={@scale}/>
       </svg>
+      <Handles plan={draft.plan} scale={@scale}/>
     </div>
     <Crowd scale={@scale}/>
   </div>
@@ -26,6 +29,16 @@ view Axes(scale: Scale) {
   }
   for percent in scale.percent_ticks() {
     <text class="percent-tick" x="{scale.x(F64(percent))}%" y="100%" dy="22">"{percent}%"</text>
+  }
+}
+
+view Guides(plan: Plan, scale: Scale) {
+  for i, tier in plan.tiers key i {
+    x = scale.x(F64(tier.from))
+    <line class="guide" x1="{x}%" x2="{x}%" y1="-4" y2="100%"/>
+  }
+  if plan.cap is some(cap) {
+    <line class="guide" x1="0" x2="100%" y1="{scale.y(cap)}%" y2="{scale.y(cap)}%"/>
   }
 }
 

@@ -57,9 +57,15 @@ pub fn uncapped_at(plan: Plan, percent: Int) -> Point {
 // The point by which a tier's slope is dragged. It doesn't move sideways as the rate changes.
 pub fn rate_point(plan: Plan, index: Size) -> Point {
   tier = plan.tiers[index]
-  width = (plan.tiers.get(index + 1)?.from else max(tier.from + 30, 150)) - tier.from
+  width = tier_width(plan, index)
   start = uncapped_at(plan, tier.from)
   Point { percent: start.percent + F64(width) / 2.0, pay: start.pay + tier.rate * width / 2 }
+}
+
+// The last tier has no end, so it's given one that's always on the chart.
+pub fn tier_width(plan: Plan, index: Size) -> Int {
+  from = plan.tiers[index].from
+  (plan.tiers.get(index + 1)?.from else max(from + 30, 150)) - from
 }
 
 // The corners of the curve as it would be with no cap.

@@ -1,0 +1,103 @@
+import json
+import test_tabs { BrowserTab, css }
+import ../pages { cost, open_small_team }
+import ../rules/presets { Preset }
+
+with test_tabs
+
+// Presses a handle and moves it by a share of the plot, which is 200% wide and $20,000 high.
+fn pull(tab: BrowserTab, term: Str, right: F64 = 0.0, up: F64 = 0.0) {
+  tab.hover("{term} handle")
+  (handle, plot) = (tab.bounding_box("{term} handle"), tab.bounding_box(css("#plot")))
+  x = handle.x + handle.width / 2.0 - plot.x
+  y = handle.y + handle.height / 2.0 - plot.y
+  tab.point_at(css("#plot"), x, y)
+  tab.pointer_down()
+  tab.point_at(css("#plot"), x + right * plot.width, y - up * plot.height)
+}
+
+fn reading(tab: BrowserTab, term: Str) -> Text? { tab.attribute("{term} handle", "aria-valuetext") }
+
+test "the cost follows a threshold as it's dragged, and the plan is kept when it's let go" {
+  tab = open_small_team()
+  pull(tab, "Tier 2 threshold", right: -0.05)
+  expect reading(tab, "Tier 2 threshold") == "90%"
+
+  // Ann's Q2 now reaches the step.
+  expect cost(tab) == "$22,550.00"
+  tab.pointer_up()
+  tab.hover("Cap handle")
+  tab.reload()
+  expect cost(tab) == "$22,550.00"
+}
+
+test "a step, a rate and the cap each follow the pointer" {
+  tab = open_small_team()
+  pull(tab, "Tier 1 step", up: 0.05)
+  tab.pointer_up()
+  expect reading(tab, "Tier 1 step") == "$1,000 step" and cost(tab) == "$24,550.00"
+
+  // This handle is 25 points into its tier, so $1,000 higher is $40 more a point.
+  pull(tab, "Tier 1 rate", up: 0.05)
+  tab.pointer_up()
+  expect reading(tab, "Tier 1 rate") == "$140 a point" and cost(tab) == "$26,770.00"
+
+  pull(tab, "Cap", up: -0.3)
+  expect reading(tab, "Cap") == "Cap $10,000" and cost(tab) == "$20,770.00"
+}
+
+test "the axes hold still until a drag is over" {
+  tab = open_small_team()
+  pull(tab, "Cap", up: -0.3)
+  expect tab.texts(css(".pay-tick")).last() == "$20k"
+  tab.pointer_up()
+  expect tab.texts(css(".pay-tick")).last() == "$14k"
+}
+
+test "a threshold can't pass its neighbor, and a slope can't turn down" {
+  tab = open_small_team()
+  pull(tab, "Tier 1 rate", up: -0.2)
+  tab.pointer_up()
+  pull(tab, "Tier 1 threshold", right: 0.5)
+  expect reading(tab, "Tier 1 rate") == "$0 a point" and reading(tab, "Tier 1 threshold") == "99%"
+}
+
+test "a click doesn't round a figure" {
+  tab = open_small_team()
+  tab.store(:local, "plan", `{"tiers":[{"from":0,"rate":12345}]}`)
+  tab.click("Tier 1 rate handle")
+  expect reading(tab, "Tier 1 rate") == "$123.45 a point"
+}
+
+test "Escape abandons a drag" {
+  tab = open_small_team()
+  pull(tab, "Cap", up: -0.3)
+  tab.press("escape")
+  tab.point_at(css("#plot"), 300.0, 200.0)
+  tab.pointer_up()
+  expect cost(tab) == "$21,550.00"
+}
+
+test "a touch that the browser takes over is abandoned" {
+  tab = open_small_team()
+  tab.finger_down("Cap handle", 10.0, 10.0)
+  tab.finger_move(css("#plot"), 300.0, 200.0)
+  expect cost(tab) != "$21,550.00"
+  tab.cancel_touch()
+  expect cost(tab) == "$21,550.00"
+}
+
+test "a drag doesn't overwrite what another tab saves meanwhile" {
+  tab = open_small_team()
+  pull(tab, "Tier 2 rate", up: 0.1)
+  tab.store(:local, "plan", json.encode(Preset.straight.plan()))
+  tab.pointer_up()
+  expect tab.count(css(".handle")) == 3 and reading(tab, "Tier 1 rate") == "$150 a point"
+}
+
+test "the arrow keys move a handle, and go further with Shift" {
+  tab = open_small_team()
+  tab.press_in("Tier 2 threshold handle", "shift+left")
+  tab.press_in("Cap handle", "up")
+  expect reading(tab, "Tier 2 threshold") == "90%" and cost(tab) == "$22,650.00"
+}

@@ -1,0 +1,59 @@
+// The changes that can be made to a plan. Each leaves its thresholds in order and no amount
+// negative.
+import ./plan { Plan, max_pay, max_rate, max_threshold }
+
+// One of a plan's numbers. A tier is known by its position.
+pub type Term = threshold(Size) | step(Size) | rate(Size) | cap
+
+pub fn Term.label(self) -> Text {
+  match self {
+    :threshold(i) => "Tier {i + 1} threshold"
+    :step(i) => "Tier {i + 1} step"
+    :rate(i) => "Tier {i + 1} rate"
+    :cap => "Cap"
+  }
+}
+
+// Returns none if the plan has no such term.
+pub fn get(plan: Plan, term: Term) -> Int? {
+  match term {
+    :threshold(i) => (try plan.tiers.get(i)).from
+    :step(i) => (try plan.tiers.get(i)).step
+    :rate(i) => (try plan.tiers.get(i)).rate
+    :cap => try plan.cap
+  }
+}
+
+// The least and the most that a term can be. A threshold stays between its neighbors.
+pub fn limits(plan: Plan, term: Term) -> (Int, Int) {
+  match term {
+    :threshold(i) => {
+      below = plan.tiers.get(i - 1)?.from else -1
+      above = plan.tiers.get(i + 1)?.from else (max_threshold + 1)
+      (below + 1, above - 1)
+    }
+    :rate(_) => (0, max_rate)
+    :step(_) | :cap => (0, max_pay)
+  }
+}
+
+// Moves a term as near to `wanted` as it can go.
+pub fn with_value(plan: Plan, term: Term, wanted: Int) -> Plan {
+  claim every other: Term { other == term or get(result, other) == get(plan, other) }
+  claim if get(plan, term) is not none and limits(plan, term).0 <= wanted <= limits(plan, term).1 {
+    get(result, term) == wanted
+  }
+
+  if get(plan, term) is none { return plan }
+  (least, most) = limits(plan, term)
+  value = wanted.clamp(least, most)
+  var tiers = plan.tiers, cap = plan.cap
+  match term {
+    :threshold(i) => tiers[i].from = value
+    :step(i) => tiers[i].step = value
+    :rate(i) => tiers[i].rate = value
+    :cap => cap = value
+  }
+
+  Plan { tiers, cap }
+}

@@ -1,0 +1,16 @@
+import ./examples { capped_plan }
+
+fn moved(term: Term, wanted: Int) -> Int? { get(with_value(capped_plan, term, wanted), term) }
+
+test "a threshold stops beside its neighbor, or at the end of the range" {
+  expect moved(:threshold(0), 400) == 99 and moved(:threshold(0), -3) == 0
+  expect moved(:threshold(1), 10) == 51 and moved(:threshold(1), 900) == 500
+}
+
+test "no amount goes below zero" {
+  expect moved(each(Term.step(1), Term.rate(0), Term.cap), -1) == 0
+}
+
+test "a term that the plan doesn't have is left alone" {
+  expect with_value(capped_plan, :rate(2), 5) == capped_plan
+}
