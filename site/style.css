@@ -50,3 +50,8 @@ body { background: var(--paper) }
 
 .two-lines small { display: block; color: var(--muted-foreground) }
 .grand-total { text-align: end }
+.gain { color: var(--leak) }
+
+.settings, .settings label { display: flex; flex-wrap: wrap; align-items: center; gap: 0.5rem }
+.settings { column-gap: 2.5rem; padding-top: 1rem; border-top: 1px solid var(--border) }
+.settings label { color: var(--muted-foreground); font-weight: normal }

@@ -6,7 +6,7 @@ import ./chart/chart { Chart }
 import ./rules/team
 import ./state/draft
 import ./state/records
-import ./views/pay_table { PayTable }
+import ./views/reports { Reports }
 import ./views/summary { Summary }
 
 view Page() {
@@ -18,7 +18,7 @@ view Page() {
         <header><h2>"A quarter's pay, by share of quota reached"</h2></header>
         <Chart/>
       </section>
-      <section class="panel"><PayTable/></section>
+      <Reports/>
     </main>
     <tooltips.Tooltips/>
   </div>

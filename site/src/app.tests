@@ -12,6 +12,7 @@ test "the page opens on the sample team" {
 test "everyone's pay is listed by quarter, and adds up to the cost" {
   tab = open_small_team()
   expect tab.texts(css("#cost dd")) == ["$21,550.00", "4.6% of $465,500 in sales"]
+  tab.click("Everyone's pay")
   expect table_rows(tab) == [
     "Ann | $260,000 | 130.0% | $16,000.00 at 170.0% | $4,000.00 at 90.0% | $20,000.00",
     "Bo | $150,000 | 50.0% | $0.00 at 30.0% | $1,000.00 at 60.0% | $1,000.00",

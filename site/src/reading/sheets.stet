@@ -54,13 +54,14 @@ fn fill_in_year(edit quotas: List<QuotaRow>, edit deals: List<DealRow>) {
 // A loophole has to name one deal, so a name that's missing or repeated gets its line number.
 fn make_names_distinct(edit deals: List<DealRow>) {
   var uses = Map<Text, Int>()
-  for row in deals { uses.get_or_insert(row.name, 0) += 1 }
   for edit row in deals {
-    if row.name.is_empty() {
-      row.name = "Deal on line {row.line}"
-    } else if uses.get(row.name) != 1 {
-      row.name.add(" (line {row.line})")
-    }
+    if row.name.is_empty() { row.name = "Deal on line {row.line}" }
+    uses.get_or_insert(row.name, 0) += 1
+  }
+
+  for edit row in deals {
+    if uses.get(row.name) == 1 { continue }
+    while uses.has(row.name) { row.name.add(" (line {row.line})") }
   }
 }
 

@@ -1,6 +1,27 @@
 // What the plan costs, and where it leaks.
-import ../rules/payroll { run }
+import json { Json }
+import storage
+import ../rules/delays
+import ../rules/loopholes
+import ../rules/money { dollar }
+import ../rules/payroll
+import ../rules/plan { Pay, Threshold }
 import ./draft
 import ./records
 
-pub live pay = run(draft.plan, records.reps)
+// Rounding alone can make a delay gain a cent, so gains under a dollar are hidden at first.
+pub data Search { outlook: Threshold = 0, least_gain: Pay = dollar }
+pub Search is Json
+
+live saved_search = storage.slot("search", Search {})
+pub live search = @saved_search.value
+
+pub live pay = payroll.run(draft.plan, records.reps)
+
+pub live tried = delays.all(records.reps, @search.outlook)
+live found = loopholes.find(draft.plan, @tried)
+pub live listed = @found.filter(loophole => loophole.gain >= @search.least_gain)
+pub live hidden_count = @found.size - @listed.size
+pub live best_gains = loopholes.best_gains(@listed)
+
+pub fn set_search(next: Search) { @saved_search.set(next) }

@@ -1,5 +1,6 @@
 .figures { display: grid; grid-template-columns: repeat(4, minmax(0, 1fr)); gap: 1rem; margin: 0 }
 .figures > div { padding-inline-start: 0.9rem; border-inline-start: 3px solid var(--plan) }
+.figures > .leak { border-color: var(--leak) }
 
 dt, dd { margin: 0; color: var(--muted-foreground); font-size: 0.85rem }
 

@@ -1,14 +1,42 @@
 import ../format
+import ../state/records
 import ../state/results
 
 pub view Summary() {
+  sales = results.pay.sales()
+  has_leaks = not results.listed.is_empty()
+
   <dl class="figures">
-    <div id="cost">
-      <dt>"Cost of the plan"</dt>
-      <dd>{format.exact(results.pay.cost)}</dd>
-      <dd>
-        "{format.share(results.pay.cost, results.pay.sales())} of {format.short(results.pay.sales())} in sales"
-      </dd>
-    </div>
+    <Figure id="cost" name="Cost of the plan" figure={format.exact(results.pay.cost)}>
+      "{format.share(results.pay.cost, sales)} of {format.short(sales)} in sales"
+    </Figure>
+    <Figure
+      id="count"
+      class.leak={has_leaks}
+      name="Deals worth holding"
+      figure={results.listed.size.with_commas()}
+    >
+      "of {results.tried.size.with_commas()} tried a quarter later"
+    </Figure>
+    <Figure
+      id="who"
+      class.leak={has_leaks}
+      name="Reps who would profit"
+      figure={results.best_gains.size.with_commas()}
+    >
+      "of {records.reps.size.with_commas()} on the team"
+    </Figure>
+    <Figure
+      id="exposure"
+      class.leak={has_leaks}
+      name="Extra pay at stake"
+      figure={format.exact(results.best_gains.values().sum())}
+    >
+      "if each holds their one best deal"
+    </Figure>
   </dl>
+}
+
+view Figure(name: Str, figure: Str, children: view(), ...div) {
+  <div ...><dt>{name}</dt><dd>{figure}</dd><dd>children()</dd></div>
 }
