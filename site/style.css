@@ -12,6 +12,7 @@
 }
 
 body { background: var(--paper) }
+h1, h2, h3, p { margin: 0 }
 
 .app {
   max-width: 90rem;
@@ -33,7 +34,14 @@ body { background: var(--paper) }
   color: var(--card);
 }
 
+.workbench { display: grid; grid-template-columns: minmax(0, 1fr); gap: 1rem }
+
+@media (width >= 60rem) {
+  .workbench { grid-template-columns: minmax(0, 1fr) 22rem }
+}
+
 .panel {
+  --background: var(--card);
   display: flex;
   flex-direction: column;
   gap: 0.75rem;

@@ -6,6 +6,7 @@ import ./chart/chart { Chart }
 import ./rules/team
 import ./state/draft
 import ./state/records
+import ./views/evidence { Evidence }
 import ./views/reports { Reports }
 import ./views/summary { Summary }
 
@@ -14,10 +15,13 @@ view Page() {
     <Masthead/>
     <main>
       <Summary/>
-      <section class="panel">
-        <header><h2>"A quarter's pay, by share of quota reached"</h2></header>
-        <Chart/>
-      </section>
+      <div class="workbench">
+        <section class="panel">
+          <header><h2>"A quarter's pay, by share of quota reached"</h2></header>
+          <Chart/>
+        </section>
+        <Evidence/>
+      </div>
       <Reports/>
     </main>
     <tooltips.Tooltips/>

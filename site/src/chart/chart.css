@@ -14,3 +14,11 @@ polyline { fill: none; stroke-linejoin: round; vector-effect: non-scaling-stroke
 .area { fill: var(--plan); opacity: 0.09 }
 .curve { stroke: var(--plan); stroke-width: 3 }
 .uncapped { stroke: var(--plan); stroke-width: 1.5; stroke-dasharray: 2 4; opacity: 0.6 }
+
+.legend { display: flex; flex-wrap: wrap; justify-content: center; gap: 0.25rem 1.25rem; margin: 0; padding: 0 }
+li { display: flex; align-items: center; gap: 0.4rem; margin: 0; color: var(--muted-foreground); font-size: 0.8rem }
+li::before { content: ""; width: 10px; height: 10px; border-radius: 50% }
+li.step-key::before { border-radius: 2px; background: var(--plan) }
+.rate-key::before { border: 2.5px solid var(--plan); scale: 1.2 }
+.quarter-key::before { border: 1.5px solid var(--input) }
+.leak-key::before { background: var(--leak) }

@@ -2,9 +2,11 @@ import ../format
 import ../rules/plan { Plan }
 import ../state/draft
 import ../state/results
+import ../state/spotlight
 import ./crowd { Crowd }
 import ./geometry { Point, Scale }
 import ./handles { Handles }
+import ./trace { Trace }
 
 pub view Chart() {
   live scale = draft.drag?.scale else Scale.fitting(draft.plan, results.pay.best_percent())
@@ -15,11 +17,22 @@ pub view Chart() {
         <Axes scale={@scale}/>
         <Guides plan={draft.plan} scale={@scale}/>
         <Curve plan={draft.plan} scale={@scale}/>
+        if spotlight.loophole is some(loophole) { <Trace loophole={loophole} scale={@scale}/> }
       </svg>
       <Handles plan={draft.plan} scale={@scale}/>
     </div>
     <Crowd scale={@scale}/>
   </div>
+  <Legend/>
+}
+
+view Legend() {
+  <ul class="legend">
+    <li class="step-key">"Drag a step"</li>
+    <li class="rate-key">"Drag a rate"</li>
+    <li class="quarter-key">"One rep's quarter"</li>
+    <li class="leak-key">"One with a deal worth holding"</li>
+  </ul>
 }
 
 view Axes(scale: Scale) {

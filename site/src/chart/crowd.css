@@ -10,3 +10,4 @@ span {
 }
 
 span:hover { scale: 1.4 }
+.leak { border-color: var(--leak); background: var(--leak); cursor: pointer }

@@ -46,11 +46,11 @@ pub fn nudged(plan: Plan, term: Term, notches: Int) -> Plan {
   terms.with_value(plan, term, value + notches * notch)
 }
 
-// Where a term's handle is. The thresholds are along the top, and the cap is at the right.
+// Where a term's handle is. The thresholds are along the top, and the cap is at the left.
 pub fn position(plan: Plan, term: Term, scale: Scale) -> (F64, F64) {
   point = match term {
     :threshold(i) => return (scale.x(F64(plan.tiers[i].from)), 0.0)
-    :cap => return (100.0, scale.y(plan.cap else scale.max_pay))
+    :cap => return (0.0, scale.y(plan.cap else scale.max_pay))
     :step(i) => geometry.uncapped_at(plan, plan.tiers[i].from)
     :rate(i) => geometry.rate_point(plan, i)
   }

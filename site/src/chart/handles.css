@@ -25,7 +25,7 @@ span {
 }
 
 .threshold { translate: -50% -90%; cursor: ew-resize }
-.cap { translate: -90% -50% }
+.cap { translate: 0.5rem -50% }
 :is(.threshold, .cap):is(:hover, .held) span { background: var(--plan) }
 
 :is(.step, .rate)::before {

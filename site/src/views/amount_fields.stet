@@ -6,7 +6,7 @@ type Dollars = Decimal(2)
 
 pub view MoneyField(label: Str, cents: Cents, on.enter: Cents) {
   <span class="input">
-    "$"
+    <span>"$"</span>
     <input
       aria-label={label}
       inputmode="decimal"
@@ -19,6 +19,6 @@ pub view MoneyField(label: Str, cents: Cents, on.enter: Cents) {
 pub view PercentField(label: Str, percent: Int, on.enter: Int) {
   <span class="input percent">
     <input aria-label={label} inputmode="numeric" value={percent} on.change={on.enter(value)}/>
-    "%"
+    <span>"%"</span>
   </span>
 }

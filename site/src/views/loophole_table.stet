@@ -1,4 +1,5 @@
 import fields
+import page { Window }
 import extra/data_table { Column, DataTable, column }
 import ../format
 import ../rules/causes
@@ -7,6 +8,7 @@ import ../rules/money { Cents }
 import ../rules/plan { Plan, max_pay, max_threshold }
 import ../state/draft
 import ../state/results { Search }
+import ../state/spotlight
 import ./amount_fields { MoneyField, PercentField }
 
 data LoopholeRow {
@@ -41,6 +43,7 @@ pub view LoopholeTable() {
   <DataTable table={@table} label="Loopholes" empty="There are no loopholes to list.">
     view cell(row, field) {
       match field {
+        "deal" => <button class="link" on.click={show(row.deal)}>{row.deal}</button>
         "amount" => "{format.short(row.amount)}"
         "quarters" => <span>
           "{row.quarters}" if row.is_assumed { " " <span class="badge">"assumed"</span> }
@@ -53,6 +56,12 @@ pub view LoopholeTable() {
     }
   </DataTable>
   <SearchSettings/>
+}
+
+fn show(deal: Str) {
+  spotlight.pick(deal)
+  Window.focus("evidence")
+  Window.scroll_into_view("evidence")
 }
 
 view SearchSettings() {

@@ -1,0 +1,52 @@
+// Traces a loophole on the curve: one quarter slides down it, and the other climbs by more.
+import ../format
+import ../rules/causes { Shift }
+import ../rules/loopholes { Loophole }
+import ./geometry { Scale }
+
+pub view Trace(loophole: Loophole, scale: Scale) {
+  (left, joined) = causes.shifts(loophole)
+
+  <marker
+    id="arrowhead"
+    viewBox="0 0 10 10"
+    refX="9"
+    refY="5"
+    markerWidth="5"
+    markerHeight="5"
+    orient="auto"
+  >
+    <path d="M0 0 L10 5 L0 10 z" fill="context-stroke"/>
+  </marker>
+  <Arrow shift={left} scale={scale}/>
+  <Arrow shift={joined} scale={scale}/>
+}
+
+// An arrow turns a corner to keep clear of the curve. A gain passes above it, and a loss below.
+view Arrow(shift: Shift, scale: Scale) {
+  from_x = scale.x(geometry.percent_of(shift.sales, shift.quota))
+  to_x = scale.x(geometry.percent_of(shift.sales_if_held, shift.quota))
+  (from_y, to_y) = (scale.y(shift.pay), scale.y(shift.pay_if_held))
+  change = shift.pay_if_held - shift.pay
+
+  // The label is kept far enough from the sides to be read whole, and above the axis.
+  label_x = ((from_x + to_x) / 2.0).clamp(12.0, 90.0)
+  is_label_above = change > 0 or to_y > 85.0
+
+  <g class="arrow" class.rising={change > 0}>
+    <line x1="{from_x}%" y1="{from_y}%" x2="{from_x}%" y2="{to_y}%"/>
+    <line
+      class="tip"
+      x1="{from_x}%"
+      y1="{to_y}%"
+      x2="{to_x}%"
+      y2="{to_y}%"
+      marker-end="url(#arrowhead)"
+    />
+    <circle cx="{from_x}%" cy="{from_y}%" r="4.5"/>
+    <text x="{label_x}%" y="{to_y}%" dy={if is_label_above { -24 } else { 19 }}>
+      "{shift.quarter.label()} "
+      <tspan x="{label_x}%" dy="15">{format.change(change)}</tspan>
+    </text>
+  </g>
+}

@@ -1,0 +1,72 @@
+import test_tabs { BrowserTab, css }
+import ../pages { open_small_team }
+
+with test_tabs
+
+fn story(tab: BrowserTab) -> Text { tab.texts(css(".story")).join("") }
+
+test "the largest loophole is shown with the totals that prove it" {
+  tab = open_small_team()
+  expect story(tab) == "Ann gains $4,000.00 by holding Birch ($20,000) until 2026 Q2."
+  expect tab.texts(css(".receipt dt")) == [
+    "Closed on time", "2026 Q1 at 170.0%", "2026 Q2 at 90.0%", "Held a quarter",
+    "2026 Q1 at 150.0%", "2026 Q2 at 110.0%",
+  ]
+  expect tab.texts(css(".receipt dd"))
+    == ["$20,000.00", "$16,000.00", "$4,000.00", "$24,000.00", "$16,000.00", "$8,000.00"]
+}
+
+test "the loopholes are counted by cause" {
+  tab = open_small_team()
+  expect tab.texts(css(".tally p"))
+    == ["Past the cap 1", "Unpaid quarter 2", "Reaches a step 0", "Steeper stretch 0"]
+}
+
+test "a loophole's two quarters are traced on the curve" {
+  tab = open_small_team()
+  expect tab.texts(css(".arrow text")) == ["2026 Q1 $0.00", "2026 Q2 +$4,000.00"]
+  start = ["cx", "cy"].filter_map(name => tab.attribute(css(".rising circle"), name))
+  end = ["x2", "y2"].filter_map(name => tab.attribute(css(".rising .tip"), name))
+  expect start == ["45%", "80%"] and end == ["55%", "60%"]
+}
+
+test "the buttons go through the loopholes, and stop at the ends" {
+  tab = open_small_team()
+  expect tab.is_disabled("Previous loophole")
+  tab.click("Next loophole")
+  tab.click("Next loophole")
+  expect tab.is_visible("Loophole 3 of 3") and tab.is_disabled("Next loophole")
+  tab.click("Previous loophole")
+  expect story(tab) == "Bo gains $1,000.00 by holding Dune ($20,000) until 2026 Q2."
+}
+
+test "a loophole can be picked from the list, or by its quarter's dot" {
+  tab = open_small_team()
+  tab.click("Elm")
+  expect story(tab) == "Bo gains $500.00 by holding Elm ($10,000) until 2026 Q2."
+  expect tab.count(css(".crowd .leak")) == 2
+  tab.click(css(".crowd .leak:first-child"))
+  expect story(tab).contains("Dune")
+}
+
+test "a picked loophole stays as the plan changes, until it's closed" {
+  tab = open_small_team()
+  tab.click("Birch")
+  tab.store(:local, "plan", `{"tiers":[{"from":50,"rate":10000}],"cap":1190000}`)
+  expect tab.is_visible("Loophole 3 of 3") and story(tab).contains("$100.00 by holding Birch")
+  tab.store(:local, "plan", `{"tiers":[{"from":50,"rate":10000}]}`)
+  expect tab.is_visible("Birch is no longer on the list.")
+
+  // With no cap, Ann does better to sell 20% and then 240%, which pays $19,000 and not $16,000.
+  expect story(tab).contains("$3,000.00 by holding Acme")
+  tab.store(:local, "plan", `{"tiers":[]}`)
+  expect tab.is_visible("No loopholes") and tab.count(css(".arrow")) == 0
+}
+
+test "an assumed quarter is spelled out" {
+  tab = open_small_team()
+  tab.store(:local, "search", `{"outlook":5}`)
+  tab.click("Gorse")
+  expect tab.texts(css(".note")).last()
+    == "2026 Q3 has no record, so it's assumed to have the same quota and $5,000 of other sales."
+}
