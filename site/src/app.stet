@@ -1,14 +1,17 @@
 // A page for designing a sales commission plan, which shows its cost and the delays it would
 // reward.
 import icons { Icon }
+import widgets/toasts
 import widgets/tooltips
 import ./chart/chart { Chart }
 import ./rules/team
 import ./state/draft
 import ./state/records
 import ./views/evidence { Evidence }
+import ./views/plan_toolbar { PlanToolbar }
 import ./views/reports { Reports }
 import ./views/summary { Summary }
+import ./views/terms_form { TermsForm }
 
 view Page() {
   <div class="app" on.keydown.escape={draft.cancel_drag()}>
@@ -17,13 +20,15 @@ view Page() {
       <Summary/>
       <div class="workbench">
         <section class="panel">
-          <header><h2>"A quarter's pay, by share of quota reached"</h2></header>
+          <PlanToolbar/>
           <Chart/>
         </section>
         <Evidence/>
       </div>
+      <TermsForm/>
       <Reports/>
     </main>
+    <toasts.ToastList/>
     <tooltips.Tooltips/>
   </div>
 }

@@ -33,6 +33,11 @@ pub fn open_small_team() -> BrowserTab {
   tab
 }
 
+pub fn set_field(tab: BrowserTab, field: Str, text: Str) {
+  tab.type(field, text)
+  tab.press("enter")
+}
+
 pub fn cost(tab: BrowserTab) -> Text { tab.texts(css("#cost dd"))[0] }
 
 // Each row of the table that's showing, with bars between its cells.

@@ -1,5 +1,5 @@
 import ../format
-import ../rules/plan { Plan }
+import ../rules/plan { Plan, max_threshold }
 import ../state/draft
 import ../state/results
 import ../state/spotlight
@@ -11,9 +11,18 @@ import ./trace { Trace }
 pub view Chart() {
   live scale = draft.drag?.scale else Scale.fitting(draft.plan, results.pay.best_percent())
 
+  fn add_tier_at(event: PointerEvent) {
+    percent = event.x / event.width * F64(@scale.max_percent)
+    draft.add_tier(percent.round().to_int_clamped(0, max_threshold))
+  }
+
   <div class="chart">
     <div id="plot">
-      <svg role="img" aria-label="A quarter's pay against the share of quota reached">
+      <svg
+        role="img"
+        aria-label="A quarter's pay against the share of quota reached"
+        on.dblclick={add_tier_at(event)}
+      >
         <Axes scale={@scale}/>
         <Guides plan={draft.plan} scale={@scale}/>
         <Curve plan={draft.plan} scale={@scale}/>

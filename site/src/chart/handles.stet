@@ -83,7 +83,7 @@ fn caption(term: Term, amount: Int) -> Text {
   match term {
     :threshold(_) => "{amount}%"
     :step(_) => "{format.short(amount)} step"
-    :rate(_) => "{format.short(amount)} a point"
+    :rate(_) => "{format.short(amount)} per 1%"
     :cap => "Cap {format.short(amount)}"
   }
 }

@@ -40,7 +40,7 @@ test "a step, a rate and the cap each follow the pointer" {
   // This handle is 25 points into its tier, so $1,000 higher is $40 more a point.
   pull(tab, "Tier 1 rate", up: 0.05)
   tab.pointer_up()
-  expect reading(tab, "Tier 1 rate") == "$140 a point" and cost(tab) == "$26,770.00"
+  expect reading(tab, "Tier 1 rate") == "$140 per 1%" and cost(tab) == "$26,770.00"
 
   pull(tab, "Cap", up: -0.3)
   expect reading(tab, "Cap") == "Cap $10,000" and cost(tab) == "$20,770.00"
@@ -59,14 +59,14 @@ test "a threshold can't pass its neighbor, and a slope can't turn down" {
   pull(tab, "Tier 1 rate", up: -0.2)
   tab.pointer_up()
   pull(tab, "Tier 1 threshold", right: 0.5)
-  expect reading(tab, "Tier 1 rate") == "$0 a point" and reading(tab, "Tier 1 threshold") == "99%"
+  expect reading(tab, "Tier 1 rate") == "$0 per 1%" and reading(tab, "Tier 1 threshold") == "99%"
 }
 
 test "a click doesn't round a figure" {
   tab = open_small_team()
   tab.store(:local, "plan", `{"tiers":[{"from":0,"rate":12345}]}`)
   tab.click("Tier 1 rate handle")
-  expect reading(tab, "Tier 1 rate") == "$123.45 a point"
+  expect reading(tab, "Tier 1 rate") == "$123.45 per 1%"
 }
 
 test "Escape abandons a drag" {
@@ -92,7 +92,7 @@ test "a drag doesn't overwrite what another tab saves meanwhile" {
   pull(tab, "Tier 2 rate", up: 0.1)
   tab.store(:local, "plan", json.encode(Preset.straight.plan()))
   tab.pointer_up()
-  expect tab.count(css(".handle")) == 3 and reading(tab, "Tier 1 rate") == "$150 a point"
+  expect tab.count(css(".handle")) == 3 and reading(tab, "Tier 1 rate") == "$150 per 1%"
 }
 
 test "the arrow keys move a handle, and go further with Shift" {

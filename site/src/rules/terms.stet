@@ -1,6 +1,6 @@
 // The changes that can be made to a plan. Each leaves its thresholds in order and no amount
 // negative.
-import ./plan { Plan, max_pay, max_rate, max_threshold }
+import ./plan { Plan, Threshold, Tier, max_pay, max_rate, max_threshold }
 
 // One of a plan's numbers. A tier is known by its position.
 pub type Term = threshold(Size) | step(Size) | rate(Size) | cap
@@ -57,3 +57,25 @@ pub fn with_value(plan: Plan, term: Term, wanted: Int) -> Plan {
 
   Plan { tiers, cap }
 }
+
+// The new tier carries on at the rate before it, so nobody's pay changes until it's adjusted.
+// Returns none if a tier already begins there.
+pub fn with_tier(plan: Plan, from: Threshold) -> Plan? {
+  if plan.tiers.any(tier => tier.from == from) { return none }
+  at = plan.tiers.count(tier => tier.from < from)
+  var tiers = plan.tiers
+  tiers.insert(at, Tier { from, rate: plan.tiers.get(at - 1)?.rate else 0 })
+  Plan { ..plan, tiers }
+}
+
+pub fn without_tier(plan: Plan, from: Threshold) -> Plan {
+  Plan { ..plan, tiers: plan.tiers.filter(tier => tier.from != from) }
+}
+
+// A new cap starts at the pay for 150% of quota, or past the last threshold if that's higher.
+pub fn with_cap(plan: Plan) -> Plan {
+  percent = max(150, (plan.tiers.last()?.from else 0) + 25)
+  Plan { ..plan, cap: min(plan.pay_before_cap(percent, 100), max_pay) }
+}
+
+pub fn without_cap(plan: Plan) -> Plan { Plan { ..plan, cap: none } }

@@ -1,4 +1,4 @@
-import ./examples { capped_plan }
+import ./examples { capped_plan, plan_of }
 
 fn moved(term: Term, wanted: Int) -> Int? { get(with_value(capped_plan, term, wanted), term) }
 
@@ -13,4 +13,15 @@ test "no amount goes below zero" {
 
 test "a term that the plan doesn't have is left alone" {
   expect with_value(capped_plan, :rate(2), 5) == capped_plan
+}
+
+test "a new tier changes nobody's pay" (tiers: [Tier], from: Threshold, sales: u16, quota: u16) {
+  plan = plan_of(tiers, none)
+  longer = with_tier(plan, from) else {
+    expect tiers.any(tier => tier.from == from)
+    return
+  }
+
+  expect longer.pay(sales, Int(quota) + 1) == plan.pay(sales, Int(quota) + 1)
+  expect longer != plan and without_tier(longer, from) == plan
 }

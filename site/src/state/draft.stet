@@ -1,9 +1,11 @@
 // The plan that's being designed. A drag shows its plan at once, but saves it only when it's let
 // go.
 import storage
+import widgets/toasts
 import ../chart/dragging { Drag }
-import ../rules/plan { Plan }
+import ../rules/plan { Plan, Threshold }
 import ../rules/presets { Preset }
+import ../rules/terms
 
 pub var drag: Drag? = none
 
@@ -14,6 +16,16 @@ pub live plan = @drag?.plan() else @saved.value
 pub fn replace(next: Plan) {
   cancel_drag()
   @saved.set(next)
+}
+
+pub fn add_tier(from: Threshold) -> ignorable Bool {
+  longer = terms.with_tier(@plan, from) else {
+    toasts.show("A tier already begins at {from}%.", kind: :warning)
+    return false
+  }
+
+  replace(longer)
+  true
 }
 
 // A second finger doesn't take over from the first.

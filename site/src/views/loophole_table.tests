@@ -1,5 +1,5 @@
 import test_tabs { css, open_tab }
-import ../pages { open_small_team, table_rows }
+import ../pages { open_small_team, set_field, table_rows }
 
 with test_tabs
 
@@ -23,8 +23,7 @@ test "the sample team's loopholes are all found" {
 
 test "a loophole that rests on an assumed quarter is marked" {
   tab = open_small_team()
-  tab.type("Assume that a quarter with no record reaches", "5")
-  tab.press("enter")
+  set_field(tab, "Assume that a quarter with no record reaches", "5")
   expect table_rows(tab).has(
     "Gorse | Cy | $55,500 | 2026 Q2 → 2026 Q3 assumed | Steeper stretch | $550.00 | $1,050.00 | +$500.00"
   )
@@ -32,8 +31,7 @@ test "a loophole that rests on an assumed quarter is marked" {
 
 test "small gains are counted when they aren't listed" {
   tab = open_small_team()
-  tab.type("List gains of at least", "1000")
-  tab.press("enter")
+  set_field(tab, "List gains of at least", "1000")
   expect tab.texts(css("td .gain")) == ["+$4,000.00", "+$1,000.00"]
   expect tab.is_visible("(1 smaller one is hidden)")
 }

@@ -1,0 +1,114 @@
+// The plan's numbers as fields, for when a drag isn't exact enough.
+import icons { Icon }
+import widgets/toasts
+import ../format
+import ../rules/plan { Threshold, Tier }
+import ../rules/terms { Term }
+import ../state/draft
+import ./amount_fields { MoneyField, PercentField }
+
+pub view TermsForm() {
+  <section class="terms" aria-label="Terms of the plan" tabindex="-1">
+    for i, tier in draft.plan.tiers key i { <TierCard index={i} tier={tier}/> }
+    <CapCard/>
+    <NewTierCard/>
+  </section>
+}
+
+view TierCard(index: Size, tier: Tier) {
+  <div class="panel">
+    <header>
+      <h3>"Tier {index + 1}"</h3>
+      <button
+        class="ghost icon small"
+        aria-label="Remove tier {index + 1}"
+        on.click={remove_tier(tier, event)}
+      >
+        <Icon name={icons.x}/>
+      </button>
+    </header>
+    <TermField name="From" term={:threshold(index)} amount={tier.from}/>
+    <TermField name="Step" term={:step(index)} amount={tier.step}/>
+    <TermField name="Per 1%" term={:rate(index)} amount={tier.rate}/>
+  </div>
+}
+
+// The next card slides under the pointer, so a double click would remove that one too.
+fn remove_tier(tier: Tier, event: PointerEvent) {
+  if event.click_count <= 1 { draft.replace(terms.without_tier(draft.plan, tier.from)) }
+}
+
+view CapCard() {
+  <div class="panel">
+    <header>
+      <h3>"Cap"</h3>
+      <input
+        type="checkbox"
+        role="switch"
+        aria-label="Cap the pay"
+        checked={draft.plan.cap is not none}
+        on.change={draft.replace(
+          if checked { terms.with_cap(draft.plan) } else { terms.without_cap(draft.plan) }
+        )}
+      />
+    </header>
+    if draft.plan.cap is some(cap) {
+      <TermField name="At most" term={:cap} amount={cap}/>
+      <p>"No rep is paid more than this for a quarter."</p>
+    } else {
+      <p>"There's no limit on a quarter's pay."</p>
+    }
+  </div>
+}
+
+view NewTierCard() {
+  var from: Threshold? = none
+
+  <form
+    class="panel new"
+    on.submit={if @from is some(percent) and draft.add_tier(percent) { @from = none }}
+  >
+    <header><h3>"New tier"</h3></header>
+    <div class="term">
+      <span class="input">
+        <input
+          aria-label="New tier's threshold"
+          placeholder="From"
+          inputmode="numeric"
+          required
+          value={edit @from}
+        />
+        <span>"%"</span>
+      </span>
+      <button>"Add"</button>
+    </div>
+    <p>"Or double-click the chart where it should begin."</p>
+  </form>
+}
+
+view TermField(name: Str, term: Term, amount: Int) {
+  <label class="term">
+    {name}
+    if term is :threshold(_) {
+      <PercentField label={term.label()} percent={amount} on.enter={enter(term, value)}/>
+    } else {
+      <MoneyField label={term.label()} cents={amount} on.enter={enter(term, value)}/>
+    }
+  </label>
+}
+
+// A drag stops at a limit, but a number that's typed past one is a slip, so it's turned down.
+fn enter(term: Term, amount: Int) {
+  (least, most) = terms.limits(draft.plan, term)
+  if least <= amount <= most {
+    return draft.replace(terms.with_value(draft.plan, term, amount))
+  }
+
+  range = if term is :threshold(_) {
+    "{least}% to {most}%"
+  } else {
+    "{format.short(least)} to {format.short(most)}"
+  }
+
+  toasts.show("{term.label()} has to be from {range}.", kind: :warning)
+}
