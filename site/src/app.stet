@@ -1,6 +1,7 @@
 // A page for designing a sales commission plan, which shows its cost and the delays it would
 // reward.
 import icons { Icon }
+import widgets/shortcuts { Command }
 import widgets/toasts
 import widgets/tooltips
 import ./chart/chart { Chart }
@@ -13,8 +14,26 @@ import ./views/reports { Reports }
 import ./views/summary { Summary }
 import ./views/terms_form { TermsForm }
 
+type Shortcut = undo | redo | cancel_drag
+
+const commands = [
+  Command { id: Shortcut.undo, label: "Undo", keys: "mod+z" },
+  Command { id: Shortcut.redo, label: "Redo", keys: "mod+shift+z" },
+  Command { id: Shortcut.cancel_drag, label: "Abandon a drag", keys: "escape" },
+]
+
+fn run(shortcut: Shortcut) {
+  match shortcut {
+    :undo => draft.go_back()
+    :redo => draft.go_forward()
+    :cancel_drag => draft.cancel_drag()
+  }
+}
+
 view Page() {
-  <div class="app" on.keydown.escape={draft.cancel_drag()}>
+  var keys = shortcuts.Listener()
+
+  <div class="app" on.keydown={if @keys.press(event, commands) is some(shortcut) { run(shortcut) }}>
     <Masthead/>
     <main>
       <Summary/>

@@ -1,5 +1,5 @@
 import test_tabs { css, open_tab }
-import ./pages { cost, open_small_team, table_rows }
+import ./pages { cost, open_small_team, set_field, table_rows }
 
 with test_tabs
 
@@ -19,4 +19,27 @@ test "everyone's pay is listed by quarter, and adds up to the cost" {
     "Cy | $55,500 | 55.5% | No quota | $550.00 at 55.5% | $550.00",
   ]
   expect tab.is_visible("Everyone's pay adds up to $21,550.00")
+}
+
+test "changes are undone and redone in order, by button or by key" {
+  tab = open_small_team()
+  expect tab.is_disabled("Undo") and tab.is_disabled("Redo")
+  set_field(tab, "Tier 2 threshold", "90")
+  tab.click("Cap the pay")
+  expect cost(tab) == "$27,550.00"
+  tab.press("ctrl+z")
+  expect cost(tab) == "$22,550.00"
+  tab.click("Undo")
+  expect tab.value("Tier 2 threshold") == "100" and tab.is_disabled("Undo")
+  tab.click("Redo")
+  tab.press("ctrl+shift+z")
+  tab.reload()
+  expect cost(tab) == "$27,550.00"
+}
+
+test "two tabs share the plan, and neither can undo the other's work" {
+  (first, second) = (open_small_team(), open_tab("/"))
+  set_field(first, "Tier 2 threshold", "90")
+  second.click("Cap the pay")
+  expect cost(first) == "$27,550.00" and first.is_disabled("Undo")
 }

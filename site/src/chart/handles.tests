@@ -101,3 +101,22 @@ test "the arrow keys move a handle, and go further with Shift" {
   tab.press_in("Cap handle", "up")
   expect reading(tab, "Tier 2 threshold") == "90%" and cost(tab) == "$22,650.00"
 }
+
+test "a whole drag is one step to undo, and a click is none" {
+  tab = open_small_team()
+  pull(tab, "Cap", up: -0.3)
+  tab.point_at(css("#plot"), 50.0, 150.0)
+  tab.pointer_up()
+  tab.click("Cap handle")
+  tab.click("Undo")
+  expect cost(tab) == "$21,550.00" and tab.is_disabled("Undo")
+}
+
+test "undoing in the middle of a drag takes back only the drag" {
+  tab = open_small_team()
+  tab.press_in("Cap handle", "up")
+  pull(tab, "Cap", up: -0.3)
+  tab.press("ctrl+z")
+  tab.pointer_up()
+  expect reading(tab, "Cap") == "Cap $16,100"
+}

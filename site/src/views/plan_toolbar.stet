@@ -12,5 +12,23 @@ pub view PlanToolbar() {
         <menus.MenuItem on.click={draft.replace(preset.plan())}>{preset.title}</menus.MenuItem>
       }
     </menus.Menu>
+    <button
+      class="ghost icon"
+      aria-label="Undo"
+      data-tip="Undo"
+      disabled={not draft.history.can_undo()}
+      on.click={draft.go_back()}
+    >
+      <Icon name={icons.undo_2}/>
+    </button>
+    <button
+      class="ghost icon"
+      aria-label="Redo"
+      data-tip="Redo"
+      disabled={not draft.history.can_redo()}
+      on.click={draft.go_forward()}
+    >
+      <Icon name={icons.redo_2}/>
+    </button>
   </header>
 }
