@@ -22,18 +22,6 @@ h1, h2, h3, p { margin: 0 }
 
 .app > main { display: grid; grid-template-columns: minmax(0, 1fr); gap: 1rem }
 
-.masthead { display: flex; flex-wrap: wrap; align-items: center; gap: 0.5rem 1rem; padding-block: 1rem }
-.masthead h1 { display: flex; align-items: center; gap: 0.6rem; margin-inline-end: auto; font-size: 1.2rem }
-.masthead p { color: var(--muted-foreground) }
-
-.masthead h1 svg {
-  box-sizing: content-box;
-  padding: 0.35rem;
-  border-radius: var(--radius);
-  background: var(--plan);
-  color: var(--card);
-}
-
 .workbench { display: grid; grid-template-columns: minmax(0, 1fr); gap: 1rem }
 
 @media (width >= 60rem) {

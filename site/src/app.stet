@@ -1,14 +1,12 @@
 // A page for designing a sales commission plan, which shows its cost and the delays it would
 // reward.
-import icons { Icon }
 import widgets/shortcuts { Command }
 import widgets/toasts
 import widgets/tooltips
 import ./chart/chart { Chart }
-import ./rules/team
 import ./state/draft
-import ./state/records
 import ./views/evidence { Evidence }
+import ./views/masthead { Masthead }
 import ./views/plan_toolbar { PlanToolbar }
 import ./views/reports { Reports }
 import ./views/summary { Summary }
@@ -50,15 +48,4 @@ view Page() {
     <toasts.ToastList/>
     <tooltips.Tooltips/>
   </div>
-}
-
-view Masthead() {
-  source = if records.is_sample { "Sample team" } else { "Your team" }
-  reps = records.reps.size.with_noun("rep", "reps")
-  deals = team.count_deals(records.reps).with_noun("deal", "deals")
-
-  <header class="masthead">
-    <h1><Icon name={icons.chart_spline}/>"Commission Curve Designer"</h1>
-    <p id="source">"{source}: {reps}, {deals}"</p>
-  </header>
 }

@@ -5,7 +5,7 @@ with test_tabs
 
 test "the page opens on the sample team" {
   tab = open_tab("/")
-  expect tab.texts(css("#source")) == ["Sample team: 12 reps, 218 deals"]
+  expect tab.texts(css("#source")) == ["Sample team: 12 reps and 218 deals"]
   expect cost(tab) == "$723,316.46"
 }
 

@@ -1,6 +1,7 @@
 // How the page writes its figures.
 import decimal
 import ./rules/money { Cents }
+import ./rules/team { Rep }
 
 // As in "$1,234.50".
 pub fn exact(cents: Cents) -> Text {
@@ -33,6 +34,10 @@ pub fn change(cents: Cents) -> Text {
 pub fn share(part: Cents, whole: Cents) -> Text {
   tenths = part.mul_div(1000, whole, :floor) else return "–"
   "{decimal.text(tenths, 1)}%"
+}
+
+pub fn team_size(reps: [Rep]) -> Text {
+  "{reps.size.with_noun("rep", "reps")} and {team.count_deals(reps).with_noun("deal", "deals")}"
 }
 
 expect exact(1_234_50) == "$1,234.50" and exact(-5) == "−$0.05"

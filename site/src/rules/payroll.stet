@@ -54,8 +54,6 @@ pub fn Statement.sales(self) -> Cents { @payouts.sum(payout => payout.sales) }
 
 pub fn Statement.quota(self) -> Cents { @payouts.sum(payout => payout.quota) }
 
-pub fn Payroll.sales(self) -> Cents { @statements.sum(statement => statement.sales()) }
-
 // Every quarter in which somebody is paid, from the earliest.
 pub fn Payroll.quarters(self) -> List<Quarter> {
   Set.of(@payouts().map(payout => payout.quarter)).keys().sorted()

@@ -10,7 +10,7 @@ test "each quarter is paid against its own quota" {
   expect pay == [8_000_00, 1_000_00, 0, 3_000_00]
   expect payroll.statements.map(statement => statement.total) == [9_000_00, 3_000_00]
   expect payroll.cost == 12_000_00
-  expect payroll.sales() == 310_000_00
+  expect payroll.statements.map(statement => statement.sales()) == [230_000_00, 80_000_00]
 }
 
 test "the cost is the sum of the rounded payouts" {

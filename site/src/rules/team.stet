@@ -14,3 +14,7 @@ pub fn Period.sales(self) -> Cents { @deals.sum(deal => deal.amount) }
 pub fn count_deals(reps: [Rep]) -> Int {
   reps.sum(rep => rep.periods.sum(period => period.deals.size))
 }
+
+pub fn total_sales(reps: [Rep]) -> Cents {
+  reps.sum(rep => rep.periods.sum(period => period.sales()))
+}

@@ -15,3 +15,5 @@ pub live is_sample = @pasted == sample
 
 // Only sheets that can be read are saved, so this is empty only if the storage has been damaged.
 pub live reps: List<Rep> = @pasted.read() catch _ { [] }
+
+pub fn replace(next: Sheets) { @saved.set(next) }

@@ -1,9 +1,10 @@
 import ../format
+import ../rules/team
 import ../state/records
 import ../state/results
 
 pub view Summary() {
-  sales = results.pay.sales()
+  sales = team.total_sales(records.reps)
   has_leaks = not results.listed.is_empty()
 
   <dl class="figures">

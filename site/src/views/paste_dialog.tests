@@ -1,0 +1,82 @@
+import test_tabs { BrowserTab, css, open_tab }
+import ../pages { cost, deals, open_small_team, quotas }
+
+with test_tabs
+
+fn open_dialog() -> BrowserTab {
+  tab = open_tab("/")
+  tab.click("Paste your data")
+  tab
+}
+
+test "pasted sheets take the sample's place, and outlast a reload" {
+  tab = open_dialog()
+  tab.type("Quotas", quotas)
+  expect tab.is_disabled("Use these") and tab.count(css(".problems")) == 0
+  tab.paste("Deals", deals)
+  expect tab.texts(css("#found")) == ["Found 3 reps and 7 deals, worth $465,500.00."]
+  tab.click("Use these")
+  tab.reload()
+  expect tab.is_visible("Your team: 3 reps and 7 deals")
+
+  // The first preset pays $34,000, $10,000, nothing, $4,000 and $3,100.
+  expect cost(tab) == "$51,100.00"
+  tab.click("Edit your data")
+  expect tab.value("Deals") == deals
+}
+
+test "bad rows are shown by line, and have to be mended first" {
+  tab = open_dialog()
+  tab.type("Quotas", quotas)
+  tab.type("Deals", deals + "\nHazel,Di,2026-01-01,5".repeat(6))
+  problems = tab.texts(css(".problems li"))
+  expect problems.first() == "Line 9: Di has no quota for 2026 Q1."
+  expect problems.last() == "And 2 more." and tab.is_disabled("Use these")
+}
+
+test "dates can be read with the day first" {
+  tab = open_dialog()
+  tab.type("Quotas", quotas)
+  tab.type("Deals", "Rep,Date,Amount\nAnn,31/3/2026,5")
+  expect tab.is_disabled("Use these")
+  tab.type("Order of dates", "3/4/2026 is 3 April")
+  expect tab.is_enabled("Use these")
+}
+
+test "closing the dialog changes nothing, and keeps what was half entered" {
+  tab = open_small_team()
+  tab.click("Edit your data")
+  tab.type("Deals", "Rep,Date,Amount\nAnn,Q1,5")
+  tab.press("escape")
+  expect cost(tab) == "$21,550.00"
+  tab.click("Edit your data")
+  expect tab.value("Deals") == "Rep,Date,Amount\nAnn,Q1,5"
+}
+
+test "the sample can be brought back, and the picked loophole is forgotten" {
+  tab = open_small_team()
+  tab.click("Elm")
+  tab.click("Edit your data")
+  tab.click("Fill in the sample")
+  tab.click("Use these")
+  expect tab.is_visible("Sample team: 12 reps and 218 deals") and tab.count(css(".dropped")) == 0
+}
+
+test "a CSV file can be dropped in, and a workbook is turned down" {
+  tab = open_dialog()
+  tab.add_file("deals.csv", "text/csv", deals.bytes)
+  tab.add_file("deals.xlsx", "application/zip", [0x50, 0x4b, 0xff, 0xfe])
+  tab.drop_files("Deals", ["deals.csv"])
+  tab.drop_files("Deals", ["deals.xlsx"])
+  expect tab.value("Deals") == deals
+  expect tab.is_visible("That file isn't plain text. Save it as CSV UTF-8, or paste it.")
+}
+
+test "sheets that are too large to save can still be used" {
+  tab = open_dialog()
+  tab.set_storage_full(true)
+  tab.type("Quotas", quotas)
+  tab.type("Deals", deals)
+  tab.click("Use these")
+  expect cost(tab) == "$51,100.00"
+}
