@@ -13,6 +13,7 @@ polyline { fill: none; stroke-linejoin: round; vector-effect: non-scaling-stroke
 .unclipped { overflow: visible }
 .area { fill: var(--plan); opacity: 0.09 }
 .curve { stroke: var(--plan); stroke-width: 3 }
+.pinned { stroke: var(--input); stroke-width: 2 }
 .uncapped { stroke: var(--plan); stroke-width: 1.5; stroke-dasharray: 2 4; opacity: 0.6 }
 
 .legend { display: flex; flex-wrap: wrap; justify-content: center; gap: 0.25rem 1.25rem; margin: 0; padding: 0 }
@@ -22,3 +23,4 @@ li.step-key::before { border-radius: 2px; background: var(--plan) }
 .rate-key::before { border: 2.5px solid var(--plan); scale: 1.2 }
 .quarter-key::before { border: 1.5px solid var(--input) }
 .leak-key::before { background: var(--leak) }
+li.pinned-key::before { width: 16px; height: 2px; border-radius: 0; background: var(--input) }

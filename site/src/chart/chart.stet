@@ -1,5 +1,6 @@
 import ../format
 import ../rules/plan { Plan, max_threshold }
+import ../state/baseline
 import ../state/draft
 import ../state/results
 import ../state/spotlight
@@ -9,7 +10,8 @@ import ./handles { Handles }
 import ./trace { Trace }
 
 pub view Chart() {
-  live scale = draft.drag?.scale else Scale.fitting(draft.plan, results.pay.best_percent())
+  live scale = draft.drag?.scale
+    else Scale.fitting([draft.plan, baseline.plan else draft.plan], results.pay.best_percent())
 
   fn add_tier_at(event: PointerEvent) {
     percent = event.x / event.width * F64(@scale.max_percent)
@@ -41,6 +43,7 @@ view Legend() {
     <li class="rate-key">"Drag a rate"</li>
     <li class="quarter-key">"One rep's quarter"</li>
     <li class="leak-key">"One with a deal worth holding"</li>
+    if baseline.plan is not none { <li class="pinned-key">"Pinned plan"</li> }
   </ul>
 }
 
@@ -70,6 +73,12 @@ view Curve(plan: Plan, scale: Scale) {
 
   <svg viewBox="0 0 100 100" preserveAspectRatio="none">
     <polygon class="area" points="{points} 100,100"/>
+    if baseline.plan is some(pinned) {
+      <polyline
+        class="pinned"
+        points={polyline(geometry.outline(pinned, scale.max_percent), scale)}
+      />
+    }
     <polyline
       class="uncapped"
       points={polyline(geometry.uncapped_outline(plan, scale.max_percent), scale)}

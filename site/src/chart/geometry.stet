@@ -12,16 +12,21 @@ pub data Scale { max_percent: Int, max_pay: Cents, pay_tick: Cents }
 pub data Point { percent: F64, pay: Cents }
 
 // Leaves room past each handle, so that it can be dragged further.
-pub fn Scale.fitting(plan: Plan, best_percent: Int) -> Scale {
-  last_threshold = plan.tiers.last()?.from else 0
+pub fn Scale.fitting(plans: [Plan], best_percent: Int) -> Scale {
+  last_threshold = plans.filter_map(plan => plan.tiers.last()?.from).max() else 0
   needed = max(150, max(last_threshold + 40, min(best_percent, widest_for_sales)))
   max_percent = needed.ceil_div(50) * 50
 
-  last_handle = if plan.tiers.is_empty() { 0 } else { rate_point(plan, plan.tiers.size - 1).pay }
-  highest = max(last_handle, plan.cap else uncapped_at(plan, max_percent).pay)
+  highest = plans.map(plan => highest_pay(plan, max_percent)).max() else 0
   top = if highest == 0 { 10_000 * dollar } else { highest + highest / 10 }
   pay_tick = round_number_from(max(top.ceil_div(8), dollar))
   Scale { max_percent, max_pay: top.ceil_div(pay_tick) * pay_tick, pay_tick }
+}
+
+// A handle may be above the cap, on the curve as it would be without one.
+fn highest_pay(plan: Plan, max_percent: Int) -> Cents {
+  last_handle = if plan.tiers.is_empty() { 0 } else { rate_point(plan, plan.tiers.size - 1).pay }
+  max(last_handle, plan.cap else uncapped_at(plan, max_percent).pay)
 }
 
 // What's off the chart is put at its edge.

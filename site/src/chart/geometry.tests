@@ -2,14 +2,14 @@ import ../rules/examples { capped_plan, plan_of }
 import ../rules/plan { Pay, Tier }
 
 test "the scale has room for the cap and for the best quarter, within reason" {
-  expect Scale.fitting(capped_plan, 170)
+  expect Scale.fitting([capped_plan], 170)
     == Scale { max_percent: 200, max_pay: 20_000_00, pay_tick: 5_000_00 }
-  expect Scale.fitting(capped_plan, 900).max_percent == 300
+  expect Scale.fitting([capped_plan], 900).max_percent == 300
 }
 
 test "the outline passes through what the plan pays" (tiers: [Tier], cap: Pay?) {
   plan = plan_of(tiers, cap)
-  scale = Scale.fitting(plan, 0)
+  scale = Scale.fitting([plan], 0)
   points = outline(plan, scale.max_percent)
   expect points.all(point => point.pay <= scale.max_pay)
 

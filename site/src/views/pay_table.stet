@@ -2,20 +2,23 @@ import fields
 import extra/data_table { Column, DataTable, column }
 import ../format
 import ../rules/money { Cents }
-import ../rules/payroll { Statement }
+import ../rules/payroll { Payroll, Statement }
 import ../rules/quarter { Quarter }
+import ../state/baseline
 import ../state/records
 import ../state/results
 
 // The table sorts by these fields. `index` is the position of the rep's statement.
-data PayRow { index: Int, rep: Text, sales: Cents, share: F64, total: Cents }
+data PayRow { index: Int, rep: Text, sales: Cents, share: F64, total: Cents, change: Cents }
 PayRow is fields.Fields
 
 pub view PayTable() {
   live quarters = results.pay.quarters()
-  live rows =
-    List.filled_by(records.reps.size, index => row_for(index, results.pay.statements[index]))
-  live columns = columns_for(@quarters)
+  live rows = List.filled_by(
+    records.reps.size,
+    index => row_for(index, results.pay.statements[index], baseline.pay),
+  )
+  live columns = columns_for(@quarters, baseline.plan is not none)
   live table = data_table.table(@rows, row => row.rep, @columns, default_sort: "-total")
 
   <DataTable table={@table} label="Pay" empty="There's nobody to pay.">
@@ -26,6 +29,7 @@ pub view PayTable() {
         "sales" => "{format.short(row.sales)}"
         "share" => "{format.share(row.sales, statement.quota())}"
         "total" => <strong>{format.exact(row.total)}</strong>
+        "change" => "{format.change(row.change)}"
         else => <QuarterPay statement={statement} label={field}/>
       }
     }
@@ -46,13 +50,14 @@ view QuarterPay(statement: Statement, label: Str) {
   }
 }
 
-fn row_for(index: Int, statement: Statement) -> PayRow {
+fn row_for(index: Int, statement: Statement, pinned: Payroll?) -> PayRow {
   sales = statement.sales()
   share = F64(sales) / F64(statement.quota())
-  PayRow { index, rep: statement.rep, sales, share, total: statement.total }
+  change = if pinned is some(before) { statement.total - before.statements[index].total } else { 0 }
+  PayRow { index, rep: statement.rep, sales, share, total: statement.total, change }
 }
 
-fn columns_for(quarters: [Quarter]) -> List<Column> {
+fn columns_for(quarters: [Quarter], is_comparing: Bool) -> List<Column> {
   var columns: List<Column> = [
     column("rep", "Rep"),
     column("sales", "Sales", searchable: false),
@@ -63,5 +68,9 @@ fn columns_for(quarters: [Quarter]) -> List<Column> {
   }
 
   columns.push(column("total", "Total pay", searchable: false))
+  if is_comparing {
+    columns.push(column("change", "Against pinned", searchable: false))
+  }
+
   columns
 }

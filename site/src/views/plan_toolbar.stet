@@ -1,6 +1,7 @@
 import icons { Icon }
 import widgets/menus
 import ../rules/presets { Preset }
+import ../state/baseline
 import ../state/draft
 
 pub view PlanToolbar() {
@@ -12,6 +13,10 @@ pub view PlanToolbar() {
         <menus.MenuItem on.click={draft.replace(preset.plan())}>{preset.title}</menus.MenuItem>
       }
     </menus.Menu>
+    <button class="ghost" on.click={baseline.toggle()}>
+      <Icon name={icons.pin}/>
+      if baseline.plan is none { "Pin to compare" } else { "Unpin" }
+    </button>
     <button
       class="ghost icon"
       aria-label="Undo"

@@ -1,6 +1,6 @@
 .figures { display: grid; grid-template-columns: repeat(4, minmax(0, 1fr)); gap: 1rem; margin: 0 }
 .figures > div { padding-inline-start: 0.9rem; border-inline-start: 3px solid var(--plan) }
-.figures > .leak { border-color: var(--leak) }
+.leaking > div + div { border-color: var(--leak) }
 
 dt, dd { margin: 0; color: var(--muted-foreground); font-size: 0.85rem }
 
@@ -12,6 +12,10 @@ dt + dd {
   letter-spacing: -0.02em;
   line-height: 1.25;
 }
+
+.comparison { font-weight: 600 }
+.more { color: var(--leak) }
+.less { color: var(--plan) }
 
 @media (width < 48rem) {
   .figures { grid-template-columns: repeat(2, minmax(0, 1fr)) }

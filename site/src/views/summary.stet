@@ -1,43 +1,74 @@
 import ../format
 import ../rules/team
+import ../state/baseline
 import ../state/records
 import ../state/results
 
+type Unit = cents | count
+
 pub view Summary() {
-  sales = team.total_sales(records.reps)
+  live sales = team.total_sales(records.reps)
   has_leaks = not results.listed.is_empty()
 
-  <dl class="figures">
-    <Figure id="cost" name="Cost of the plan" figure={format.exact(results.pay.cost)}>
-      "{format.share(results.pay.cost, sales)} of {format.short(sales)} in sales"
+  <dl class="figures" class.leaking={has_leaks}>
+    <Figure
+      id="cost"
+      name="Cost of the plan"
+      unit={:cents}
+      now={results.pay.cost}
+      pinned={baseline.pay?.cost}
+    >
+      "{format.share(results.pay.cost, @sales)} of {format.short(@sales)} in sales"
     </Figure>
     <Figure
       id="count"
-      class.leak={has_leaks}
       name="Deals worth holding"
-      figure={results.listed.size.with_commas()}
+      now={results.listed.size}
+      pinned={baseline.listed?.size}
     >
       "of {results.tried.size.with_commas()} tried a quarter later"
     </Figure>
     <Figure
       id="who"
-      class.leak={has_leaks}
       name="Reps who would profit"
-      figure={results.best_gains.size.with_commas()}
+      now={results.best_gains.size}
+      pinned={baseline.best_gains?.size}
     >
       "of {records.reps.size.with_commas()} on the team"
     </Figure>
     <Figure
       id="exposure"
-      class.leak={has_leaks}
       name="Extra pay at stake"
-      figure={format.exact(results.best_gains.values().sum())}
+      unit={:cents}
+      now={results.best_gains.values().sum()}
+      pinned={baseline.best_gains?.values().sum()}
     >
       "if each holds their one best deal"
     </Figure>
   </dl>
 }
 
-view Figure(name: Str, figure: Str, children: view(), ...div) {
-  <div ...><dt>{name}</dt><dd>{figure}</dd><dd>children()</dd></div>
+view Figure(name: Str, now: Int, pinned: Int?, children: view(), unit: Unit = :count, ...div) {
+  <div ...>
+    <dt>{name}</dt>
+    <dd>{unit.write(now)}</dd>
+    <dd>children()</dd>
+    if pinned is some(before) {
+      <dd class="comparison" class.more={now > before} class.less={now < before}>
+        {unit.compare(now, before)}
+      </dd>
+    }
+  </div>
+}
+
+fn Unit.write(self, number: Int) -> Text {
+  match self {
+    :cents => format.exact(number)
+    :count => number.with_commas()
+  }
+}
+
+fn Unit.compare(self, now: Int, before: Int) -> Text {
+  if now == before { return "Same as pinned" }
+  "{@write((now - before).abs())} {if now > before { "above" } else { "below" }} pinned"
 }
