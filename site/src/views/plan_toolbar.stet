@@ -1,8 +1,11 @@
 import icons { Icon }
 import widgets/menus
+import ../reading/cells
+import ../rules/budget
 import ../rules/presets { Preset }
 import ../state/baseline
 import ../state/draft
+import ../state/records
 
 pub view PlanToolbar() {
   <header>
@@ -13,6 +16,10 @@ pub view PlanToolbar() {
         <menus.MenuItem on.click={draft.replace(preset.plan())}>{preset.title}</menus.MenuItem>
       }
     </menus.Menu>
+    <menus.Popover class="ghost" popup_label="Fit the curve to a budget">
+      view label() { "Fit a budget" }
+      <BudgetForm/>
+    </menus.Popover>
     <button class="ghost" on.click={baseline.toggle()}>
       <Icon name={icons.pin}/>
       if baseline.plan is none { "Pin to compare" } else { "Unpin" }
@@ -36,4 +43,30 @@ pub view PlanToolbar() {
       <Icon name={icons.redo_2}/>
     </button>
   </header>
+}
+
+view BudgetForm() {
+  var typed = ""
+  var problem: Text? = none
+
+  fn fit() {
+    cents = cells.read_amount(@typed) else 0
+    if cents <= 0 {
+      @problem = "Enter an amount such as $650,000."
+    } else if budget.fit(draft.plan, records.reps, cents) is some(fitted) {
+      draft.replace(fitted)
+      menus.close_popover()
+    } else {
+      @problem = "No curve of this shape can cost that much."
+    }
+  }
+
+  <form on.submit={fit()}>
+    <label>
+      "Budget" <input inputmode="decimal" placeholder="$650,000" autofocus value={edit @typed}/>
+    </label>
+    <p class="muted">"The steps, the rates and the cap all change in proportion."</p>
+    if @problem is some(message) { <p class="danger" role="alert">{message}</p> }
+    <button class="primary">"Fit the curve"</button>
+  </form>
 }

@@ -1,0 +1,21 @@
+import ./examples { capped_plan, period, rep }
+
+// The example plan pays Ann $16,000 and $4,000.
+const ann = rep("Ann", [period(1, [170_000_00]), period(2, [90_000_00])])
+
+test "half the budget halves every amount, and leaves the thresholds" {
+  expect fit(capped_plan, [ann], 10_000_00) == Plan {
+    tiers: [Tier { from: 50, rate: 50_00 }, Tier { from: 100, step: 500_00, rate: 100_00 }],
+    cap: 8_000_00,
+  }
+}
+
+// A cent more on the first rate costs 40 cents, and the cap can rise by a cent along with it.
+test "the budget is spent as nearly as whole cents allow" (budget: u16) {
+  fitted = fit(capped_plan, [ann], Int(budget) * 1000) else panic("this budget can be reached")
+  expect 0 <= Int(budget) * 1000 - payroll.run(fitted, [ann]).cost <= 40
+}
+
+test "a plan that pays nobody can't be fitted" {
+  expect fit(capped_plan, [rep("Bo", [period(1, [10_000_00])])], 5_000_00) is none
+}
