@@ -36,11 +36,13 @@ const columns: List<Column> = [
   column("gain", "Gain", searchable: false),
 ]
 
-pub view LoopholeTable() {
+// The children go at the end of the table's toolbar.
+pub view LoopholeTable(children: view()) {
   live rows = results.listed.map(loophole => row_for(loophole, draft.plan))
   live table = data_table.table(@rows, row => row.deal, columns, default_sort: "-gain")
 
   <DataTable table={@table} label="Loopholes" empty="There are no loopholes to list.">
+    view buttons() { children() }
     view cell(row, field) {
       match field {
         "deal" => <button class="link" on.click={show(row.deal)}>{row.deal}</button>

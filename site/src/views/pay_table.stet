@@ -12,7 +12,8 @@ import ../state/results
 data PayRow { index: Int, rep: Text, sales: Cents, share: F64, total: Cents, change: Cents }
 PayRow is fields.Fields
 
-pub view PayTable() {
+// The children go at the end of the table's toolbar.
+pub view PayTable(children: view()) {
   live quarters = results.pay.quarters()
   live rows = List.filled_by(
     records.reps.size,
@@ -22,6 +23,7 @@ pub view PayTable() {
   live table = data_table.table(@rows, row => row.rep, @columns, default_sort: "-total")
 
   <DataTable table={@table} label="Pay" empty="There's nobody to pay.">
+    view buttons() { children() }
     view cell(row, field) {
       statement = results.pay.statements.get(row.index) else return
       match field {

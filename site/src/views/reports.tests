@@ -1,0 +1,45 @@
+import test_tabs { css }
+import ../pages { open_small_team }
+
+with test_tabs
+
+test "the loopholes download with both totals" {
+  tab = open_small_team()
+  tab.store(:local, "search", `{"outlook":5}`)
+  tab.click("Download all")
+  lines = tab.downloads()[0].text().lines().map(line => Text(line))
+  expect lines[..2] == [
+    "Deal,Rep,Closed in,Held until,Amount,Pay on time,Pay if held,Gain",
+    "Birch,Ann,2026 Q1,2026 Q2,20000.00,20000.00,24000.00,4000.00",
+  ]
+  expect lines.last() == "Gorse,Cy,2026 Q2,2026 Q3 (assumed),55500.00,550.00,1050.00,500.00"
+}
+
+test "the pay downloads with a row for each payout" {
+  tab = open_small_team()
+  tab.click("Everyone's pay")
+  tab.click("Download all")
+  expect tab.downloads()[0].body.starts_with("\u{feff}")
+  expect tab.downloads()[0].text().lines() == [
+    "Rep,Quarter,Quota,Sales,Pay",
+    "Ann,2026 Q1,100000.00,170000.00,16000.00",
+    "Ann,2026 Q2,100000.00,90000.00,4000.00",
+    "Bo,2026 Q1,100000.00,30000.00,0.00",
+    "Bo,2026 Q2,200000.00,120000.00,1000.00",
+    "Cy,2026 Q2,100000.00,55500.00,550.00",
+  ]
+}
+
+test "the plan is put in words, which can be copied" {
+  tab = open_small_team()
+  tab.click("In words")
+  lines = tab.texts(css(".wording li"))
+  expect lines[1..5] == [
+    "Below 50%, you earn no commission.",
+    "From 50% to 100%, you earn $100 for each 1%.",
+    "At 100%, you earn a bonus of $1,000. From there on, you earn $200 for each 1%.",
+    "These amounts add up, to at most $16,000 a quarter.",
+  ]
+  tab.click("Copy the wording")
+  expect tab.copied() == lines.join("\n")
+}
