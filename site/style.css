@@ -29,7 +29,6 @@ h1, h2, h3, p { margin: 0 }
 }
 
 .panel {
-  --background: var(--card);
   display: flex;
   flex-direction: column;
   gap: 0.75rem;
@@ -43,6 +42,13 @@ h1, h2, h3, p { margin: 0 }
 .panel h2 { font-size: 1rem }
 .panel > header { display: flex; flex-wrap: wrap; align-items: center; gap: 0.25rem }
 .panel > header h2 { margin-inline-end: auto }
+.panel tr { --row-background: var(--card) }
+.panel tbody tr:hover { --row-background: var(--muted) }
+
+@media (width < 40rem) {
+  .toolbar h2 { flex-basis: 100% }
+  .toolbar > button:not(.icon) { padding-inline: 0.25rem; font-size: 0.85rem }
+}
 
 .two-lines small { display: block; color: var(--muted-foreground) }
 .grand-total { text-align: end }

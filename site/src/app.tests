@@ -43,3 +43,10 @@ test "two tabs share the plan, and neither can undo the other's work" {
   second.click("Cap the pay")
   expect cost(first) == "$27,550.00" and first.is_disabled("Undo")
 }
+
+test "the page fits a phone" {
+  tab = open_tab("/")
+  tab.resize(360, 740)
+  tab.click(each("Loopholes", "Everyone's pay", "Paste your data"))
+  expect not tab.overflows_horizontally(css("html"))
+}

@@ -1,6 +1,7 @@
-.chart { display: flex; flex: 1; flex-direction: column; padding: 1.9rem 1rem 0 2.9rem; user-select: none }
+.chart { padding: 1.9rem 1rem 0 2.9rem; user-select: none }
 
-#plot { position: relative; flex: 1; min-height: clamp(16rem, 100dvh - 29rem, 30rem) }
+/* The height mustn't follow the panel beside it, which grows and shrinks during a drag. */
+#plot { position: relative; height: min(clamp(21rem, 100svh - 29rem, 30rem), 75vw) }
 #plot > svg { position: absolute; width: 100%; height: 100%; overflow: visible }
 
 .grid { stroke: var(--border) }

@@ -11,3 +11,8 @@ span {
 
 span:hover { scale: 1.4 }
 .leak { border-color: var(--leak); background: var(--leak); cursor: pointer }
+
+@media (width < 40rem) {
+  .crowd { height: 32px }
+  span { scale: 0.7 }
+}

@@ -27,6 +27,8 @@ span {
 .threshold { translate: -50% -90%; cursor: ew-resize }
 .cap { translate: 0.5rem -50% }
 :is(.threshold, .cap):is(:hover, .held) span { background: var(--plan) }
+.threshold span::before { content: "↔ " }
+.cap span::before { content: "↕ " }
 
 :is(.step, .rate)::before {
   content: "";
@@ -49,4 +51,5 @@ span {
 
 @media (width < 40rem) {
   span { padding-inline: 0.3rem; font-size: 0.65rem }
+  .threshold span::before { content: none }
 }

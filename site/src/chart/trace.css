@@ -7,7 +7,7 @@ circle { fill: currentColor }
 text {
   fill: currentColor;
   stroke: var(--card);
-  stroke-width: 4;
+  stroke-width: 3;
   stroke-linejoin: round;
   paint-order: stroke;
   font-size: 0.75rem;
@@ -15,3 +15,7 @@ text {
 }
 
 tspan { font-size: 0.85rem; font-weight: 650 }
+
+@media (width < 40rem) {
+  text, tspan { font-size: 0.65rem }
+}

@@ -17,7 +17,7 @@ pub view MoneyField(label: Str, cents: Cents, on.enter: Cents) {
 }
 
 pub view PercentField(label: Str, percent: Int, on.enter: Int) {
-  <span class="input percent">
+  <span class="input">
     <input aria-label={label} inputmode="numeric" value={percent} on.change={on.enter(value)}/>
     <span>"%"</span>
   </span>

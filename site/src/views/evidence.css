@@ -8,7 +8,7 @@
 .dropped { background: var(--success-soft); color: var(--success) }
 
 .receipt { display: grid; grid-template-columns: 1fr; gap: 0.15rem; background: var(--paper) }
-.receipt div { display: flex; justify-content: space-between; gap: 1rem }
+.receipt div { display: flex; align-items: baseline; justify-content: space-between; gap: 1rem }
 .receipt dd { margin: 0; font-variant-numeric: tabular-nums }
 .total > * { color: var(--foreground); font-size: 1rem; font-weight: 650 }
 .receipt.held { background: var(--leak-soft) }

@@ -12,4 +12,8 @@
 hgroup { display: block; flex: 1 1 16rem; margin: 0 }
 h1 { font-size: 1.2rem }
 .masthead p { margin: 0; color: var(--muted-foreground); font-size: 0.85rem }
-button { margin-inline-start: auto }
+
+@media (width < 48rem) {
+  hgroup { flex-basis: 80% }
+  #source { flex: 1 }
+}

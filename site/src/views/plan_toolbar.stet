@@ -8,7 +8,7 @@ import ../state/draft
 import ../state/records
 
 pub view PlanToolbar() {
-  <header>
+  <header class="toolbar">
     <h2>"A quarter's pay, by share of quota reached"</h2>
     <menus.Menu class="ghost">
       view label() { "Start from" <Icon name={icons.chevron_down}/> }
@@ -22,7 +22,11 @@ pub view PlanToolbar() {
     </menus.Popover>
     <button class="ghost" on.click={baseline.toggle()}>
       <Icon name={icons.pin}/>
-      if baseline.plan is none { "Pin to compare" } else { "Unpin" }
+      if baseline.plan is none {
+        <span>"Pin" <span class="wide-only">" to compare"</span></span>
+      } else {
+        "Unpin"
+      }
     </button>
     <button
       class="ghost icon"

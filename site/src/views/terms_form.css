@@ -1,6 +1,6 @@
-.terms { display: grid; grid-template-columns: repeat(auto-fit, minmax(13.5rem, 1fr)); gap: 1rem; outline: none }
+.terms { display: grid; grid-template-columns: repeat(auto-fit, minmax(14rem, 1fr)); gap: 1rem; outline: none }
 
-.terms > .panel { gap: 0.4rem; max-width: none; padding: 0.6rem 1rem 0.9rem }
+.terms > .panel { gap: 0.4rem; padding: 0.6rem 1rem 0.9rem }
 .terms > .new { border-color: var(--input); border-style: dashed; background: none }
 
 header { justify-content: space-between; min-height: 2rem }
