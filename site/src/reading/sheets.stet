@@ -32,14 +32,18 @@ pub fn Sheets.read(self) -> List<Rep> {
   }
 
   // One bad quota would otherwise be reported again for each of its deals.
-  if not problems.quotas.is_empty() { fail problems }
+  if not problems.quotas.is_empty() { fail problems.by_line() }
 
   for row in deals {
     add_deal(edit roster, row) catch problem { problems.deals.push(problem) }
   }
 
-  if not problems.deals.is_empty() { fail problems }
+  if not problems.deals.is_empty() { fail problems.by_line() }
   roster.values()
+}
+
+fn Problems.by_line(self) -> Problems {
+  Problems { quotas: @quotas.sorted_by(it => it.line), deals: @deals.sorted_by(it => it.line) }
 }
 
 // A plain "Q1" takes the year that the other rows name, if they name just one.

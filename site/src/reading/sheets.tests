@@ -75,6 +75,10 @@ test "each bad quota is reported by its line" {
     ]
 }
 
+test "problems of different kinds are listed in the order of their lines" {
+  expect outcome(quotas, "Rep,Date,Amount\nCy,Q1,1\nAnn Lee,Q1,lots")[0].starts_with("2: Cy")
+}
+
 test "a sheet needs its headings and a row" {
   expect outcome(each("", "Rep,Q1"), "Rep,Amount\nBo,1") == [
     "1: Paste a row of headings, and the rows under it.",

@@ -12,6 +12,7 @@ live saved = storage.slot("sheets", sample)
 
 pub live pasted = @saved.value
 pub live is_sample = @pasted == sample
+pub live own_sheets = if @is_sample { Sheets { quotas: "", deals: "" } } else { @pasted }
 
 // Only sheets that can be read are saved, so this is empty only if the storage has been damaged.
 pub live reps: List<Rep> = @pasted.read() catch _ { [] }

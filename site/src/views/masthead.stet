@@ -1,6 +1,5 @@
 import icons { Icon }
 import ../format
-import ../reading/sheets { Sheets }
 import ../state/records
 import ./paste_dialog { PasteDialog }
 
@@ -8,12 +7,12 @@ pub view Masthead() {
   var is_pasting = false
 
   // This outlasts the dialog, so that a stray click outside it doesn't lose what was pasted.
-  var entry = Sheets { quotas: "", deals: "" }
+  var entry = records.own_sheets
 
   task follow_saved_sheets {
-    restart on records.pasted
+    restart on records.own_sheets
 
-    if not records.is_sample and not @is_pasting { @entry = records.pasted }
+    if not @is_pasting { @entry = records.own_sheets }
   }
 
   source = if records.is_sample { "Sample team" } else { "Your team" }

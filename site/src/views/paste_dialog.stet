@@ -26,6 +26,11 @@ pub view PasteDialog(edit entry: Sheets, on.close) {
     on.close()
   }
 
+  fn cancel() {
+    @entry = records.own_sheets
+    on.close()
+  }
+
   <dialog.Dialog class="paste" aria-label="Your quotas and deals" on.close={on.close()}>
     <form on.submit={accept()}>
       <hgroup>
@@ -65,7 +70,7 @@ pub view PasteDialog(edit entry: Sheets, on.close) {
         <button type="button" class="ghost" on.click={@entry = records.sample}>
           "Fill in the sample"
         </button>
-        <button type="button" on.click={on.close()}>"Close"</button>
+        <button type="button" on.click={cancel()}>"Cancel"</button>
         <button class="primary" disabled={@reading is not :sound(_)}>"Use these"</button>
       </footer>
     </form>

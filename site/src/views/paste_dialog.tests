@@ -53,6 +53,15 @@ test "closing the dialog changes nothing, and keeps what was half entered" {
   expect tab.value("Deals") == "Rep,Date,Amount\nAnn,Q1,5"
 }
 
+test "Cancel goes back to the sheets that are in use" {
+  tab = open_small_team()
+  tab.click("Edit your data")
+  tab.click("Fill in the sample")
+  tab.click("Cancel")
+  tab.click("Edit your data")
+  expect tab.value("Deals") == deals
+}
+
 test "the sample can be brought back, and the picked loophole is forgotten" {
   tab = open_small_team()
   tab.click("Elm")
