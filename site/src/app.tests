@@ -50,3 +50,20 @@ test "the page fits a phone" {
   tab.click(each("Loopholes", "Everyone's pay", "Paste your data"))
   expect not tab.overflows_horizontally(css("html"))
 }
+
+test "the steepest plan and the most lopsided sales are paid exactly" {
+  tab = open_tab("/")
+  tab.click("Paste your data")
+  tab.type("Quotas", "Rep,Q1,Q2\nAnn,1000000,1000000\nBo,0.01,0.01")
+  tab.type("Deals", "Rep,Quarter,Amount\nAnn,Q1,1000000000\nAnn,Q2,-1000000000\nBo,Q1,10")
+  tab.click("Use these")
+  tab.store(:local, "plan", `{"tiers":[{"from":500,"step":1000000000,"rate":10000000}]}`)
+
+  // Each of them has one quarter at 100,000%, which earns the step and 99,500 points.
+  expect cost(tab) == "$19,920,000,000.00"
+}
+
+test "no run of clicks and keys breaks the page" {
+  set_time_limit(15m)
+  simulate(only: [], () => open_small_team().run_random_steps(40))
+}

@@ -23,8 +23,10 @@ pub view Crowd(scale: Scale) {
     aria-label="The share of quota that each rep reached in each quarter"
   >
     for i, dot in @dots key i {
+      // A click here is a shortcut. The keyboard reaches the same deals in the table.
       best_deal = @best_deals.get((dot.rep, dot.payout.quarter))
       <span
+        role="presentation"
         class.leak={best_deal is not none}
         style.left="{scale.x(dot.percent)}%"
         style.top="{@rows[i] * 100 / row_count}%"

@@ -29,9 +29,10 @@ view Arrow(shift: Shift, scale: Scale) {
   (from_y, to_y) = (scale.y(shift.pay), scale.y(shift.pay_if_held))
   change = shift.pay_if_held - shift.pay
 
-  // The label is kept far enough from the sides to be read whole, and above the axis.
-  label_x = ((from_x + to_x) / 2.0).clamp(12.0, 90.0)
-  is_label_above = change > 0 or to_y > 85.0
+  // There's no room under an arrow that runs along the axis, so its label goes inside its corner.
+  is_on_axis = change <= 0 and to_y > 85.0
+  is_label_above = change > 0 or is_on_axis
+  label_x = (if is_on_axis { from_x - 7.0 } else { (from_x + to_x) / 2.0 }).clamp(12.0, 90.0)
 
   <g class="arrow" class.rising={change > 0}>
     <line x1="{from_x}%" y1="{from_y}%" x2="{from_x}%" y2="{to_y}%"/>

@@ -1,5 +1,5 @@
 import test_tabs { BrowserTab, css }
-import ../pages { open_small_team }
+import ../pages { open_small_team, set_field }
 
 with test_tabs
 
@@ -69,4 +69,14 @@ test "an assumed quarter is spelled out" {
   tab.click("Gorse")
   expect tab.texts(css(".note")).last()
     == "2026 Q3 has no record, so it's assumed to have the same quota and $5,000 of other sales."
+}
+
+test "the page under the panel stays put when the loophole changes" {
+  tab = open_small_team()
+  tab.resize(each(390, 1280), 800)
+  tab.click("Dune")
+  height = tab.bounding_box(css(".workbench")).height
+  set_field(tab, "Tier 1 rate", "0")
+  expect tab.is_visible("Dune is no longer on the list.")
+  expect tab.bounding_box(css(".workbench")).height == height
 }
