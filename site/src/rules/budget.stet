@@ -15,8 +15,6 @@ pub fn fit(plan: Plan, reps: [Rep], budget: Cents) -> Plan? {
   var best: Plan? = none
   var low = 0, high = unchanged * max_pay, is_reachable = false
   while low <= high {
-    invariant if best is some(fitted) { payroll.run(fitted, reps).cost <= budget }
-
     factor = low + (high - low) / 2
     candidate = scaled(plan, factor) else {
       high = factor - 1

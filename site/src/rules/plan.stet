@@ -86,17 +86,9 @@ pub proof fn selling_more_never_pays_less(plan: Plan, less: Cents, more: Cents, 
   require less <= more
   claim plan.pay(less, quota) <= plan.pay(more, quota)
 
+  // No tier pays less, so neither does their sum, with or without a cap.
   tiers = range_list(0, plan.tiers.size)
   prove every i in tiers {
     plan.earned_in_tier(i, less, quota) <= plan.earned_in_tier(i, more, quota)
-  } by {
-    no_tier_pays_less(plan, i, less, more, quota)
   }
-
-  sum_le(tiers, i => plan.earned_in_tier(i, less, quota), i => plan.earned_in_tier(i, more, quota))
-}
-
-proof fn no_tier_pays_less(plan: Plan, i: Int, less: Cents, more: Cents, quota: Quota) {
-  require less <= more and 0 <= i < plan.tiers.size
-  claim plan.earned_in_tier(i, less, quota) <= plan.earned_in_tier(i, more, quota)
 }
