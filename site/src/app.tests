@@ -21,6 +21,13 @@ test "everyone's pay is listed by quarter, and adds up to the cost" {
   expect tab.is_visible("Everyone's pay adds up to $21,550.00")
 }
 
+test "the reps can be sorted by their share of quota" {
+  tab = open_small_team()
+  tab.click("Everyone's pay")
+  tab.click("Of quota")
+  expect tab.texts(css("tbody tr > :first-child")) == ["Bo", "Cy", "Ann"]
+}
+
 test "changes are undone and redone in order, by button or by key" {
   tab = open_small_team()
   expect tab.is_disabled("Undo") and tab.is_disabled("Redo")

@@ -3,6 +3,13 @@ import ../pages { open_small_team }
 
 with test_tabs
 
+// An element's styles are sorted, since the page may set them in any order.
+fn place(tab: BrowserTab, target: Str) -> Text {
+  style = tab.attribute(target, "style") else ""
+  parts = style.split(';').list().map(part => Text(part.trim()))
+  parts.filter(part => not part.is_empty()).sorted().join(", ")
+}
+
 test "the curve is drawn through the plan's corners, against labeled axes" {
   tab = open_small_team()
   expect tab.texts(css(".percent-tick")) == ["0%", "50%", "100%", "150%", "200%"]
@@ -16,5 +23,15 @@ test "each quarter has a dot at the share that it reached" {
   expect tab.count(css(".crowd span")) == 5
   last = css(".crowd span:last-child")
   expect tab.attribute(last, "data-tip") == "Ann, 2026 Q1: 170.0% pays $16,000.00"
-  expect tab.attribute(last, "style") == "left: 85%; top: 0%;"
+  expect place(tab, last) == "left: 85%, top: 0%"
+}
+
+test "the labels and the handles are placed on the same scale as the curve" {
+  tab = open_small_team()
+  expect tab.attribute(css(".pay-tick", text: "$15k"), "y") == "25%"
+  expect tab.attribute(css(".percent-tick", text: "150%"), "x") == "75%"
+  expect place(tab, "Tier 1 threshold handle") == "left: 25%, top: 0%"
+  expect place(tab, "Tier 1 rate handle") == "left: 37.5%, top: 87.5%"
+  expect place(tab, "Tier 2 step handle") == "left: 50%, top: 70%"
+  expect place(tab, "Cap handle") == "left: 0%, top: 20%"
 }
