@@ -60,7 +60,7 @@ view Axes(scale: Scale) {
 view Guides(plan: Plan, scale: Scale) {
   for i, tier in plan.tiers key i {
     x = scale.x(F64(tier.from))
-    <line class="guide" x1="{x}%" x2="{x}%" y1="-4" y2="100%"/>
+    <line class="guide" x1="{x}%" x2="{x}%" y1="-10" y2="100%"/>
   }
   if plan.cap is some(cap) {
     <line class="guide" x1="0" x2="100%" y1="{scale.y(cap)}%" y2="{scale.y(cap)}%"/>

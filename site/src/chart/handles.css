@@ -24,7 +24,7 @@ span {
   white-space: nowrap;
 }
 
-.threshold { translate: -50% -90%; cursor: ew-resize }
+.threshold { translate: -50% -115%; cursor: ew-resize }
 .cap { translate: 0.5rem -50% }
 :is(.threshold, .cap):is(:hover, .held) span { background: var(--plan) }
 .threshold span::before { content: "↔ " }

@@ -1,5 +1,7 @@
 .arrow { color: var(--foreground) }
 .rising { color: var(--leak) }
+#falling-head { fill: var(--foreground) }
+#rising-head { fill: var(--leak) }
 
 line { stroke: currentColor; stroke-width: 2; stroke-linecap: round }
 circle { fill: currentColor }

@@ -7,17 +7,8 @@ import ./geometry { Scale }
 pub view Trace(loophole: Loophole, scale: Scale) {
   (left, joined) = causes.shifts(loophole)
 
-  <marker
-    id="arrowhead"
-    viewBox="0 0 10 10"
-    refX="9"
-    refY="5"
-    markerWidth="5"
-    markerHeight="5"
-    orient="auto"
-  >
-    <path d="M0 0 L10 5 L0 10 z" fill="context-stroke"/>
-  </marker>
+  <Arrowhead id="falling-head"/>
+  <Arrowhead id="rising-head"/>
   <Arrow shift={left} scale={scale}/>
   <Arrow shift={joined} scale={scale}/>
 }
@@ -42,7 +33,7 @@ view Arrow(shift: Shift, scale: Scale) {
       y1="{to_y}%"
       x2="{to_x}%"
       y2="{to_y}%"
-      marker-end="url(#arrowhead)"
+      marker-end={if change > 0 { "url(#rising-head)" } else { "url(#falling-head)" }}
     />
     <circle cx="{from_x}%" cy="{from_y}%" r="4.5"/>
     <text x="{label_x}%" y="{to_y}%" dy={if is_label_above { -24 } else { 19 }}>
@@ -50,4 +41,10 @@ view Arrow(shift: Shift, scale: Scale) {
       <tspan x="{label_x}%" dy="15">{format.change(change)}</tspan>
     </text>
   </g>
+}
+
+view Arrowhead(id: Literal) {
+  <marker id={id} viewBox="0 0 10 10" refX="9" refY="5" markerWidth="5" markerHeight="5" orient="auto">
+    <path d="M0 0 L10 5 L0 10 z"/>
+  </marker>
 }
