@@ -44,7 +44,15 @@ view Arrow(shift: Shift, scale: Scale) {
 }
 
 view Arrowhead(id: Literal) {
-  <marker id={id} viewBox="0 0 10 10" refX="9" refY="5" markerWidth="5" markerHeight="5" orient="auto">
+  <marker
+    id={id}
+    viewBox="0 0 10 10"
+    refX="9"
+    refY="5"
+    markerWidth="5"
+    markerHeight="5"
+    orient="auto"
+  >
     <path d="M0 0 L10 5 L0 10 z"/>
   </marker>
 }
