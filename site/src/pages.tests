@@ -12,6 +12,7 @@ import json
 import test_tabs { BrowserTab, css, open_tab }
 import ./reading/sheets { Sheets }
 import ./rules/examples { capped_plan }
+import ./rules/plan { Plan }
 
 pub const quotas = "Rep,Q1 2026,Q2 2026\nAnn,100000,100000\nBo,100000,200000\nCy,,100000"
 
@@ -26,10 +27,20 @@ pub const deals = """
   Gorse,Cy,2026-04-01,55500
   """
 
-pub fn open_small_team() -> BrowserTab {
+pub fn open_small_team() -> BrowserTab { open_with(capped_plan, Sheets { quotas, deals }) }
+
+// A team of one, with quotas in dollars for Q1 and Q2. A deal is written as "A,Q1,5000".
+pub fn open_one_rep(plan: Plan, first_quota: Int, second_quota: Int, rows: [Str]) -> BrowserTab {
+  open_with(plan, Sheets {
+    quotas: "Rep,Q1,Q2\nAnn,{first_quota},{second_quota}",
+    deals: "Rep,Deal,Quarter,Amount\n" + rows.map(row => "Ann,{row}").join("\n"),
+  })
+}
+
+fn open_with(plan: Plan, sheets: Sheets) -> BrowserTab {
   tab = open_tab("/")
-  tab.store(:local, "sheets", json.encode(Sheets { quotas, deals }))
-  tab.store(:local, "plan", json.encode(capped_plan))
+  tab.store(:local, "sheets", json.encode(sheets))
+  tab.store(:local, "plan", json.encode(plan))
   tab
 }
 

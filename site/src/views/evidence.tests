@@ -1,5 +1,6 @@
-import test_tabs { BrowserTab, css }
-import ../pages { open_small_team, set_field }
+import test_tabs { BrowserTab, css, open_tab }
+import ../pages { open_one_rep, open_small_team, set_field }
+import ../rules/presets { Preset }
 
 with test_tabs
 
@@ -20,6 +21,37 @@ test "the loopholes are counted by cause" {
   tab = open_small_team()
   expect tab.texts(css(".tally p"))
     == ["Past the cap 1", "Unpaid quarter 2", "Reaches a step 0", "Steeper stretch 0"]
+}
+
+fn causes_found(tab: BrowserTab) -> List<Text> {
+  tab.texts(css(".tally p")).filter(line => not line.ends_with(" 0"))
+}
+
+test "the sample team's loopholes come from the curve, and on a straight line from rounding" {
+  tab = open_tab("/")
+  expect causes_found(tab) == ["Past the cap 11", "Reaches a step 17", "Steeper stretch 23"]
+  tab.click("Start from")
+  tab.click("Straight line")
+  set_field(tab, "List gains of at least", "0.01")
+  expect causes_found(tab) == ["Rounding 6"]
+  expect tab.texts(css(".note"))[0] == "Rounding. The gain comes only from rounding pay to a cent."
+}
+
+test "a lower quota is explained and counted" {
+  tab = open_one_rep(Preset.straight.plan(), 200_000, 100_000, ["A,Q1,100000", "B,Q2,50000"])
+  expect tab.texts(css(".note"))
+    == ["Lower quota. The same sales count for more against a smaller quota."]
+  expect causes_found(tab) == ["Lower quota 1"]
+}
+
+// Holding A takes Q1 from 70% to −30%, which costs just 70 points, and lifts Q2 by 100.
+test "a refund that's left in an empty quarter isn't blamed on a straight line, or on rounding" {
+  deals = ["A,Q1,100000", "R,Q1,-30000", "B,Q2,50000"]
+  tab = open_one_rep(Preset.straight.plan(), 100_000, 100_000, deals)
+  expect story(tab) == "Ann gains $4,500.00 by holding A ($100,000) until Q2."
+  expect tab.texts(css(".note"))
+    == ["Below zero. The move leaves one quarter's sales below zero, where refunds cost nothing."]
+  expect causes_found(tab) == ["Below zero 1"]
 }
 
 test "a loophole's two quarters are traced on the curve" {

@@ -1,5 +1,7 @@
-import test_tabs { css, open_tab }
-import ../pages { open_small_team, set_field, table_rows }
+import test_tabs { BrowserTab, css, open_tab }
+import ../pages { open_one_rep, open_small_team, set_field, table_rows }
+import ../rules/plan { Tier }
+import ../rules/presets { Preset }
 
 with test_tabs
 
@@ -34,4 +36,50 @@ test "small gains are counted when they aren't listed" {
   set_field(tab, "List gains of at least", "1000")
   expect tab.texts(css("td .gain")) == ["+$4,000.00", "+$1,000.00"]
   expect tab.is_visible("(1 smaller one is hidden)")
+}
+
+// The deal, the cause and the two totals of each row.
+fn verdicts(tab: BrowserTab) -> List<Text> {
+  table_rows(tab).map(row => {
+    cells = row.split_text(" | ").list()
+    [cells[0], cells[4], cells[5], cells[6]].join(" | ")
+  })
+}
+
+test "on a straight line, a quota that falls is to blame" {
+  line = Preset.straight.plan()
+  expect verdicts(open_one_rep(line, 200_000, 100_000, ["A,Q1,100000", "B,Q2,50000"]))
+    == ["A | Lower quota | $15,000.00 | $22,500.00"]
+}
+
+test "pay that's rounded doesn't make one stretch of a straight line steeper" {
+  line = Preset.straight.plan()
+  expect verdicts(open_one_rep(line, 210_000, 170_000, ["A,Q1,40000", "B,Q2,50000"]))
+    == ["A | Lower quota | $7,268.90 | $7,941.17"]
+}
+
+test "a lower quota is to blame within one tier, but a step comes first" {
+  deals = ["A,Q1,16000", "B,Q1,144000", "C,Q2,96000"]
+  expect verdicts(open_one_rep(Preset.accelerator.plan(), 200_000, 160_000, deals))
+    == ["B | Reaches a step | $12,000.00 | $33,750.00", "A | Lower quota | $12,000.00 | $12,400.00"]
+}
+
+test "a steeper stretch comes before a lower quota" {
+  deals = ["A,Q1,18000", "B,Q1,142000", "C,Q2,189000"]
+  expect verdicts(open_one_rep(Preset.accelerator.plan(), 200_000, 180_000, deals)) == [
+    "B | Steeper stretch | $24,500.00 | $34,000.00",
+    "A | Steeper stretch | $24,500.00 | $25,700.00",
+  ]
+}
+
+test "for a refund, it's the earlier quota that has to be lower" {
+  deals = ["A,Q1,80000", "R,Q1,-10000", "B,Q2,100000"]
+  expect verdicts(open_one_rep(Preset.straight.plan(), 100_000, 200_000, deals))
+    == ["R | Lower quota | $18,000.00 | $18,750.00"]
+}
+
+test "the largest rate, quota and deal get their cause" {
+  steepest = Plan { tiers: [Tier { from: 0, rate: 100_000_00 }] }
+  expect verdicts(open_one_rep(steepest, 1_000_000_000, 800_000_000, ["A,Q1,1000000000"]))
+    == ["A | Lower quota | $10,000,000.00 | $12,500,000.00"]
 }
