@@ -36,6 +36,8 @@ fn shift(standing: Standing, extra_sales: Cents, pay: Cents, pay_if_held: Cents)
 }
 
 pub fn cause_of(loophole: Loophole, plan: Plan) -> Cause {
+  claim if is_one_straight_line(plan) { result != :rate }
+
   // Holding a refund raises the first quarter and lowers the second.
   (left, joined) = shifts(loophole)
   (falling, rising) = if loophole.delay.deal.amount > 0 { (left, joined) } else { (joined, left) }
@@ -51,4 +53,11 @@ fn climbs_step(rising: Shift, plan: Plan) -> Bool {
     is_crossed = rising.sales * 100 < tier.from * rising.quota <= rising.sales_if_held * 100
     is_crossed and plan.pay(tier.from, 100) > plan.pay_before_cap(tier.from, 100) - tier.step
   })
+}
+
+// The line starts at 0%, and may be split into several tiers.
+pub spec fn is_one_straight_line(plan: Plan) -> Bool {
+  plan.cap is none and any first in plan.tiers {
+    first.from == 0 and every tier in plan.tiers { tier.step == 0 and tier.rate == first.rate }
+  }
 }
