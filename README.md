@@ -15,6 +15,20 @@ It's written in Stet, whose pages are experimental, and has been tried only in C
 3. **Read the loopholes.** Each names a deal, and shows what its two quarters pay if it's closed on time and if it's held. Pick one to see it traced on the curve.
 4. **Compare and finish.** Pin a plan to measure changes against it, or fit the curve to a budget. Then download the pay and the loopholes, or copy the plan in words.
 
+## How a cause is chosen
+
+A delay raises one quarter's sales and lowers the other's. Holding a refund raises the earlier one. The cause is the first of these that applies.
+
+1. **Past the cap:** the quarter that falls is at the cap before the move.
+2. **Unpaid quarter:** it pays nothing before the move.
+3. **Reaches a step:** the quarter that rises reaches a step that isn't wholly above the cap.
+4. **Steeper stretch:** the curve pays more for each 1% of quota in the quarter that rises. That's on average over the stretch that each quarter moves along, with any step on it and the cap, but before rounding. One straight line from 0%, with no step or cap, never gets this cause.
+5. **Lower quota:** the quarter that rises has the smaller quota.
+6. **Below zero:** the plan is such a line, and the quarter that falls averages less only because its refunds take it below 0%, where it loses nothing more. On any other plan, that counts as a steeper stretch.
+7. **Rounding:** the gain comes only from rounding pay to a cent.
+
+The tally leaves out each of the last two while there's none.
+
 ## The rules it keeps
 
 These are proved, in site/src/rules. A proof covers the calculations that finish: one that overflowed would stop, and not give a wrong figure. The limits below are there to prevent that, which is only tested.
@@ -23,9 +37,11 @@ These are proved, in site/src/rules. A proof covers the calculations that finish
 - **Selling more in a quarter never pays less,** under any plan and any quota.
 - **Every loophole is one real deal, and its two totals prove the gain.** They're what the plan pays for the two quarters with the deal where it was, and with it moved, and the second is larger.
 - **No single delay is missed.** Every deal is tried a quarter later, and each that would gain even a cent is found, with the largest gain first.
+- **One straight line from 0%, with no step or cap, is never blamed for a steeper stretch,** whatever the quotas and refunds.
+- "Lower quota" is given only where the quarter that rises has the smaller quota, "Below zero" only where the move leaves a quarter's sales negative, and "Rounding" only for a gain of one cent.
 - Setting one term of a plan changes no other, and a plan that's fitted to a budget never costs more than it.
 
-These are only tested: reading what's pasted; the figures of an assumed quarter; that no loophole is listed twice; hiding small gains; a loophole's cause; the extra pay at stake; that a fitted plan comes close to its budget; and all that the page draws, saves and downloads, with its dragging and undo.
+These are only tested: reading what's pasted; the figures of an assumed quarter; that no loophole is listed twice; hiding small gains; the rest of how a cause is chosen; the extra pay at stake; that a fitted plan comes close to its budget; and all that the page draws, saves and downloads, with its dragging and undo.
 
 ## What it takes for granted
 

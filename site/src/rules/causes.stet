@@ -1,8 +1,8 @@
-// Which part of the curve makes a loophole pay, and so which part to change.
-import ./delays { Standing }
+// What makes a loophole pay, and so what to change.
+import ./delays { Delay, Standing }
 import ./loopholes { Loophole }
 import ./money { Cents, Quota }
-import ./plan { Plan }
+import ./plan { Plan, selling_more_never_pays_less }
 import ./quarter { Quarter }
 
 pub table Cause | title: Str        | explanation: Str {
@@ -10,6 +10,9 @@ pub table Cause | title: Str        | explanation: Str {
   floor         | "Unpaid quarter"  | "One quarter pays nothing anyway, so its sales are free to go to the other."
   step          | "Reaches a step"  | "The move lifts one quarter onto a step, and costs the other less than it brings."
   rate          | "Steeper stretch" | "The same sales earn a higher rate in one quarter than in the other."
+  quota         | "Lower quota"     | "The same sales count for more against a smaller quota."
+  below_zero    | "Below zero"      | "The move leaves one quarter's sales below zero, where refunds cost nothing."
+  rounding      | "Rounding"        | "The gain comes only from rounding pay to a cent."
 }
 
 // What a delay does to one of its two quarters.
@@ -37,6 +40,9 @@ fn shift(standing: Standing, extra_sales: Cents, pay: Cents, pay_if_held: Cents)
 
 pub fn cause_of(loophole: Loophole, plan: Plan) -> Cause {
   claim if is_one_straight_line(plan) { result != :rate }
+  claim if result == :quota { rising_quarter_has_smaller_quota(loophole.delay) }
+  claim if result == :below_zero { leaves_a_quarter_below_zero(loophole.delay) }
+  claim if result == :rounding and loopholes.has_true_figures(loophole, plan) { loophole.gain == 1 }
 
   // Holding a refund raises the first quarter and lowers the second.
   (left, joined) = shifts(loophole)
@@ -44,7 +50,32 @@ pub fn cause_of(loophole: Loophole, plan: Plan) -> Cause {
 
   if falling.pay == plan.cap { return :cap }
   if falling.pay == 0 { return :floor }
-  if climbs_step(rising, plan) { :step } else { :rate }
+  if climbs_step(rising, plan) { return :step }
+
+  // Even a straight line is flat below 0%, so a quarter that falls that far averages a lower rate.
+  // But there's no stretch of the line to blame for that.
+  is_steeper = steepness(rising, plan) > steepness(falling, plan)
+  if is_steeper and not plan.is_straight() { return :rate }
+  if rising.quota < falling.quota { return :quota }
+  if is_steeper { return :below_zero }
+
+  // Before rounding, no more is won than is lost, and rounding moves each by less than a cent.
+  spec won = plan.owed(rising.sales_if_held, rising.quota) - plan.owed(rising.sales, rising.quota)
+  spec lost =
+    plan.owed(falling.sales, falling.quota) - plan.owed(falling.sales_if_held, falling.quota)
+  proof selling_more_never_pays_less(plan, falling.sales_if_held, falling.sales, falling.quota)
+  prove lost >= 0
+  prove (won - 1) * rising.quota < (lost + 1) * falling.quota
+  prove (lost + 1) * falling.quota <= (lost + 1) * rising.quota
+  prove won <= lost + 1
+  :rounding
+}
+
+// The average pay for each 1% of quota that a quarter moves along, times 100 times the deal's size.
+// Both quarters move by the same deal, so these compare as their averages do.
+fn steepness(moved: Shift, plan: Plan) -> i128 {
+  before = plan.pay_times_quota(moved.sales, moved.quota)
+  (plan.pay_times_quota(moved.sales_if_held, moved.quota) - before).abs()
 }
 
 // A step that's wholly above the cap pays nothing, so it doesn't count.
@@ -60,4 +91,16 @@ pub spec fn is_one_straight_line(plan: Plan) -> Bool {
   plan.cap is none and any first in plan.tiers {
     first.from == 0 and every tier in plan.tiers { tier.step == 0 and tier.rate == first.rate }
   }
+}
+
+pub spec fn rising_quarter_has_smaller_quota(delay: Delay) -> Bool {
+  if delay.deal.amount > 0 {
+    delay.to.quota < delay.from.quota
+  } else {
+    delay.from.quota < delay.to.quota
+  }
+}
+
+pub spec fn leaves_a_quarter_below_zero(delay: Delay) -> Bool {
+  delay.from.sales - delay.deal.amount < 0 or delay.to.sales + delay.deal.amount < 0
 }

@@ -20,6 +20,20 @@ test "a refund's quarters change places" {
   expect cause(99, 80, -1) == :step
 }
 
+test "a cent's difference in rate is seen at the largest figures" {
+  largest = money.max_amount
+  ann = rep("Ann", [
+    period(1, List.filled(5, largest), quota: largest),
+    period(2, List.filled(999, largest), quota: largest - 1_000_00),
+  ])
+
+  (extra, expected) = each((0, Cause.quota), (1, Cause.rate))
+  first = Tier { from: 0, step: plan.max_pay, rate: plan.max_rate - 1 }
+  steepest = Plan { tiers: [first, Tier { from: 500, rate: first.rate + extra }] }
+  loophole = loopholes.try_delay(steepest, delays.all([ann], 0)[0])
+  expect loophole.map(it => cause_of(it, steepest)) == expected
+}
+
 // With figures this small, rates tie, rounding matters and refunds often outweigh sales.
 type SmallPercent = Int where 0 <= it <= 150
 type SmallRate = Int where 0 <= it <= 3

@@ -35,20 +35,52 @@ pub fn Plan.pay_before_cap(self, sales: Cents, quota: Quota) -> Cents {
   claim result >= 0
   claim result == @earned(sales, quota)
 
-  // Shares of quota are compared after multiplying them by the quota, so that none is rounded.
-  reached = sales * 100
   var total = 0
   for i, tier in @tiers {
     invariant total >= 0
     invariant total == range_list(0, i).sum(done => @earned_in_tier(done, sales, quota))
 
-    start = tier.from * quota
-    if reached < start { continue }
-    end = if @tiers.get(i + 1) is some(next) { min(reached, next.from * quota) } else { reached }
-    total += tier.step + pro_rata(tier.rate, end - start, quota)
+    stretch = @stretch_in_tier(i, sales, quota) else continue
+    total += tier.step + pro_rata(tier.rate, stretch, quota)
   }
 
   total
+}
+
+// The pay with the cap, but before it's rounded. Multiplying it by the quota leaves no fraction.
+pub fn Plan.pay_times_quota(self, sales: Cents, quota: Quota) -> i128 {
+  claim 0 <= result - @owed(sales, quota) * quota < quota
+  claim if @is_straight() { result == @tiers[0].rate * max(sales * 100, 0) }
+
+  var total: i128 = 0
+  for i, tier in @tiers {
+    // Only the last tier that's reached can add a fraction of a cent.
+    spec fraction =
+      total - range_list(0, i).sum(done => @earned_in_tier(done, sales, quota)) * quota
+    spec covered = if i < @tiers.size {
+      min(sales * 100, @tiers[i].from * quota)
+    } else {
+      sales * 100
+    }
+
+    invariant 0 <= fraction < quota
+    invariant if i < @tiers.size and covered == @tiers[i].from * quota { fraction == 0 }
+    invariant if @is_straight() { total == @tiers[0].rate * max(covered, 0) }
+
+    stretch = @stretch_in_tier(i, sales, quota) else continue
+    total += i128(tier.step) * quota + i128(tier.rate) * stretch
+  }
+
+  if @cap is some(cap) { min(total, i128(cap) * quota) } else { total }
+}
+
+// How many points of a tier the sales cover, times the quota, so that nothing is rounded. It's none
+// if they don't reach the tier.
+fn Plan.stretch_in_tier(self, i: Size, sales: Cents, quota: Quota) -> Int? {
+  (start, reached) = (@tiers[i].from * quota, sales * 100)
+  if reached < start { return none }
+  end = if @tiers.get(i + 1) is some(next) { min(reached, next.from * quota) } else { reached }
+  end - start
 }
 
 // Whole points are paid apart from the fraction, since `rate * stretch` may not fit in an Int.
@@ -57,6 +89,14 @@ fn pro_rata(rate: Rate, stretch: Int, quota: Quota) -> Cents {
   claim result == rate * stretch / quota and result >= 0
 
   rate * (stretch / quota) + rate * (stretch % quota) / quota
+}
+
+// Whether it pays one rate all the way from 0%, with no step or cap.
+pub fn Plan.is_straight(self) -> Bool {
+  first = @tiers.first() else return false
+  @cap is none
+    and first.from == 0
+    and @tiers.all(tier => tier.step == 0 and tier.rate == first.rate)
 }
 
 pub spec fn Plan.owed(self, sales: Int, quota: Quota) -> Int {
@@ -85,6 +125,7 @@ pub spec fn Plan.earned_in_tier(self, i: Int, sales: Int, quota: Quota) -> Int {
 pub proof fn selling_more_never_pays_less(plan: Plan, less: Cents, more: Cents, quota: Quota) {
   require less <= more
   claim plan.pay(less, quota) <= plan.pay(more, quota)
+  claim plan.owed(less, quota) <= plan.owed(more, quota)
 
   // No tier pays less, so neither does their sum, with or without a cap.
   tiers = range_list(0, plan.tiers.size)

@@ -23,6 +23,10 @@ test "the cap limits the pay" {
 
 test "a fraction of a cent is dropped" { expect capped_plan.pay(2_00, 3_00) == 1_666_66 }
 
+test "multiplying by the quota keeps that fraction" {
+  expect capped_plan.pay_times_quota(2_00, 3_00) == 1_666_66 * 3_00 + 2_00
+}
+
 test "a plan with no tiers pays nothing" { expect Plan { tiers: [] }.pay(quota, quota) == 0 }
 
 test "the largest rate, quota and sales don't overflow" {

@@ -1,5 +1,5 @@
 /* Leaving a field can change what's here. If that moved the page, the click that left would miss. */
-#evidence { contain: size; min-height: 34rem; overflow-y: auto; outline: none }
+#evidence { contain: size; min-height: 37rem; overflow-y: auto; outline: none }
 #evidence > * { flex: none }
 
 .story { min-height: 3lh; font-size: 1.15rem; line-height: 1.35; overflow-wrap: anywhere }

@@ -1,3 +1,4 @@
+import json
 import test_tabs { BrowserTab, css, open_tab }
 import ../pages { open_one_rep, open_small_team, set_field }
 import ../rules/presets { Preset }
@@ -19,8 +20,9 @@ test "the largest loophole is shown with the totals that prove it" {
 
 test "the loopholes are counted by cause" {
   tab = open_small_team()
-  expect tab.texts(css(".tally p"))
-    == ["Past the cap 1", "Unpaid quarter 2", "Reaches a step 0", "Steeper stretch 0"]
+  expect tab.texts(css(".tally p")) == [
+    "Past the cap 1", "Unpaid quarter 2", "Reaches a step 0", "Steeper stretch 0", "Lower quota 0",
+  ]
 }
 
 fn causes_found(tab: BrowserTab) -> List<Text> {
@@ -111,4 +113,13 @@ test "the page under the panel stays put when the loophole changes" {
   set_field(tab, "Tier 1 rate", "0")
   expect tab.is_visible("Dune is no longer on the list.")
   expect tab.bounding_box(css(".workbench")).height == height
+}
+
+test "the tally fits in the panel, with a row for rounding" {
+  tab = open_tab("/")
+  tab.resize(each(390, 1280), 700)
+  tab.store(:local, "plan", json.encode(Preset.straight.plan()))
+  tab.store(:local, "search", `{"least_gain":1}`)
+  (tally, panel) = (tab.bounding_box(css(".tally")), tab.bounding_box(css("#evidence")))
+  expect tab.count(css(".tally p")) == 6 and tally.y + tally.height < panel.y + panel.height
 }

@@ -83,3 +83,11 @@ test "the largest rate, quota and deal get their cause" {
   expect verdicts(open_one_rep(steepest, 1_000_000_000, 800_000_000, ["A,Q1,1000000000"]))
     == ["A | Lower quota | $10,000,000.00 | $12,500,000.00"]
 }
+
+test "the loopholes can be filtered by cause" {
+  deals = ["A,Q1,16000", "B,Q1,144000", "C,Q2,96000"]
+  tab = open_one_rep(Preset.accelerator.plan(), 200_000, 160_000, deals)
+  tab.click("Filter by Cause")
+  tab.click("Lower quota")
+  expect verdicts(tab) == ["A | Lower quota | $12,000.00 | $12,400.00"]
+}
