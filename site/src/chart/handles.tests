@@ -1,6 +1,6 @@
 import json
-import test_tabs { BrowserTab, css }
-import ../pages { cost, open_small_team }
+import test_tabs { BrowserTab, css, open_tab }
+import ../pages { cost, open_small_team, set_field }
 import ../rules/presets { Preset }
 
 with test_tabs
@@ -119,4 +119,38 @@ test "undoing in the middle of a drag takes back only the drag" {
   tab.press("ctrl+z")
   tab.pointer_up()
   expect reading(tab, "Cap") == "Cap $16,100"
+}
+
+fn are_labels_apart(tab: BrowserTab) -> Bool {
+  labels = tab.bounding_boxes(css(".threshold"))
+  labels.all(label => labels.count(other => other.overlaps(label)) == 1)
+}
+
+test "a threshold's label stays clear as it's dragged up to the next, and the plot holds still" {
+  tab = open_tab("/")
+  tab.resize(each(1280, 390), 900)
+  plot = tab.bounding_box(css("#plot"))
+  pull(tab, "Tier 2 threshold", right: 0.11)
+  expect reading(tab, "Tier 2 threshold") == "122%"
+  expect are_labels_apart(tab) and tab.bounding_box(css("#plot")) == plot
+  tab.pointer_up()
+  expect are_labels_apart(tab) and tab.bounding_box(css("#plot")) == plot
+}
+
+test "three thresholds that are a point apart can each be read and dragged" {
+  tab = open_tab("/")
+  tab.resize(each(1280, 390), 900)
+  set_field(tab, "Tier 2 threshold", "124")
+  set_field(tab, "Tier 1 threshold", "123")
+  expect tab.texts(css(".threshold")) == ["123%", "124%", "125%"] and are_labels_apart(tab)
+
+  var expected = Preset.accelerator.plan().tiers
+  expected[1].from = 124
+  for i, from in [103, 104, 105] {
+    pull(tab, "Tier {i + 1} threshold", right: -0.1)
+    tab.pointer_up()
+    expected[i].from = from
+    expect tab.stored(:local, "plan") == json.encode(Plan { tiers: expected, cap: 34_000_00 })
+    expect are_labels_apart(tab)
+  }
 }
