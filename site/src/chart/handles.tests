@@ -1,6 +1,7 @@
 import json
 import test_tabs { BrowserTab, css, open_tab }
 import ../pages { cost, open_small_team, set_field }
+import ../rules/plan { Tier }
 import ../rules/presets { Preset }
 
 with test_tabs
@@ -152,5 +153,34 @@ test "three thresholds that are a point apart can each be read and dragged" {
     expected[i].from = from
     expect tab.stored(:local, "plan") == json.encode(Plan { tiers: expected, cap: 34_000_00 })
     expect are_labels_apart(tab)
+  }
+}
+
+type Gap = Int where 1 <= it <= 30
+type Spacing = List<Gap> where it.size <= 2
+type Groups = List<Spacing> where 1 <= it.size <= 3
+type ScreenWidth = Int where 320 <= it <= 1500
+
+// Each group has up to three thresholds, and is well away from the next.
+test "every label in a group of thresholds can be seen and grabbed, on any screen" (
+  groups: Groups,
+  width: ScreenWidth,
+) {
+  set_time_limit(5m)
+  var tiers = List<Tier>()
+  for i, gaps in groups {
+    for count in 0..=gaps.size { tiers.push(Tier { from: i * 200 + gaps[..count].sum() }) }
+  }
+
+  tab = open_small_team()
+  tab.resize(width, 900)
+  tab.store(:local, "plan", json.encode(Plan { tiers }))
+  expect are_labels_apart(tab)
+
+  toolbar = tab.bounding_box(css(".workbench .toolbar"))
+  expect not tab.bounding_boxes(css(".threshold")).any(label => label.overlaps(toolbar))
+  for i in 0..tiers.size {
+    tab.click("Tier {i + 1} threshold handle")
+    expect tab.is_focused("Tier {i + 1} threshold handle")
   }
 }
