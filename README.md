@@ -11,7 +11,7 @@ It's written in Stet, whose pages are experimental, and has been tried only in C
 ## Using it
 
 1. **Paste your data,** or play with the made-up team that it opens on. Quotas need a Rep column and a column for each quarter, or else Rep, Quarter and Quota. Deals need Rep, Amount, and Close date or Quarter, and may have a Deal column for their names.
-2. **Shape the curve.** Drag a threshold sideways, and a step, a rate or the cap up and down. The arrow keys work too, and Escape abandons a drag. The cards under the chart take exact numbers, and add or remove tiers. Ctrl+Z or ⌘Z undoes a change.
+2. **Shape the curve.** Drag a threshold sideways, and a step, a rate or the cap up and down. The arrow keys work too, and Escape abandons a drag. The cards under the chart take exact numbers, and add or remove tiers. Ctrl+Z or ⌘Z undoes a change. The thresholds' labels take three rows in turn, so they can overlap only where more than three crowd together.
 3. **Read the loopholes.** Each names a deal, and shows what its two quarters pay if it's closed on time and if it's held. Pick one to see it traced on the curve.
 4. **Compare and finish.** Pin a plan to measure changes against it, or fit the curve to a budget. Then download the pay and the loopholes, or copy the plan in words.
 

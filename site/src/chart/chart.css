@@ -1,6 +1,6 @@
 .chart { padding: 1.9rem 1rem 0 2.9rem; user-select: none }
 
-#plot { position: relative; height: min(clamp(23.5rem, 100svh - 29rem, 30rem), 75vw) }
+#plot { position: relative; height: min(clamp(23.5rem, 100svh - 32.5rem, 30rem), 75vw) }
 #plot > svg { position: absolute; width: 100%; height: 100%; overflow: visible }
 
 .grid { stroke: var(--border) }

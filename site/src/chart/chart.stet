@@ -19,7 +19,7 @@ pub view Chart() {
   }
 
   <div class="chart">
-    <div id="plot">
+    <div id="plot" style.margin-top="{geometry.max_label_lift}px">
       <svg
         role="img"
         aria-label="A quarter's pay against the share of quota reached"
@@ -60,7 +60,7 @@ view Axes(scale: Scale) {
 view Guides(plan: Plan, scale: Scale) {
   for i, tier in plan.tiers key i {
     x = scale.x(F64(tier.from))
-    <line class="guide" x1="{x}%" x2="{x}%" y1="-10" y2="100%"/>
+    <line class="guide" x1="{x}%" x2="{x}%" y1={-10 - geometry.label_lift(i)} y2="100%"/>
   }
   if plan.cap is some(cap) {
     <line class="guide" x1="0" x2="100%" y1="{scale.y(cap)}%" y2="{scale.y(cap)}%"/>

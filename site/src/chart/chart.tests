@@ -30,8 +30,14 @@ test "the labels and the handles are placed on the same scale as the curve" {
   tab = open_small_team()
   expect tab.attribute(css(".pay-tick", text: "$15k"), "y") == "25%"
   expect tab.attribute(css(".percent-tick", text: "150%"), "x") == "75%"
-  expect place(tab, "Tier 1 threshold handle") == "left: 25%, top: 0%"
-  expect place(tab, "Tier 1 rate handle") == "left: 37.5%, top: 87.5%"
-  expect place(tab, "Tier 2 step handle") == "left: 50%, top: 70%"
-  expect place(tab, "Cap handle") == "left: 0%, top: 20%"
+  expect place(tab, "Tier 1 threshold handle") == "left: 25%, margin-top: 0px, top: 0%"
+  expect place(tab, "Tier 1 rate handle") == "left: 37.5%, margin-top: 0px, top: 87.5%"
+  expect place(tab, "Tier 2 step handle") == "left: 50%, margin-top: 0px, top: 70%"
+  expect place(tab, "Cap handle") == "left: 0%, margin-top: 0px, top: 20%"
+}
+
+test "a threshold's line reaches up to its label" {
+  tab = open_small_team()
+  expect place(tab, "Tier 2 threshold handle") == "left: 50%, margin-top: -29px, top: 0%"
+  expect tab.attribute(css(`.guide[x1="50%"]`), "y1") == "-39"
 }

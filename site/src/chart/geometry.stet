@@ -6,6 +6,12 @@ import ../rules/plan { Plan }
 // One extraordinary quarter shouldn't squeeze the curve into a corner.
 const widest_for_sales = 300
 
+// The thresholds' labels are in rows above the plot. These heights are in pixels, and a row is
+// just taller than a handle.
+const label_rows = 3
+const label_row_height = 29
+pub const max_label_lift = (label_rows - 1) * label_row_height
+
 pub data Scale { max_percent: Int, max_pay: Cents, pay_tick: Cents }
 
 // A share of quota in percent, and a pay in cents.
@@ -72,6 +78,10 @@ pub fn tier_width(plan: Plan, index: Size) -> Int {
   from = plan.tiers[index].from
   (plan.tiers.get(index + 1)?.from else max(from + 30, 150)) - from
 }
+
+// How far a tier's label is above the lowest row. The tiers take the rows in turn, so neighbors
+// can't cover each other on any screen, and a label stays in its row while it's dragged.
+pub fn label_lift(index: Size) -> Int { index % label_rows * label_row_height }
 
 // The corners of the curve as it would be with no cap.
 pub fn uncapped_outline(plan: Plan, max_percent: Int) -> List<Point> {

@@ -48,12 +48,14 @@ view Handle(plan: Plan, term: Term, scale: Scale) {
   amount = terms.get(plan, term) else return
   (least, most) = terms.limits(plan, term)
   (x, y) = dragging.position(plan, term, scale)
+  lift = if term is :threshold(i) { geometry.label_lift(i) } else { 0 }
 
   <div
     class="handle {class_of(term)}"
     class.held={draft.drag?.term == term}
     style.left="{x}%"
     style.top="{y}%"
+    style.margin-top="{-lift}px"
     role="slider"
     tabindex="0"
     aria-label="{term.label()} handle"

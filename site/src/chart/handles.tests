@@ -1,4 +1,5 @@
 import json
+import random
 import test_tabs { BrowserTab, css, open_tab }
 import ../pages { cost, open_small_team, set_field }
 import ../rules/plan { Tier }
@@ -156,31 +157,47 @@ test "three thresholds that are a point apart can each be read and dragged" {
   }
 }
 
-type Gap = Int where 1 <= it <= 30
-type Spacing = List<Gap> where it.size <= 2
-type Groups = List<Spacing> where 1 <= it.size <= 3
-type ScreenWidth = Int where 320 <= it <= 1500
+// Three groups of up to three thresholds, with each group well away from the next.
+fn grouped_tiers(seed: Int) -> List<Tier> {
+  var rng = random.new(seed), tiers = List<Tier>()
+  for start in [0, 200, 400] {
+    var from = start
+    for _ in 0..=rng.below(3) {
+      tiers.push(Tier { from })
+      from += [1, 1, 4, 12, 30][rng.below(5)]
+    }
+  }
 
-// Each group has up to three thresholds, and is well away from the next.
-test "every label in a group of thresholds can be seen and grabbed, on any screen" (
-  groups: Groups,
-  width: ScreenWidth,
-) {
+  tiers
+}
+
+// At 640 pixels the labels grow, and at 960 the plot narrows to make room for the second panel.
+test "every label in a group of thresholds can be seen and grabbed, on any screen" {
   set_time_limit(5m)
-  var tiers = List<Tier>()
-  for i, gaps in groups {
-    for count in 0..=gaps.size { tiers.push(Tier { from: i * 200 + gaps[..count].sum() }) }
-  }
-
-  tab = open_small_team()
+  (tab, width) = (open_small_team(), each(320, 390, 640, 960, 1500))
   tab.resize(width, 900)
-  tab.store(:local, "plan", json.encode(Plan { tiers }))
-  expect are_labels_apart(tab)
+  for round in 0..8 {
+    tiers = grouped_tiers(width + round)
+    tab.store(:local, "plan", json.encode(Plan { tiers }))
+    expect are_labels_apart(tab)
 
-  toolbar = tab.bounding_box(css(".workbench .toolbar"))
-  expect not tab.bounding_boxes(css(".threshold")).any(label => label.overlaps(toolbar))
-  for i in 0..tiers.size {
-    tab.click("Tier {i + 1} threshold handle")
-    expect tab.is_focused("Tier {i + 1} threshold handle")
+    toolbar = tab.bounding_box(css(".workbench .toolbar"))
+    expect not tab.bounding_boxes(css(".threshold")).any(label => label.overlaps(toolbar))
+    for i in 0..tiers.size {
+      tab.click("Tier {i + 1} threshold handle")
+      expect tab.is_focused("Tier {i + 1} threshold handle")
+    }
   }
+}
+
+test "a finger drags just the one of three close thresholds that it's on" {
+  tab = open_tab("/")
+  tab.resize(390, 800)
+  set_field(tab, "Tier 2 threshold", "124")
+  set_field(tab, "Tier 1 threshold", "123")
+  ten_points = tab.bounding_box(css("#plot")).width / 20.0
+  tab.finger_down("Tier 1 threshold handle", 18.0, 14.0)
+  tab.finger_move("Tier 1 threshold handle", 18.0 - ten_points, 14.0)
+  tab.finger_up()
+  expect tab.texts(css(".threshold")) == ["113%", "124%", "125%"]
 }
