@@ -201,3 +201,13 @@ test "a finger drags just the one of three close thresholds that it's on" {
   tab.finger_up()
   expect tab.texts(css(".threshold")) == ["113%", "124%", "125%"]
 }
+
+test "the plot holds still on a phone when a drag departs from the pinned plan" {
+  tab = open_tab("/")
+  tab.click("Pin to compare")
+  tab.resize(390, 1200)
+  plot = tab.bounding_box(css("#plot"))
+  pull(tab, "Tier 1 threshold", right: -0.2)
+  expect reading(tab, "Tier 1 threshold") == "0%"
+  expect tab.bounding_box(css("#plot")) == plot
+}
