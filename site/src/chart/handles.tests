@@ -211,3 +211,22 @@ test "the plot holds still on a phone when a drag departs from the pinned plan" 
   expect reading(tab, "Tier 1 threshold") == "0%"
   expect tab.bounding_box(css("#plot")) == plot
 }
+
+test "no change in the figures above the plot moves it, at any width" {
+  set_time_limit(5m)
+  tab = open_tab("/")
+  if each(false, true) { tab.click("Pin to compare") }
+  widths = List.filled_by(14, i => 320 + i * 12) + List.filled_by(18, i => 768 + i * 24)
+  tops = plot_tops(tab, widths)
+  for rate in [0, 400_00, 4_000_00] {
+    tab.store(:local, "plan", json.encode(Plan { tiers: [Tier { from: 40, rate }] }))
+    expect plot_tops(tab, widths) == tops
+  }
+}
+
+fn plot_tops(tab: BrowserTab, widths: [Int]) -> List<F64> {
+  widths.map(width => {
+    tab.resize(width, 1200)
+    tab.bounding_box(css("#plot")).y
+  })
+}
