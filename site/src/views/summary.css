@@ -17,6 +17,12 @@ dt + dd {
 .more { color: var(--leak) }
 .less { color: var(--plan) }
 
+/* A figure that began to wrap during a drag would move the plot, so these always take two lines. */
+@media (width < 72rem) {
+  .share { display: block }
+  .comparison { min-height: 2lh }
+}
+
 @media (width < 48rem) {
   .figures { grid-template-columns: repeat(2, minmax(0, 1fr)) }
 }

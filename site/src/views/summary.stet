@@ -18,7 +18,8 @@ pub view Summary() {
       now={results.pay.cost}
       pinned={baseline.pay?.cost}
     >
-      "{format.share(results.pay.cost, @sales)} of {format.short(@sales)} in sales"
+      <span class="share">"{format.share(results.pay.cost, @sales)} of "</span>
+      "{format.short(@sales)} in sales"
     </Figure>
     <Figure
       id="count"
