@@ -64,10 +64,9 @@ pub fn cause_of(loophole: Loophole, plan: Plan) -> Cause {
   spec lost =
     plan.owed(falling.sales, falling.quota) - plan.owed(falling.sales_if_held, falling.quota)
   proof selling_more_never_pays_less(plan, falling.sales_if_held, falling.sales, falling.quota)
-  prove lost >= 0
   prove (won - 1) * rising.quota < (lost + 1) * falling.quota
   prove (lost + 1) * falling.quota <= (lost + 1) * rising.quota
-  prove won <= lost + 1
+  prove won <= lost + 1  // So the gain is at most a cent.
   :rounding
 }
 
