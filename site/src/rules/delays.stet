@@ -37,6 +37,8 @@ pub fn delay_of(rep: Rep, period: Period, deal: Deal, outlook: Threshold) -> Del
   claim describes(result.from, period) and result.to.quarter == period.quarter.next()
   claim result.to.is_assumed or any next in rep.periods { describes(result.to, next) }
   claim result.to.is_assumed == every other in rep.periods { other.quarter != result.to.quarter }
+  claim if result.to.is_assumed { is_assumed_after(result.to, period, outlook) }
+  claim not result.from.is_assumed
 
   Delay { rep: rep.name, deal, from: standing_of(period), to: standing_after(rep, period, outlook) }
 }
@@ -60,4 +62,10 @@ pub spec fn describes(standing: Standing, period: Period) -> Bool {
   standing.quarter == period.quarter
     and standing.quota == period.quota
     and standing.sales == period.deals.sum(deal => deal.amount)
+}
+
+// It has the quota of the quarter before it, and the fewest cents of sales that reach the outlook.
+pub spec fn is_assumed_after(standing: Standing, period: Period, outlook: Threshold) -> Bool {
+  standing.quota == period.quota
+    and (standing.sales - 1) * 100 < outlook * period.quota <= standing.sales * 100
 }

@@ -25,6 +25,15 @@ test "a quarter that isn't on record is assumed to reach the outlook" {
   expect found(capped_plan, [ann], outlook: 80) == [("30000", 3_000_00, 8_000_00)]
 }
 
+test "an assumed quarter takes the quota just before it, and its sales are rounded up" {
+  ann = rep("Ann", [period(3, []), period(4, [10_000_00], quota: 50_000_01)])
+  to = delays.all([ann], 80)[0].to
+  expect to.quarter.label() == "2027 Q1" and (to.quota, to.sales) == (50_000_01, 40_000_01)
+
+  // A cent less, and the deal would miss the step.
+  expect found(capped_plan, [ann], outlook: 80) == [("10000", 3_000_00, 6_000_00)]
+}
+
 test "only each rep's best gain counts" {
   ann = rep("Ann", [period(1, [10_000_00, 20_000_00]), period(2, [60_000_00])])
   bo = rep("Bo", [period(1, [5_000_00]), period(2, [60_000_00])])
