@@ -27,9 +27,18 @@ pub fn all(reps: [Rep], outlook: Threshold) -> List<Delay> {
     }
   }
 
-  reps.flat_map(rep => {
-    rep.periods.flat_map(period => period.deals.map(deal => delay_of(rep, period, deal, outlook)))
-  })
+  // None is tried twice.
+  claim every name: Text {
+    result.count(delay => delay.deal.name == name) == team.count_named(reps, name)
+  }
+
+  reps.flat_map(rep => all_for(rep, outlook))
+}
+
+fn all_for(rep: Rep, outlook: Threshold) -> List<Delay> {
+  claim every name: Text { result.count(delay => delay.deal.name == name) == rep.count_named(name) }
+
+  rep.periods.flat_map(period => period.deals.map(deal => delay_of(rep, period, deal, outlook)))
 }
 
 pub fn delay_of(rep: Rep, period: Period, deal: Deal, outlook: Threshold) -> Delay {

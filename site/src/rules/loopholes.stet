@@ -32,6 +32,12 @@ pub fn find(plan: Plan, delays: [Delay]) -> List<Loophole> {
     }
   }
 
+  // None is listed twice.
+  claim every name: Text {
+    result.count(loophole => loophole.delay.deal.name == name)
+      == delays.count(delay => delay.deal.name == name and is_rewarded(delay, plan))
+  }
+
   claim every i in 1..result.size { result[i - 1].gain >= result[i].gain }
 
   delays.filter_map(delay => try_delay(plan, delay)).sorted_by(loophole => -loophole.gain)

@@ -18,3 +18,12 @@ pub fn count_deals(reps: [Rep]) -> Int {
 pub fn total_sales(reps: [Rep]) -> Cents {
   reps.sum(rep => rep.periods.sum(period => period.sales()))
 }
+
+// How many of the team's deals have this name.
+pub spec fn count_named(reps: [Rep], name: Text) -> Int {
+  reps.sum(rep => rep.count_named(name))
+}
+
+pub spec fn Rep.count_named(self, name: Text) -> Int {
+  @periods.sum(period => period.deals.count(deal => deal.name == name))
+}
