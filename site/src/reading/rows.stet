@@ -137,8 +137,19 @@ fn deal_in(header: Row, row: Row, order: DateOrder) -> DealRow {
     else fail row.problem("“{written}” isn't a quarter, or a date in the chosen order.")
   amount = Amount.of(row.cents(row.cell(:amount, header)))
     else fail row.problem("A deal can't be over $1 billion.")
-  DealRow { line: row.line, rep: row.rep(header), quarter, name: row.cell(:deal, header), amount }
+  name = as_shown(row.cell(:deal, header))
+  DealRow { line: row.line, rep: row.rep(header), quarter, name, amount }
 }
+
+// A loophole is known by its deal's name, so two names mustn't differ only in what a page doesn't
+// show: their spacing, or how an accent was typed.
+fn as_shown(name: Str) -> Text {
+  visible = unicode.split_where(name, is_invisible).join("")
+  unicode.words(unicode.nfc(visible)).join(" ")
+}
+
+// A soft hyphen, and the three spaces that have no width.
+fn is_invisible(c: Char) -> Bool { c is '\u{ad}' | '\u{200b}' | '\u{2060}' | '\u{feff}' }
 
 // Without this, an unquoted 12,500 between commas would be read as 12.
 fn Row.check_width(self, header: Row) {

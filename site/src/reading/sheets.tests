@@ -41,6 +41,17 @@ test "deals that share a name are told apart" {
     == ["Bo Q1 900 Acme (line 2)=100 Acme (line 3)=100"]
 }
 
+test "names that would look the same on the page are told apart too" {
+  twin = each("Café  Uno", "Café\u{a0}Uno", "\"Café\nUno\"", "Cafe\u{301} Uno", "Café Uno\u{200b}")
+  expect outcome("Rep,Q1\nBo,9", "Deal,Rep,Quarter,Amount\nCafé Uno,Bo,Q1,1\n{twin},Bo,Q1,1")
+    == ["Bo Q1 900 Café Uno (line 2)=100 Café Uno (line 3)=100"]
+}
+
+test "a name with nothing to see counts as missing" {
+  expect outcome("Rep,Q1\nBo,9", "Deal,Rep,Quarter,Amount\n\u{200b} \u{feff},Bo,Q1,1")
+    == ["Bo Q1 900 Deal on line 2=100"]
+}
+
 test "each bad deal is reported by its line" {
   deals = """
     Rep,Date,Amount
