@@ -20,11 +20,22 @@ type Roster = Map<Text, Rep>
 
 // Returns the reps in the order of the quota sheet, or fails with Problems.
 pub fn Sheets.read(self) -> List<Rep> {
+  claim if succeeds { team.has_distinct_deals(result) }
+
   var problems = Problems {}
   var quotas = rows.read_quotas(@quotas, edit problems.quotas)
   var deals = rows.read_deals(@deals, @date_order, edit problems.deals)
   fill_in_year(edit quotas, edit deals)
   make_names_distinct(edit deals)
+  join(quotas, deals, problems)
+}
+
+fn join(quotas: [QuotaRow], deals: [DealRow], take problems: Problems) -> List<Rep> {
+  claim if succeeds {
+    every name: Text {
+      team.count_named(result, name) == deals.count(row => row.name == name)
+    }
+  }
 
   var roster = Roster()
   for row in quotas {
@@ -57,19 +68,30 @@ fn fill_in_year(edit quotas: List<QuotaRow>, edit deals: List<DealRow>) {
 
 // A loophole has to name one deal, so a name that's missing or repeated gets its line number.
 fn make_names_distinct(edit deals: List<DealRow>) {
+  claim deals.all_distinct(row => row.name)
+
   var uses = Map<Text, Int>()
   for edit row in deals {
     if row.name.is_empty() { row.name = "Deal on line {row.line}" }
     uses.get_or_insert(row.name, 0) += 1
   }
 
-  for edit row in deals {
-    if uses.get(row.name) == 1 { continue }
-    while uses.has(row.name) { row.name.add(" (line {row.line})") }
+  var given = Set<Text>()
+  for at, edit row in deals {
+    invariant deals[..at].all_distinct(done => done.name)
+    invariant every done in deals[..at] { given.has(done.name) }
+
+    is_repeated = uses.get(row.name) != 1
+    var name = row.name
+    while given.has(name) or (is_repeated and uses.has(name)) { name.add(" (line {row.line})") }
+    given.add(name)
+    row.name = name
   }
 }
 
 fn add_quota(edit roster: Roster, row: QuotaRow) {
+  claim every name: Text { count_named(roster, name) == count_named(old roster, name) }
+
   edit rep = roster.get_or_insert(unicode.name_key(row.rep), Rep { name: row.rep })
   if rep.periods.any(period => period.quarter == row.quarter) {
     fail Problem {
@@ -83,6 +105,10 @@ fn add_quota(edit roster: Roster, row: QuotaRow) {
 }
 
 fn add_deal(edit roster: Roster, row: DealRow) {
+  claim every name: Text {
+    count_named(roster, name) == count_named(old roster, name) + Int(succeeds and name == row.name)
+  }
+
   edit rep = roster.get(unicode.name_key(row.rep)) else fail no_quota(row)
   at = rep.periods.find_where(period => period.quarter == row.quarter) else fail no_quota(row)
 
@@ -107,3 +133,5 @@ fn too_far_past_quota(row: DealRow, quarter: Quarter) -> Problem {
     message: "This takes {row.rep} past {times} times the quota for {quarter.label()}.",
   }
 }
+
+spec fn count_named(roster: Roster, name: Text) -> Int { team.count_named(roster.values(), name) }

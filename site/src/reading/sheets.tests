@@ -41,6 +41,32 @@ test "deals that share a name are told apart" {
     == ["Bo Q1 900 Acme (line 2)=100 Acme (line 3)=100"]
 }
 
+// Most of these are names that the page might make up for another of the deals.
+const awkward_names: List<Text> = [
+  "",
+  "A",
+  "A (line 2)",
+  "A (line 3)",
+  "A (line 2) (line 2)",
+  "Deal on line 2",
+  "Deal on line 3",
+]
+
+type AwkwardName = Int where 0 <= it < 7
+
+test "no two deals get one name, and a name that's used once is kept" (picks: [AwkwardName; 5]) {
+  written = picks.map(pick => awkward_names[pick])
+  deals = "Deal,Rep,Quarter,Amount" + written.map(name => "\n{name},Bo,Q1,1").join("")
+  names = Sheets { quotas: "Rep,Q1\nBo,9", deals }.read()[0].periods[0].deals.map(it => it.name)
+  expect Set.of(names).size == 5
+  for i, name in written {
+    expect names[i].starts_with(name)
+    is_used_once = name.starts_with("A") and written.count(other => other == name) == 1
+    if is_used_once { expect names[i] == name }
+    if names[i] != name { expect names[i].contains("line {i + 2}") }
+  }
+}
+
 test "names that would look the same on the page are told apart too" {
   twin = each("Café  Uno", "Café\u{a0}Uno", "\"Café\nUno\"", "Cafe\u{301} Uno", "Café Uno\u{200b}")
   expect outcome("Rep,Q1\nBo,9", "Deal,Rep,Quarter,Amount\nCafé Uno,Bo,Q1,1\n{twin},Bo,Q1,1")

@@ -1,8 +1,8 @@
 // The delays that a plan would reward, each with the figures that prove it.
 import ./delays { Delay, Standing }
 import ./money { Cents }
-import ./plan { Plan }
-import ./team { Deal, Period }
+import ./plan { Plan, Threshold }
+import ./team { Deal, Period, Rep }
 
 // What the two quarters of a delay pay.
 pub type Earnings {
@@ -87,6 +87,17 @@ pub spec fn has_true_figures(loophole: Loophole, plan: Plan) -> Bool {
 
 pub spec fn owed(plan: Plan, standing: Standing, extra_sales: Int) -> Int {
   plan.owed(standing.sales + extra_sales, standing.quota)
+}
+
+// On a team such as `Sheets.read` returns, a loophole's name fits one deal and no other loophole.
+pub proof fn each_loophole_names_one_deal(plan: Plan, reps: [Rep], outlook: Threshold) {
+  require team.has_distinct_deals(reps)
+
+  spec found = find(plan, delays.all(reps, outlook))
+  claim every loophole in found {
+    name = loophole.delay.deal.name
+    team.count_named(reps, name) == 1 and found.count(other => other.delay.deal.name == name) == 1
+  }
 }
 
 // A rep who really moved the deal from one quarter's list to the other's would be paid the second

@@ -19,6 +19,11 @@ pub fn total_sales(reps: [Rep]) -> Cents {
   reps.sum(rep => rep.periods.sum(period => period.sales()))
 }
 
+// A name is enough to tell which deal is meant.
+pub spec fn has_distinct_deals(reps: [Rep]) -> Bool {
+  every name: Text { count_named(reps, name) <= 1 }
+}
+
 // How many of the team's deals have this name.
 pub spec fn count_named(reps: [Rep], name: Text) -> Int {
   reps.sum(rep => rep.count_named(name))
