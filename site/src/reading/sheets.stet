@@ -20,37 +20,64 @@ type Roster = Map<Text, Rep>
 
 // Returns the reps in the order of the quota sheet, or fails with Problems.
 pub fn Sheets.read(self) -> List<Rep> {
-  claim if succeeds { team.has_distinct_deals(result) }
+  claim if succeeds {
+    team.has_distinct_deals(result) and team.has_distinct_periods(result)
+  }
 
   var problems = Problems {}
   var quotas = rows.read_quotas(@quotas, edit problems.quotas)
   var deals = rows.read_deals(@deals, @date_order, edit problems.deals)
   fill_in_year(edit quotas, edit deals)
   make_names_distinct(edit deals)
-  join(quotas, deals, problems)
+  join(quotas, deals, problems).values()
 }
 
-fn join(quotas: [QuotaRow], deals: [DealRow], take problems: Problems) -> List<Rep> {
+// Fails if there were problems already, or if it finds more.
+fn join(quotas: [QuotaRow], deals: [DealRow], take problems: Problems) -> Roster {
+  claim if succeeds {
+    old problems.quotas.is_empty() and old problems.deals.is_empty()
+  }
+
+  claim if succeeds { is_tidy(result) }
+
+  // Every row is filed under its own rep and quarter, and no deal is added or repeated.
+  claim if succeeds {
+    every row in quotas { holds_quota(result, row) }
+  }
+
+  claim if succeeds {
+    every row in deals { holds_deal(result, row) }
+  }
+
   claim if succeeds {
     every name: Text {
-      team.count_named(result, name) == deals.count(row => row.name == name)
+      count_named(result, name) == deals.count(row => row.name == name)
     }
   }
 
   var roster = Roster()
-  for row in quotas {
+  for at, row in quotas {
+    invariant problems.quotas.size > 0 or every done in quotas[..at] { holds_quota(roster, done) }
+    invariant every name: Text { count_named(roster, name) == 0 }
+
     add_quota(edit roster, row) catch problem { problems.quotas.push(problem) }
   }
 
   // One bad quota would otherwise be reported again for each of its deals.
   if not problems.quotas.is_empty() { fail problems.by_line() }
 
-  for row in deals {
+  for at, row in deals {
+    invariant every quota in quotas { holds_quota(roster, quota) }
+    invariant problems.deals.size > 0 or every done in deals[..at] { holds_deal(roster, done) }
+    invariant problems.deals.size > 0 or every name: Text {
+      count_named(roster, name) == deals[..at].count(done => done.name == name)
+    }
+
     add_deal(edit roster, row) catch problem { problems.deals.push(problem) }
   }
 
   if not problems.deals.is_empty() { fail problems.by_line() }
-  roster.values()
+  roster
 }
 
 fn Problems.by_line(self) -> Problems {
@@ -68,7 +95,9 @@ fn fill_in_year(edit quotas: List<QuotaRow>, edit deals: List<DealRow>) {
 
 // A loophole has to name one deal, so a name that's missing or repeated gets its line number.
 fn make_names_distinct(edit deals: List<DealRow>) {
-  claim deals.all_distinct(row => row.name)
+  claim every name: Text { deals.count(row => row.name == name) <= 1 }
+  claim deals.size == old deals.size
+  claim every i, row in deals { row == DealRow { ..(old deals)[i], name: row.name } }
 
   var uses = Map<Text, Int>()
   for edit row in deals {
@@ -87,9 +116,17 @@ fn make_names_distinct(edit deals: List<DealRow>) {
     given.add(name)
     row.name = name
   }
+
+  proof distinct_names_are_used_once(deals)
 }
 
 fn add_quota(edit roster: Roster, row: QuotaRow) {
+  claim if is_tidy(old roster) { is_tidy(roster) }
+  claim if succeeds { holds_quota(roster, row) }
+  claim every other: QuotaRow {
+    if holds_quota(old roster, other) { holds_quota(roster, other) }
+  }
+
   claim every name: Text { count_named(roster, name) == count_named(old roster, name) }
 
   edit rep = roster.get_or_insert(unicode.name_key(row.rep), Rep { name: row.rep })
@@ -105,6 +142,16 @@ fn add_quota(edit roster: Roster, row: QuotaRow) {
 }
 
 fn add_deal(edit roster: Roster, row: DealRow) {
+  claim if is_tidy(old roster) { is_tidy(roster) }
+  claim if succeeds { holds_deal(roster, row) }
+  claim every other: QuotaRow {
+    if holds_quota(old roster, other) { holds_quota(roster, other) }
+  }
+
+  claim every other: DealRow {
+    if holds_deal(old roster, other) { holds_deal(roster, other) }
+  }
+
   claim every name: Text {
     count_named(roster, name) == count_named(old roster, name) + Int(succeeds and name == row.name)
   }
@@ -135,3 +182,34 @@ fn too_far_past_quota(row: DealRow, quarter: Quarter) -> Problem {
 }
 
 spec fn count_named(roster: Roster, name: Text) -> Int { team.count_named(roster.values(), name) }
+
+// Each rep is kept under the key of their own name, and has each quarter once.
+spec fn is_tidy(roster: Roster) -> Bool {
+  every key, rep in roster {
+    key == unicode.name_key(rep.name) and rep.periods.all_distinct(period => period.quarter)
+  }
+}
+
+spec fn holds_quota(roster: Roster, row: QuotaRow) -> Bool {
+  key = known_key(row.rep) else return false
+  rep = roster.get(key) else return false
+  any period in rep.periods { period.quarter == row.quarter and period.quota == row.quota }
+}
+
+spec fn holds_deal(roster: Roster, row: DealRow) -> Bool {
+  key = known_key(row.rep) else return false
+  rep = roster.get(key) else return false
+  any period in rep.periods {
+    period.quarter == row.quarter and period.deals.has(Deal { name: row.name, amount: row.amount })
+  }
+}
+
+// A proof can't tell that `name_key` returns, and to a proof this is none if it doesn't.
+fn known_key(name: Str) -> Text? { unicode.name_key(name) }
+
+proof fn distinct_names_are_used_once(deals: [DealRow]) {
+  require deals.all_distinct(row => row.name)
+  claim every name: Text { deals.count(row => row.name == name) <= 1 }
+
+  if deals.size > 0 { distinct_names_are_used_once(deals[..deals.size - 1]) }
+}

@@ -145,6 +145,37 @@ test "no deal is lost or changed" (sales: [(Bool, quarter.QuarterNumber, money.A
   }
 }
 
+test "no quota is lost or changed, in either layout" (
+  first: money.Quota,
+  later: [money.Quota?; 3],
+) {
+  var across = "Bo", down = "", expected = List<Text>()
+  for i in 0..4 {
+    across.add(",")
+    quota = if i == 0 { some(first) } else { later[i - 1] }
+    cents = quota else continue
+    across.add(decimal.text(cents, 2))
+    down = "\nBo,Q{i + 1},{decimal.text(cents, 2)}{down}"
+    expected.push("Bo Q{i + 1} {cents}{if i == 0 { " A=0" } else { "" }}")
+  }
+
+  deals = "Deal,Rep,Quarter,Amount\nA,Bo,Q1,0"
+  expect outcome("Rep,Q1,Q2,Q3,Q4\n{across}", deals) == expected
+  expect outcome("Rep,Quarter,Quota{down}", deals) == expected
+}
+
+test "a row with any text in a cell is either counted or refused" (text: Text) {
+  var cells: List<Text> = ["A", "Bo", "Q1", "1"]
+  cells[each(0..4)] = "\"{text.replace("\"", "\"\"")}\""
+  deals = "Deal,Rep,Quarter,Amount\nB,Bo,Q1,1\n{cells.join(",")}\nC,Bo,Q1,1"
+  reps = Sheets { quotas: "Rep,Q1\nBo,9", deals }.read() catch problems {
+    expect problems.deals.map(problem => problem.line) == [3]
+    return
+  }
+
+  expect team.count_deals(reps) == 3
+}
+
 test "any text is read or refused without a panic" (a: Text, b: Text) {
   expect not outcome(a, b).is_empty()
   expect not outcome(quotas, "Rep\tDate\tAmount\nAnn Lee\t{a}\t1\nAnn Lee\tQ1\t{b}").is_empty()

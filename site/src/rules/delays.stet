@@ -36,7 +36,9 @@ pub fn all(reps: [Rep], outlook: Threshold) -> List<Delay> {
 }
 
 fn all_for(rep: Rep, outlook: Threshold) -> List<Delay> {
-  claim every name: Text { result.count(delay => delay.deal.name == name) == rep.count_named(name) }
+  claim every name: Text {
+    result.count(delay => delay.deal.name == name) == rep.count_named(name)
+  }
 
   rep.periods.flat_map(period => period.deals.map(deal => delay_of(rep, period, deal, outlook)))
 }

@@ -38,7 +38,7 @@ pub fn find(plan: Plan, delays: [Delay]) -> List<Loophole> {
       == delays.count(delay => delay.deal.name == name and is_rewarded(delay, plan))
   }
 
-  claim every i in 1..result.size { result[i - 1].gain >= result[i].gain }
+  claim is_ranked(result)
 
   delays.filter_map(delay => try_delay(plan, delay)).sorted_by(loophole => -loophole.gain)
 }
@@ -69,6 +69,12 @@ pub fn best_gains(loopholes: [Loophole]) -> Map<Text, Cents> {
   }
 
   best
+}
+
+pub spec fn is_ranked(loopholes: [Loophole]) -> Bool {
+  every later in 0..loopholes.size {
+    every earlier in 0..later { loopholes[earlier].gain >= loopholes[later].gain }
+  }
 }
 
 pub spec fn is_rewarded(delay: Delay, plan: Plan) -> Bool {

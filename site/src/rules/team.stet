@@ -19,15 +19,19 @@ pub fn total_sales(reps: [Rep]) -> Cents {
   reps.sum(rep => rep.periods.sum(period => period.sales()))
 }
 
+// No rep appears twice, and nor does any of a rep's quarters.
+pub spec fn has_distinct_periods(reps: [Rep]) -> Bool {
+  reps.all_distinct(rep => rep.name)
+    and every rep in reps { rep.periods.all_distinct(period => period.quarter) }
+}
+
 // A name is enough to tell which deal is meant.
 pub spec fn has_distinct_deals(reps: [Rep]) -> Bool {
   every name: Text { count_named(reps, name) <= 1 }
 }
 
 // How many of the team's deals have this name.
-pub spec fn count_named(reps: [Rep], name: Text) -> Int {
-  reps.sum(rep => rep.count_named(name))
-}
+pub spec fn count_named(reps: [Rep], name: Text) -> Int { reps.sum(rep => rep.count_named(name)) }
 
 pub spec fn Rep.count_named(self, name: Text) -> Int {
   @periods.sum(period => period.deals.count(deal => deal.name == name))

@@ -1,21 +1,11 @@
 // What the plan costs, and where it leaks.
-import json { Json }
 import storage
 import ../rules/delays
-import ../rules/loopholes { Loophole }
-import ../rules/money { dollar }
+import ../rules/loopholes
 import ../rules/payroll
-import ../rules/plan { Pay, Threshold }
+import ../rules/searches { Search }
 import ./draft
 import ./records
-
-// Rounding alone can make a delay gain a cent, so gains under a dollar are hidden at first.
-pub data Search { outlook: Threshold = 0, least_gain: Pay = dollar }
-pub Search is Json
-
-pub fn Search.keep(self, all: [Loophole]) -> List<Loophole> {
-  all.filter(loophole => loophole.gain >= @least_gain)
-}
 
 live saved_search = storage.slot("search", Search {})
 pub live search = @saved_search.value

@@ -6,8 +6,9 @@ import ../rules/causes
 import ../rules/loopholes { Loophole }
 import ../rules/money { Cents }
 import ../rules/plan { Plan, max_pay, max_threshold }
+import ../rules/searches { Search }
 import ../state/draft
-import ../state/results { Search }
+import ../state/results
 import ../state/spotlight
 import ./amount_fields { MoneyField, PercentField }
 
