@@ -62,6 +62,14 @@ fn earnings(plan: Plan, delay: Delay, moved: Cents) -> Earnings {
 // Two delays by one rep can spoil each other, so their gains can't be added. This takes only each
 // rep's best, which all of them could collect together.
 pub fn best_gains(loopholes: [Loophole]) -> Map<Text, Cents> {
+  claim every loophole in loopholes {
+    result.get(loophole.delay.rep) is some(gain) and gain >= loophole.gain
+  }
+
+  claim every rep, gain in result {
+    any loophole in loopholes { loophole.delay.rep == rep and loophole.gain == gain }
+  }
+
   var best = Map<Text, Cents>()
   for loophole in loopholes {
     edit gain = best.get_or_insert(loophole.delay.rep, 0)
