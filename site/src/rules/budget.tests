@@ -19,3 +19,19 @@ test "the budget is spent as nearly as whole cents allow" (budget: u16) {
 test "a plan that pays nobody can't be fitted" {
   expect fit(capped_plan, [rep("Bo", [period(1, [10_000_00])])], 5_000_00) is none
 }
+
+test "a budget of nothing can be met, but a negative one can't" {
+  expect fit(capped_plan, [ann], 0).map(fitted => payroll.run(fitted, [ann]).cost) == 0
+  expect fit(capped_plan, [ann], -1) is none
+}
+
+test "a step of one cent can be stretched to the limit, and no further" {
+  tiny = Plan { tiers: [Tier { from: 100, step: 1 }] }
+  expect fit(tiny, [ann], max_pay) == Plan { tiers: [Tier { from: 100, step: max_pay }] }
+  expect fit(tiny, [ann], max_pay + 1) is none
+}
+
+test "the largest step can be shrunk by one cent" {
+  largest = Plan { tiers: [Tier { from: 100, step: max_pay }] }
+  expect fit(largest, [ann], max_pay - 1) == Plan { tiers: [Tier { from: 100, step: max_pay - 1 }] }
+}

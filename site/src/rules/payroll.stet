@@ -19,6 +19,7 @@ pub type Payroll { pub readonly statements: List<Statement>, pub readonly cost: 
 pub fn run(plan: Plan, reps: [Rep]) -> Payroll {
   claim result.statements.size == reps.size
   claim every i, rep in reps { is_statement_of(result.statements[i], plan, rep) }
+  claim result.cost == cost_of(plan, reps)
 
   statements = reps.map(rep => statement_of(plan, rep))
   Payroll { cost: statements.sum(statement => statement.total), statements }
@@ -26,6 +27,7 @@ pub fn run(plan: Plan, reps: [Rep]) -> Payroll {
 
 fn statement_of(plan: Plan, rep: Rep) -> Statement {
   claim is_statement_of(result, plan, rep)
+  claim result.total == owed_to(plan, rep)
 
   payouts = rep.periods.map(period => payout_for(plan, period))
   Statement { rep: rep.name, total: payouts.sum(payout => payout.pay), payouts }
@@ -48,6 +50,12 @@ pub spec fn is_payout_for(payout: Payout, plan: Plan, period: Period) -> Bool {
     and payout.quota == period.quota
     and payout.sales == period.deals.sum(deal => deal.amount)
     and payout.pay == plan.owed(payout.sales, period.quota)
+}
+
+pub spec fn cost_of(plan: Plan, reps: [Rep]) -> Int { reps.sum(rep => owed_to(plan, rep)) }
+
+pub spec fn owed_to(plan: Plan, rep: Rep) -> Int {
+  rep.periods.sum(period => plan.owed(period.deals.sum(deal => deal.amount), period.quota))
 }
 
 pub fn Statement.sales(self) -> Cents { @payouts.sum(payout => payout.sales) }
