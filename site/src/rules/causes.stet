@@ -2,7 +2,7 @@
 import ./delays { Delay, Standing }
 import ./loopholes { Loophole }
 import ./money { Cents, Quota }
-import ./plan { Plan, selling_more_never_pays_less }
+import ./plan { Plan, selling_more_never_pays_less, unrounded_pay_never_falls }
 import ./quarter { Quarter }
 
 pub table Cause | title: Str        | explanation: Str {
@@ -39,7 +39,18 @@ fn shift(standing: Standing, extra_sales: Cents, pay: Cents, pay_if_held: Cents)
 }
 
 pub fn cause_of(loophole: Loophole, plan: Plan) -> Cause {
+  claim if loopholes.has_true_figures(loophole, plan) {
+    result == first_cause(fall_of(loophole.delay), rise_of(loophole.delay), plan)
+  }
+
+  // Nobody is sent to change a part of the curve that isn't there.
+  claim if result == :cap { plan.cap is not none }
+  claim if result == :step {
+    any tier in plan.tiers { tier.step > 0 }
+  }
+
   claim if is_one_straight_line(plan) { result != :rate }
+
   claim if result == :quota { rising_quarter_has_smaller_quota(loophole.delay) }
   claim if result == :below_zero { leaves_a_quarter_below_zero(loophole.delay) }
   claim if result == :rounding and loopholes.has_true_figures(loophole, plan) { loophole.gain == 1 }
@@ -47,6 +58,9 @@ pub fn cause_of(loophole: Loophole, plan: Plan) -> Cause {
   // Holding a refund raises the first quarter and lowers the second.
   (left, joined) = shifts(loophole)
   (falling, rising) = if loophole.delay.deal.amount > 0 { (left, joined) } else { (joined, left) }
+  prove stretch_of(falling) == fall_of(loophole.delay)
+  prove stretch_of(rising) == rise_of(loophole.delay)
+  prove plan.is_straight() == is_one_straight_line(plan)
 
   if falling.pay == plan.cap { return :cap }
   if falling.pay == 0 { return :floor }
@@ -57,6 +71,7 @@ pub fn cause_of(loophole: Loophole, plan: Plan) -> Cause {
   is_steeper = steepness(rising, plan) > steepness(falling, plan)
   if is_steeper and not plan.is_straight() { return :rate }
   if rising.quota < falling.quota { return :quota }
+  prove if is_steeper { falling.sales_if_held < 0 }
   if is_steeper { return :below_zero }
 
   // Before rounding, no more is won than is lost, and rounding moves each by less than a cent.
@@ -73,16 +88,71 @@ pub fn cause_of(loophole: Loophole, plan: Plan) -> Cause {
 // The average pay for each 1% of quota that a quarter moves along, times 100 times the deal's size.
 // Both quarters move by the same deal, so these compare as their averages do.
 fn steepness(moved: Shift, plan: Plan) -> i128 {
+  spec stretch = stretch_of(moved)
+  claim result == worth(stretch, plan)
+  claim if plan.is_straight() {
+    result == plan.tiers[0].rate * 100 * (max(stretch.high, 0) - max(stretch.low, 0))
+  }
+
+  proof unrounded_pay_never_falls(plan, stretch.low, stretch.high, stretch.quota)
   before = plan.pay_times_quota(moved.sales, moved.quota)
   (plan.pay_times_quota(moved.sales_if_held, moved.quota) - before).abs()
 }
 
 // A step that's wholly above the cap pays nothing, so it doesn't count.
 fn climbs_step(rising: Shift, plan: Plan) -> Bool {
+  claim if rising.sales <= rising.sales_if_held { result == reaches_step(stretch_of(rising), plan) }
+
   plan.tiers.any(tier => {
     is_crossed = rising.sales * 100 < tier.from * rising.quota <= rising.sales_if_held * 100
     is_crossed and plan.pay(tier.from, 100) > plan.pay_before_cap(tier.from, 100) - tier.step
   })
+}
+
+// The sales that a quarter moves between, in either direction.
+pub spec data Stretch { quota: Quota, low: Int, high: Int }
+
+pub spec fn fall_of(delay: Delay) -> Stretch {
+  falling = if delay.deal.amount > 0 { delay.from } else { delay.to }
+  low = falling.sales - delay.deal.amount.abs()
+  Stretch { quota: falling.quota, low, high: falling.sales }
+}
+
+pub spec fn rise_of(delay: Delay) -> Stretch {
+  rising = if delay.deal.amount > 0 { delay.to } else { delay.from }
+  high = rising.sales + delay.deal.amount.abs()
+  Stretch { quota: rising.quota, low: rising.sales, high }
+}
+
+spec fn stretch_of(moved: Shift) -> Stretch {
+  (before, after) = (moved.sales, moved.sales_if_held)
+  Stretch { quota: moved.quota, low: min(before, after), high: max(before, after) }
+}
+
+// The list in README.md, under "How a cause is chosen".
+pub spec fn first_cause(fall: Stretch, rise: Stretch, plan: Plan) -> Cause {
+  is_steeper = worth(rise, plan) > worth(fall, plan)
+  if plan.cap is some(cap) and plan.earned(fall.high, fall.quota) >= cap { return :cap }
+  if plan.owed(fall.high, fall.quota) == 0 { return :floor }
+  if reaches_step(rise, plan) { return :step }
+  if is_steeper and not is_one_straight_line(plan) { return :rate }
+  if rise.quota < fall.quota { return :quota }
+  if is_steeper and is_one_straight_line(plan) and fall.low < 0 { return :below_zero }
+  :rounding
+}
+
+spec fn reaches_step(rise: Stretch, plan: Plan) -> Bool {
+  any tier in plan.tiers {
+    tier.step > 0
+      and rise.low * 100 < tier.from * rise.quota <= rise.high * 100
+      and if plan.cap is some(cap) { plan.earned(tier.from, 100) - tier.step < cap }
+  }
+}
+
+// A stretch covers (high - low) * 100 / quota points, and a delay's two stretches have the same
+// high - low. So their average pay for a point compares as their pay times their quota does.
+spec fn worth(stretch: Stretch, plan: Plan) -> Int {
+  plan.unrounded(stretch.high, stretch.quota) - plan.unrounded(stretch.low, stretch.quota)
 }
 
 // The line starts at 0%, and may be split into several tiers.

@@ -49,6 +49,7 @@ pub fn Plan.pay_before_cap(self, sales: Cents, quota: Quota) -> Cents {
 
 // The pay with the cap, but before it's rounded. Multiplying it by the quota leaves no fraction.
 pub fn Plan.pay_times_quota(self, sales: Cents, quota: Quota) -> i128 {
+  claim result == @unrounded(sales, quota)
   claim 0 <= result - @owed(sales, quota) * quota < quota
   claim if @is_straight() { result == @tiers[0].rate * max(sales * 100, 0) }
 
@@ -63,6 +64,7 @@ pub fn Plan.pay_times_quota(self, sales: Cents, quota: Quota) -> i128 {
       sales * 100
     }
 
+    invariant total == range_list(0, i).sum(done => @unrounded_in_tier(done, sales, quota))
     invariant 0 <= fraction < quota
     invariant if i < @tiers.size and covered == @tiers[i].from * quota { fraction == 0 }
     invariant if @is_straight() { total == @tiers[0].rate * max(covered, 0) }
@@ -122,6 +124,22 @@ pub spec fn Plan.earned_in_tier(self, i: Int, sales: Int, quota: Quota) -> Int {
   tier.step + tier.rate * (sales * 100 - tier.from * quota) / quota
 }
 
+// What's owed before it's rounded, times the quota.
+pub spec fn Plan.unrounded(self, sales: Int, quota: Quota) -> Int {
+  total = range_list(0, @tiers.size).sum(i => @unrounded_in_tier(i, sales, quota))
+  if @cap is some(cap) { min(cap * quota, total) } else { total }
+}
+
+pub spec fn Plan.unrounded_in_tier(self, i: Int, sales: Int, quota: Quota) -> Int {
+  tier = @tiers.get(i) else return 0
+  if sales * 100 < tier.from * quota { return 0 }
+  if @tiers.get(i + 1) is some(next) and sales * 100 >= next.from * quota {
+    return (tier.step + tier.rate * (next.from - tier.from)) * quota
+  }
+
+  tier.step * quota + tier.rate * (sales * 100 - tier.from * quota)
+}
+
 pub proof fn selling_more_never_pays_less(plan: Plan, less: Cents, more: Cents, quota: Quota) {
   require less <= more
   claim plan.pay(less, quota) <= plan.pay(more, quota)
@@ -131,5 +149,13 @@ pub proof fn selling_more_never_pays_less(plan: Plan, less: Cents, more: Cents, 
   tiers = range_list(0, plan.tiers.size)
   prove every i in tiers {
     plan.earned_in_tier(i, less, quota) <= plan.earned_in_tier(i, more, quota)
+  }
+}
+
+pub proof fn unrounded_pay_never_falls(plan: Plan, less: Cents, more: Cents, quota: Quota) {
+  claim if less <= more { plan.unrounded(less, quota) <= plan.unrounded(more, quota) }
+
+  prove every i in range_list(0, plan.tiers.size) {
+    less > more or plan.unrounded_in_tier(i, less, quota) <= plan.unrounded_in_tier(i, more, quota)
   }
 }

@@ -1,6 +1,7 @@
 import json
 import test_tabs { BrowserTab, css, open_tab }
 import ../pages { open_one_rep, open_small_team, set_field }
+import ../rules/examples { capped_plan }
 import ../rules/presets { Preset }
 
 with test_tabs
@@ -37,6 +38,18 @@ test "the sample team's loopholes come from the curve, and on a straight line fr
   set_field(tab, "List gains of at least", "0.01")
   expect causes_found(tab) == ["Rounding 6"]
   expect tab.texts(css(".note"))[0] == "Rounding. The gain comes only from rounding pay to a cent."
+}
+
+test "each part of the curve has its own explanation" {
+  (others, second, note) = each(
+    (160_000, 70_000, "Past the cap. One quarter is at the cap"),
+    (20_000, 60_000, "Unpaid quarter. One quarter pays nothing anyway"),
+    (70_000, 90_000, "Reaches a step. The move lifts one quarter onto a step"),
+    (70_000, 100_000, "Steeper stretch. The same sales earn a higher rate"),
+  )
+  tab = open_one_rep(capped_plan, 100_000, 100_000, ["A,Q1,10000", "B,Q1,{others}", "C,Q2,{second}"])
+  tab.click("A")
+  expect tab.texts(css(".note"))[0].starts_with(note)
 }
 
 test "a lower quota is explained and counted" {
