@@ -37,7 +37,7 @@ pub fn open_one_rep(plan: Plan, first_quota: Int, second_quota: Int, rows: [Str]
   })
 }
 
-fn open_with(plan: Plan, sheets: Sheets) -> BrowserTab {
+pub fn open_with(plan: Plan, sheets: Sheets) -> BrowserTab {
   tab = open_tab("/")
   tab.store(:local, "sheets", json.encode(sheets))
   tab.store(:local, "plan", json.encode(plan))

@@ -47,7 +47,11 @@ test "each part of the curve has its own explanation" {
     (70_000, 90_000, "Reaches a step. The move lifts one quarter onto a step"),
     (70_000, 100_000, "Steeper stretch. The same sales earn a higher rate"),
   )
-  tab = open_one_rep(capped_plan, 100_000, 100_000, ["A,Q1,10000", "B,Q1,{others}", "C,Q2,{second}"])
+  tab = open_one_rep(capped_plan, 100_000, 100_000, [
+    "A,Q1,10000",
+    "B,Q1,{others}",
+    "C,Q2,{second}",
+  ])
   tab.click("A")
   expect tab.texts(css(".note"))[0].starts_with(note)
 }
