@@ -61,6 +61,10 @@ pub fn with_value(plan: Plan, term: Term, wanted: Int) -> Plan {
 // The new tier carries on at the rate before it, so nobody's pay changes until it's adjusted.
 // Returns none if a tier already begins there.
 pub fn with_tier(plan: Plan, from: Threshold) -> Plan? {
+  claim if result is some(longer) {
+    longer.cap == plan.cap and every tier in plan.tiers { longer.tiers.has(tier) }
+  }
+
   if plan.tiers.any(tier => tier.from == from) { return none }
   at = plan.tiers.count(tier => tier.from < from)
   var tiers = plan.tiers
@@ -69,13 +73,24 @@ pub fn with_tier(plan: Plan, from: Threshold) -> Plan? {
 }
 
 pub fn without_tier(plan: Plan, from: Threshold) -> Plan {
+  claim result.cap == plan.cap
+  claim every tier: Tier {
+    result.tiers.has(tier) == (plan.tiers.has(tier) and tier.from != from)
+  }
+
   Plan { ..plan, tiers: plan.tiers.filter(tier => tier.from != from) }
 }
 
 // A new cap starts at the pay for 150% of quota, or past the last threshold if that's higher.
 pub fn with_cap(plan: Plan) -> Plan {
+  claim result.tiers == plan.tiers and result.cap is not none
+
   percent = max(150, (plan.tiers.last()?.from else 0) + 25)
   Plan { ..plan, cap: min(plan.pay_before_cap(percent, 100), max_pay) }
 }
 
-pub fn without_cap(plan: Plan) -> Plan { Plan { ..plan, cap: none } }
+pub fn without_cap(plan: Plan) -> Plan {
+  claim result.tiers == plan.tiers and result.cap is none
+
+  Plan { ..plan, cap: none }
+}

@@ -25,3 +25,10 @@ test "a new tier changes nobody's pay" (tiers: [Tier], from: Threshold, sales: u
   expect longer.pay(sales, Int(quota) + 1) == plan.pay(sales, Int(quota) + 1)
   expect longer != plan and without_tier(longer, from) == plan
 }
+
+test "a new cap starts at 150%, or 25 points past the last threshold, within its limit" {
+  expect with_cap(without_cap(capped_plan)) == capped_plan
+  expect with_cap(Plan { tiers: [Tier { from: 200, rate: 100_00 }] }).cap == 2_500_00
+  expect with_cap(Plan { tiers: [Tier { from: 0, rate: max_rate }] }).cap == max_pay
+  expect with_cap(Plan { tiers: [] }).cap == 0
+}
