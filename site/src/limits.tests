@@ -1,0 +1,47 @@
+// A proof says nothing of a calculation that overflows, so this runs them all on the most extreme
+// sheets and plans that the page accepts.
+import decimal
+import ./chart/geometry { Scale }
+import ./reading/sheets { Sheets }
+import ./rules/budget
+import ./rules/causes
+import ./rules/delays
+import ./rules/loopholes
+import ./rules/money { Cents, max_amount }
+import ./rules/payroll
+import ./rules/plan { Plan, Tier, max_pay, max_rate, max_threshold }
+
+// Deals that come to 1,000 times the quota, or refunds if the sign is negative.
+fn rows_at_the_limit(quarter: Str, quota: Cents, sign: Int) -> Text {
+  amount = min(quota * 1000, max_amount)
+  "\nAnn,{quarter},{decimal.text(sign * amount, 2)}".repeat(quota * 1000 / amount)
+}
+
+test "nothing overflows at the limits" {
+  quota = each(1, max_amount)
+  (first, second) = each((1, 1), (1, -1), (-1, 1), (-1, -1))
+  reps = Sheets {
+    quotas: "Rep,Q1,Q2\nAnn" + ",{decimal.text(quota, 2)}".repeat(2),
+    deals: "Rep,Quarter,Amount"
+      + rows_at_the_limit("Q1", quota, first)
+      + rows_at_the_limit("Q2", quota, second),
+  }.read()
+
+  from = each(0, max_threshold)
+  steepest = Plan {
+    tiers: [Tier { from, step: max_pay, rate: max_rate }],
+    cap: each(none, some(max_pay)),
+  }
+
+  full_pay = steepest.cap else (max_pay + max_rate * (100_000 - from))
+  pay = payroll.run(steepest, reps)
+  expect pay.cost == full_pay * (Int(first > 0) + Int(second > 0))
+  expect Scale.fitting([steepest], pay.best_percent()).max_pay > max_pay
+
+  for loophole in loopholes.find(steepest, delays.all(reps, max_threshold)) {
+    expect causes.cause_of(loophole, steepest) != :rounding
+  }
+
+  expect budget.fit(steepest, reps, pay.cost) == steepest
+  expect budget.fit(steepest, reps, Int.max_value()) is none
+}
