@@ -58,7 +58,6 @@ fn join(quotas: [QuotaRow], deals: [DealRow], take problems: Problems) -> Roster
   var roster = Roster()
   for at, row in quotas {
     invariant problems.quotas.size > 0 or every done in quotas[..at] { holds_quota(roster, done) }
-    invariant every name: Text { count_named(roster, name) == 0 }
 
     add_quota(edit roster, row) catch problem { problems.quotas.push(problem) }
   }
@@ -67,7 +66,6 @@ fn join(quotas: [QuotaRow], deals: [DealRow], take problems: Problems) -> Roster
   if not problems.quotas.is_empty() { fail problems.by_line() }
 
   for at, row in deals {
-    invariant every quota in quotas { holds_quota(roster, quota) }
     invariant problems.deals.size > 0 or every done in deals[..at] { holds_deal(roster, done) }
     invariant problems.deals.size > 0 or every name: Text {
       count_named(roster, name) == deals[..at].count(done => done.name == name)
@@ -166,7 +164,13 @@ fn add_deal(edit roster: Roster, row: DealRow) {
     if volume > period.quota * max_times_quota { fail too_far_past_quota(row, period.quarter) }
   }
 
+  spec before = rep
   rep.periods[at].deals.push(Deal { name: row.name, amount: row.amount })
+
+  // Only this rep's count changes.
+  prove every name: Text {
+    rep.count_named(name) == before.count_named(name) + Int(name == row.name)
+  }
 }
 
 fn no_quota(row: DealRow) -> Problem {

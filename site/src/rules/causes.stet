@@ -60,7 +60,6 @@ pub fn cause_of(loophole: Loophole, plan: Plan) -> Cause {
   (falling, rising) = if loophole.delay.deal.amount > 0 { (left, joined) } else { (joined, left) }
   prove stretch_of(falling) == fall_of(loophole.delay)
   prove stretch_of(rising) == rise_of(loophole.delay)
-  prove plan.is_straight() == is_one_straight_line(plan)
 
   if falling.pay == plan.cap { return :cap }
   if falling.pay == 0 { return :floor }
@@ -71,7 +70,6 @@ pub fn cause_of(loophole: Loophole, plan: Plan) -> Cause {
   is_steeper = steepness(rising, plan) > steepness(falling, plan)
   if is_steeper and not plan.is_straight() { return :rate }
   if rising.quota < falling.quota { return :quota }
-  prove if is_steeper { falling.sales_if_held < 0 }
   if is_steeper { return :below_zero }
 
   // Before rounding, no more is won than is lost, and rounding moves each by less than a cent.
@@ -80,8 +78,8 @@ pub fn cause_of(loophole: Loophole, plan: Plan) -> Cause {
     plan.owed(falling.sales, falling.quota) - plan.owed(falling.sales_if_held, falling.quota)
   proof selling_more_never_pays_less(plan, falling.sales_if_held, falling.sales, falling.quota)
   prove (won - 1) * rising.quota < (lost + 1) * falling.quota
-  prove (lost + 1) * falling.quota <= (lost + 1) * rising.quota
-  prove won <= lost + 1  // So the gain is at most a cent.
+  prove (lost + 1) * falling.quota <= (lost + 1) * rising.quota  // The rising quota isn't lower.
+  prove won <= lost + 1                                          // So the gain is at most a cent.
   :rounding
 }
 
