@@ -31,17 +31,28 @@ The tally leaves out each of the last two while there's none.
 
 ## The rules it keeps
 
-These are proved, in site/src/rules. A proof covers the calculations that finish: one that overflowed would stop, and not give a wrong figure. The limits below are there to prevent that, which is only tested.
+These are proved, in site/src/rules and site/src/reading/sheets.stet.
 
 - **Payouts are whole cents, and add up exactly to the plan's cost.** Each quarter of each rep is paid once, on all of its deals, at what the plan's tiers come to. That's never negative or over the cap.
 - **Selling more in a quarter never pays less,** under any plan and any quota.
-- **Every loophole is one real deal, and its two totals prove the gain.** They're what the plan pays for the two quarters with the deal where it was, and with it moved, and the second is larger.
-- **No single delay is missed.** Every deal is tried a quarter later, and each that would gain even a cent is found, with the largest gain first.
-- **One straight line from 0%, with no step or cap, is never blamed for a steeper stretch,** whatever the quotas and refunds.
-- "Lower quota" is given only where the quarter that rises has the smaller quota, "Below zero" only where the move leaves a quarter's sales negative, and "Rounding" only for a gain of one cent.
-- Setting one term of a plan changes no other, and a plan that's fitted to a budget never costs more than it.
+- **Every loophole names one real deal, and is listed once.** Whatever is pasted, no two deals get the same name, and no rep or rep's quarter appears twice.
+- **A loophole's two totals prove the gain.** They're what the plan pays for the two quarters with the deal where it was, and with it moved, and the second is larger. The later quarter is assumed only if it isn't on record. It then has the earlier one's quota, and the fewest cents of sales that reach the share you chose.
+- **No single delay is missed.** Every deal is tried a quarter later, and each that would gain even a cent is found, with the largest gain first. Exactly those under your limit are hidden, and the rest keep their order.
+- **Each rep with a listed loophole is counted once, at their largest gain,** and nobody else is. That's what "Reps who would profit" counts and "Extra pay at stake" adds up.
+- **A loophole's cause is the first in the list above that applies.** A plan with no cap is never blamed for one, nor a plan with no step for a step, nor one straight line from 0% for a steeper stretch. "Lower quota" is given only where the quarter that rises has the smaller quota, "Below zero" only where the move leaves a quarter's sales negative, and "Rounding" only for a gain of one cent.
+- **A plan that's fitted to a budget is the largest of its shape that costs no more.** It keeps the thresholds, and has each step, rate and cap multiplied by one factor, in billionths, and rounded down to a cent. The fit fails just when the budget is negative, or no plan of that shape within the limits below costs that much.
+- Once the rows' cells have been read, each quota and deal is filed under its own rep and quarter, and no deal is lost, added or repeated. If any problem was found, the sheets are refused.
+- Setting one term of a plan changes no other, and adding or removing a tier or the cap keeps the rest.
 
-These are only tested: reading what's pasted; the figures of an assumed quarter; that no loophole is listed twice; hiding small gains; the rest of how a cause is chosen; the extra pay at stake; that a fitted plan comes close to its budget; and all that the page draws, saves and downloads, with its dragging and undo.
+### Where the proofs stop
+
+- **At the pasted text.** Splitting it into rows with none skipped, reading amounts and dates, filling in a missing year, and tidying names that only look alike are tested. So is that sound sheets are accepted, and that all of their rows reach the filing and all of their reps come back from it. Names that differ by a look-alike letter, such as a Cyrillic A, count as different.
+- **At the page.** No proof says that it passes a rule the right plan, or draws the answer. That's tested by hand-worked examples, and against a plain model on 40 made-up teams and plans. The model covers the four figures at the top, the deals and amounts in both tables and both downloads, each loophole's totals in its panel, and the comparison with a pinned plan.
+- **At an overflow.** Arithmetic is checked as it runs, so a calculation that overflowed would stop, and not give a wrong figure. The limits below are there to prevent that, which is tested at their extremes.
+
+The limits on a plan's amounts, and the order of its thresholds, are checked as it runs wherever they aren't proved, as when a saved plan is loaded.
+
+These are also only tested: that a new tier changes nobody's pay; where a new cap starts; how many cents of a budget are left over; the plan in words; and the chart, with its dragging, undo and saving.
 
 ## What it takes for granted
 
@@ -52,6 +63,7 @@ The brief leaves these open.
 - **Deals are held one at a time.** Holding several could gain more. "Extra pay at stake" adds up each rep's one best delay.
 - One curve, in dollars, applies to everyone. A rate is paid only on the sales within its tier, and each quarter's pay is rounded down to a cent.
 - Every row of deals counts as won, and a negative amount is a refund. Dates fall in calendar quarters, so for a fiscal year, give the deals a Quarter column.
+- A deal whose name is missing or repeated is known by its line number too. Names that differ only in their spacing, or in how an accent was typed, count as repeated.
 - No row is skipped. Sheets can't be used until each problem in them is mended.
 - A deal or a quota is at most $1 billion, and a quarter's deals come to at most 1,000 times its quota or the next one. A threshold is a whole percentage up to 500%, a rate is at most $100,000, and a step or a cap is at most $10 million.
 
