@@ -47,7 +47,7 @@ These are proved, in site/src/rules and site/src/reading/sheets.stet.
 ### Where the proofs stop
 
 - **At the pasted text.** Splitting it into rows with none skipped, reading amounts and dates, filling in a missing year, and tidying names that only look alike are tested. So is that sound sheets are accepted, and that all of their rows reach the filing and all of their reps come back from it. Names that differ by a look-alike letter, such as a Cyrillic A, count as different.
-- **At the page.** No proof says that it passes a rule the right plan, or draws the answer. That's tested by hand-worked examples, and against a plain model on 40 made-up teams and plans. The model covers the four figures at the top, the deals and amounts in both tables and both downloads, each loophole's totals in its panel, and the comparison with a pinned plan.
+- **At the page.** No proof says that it passes a rule the right plan, or draws the answer. That's tested by hand-worked examples, and against a plain model on 40 made-up teams and plans. The model covers the four figures at the top, the table of loopholes apart from its causes, the sum of the pay that's listed, both downloads, each loophole's totals in its panel, and the comparison with a pinned plan.
 - **At an overflow.** Arithmetic is checked as it runs, so a calculation that overflowed would stop, and not give a wrong figure. The limits below are there to prevent that, which is tested at their extremes.
 
 The limits on a plan's amounts, and the order of its thresholds, are checked as it runs wherever they aren't proved, as when a saved plan is loaded.
