@@ -17,3 +17,16 @@ test "saved sheets that can't be read don't get the all-clear" {
   tab.click("Use these")
   expect pages.cost(tab) == "$21,550.00" and tab.count(css("#unusable")) == 0
 }
+
+test "the page reports on saved sheets just when the dialog would take them" {
+  kept = each(0..=6)
+  sheets = each(
+    Sheets { quotas: quotas.first_bytes(quotas.size * kept / 6), deals },
+    Sheets { quotas, deals: deals.first_bytes(deals.size * kept / 6) },
+  )
+  tab = open_with(capped_plan, sheets)
+  has_report = tab.count(css(".figures, #evidence, table")) > 0
+  expect tab.count(css("#unusable")) == Int(not has_report)
+  tab.click("Edit your data")
+  expect has_report == tab.is_enabled("Use these")
+}
