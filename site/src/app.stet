@@ -5,6 +5,7 @@ import widgets/toasts
 import widgets/tooltips
 import ./chart/chart { Chart }
 import ./state/draft
+import ./state/records
 import ./views/evidence { Evidence }
 import ./views/masthead { Masthead }
 import ./views/plan_toolbar { PlanToolbar }
@@ -34,18 +35,28 @@ view Page() {
   <div class="app" on.keydown={if @keys.press(event, commands) is some(shortcut) { run(shortcut) }}>
     <Masthead/>
     <main>
-      <Summary/>
-      <div class="workbench">
-        <section class="panel">
-          <PlanToolbar/>
-          <Chart/>
-        </section>
-        <Evidence/>
-      </div>
-      <TermsForm/>
-      <Reports/>
+      if records.is_usable {
+        <Designer/>
+      } else {
+        <p id="unusable" class="alert warning" role="alert">
+          "Your saved quotas and deals can't be used as they are. Choose “Edit your data” to see which lines need mending."
+        </p>
+      }
     </main>
     <toasts.ToastList/>
     <tooltips.Tooltips/>
   </div>
+}
+
+view Designer() {
+  <Summary/>
+  <div class="workbench">
+    <section class="panel">
+      <PlanToolbar/>
+      <Chart/>
+    </section>
+    <Evidence/>
+  </div>
+  <TermsForm/>
+  <Reports/>
 }

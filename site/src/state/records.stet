@@ -14,7 +14,9 @@ pub live pasted = @saved.value
 pub live is_sample = @pasted == sample
 pub live own_sheets = if @is_sample { Sheets { quotas: "", deals: "" } } else { @pasted }
 
-// Only sheets that can be read are saved, so this is empty only if the storage has been damaged.
-pub live reps: List<Rep> = @pasted.read() catch _ { [] }
+// An earlier version of the page may have saved sheets that this one refuses.
+live reading: List<Rep>? = some(@pasted.read()) catch _ { none }
+pub live is_usable = @reading is not none
+pub live reps: List<Rep> = @reading else []
 
 pub fn replace(next: Sheets) { @saved.set(next) }
