@@ -89,3 +89,14 @@ test "sheets that are too large to save can still be used" {
   tab.click("Use these")
   expect cost(tab) == "$51,100.00"
 }
+
+test "a dialog that was left open doesn't bring back sheets that another tab replaced" {
+  (first, second) = (open_small_team(), open_tab("/"))
+  first.click("Edit your data")
+  second.click("Edit your data")
+  second.type("Deals", "Rep,Date,Amount\nAnn,Q1,5")
+  second.click("Use these")
+  first.press("escape")
+  first.click("Edit your data")
+  expect first.value("Deals") == "Rep,Date,Amount\nAnn,Q1,5"
+}
