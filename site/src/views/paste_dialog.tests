@@ -100,3 +100,22 @@ test "a dialog that was left open doesn't bring back sheets that another tab rep
   first.click("Edit your data")
   expect first.value("Deals") == "Rep,Date,Amount\nAnn,Q1,5"
 }
+
+test "whatever another tab saves, the dialog has this tab's unused edit, or else the newest sheets" {
+  (mine, theirs) = ("Rep,Date,Amount\nAnn,Q1,5", "Rep,Date,Amount\nBo,Q1,7")
+  is_edited = each(false, true)
+  ending = each("leave it open", "escape", "Cancel", "Use these")
+  (first, second) = (open_small_team(), open_tab("/"))
+  first.click("Edit your data")
+  if is_edited { first.type("Deals", mine) }
+  if ending == "escape" { first.press(ending) }
+  is_finished = ending is "Cancel" | "Use these"
+  if is_finished { first.click(ending) }
+
+  second.click("Edit your data")
+  second.type("Deals", theirs)
+  second.click("Use these")
+
+  if ending != "leave it open" { first.click("Edit your data") }
+  expect first.value("Deals") == if is_edited and not is_finished { mine } else { theirs }
+}
