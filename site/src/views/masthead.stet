@@ -8,11 +8,14 @@ pub view Masthead() {
 
   // This outlasts the dialog, so that a stray click outside it doesn't lose what was pasted.
   var entry = records.own_sheets
+  var unedited = records.own_sheets
 
+  // Another tab may save new sheets. They replace the entry, unless that would lose an edit.
   task follow_saved_sheets {
     restart on records.own_sheets
 
-    if not @is_pasting { @entry = records.own_sheets }
+    if @entry == @unedited { @entry = records.own_sheets }
+    @unedited = records.own_sheets
   }
 
   source = if records.is_sample { "Sample team" } else { "Your team" }

@@ -23,10 +23,10 @@ pub view PasteDialog(edit entry: Sheets, on.close) {
   fn accept() {
     if @reading is not :sound(_) { return }
     records.replace(@entry)
-    on.close()
+    finish()
   }
 
-  fn cancel() {
+  fn finish() {
     @entry = records.own_sheets
     on.close()
   }
@@ -70,7 +70,7 @@ pub view PasteDialog(edit entry: Sheets, on.close) {
         <button type="button" class="ghost" on.click={@entry = records.sample}>
           "Fill in the sample"
         </button>
-        <button type="button" on.click={cancel()}>"Cancel"</button>
+        <button type="button" on.click={finish()}>"Cancel"</button>
         <button class="primary" disabled={@reading is not :sound(_)}>"Use these"</button>
       </footer>
     </form>
