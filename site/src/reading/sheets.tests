@@ -4,7 +4,7 @@ import ../rules/money
 const quotas = "Rep,Quarter,Quota\nAnn Lee,2026 Q2,200\nAnn Lee,2026 Q1,100"
 
 // A line for each quarter of each rep, or else for each problem.
-fn outcome(quota_text: Str, deal_text: Str) -> List<Text> {
+pub fn outcome(quota_text: Str, deal_text: Str) -> List<Text> {
   reps = Sheets { quotas: quota_text, deals: deal_text }.read() catch problems {
     return (problems.quotas + problems.deals).map(problem => "{problem.line}: {problem.message}")
   }
