@@ -1,4 +1,5 @@
-import ./sheets { outcome }
+import ../rules/team
+import ./sheets { Sheets, outcome }
 
 const quotas = "Rep,Q1,Q2\nBo,1000,1000"
 
@@ -6,4 +7,55 @@ test "a stray quote doesn't swallow the rows up to the next one" {
   deals =
     "Deal\tRep\tQuarter\tAmount\n\"Phoenix\tBo\tQ1\t5\nAcme\tBo\tQ1\t6\nMonitors 27\"\tBo\tQ2\t7"
   expect outcome(quotas, deals) == ["2: A quote here takes in the rows after it. Remove it."]
+}
+
+fn grid_of(sheet: Str) -> List<List<Text>> {
+  sheet.lines().map(line => line.split(',').list().map(cell => Text(cell)))
+}
+
+// Opens a quote in one cell, and closes it in a cell of a later line.
+fn with_stray_quotes(
+  sheet: Str,
+  open: (Int, Int),
+  close: (Int, Int),
+  separator: Str,
+) -> List<Text> {
+  var grid = grid_of(sheet)
+  grid[open.0][open.1] = "\"" + grid[open.0][open.1]
+  grid[close.0][close.1] += "\""
+  grid.map(row => row.join(separator))
+}
+
+const deal_layout = "Deal,Rep,Quarter,Amount,Notes\nA,Bo,Q1,1,\nB,Bo,Q1,2,x\nC,Bo,Q1,4,"
+
+const quota_layouts: List<Text> = [
+  "Team,Rep,Quarter,Quota,Notes\nX,Al,Q1,1,\nX,Cy,Q1,2,x\nX,Di,Q1,4,\nX,Bo,Q1,8,",
+  "Team,Rep,Q1,Q2,Notes\nX,Al,1,,\nX,Cy,,2,x\nX,Di,4,,\nX,Bo,8,,",
+]
+
+test "wherever two stray quotes fall, every row is counted or the sheets are refused" {
+  (first, last) = each((0, 1), (0, 2), (1, 2), (1, 3), (2, 3))
+  open = (first, each(0..5))
+  close = (last, each(0..5))
+  (separator, ending) = (each(",", "\t"), each("\n", "\r\n", "\r"))
+  var pasted = Sheets { quotas: quota_layouts[each(0, 1)], deals: deal_layout }
+  edit damaged = if each(false, true) { pasted.quotas } else { pasted.deals }
+  damaged = with_stray_quotes(damaged, open, close, separator).join(ending)
+
+  reps = pasted.read() catch _ { return }
+  expect team.total_sales(reps) == 7_00
+  expect reps.sum(rep => rep.periods.sum(period => period.quota)) == 15_00
+}
+
+test "a swallowed row from a spreadsheet is noticed even if it has another problem" {
+  deals = "Rep\tQuarter\tAmount\tNotes\nBo\tQ1\t5\t\"\nBo\tQ1\tTBD\t\""
+  expect outcome(quotas, deals) == ["2: A quote here takes in the rows after it. Remove it."]
+}
+
+test "a quoted cell can still have several lines" {
+  var grid = grid_of(deal_layout)
+  grid[each(0..4)][each(0, 4)] = "\"Ship to\nBo, 1 Main St, Salem, 97301, USA\n\nby Friday\""
+  separator = each(",", "\t")
+  deals = grid.map(row => row.join(separator)).join("\n")
+  expect team.total_sales(Sheets { quotas, deals }.read()) == 7_00
 }
