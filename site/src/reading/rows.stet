@@ -10,7 +10,8 @@ pub data Problem { line: Int, message: Text }
 pub data QuotaRow { line: Int, rep: Text, quarter: Quarter, quota: Quota }
 pub data DealRow { line: Int, rep: Text, quarter: Quarter, name: Text, amount: Amount }
 
-data Row { line: Int, cells: List<Text> }
+data Sheet { separator: csv.Separator, header: Row, rows: List<Row> }
+data Row { line: Int, cells: List<Text>, untrimmed: List<Text> }
 
 // A column's headings are in order of preference, in case a sheet has several.
 table Column | title: Str              | headings: Str {
@@ -24,17 +25,15 @@ table Column | title: Str              | headings: Str {
 // A sheet has either a row for each rep and quarter, or a column for each quarter.
 pub fn read_quotas(text: Str, edit problems: List<Problem>) -> List<QuotaRow> {
   var quotas = List<QuotaRow>()
-  (header, rows) = split(text, edit problems) else return quotas
+  var sheet = split(text, edit problems) else return quotas
+  header = sheet.header
   is_wide = header.cells.any(heading => cells.read_quarter(heading) is not none)
   needed: List<Column> = if is_wide { [:rep] } else { [:rep, :closed, :quota] }
   if not has_columns(header, needed, edit problems) { return quotas }
 
-  for row in rows {
-    {
-      quotas.append(if is_wide { quotas_across(header, row) } else { [quota_in(header, row)] })
-    } catch problem {
-      problems.push(problem)
-    }
+  sheet.refuse_stray_quotes(edit problems, row => has_quota(header, row, is_wide))
+  for row in sheet.rows {
+    quotas.append(quotas_in(header, row, is_wide)) catch problem { problems.push(problem) }
   }
 
   quotas
@@ -42,19 +41,22 @@ pub fn read_quotas(text: Str, edit problems: List<Problem>) -> List<QuotaRow> {
 
 pub fn read_deals(text: Str, order: DateOrder, edit problems: List<Problem>) -> List<DealRow> {
   var deals = List<DealRow>()
-  (header, rows) = split(text, edit problems) else return deals
+  var sheet = split(text, edit problems) else return deals
+  header = sheet.header
   if not has_columns(header, [:rep, :closed, :amount], edit problems) { return deals }
 
-  for row in rows {
+  sheet.refuse_stray_quotes(edit problems, row => is_deal(header, row, order))
+  for row in sheet.rows {
     deals.push(deal_in(header, row, order)) catch problem { problems.push(problem) }
   }
 
   deals
 }
 
-// Returns the header and the rows under it, without the blank ones.
-fn split(text: Str, edit problems: List<Problem>) -> (Row, List<Row>)? {
-  var rows = rows_of(text) catch error {
+// Leaves out the blank rows.
+fn split(text: Str, edit problems: List<Problem>) -> Sheet? {
+  separator = csv.guess_separator(text)
+  var rows = rows_of(text, separator) catch error {
     problems.push(Problem { line: error.line, message: "{error.kind.message()}" })
     return none
   }
@@ -65,20 +67,57 @@ fn split(text: Str, edit problems: List<Problem>) -> (Row, List<Row>)? {
   }
 
   header = rows.remove(0)
-  (header, rows)
+  Sheet { separator, header, rows }
 }
 
-fn rows_of(text: Str) -> List<Row> {
-  separator = csv.guess_separator(text)
+fn rows_of(text: Str, separator: csv.Separator) -> List<Row> {
   repaired = csv.repair(text, separator, csv.Leniency { quotes: :allow_bare })
   var reader = csv.reader(repaired, separator), rows = List<Row>()
   while reader.next() {
-    row = Row { line: reader.line, cells: reader.row.map(cell => Text(unicode.trim(cell))) }
+    row = Row(reader.line, reader.row)
     if row.cells.any(cell => not cell.is_empty()) { rows.push(row) }
   }
 
   rows
 }
+
+// A quoted cell may have several lines, as an address does. But if they could be rows themselves,
+// the quote is a stray one, such as a ditto mark, and would make those rows vanish.
+fn Sheet.refuse_stray_quotes(edit self, edit problems: List<Problem>, is_sound: fn(Row) -> Bool) {
+  message = "A quote here takes in the rows after it. Remove it."
+  if @lines_of(@header).any(line => is_sound(line)) { problems.push(@header.problem(message)) }
+  for row in replace(edit @rows, []) {
+    // Prose has commas but no tabs, so a full set of tabs marks a row, even a faulty one.
+    row_count = @lines_of(row).count(line => {
+      is_sound(line) or (@separator == '\t' and line.cells.size == @header.cells.size)
+    })
+
+    if row_count > 1 { problems.push(row.problem(message)) } else { @rows.push(row) }
+  }
+}
+
+// Splits a row that has several lines as if there were no quotes round its line breaks. For any
+// other row, the result is empty.
+fn Sheet.lines_of(self, row: Row) -> List<Row> {
+  if not row.untrimmed.any(cell => has_line_break(cell)) { return [] }
+  var lines = List<Row>(), pending = List<Text>()
+  for cell in row.untrimmed {
+    if not has_line_break(cell) {
+      pending.push(cell)
+      continue
+    }
+
+    for i, part in unicode.split_where(cell, c => c is '\n' | '\r') {
+      if i > 0 { lines.push(Row(row.line, replace(edit pending, []))) }
+      for piece in part.split(@separator) { pending.push(piece) }
+    }
+  }
+
+  lines.push(Row(row.line, pending))
+  lines
+}
+
+fn has_line_break(cell: Str) -> Bool { cell.has('\n') or cell.has('\r') }
 
 fn has_columns(header: Row, needed: [Column], edit problems: List<Problem>) -> Bool {
   missing = needed.filter(column => position_of(column, header) is none)
@@ -99,8 +138,16 @@ fn position_of(column: Column, header: Row) -> Size? {
   none
 }
 
-fn quota_in(header: Row, row: Row) -> QuotaRow {
+fn quotas_in(header: Row, row: Row, is_wide: Bool) -> List<QuotaRow> {
   row.check_width(header)
+  if is_wide { quotas_across(header, row) } else { [quota_in(header, row)] }
+}
+
+fn has_quota(header: Row, row: Row, is_wide: Bool) -> Bool {
+  (quotas_in(header, row, is_wide).size > 0) catch _ { false }
+}
+
+fn quota_in(header: Row, row: Row) -> QuotaRow {
   written = row.cell(:closed, header)
   quarter = cells.read_quarter(written)
     else fail row.problem("“{written}” isn't a quarter such as Q1 2026.")
@@ -114,7 +161,6 @@ fn quota_in(header: Row, row: Row) -> QuotaRow {
 
 // A blank cell means that the rep had no quota in that quarter.
 fn quotas_across(header: Row, row: Row) -> List<QuotaRow> {
-  row.check_width(header)
   var quotas = List<QuotaRow>()
   for at, written in row.cells {
     quarter = cells.read_quarter(header.cells[at]) else continue
@@ -141,6 +187,11 @@ fn deal_in(header: Row, row: Row, order: DateOrder) -> DealRow {
   DealRow { line: row.line, rep: row.rep(header), quarter, name, amount }
 }
 
+fn is_deal(header: Row, row: Row, order: DateOrder) -> Bool {
+  _ = deal_in(header, row, order) catch _ { return false }
+  true
+}
+
 // A loophole is known by its deal's name, so two names mustn't differ only in what a page doesn't
 // show: their spacing, or how an accent was typed.
 fn as_shown(name: Str) -> Text {
@@ -150,6 +201,10 @@ fn as_shown(name: Str) -> Text {
 
 // A soft hyphen, and the three spaces that have no width.
 fn is_invisible(c: Char) -> Bool { c is '\u{ad}' | '\u{200b}' | '\u{2060}' | '\u{feff}' }
+
+fn Row.new(line: Int, take untrimmed: List<Text>) -> Row {
+  Row { line, cells: untrimmed.map(cell => Text(unicode.trim(cell))), untrimmed }
+}
 
 // Without this, an unquoted 12,500 between commas would be read as 12.
 fn Row.check_width(self, header: Row) {

@@ -52,6 +52,10 @@ test "a swallowed row from a spreadsheet is noticed even if it has another probl
   expect outcome(quotas, deals) == ["2: A quote here takes in the rows after it. Remove it."]
 }
 
+test "a row with a stray quote is reported just once" {
+  expect outcome(quotas, "Deal,Rep,Quarter,Amount\nA,\"a,Q1,1\n,a\",Q1,1").size == 1
+}
+
 test "a quoted cell can still have several lines" {
   var grid = grid_of(deal_layout)
   grid[each(0..4)][each(0, 4)] = "\"Ship to\nBo, 1 Main St, Salem, 97301, USA\n\nby Friday\""
