@@ -33,18 +33,17 @@ const quota_layouts: List<Text> = [
   "Team,Rep,Q1,Q2,Notes\nX,Al,1,,\nX,Cy,,2,x\nX,Di,4,,\nX,Bo,8,,",
 ]
 
-test "wherever two stray quotes fall, every row is counted or the sheets are refused" {
+test "wherever two stray quotes fall, the sheets are refused" {
   (first, last) = each((0, 1), (0, 2), (1, 2), (1, 3), (2, 3))
   open = (first, each(0..5))
   close = (last, each(0..5))
   (separator, ending) = (each(",", "\t"), each("\n", "\r\n", "\r"))
   var pasted = Sheets { quotas: quota_layouts[each(0, 1)], deals: deal_layout }
+  expect pasted.read() succeeds
+
   edit damaged = if each(false, true) { pasted.quotas } else { pasted.deals }
   damaged = with_stray_quotes(damaged, open, close, separator).join(ending)
-
-  reps = pasted.read() catch _ { return }
-  expect team.total_sales(reps) == 7_00
-  expect reps.sum(rep => rep.periods.sum(period => period.quota)) == 15_00
+  expect pasted.read() fails _
 }
 
 test "a swallowed row from a spreadsheet is noticed even if it has another problem" {
