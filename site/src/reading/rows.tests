@@ -62,3 +62,8 @@ test "a quoted cell can still have several lines" {
   deals = grid.map(row => row.join(separator)).join("\n")
   expect team.total_sales(Sheets { quotas, deals }.read()) == 7_00
 }
+
+test "an amount isn't cut at its comma when the row has a column to spare" {
+  expect outcome(quotas, "Deal,Rep,Quarter,Amount,Notes\nAcme,Bo,Q1,112,500\nBolt,Bo,Q1,900")
+    == ["2: “112,500” could be one amount or two cells. Drop the comma, or put a space after it."]
+}
