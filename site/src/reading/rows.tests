@@ -1,3 +1,5 @@
+import decimal
+import ../rules/money
 import ../rules/team
 import ./sheets { Sheets, outcome }
 
@@ -66,4 +68,37 @@ test "a quoted cell can still have several lines" {
 test "an amount isn't cut at its comma when the row has a column to spare" {
   expect outcome(quotas, "Deal,Rep,Quarter,Amount,Notes\nAcme,Bo,Q1,112,500\nBolt,Bo,Q1,900")
     == ["2: “112,500” could be one amount or two cells. Drop the comma, or put a space after it."]
+}
+
+test "an amount that's typed with commas is read whole or refused" (cents: money.Quota) {
+  in_full = decimal.text(cents, 2).with_commas()
+  typed = each("", " ", "$") + (in_full.strip_suffix(".00") else in_full)
+  spare = each("", ",", ",Notes", ",Notes,Region,Stage")
+  is_quota = each(false, true)
+  pasted = if is_quota {
+    Sheets {
+      quotas: each("Rep,Q1{spare}\nBo,{typed}", "Rep,Quarter,Quota{spare}\nBo,Q1,{typed}"),
+      deals: "Rep,Quarter,Amount\nBo,Q1,0",
+    }
+  } else {
+    Sheets { quotas: "Rep,Q1\nBo,1000000000", deals: "Rep,Quarter,Amount{spare}\nBo,Q1,{typed}" }
+  }
+
+  reps = pasted.read() catch _ {
+    expect typed.has(',')
+    return
+  }
+
+  period = reps[0].periods[0]
+  expect cents == if is_quota { period.quota } else { period.sales() }
+}
+
+test "a small amount can still have a number in the next cell" {
+  deals = each(
+    "Rep,Quarter,Amount,Seats\nBo,Q1,112, 500\nBo,Q1,1, 100",
+    "Rep,Quarter,Amount,Seats\nBo,Q1,112,500\nBo,Q1,1,20",
+    "Rep\tQuarter\tAmount\tSeats\nBo\tQ1\t112\t500\nBo\tQ1\t1\t100",
+  )
+  expect outcome("Rep,Q1,Q2\nBo,100,200", deals)
+    == ["Bo Q1 10000 Deal on line 2=11200 Deal on line 3=100", "Bo Q2 20000"]
 }
