@@ -27,11 +27,16 @@ pub fn read_quotas(text: Str, edit problems: List<Problem>) -> List<QuotaRow> {
   var quotas = List<QuotaRow>()
   var sheet = split(text, edit problems) else return quotas
   header = sheet.header
-  is_wide = header.cells.any(heading => cells.read_quarter(heading) is not none)
+  is_wide = header.cells.any(heading => is_quarter(heading))
   needed: List<Column> = if is_wide { [:rep] } else { [:rep, :closed, :quota] }
   if not has_columns(header, needed, edit problems) { return quotas }
 
   sheet.refuse_stray_quotes(edit problems, row => has_quota(header, row, is_wide))
+  for at, heading in header.cells {
+    has_quotas = if is_wide { is_quarter(heading) } else { position_of(:quota, header) == at }
+    if has_quotas { sheet.refuse_cut_amounts(edit problems, at) }
+  }
+
   for row in sheet.rows {
     quotas.append(quotas_in(header, row, is_wide)) catch problem { problems.push(problem) }
   }
@@ -46,6 +51,8 @@ pub fn read_deals(text: Str, order: DateOrder, edit problems: List<Problem>) -> 
   if not has_columns(header, [:rep, :closed, :amount], edit problems) { return deals }
 
   sheet.refuse_stray_quotes(edit problems, row => is_deal(header, row, order))
+  if position_of(:amount, header) is some(at) { sheet.refuse_cut_amounts(edit problems, at) }
+
   for row in sheet.rows {
     deals.push(deal_in(header, row, order)) catch problem { problems.push(problem) }
   }
@@ -118,6 +125,28 @@ fn Sheet.lines_of(self, row: Row) -> List<Row> {
 }
 
 fn has_line_break(cell: Str) -> Bool { cell.has('\n') or cell.has('\r') }
+
+// An unquoted 12,500 gets past `check_width` if its row leaves off a later cell. So it's taken for
+// two cells only if the next column is known to have numbers of its own.
+fn Sheet.refuse_cut_amounts(edit self, edit problems: List<Problem>, at: Size) {
+  next_heading = @header.cells.get(at + 1) else return
+  if @separator != ',' or is_quarter(next_heading) { return }
+  if @rows.any(row => row.has_amount(at + 1) and row.rejoined_amount(at) is none) { return }
+
+  for row in replace(edit @rows, []) {
+    if row.rejoined_amount(at) is some(written) {
+      problems.push(
+        row.problem(
+          "“{written}” could be one amount or two cells. Drop the comma, or put a space after it."
+        )
+      )
+    } else {
+      @rows.push(row)
+    }
+  }
+}
+
+fn is_quarter(heading: Str) -> Bool { cells.read_quarter(heading) is not none }
 
 fn has_columns(header: Row, needed: [Column], edit problems: List<Problem>) -> Bool {
   missing = needed.filter(column => position_of(column, header) is none)
@@ -211,6 +240,17 @@ fn Row.check_width(self, header: Row) {
   if @cells.size > header.cells.size {
     fail @problem("It has more cells than there are headings. Put quotes round any with a comma.")
   }
+}
+
+fn Row.has_amount(self, at: Int) -> Bool {
+  @cells.get(at) is some(written) and cells.read_amount(written) is not none
+}
+
+// A cell and the next, with their comma put back, if that makes an amount.
+fn Row.rejoined_amount(self, at: Size) -> Text? {
+  written = "{try @untrimmed.get(at)},{try @untrimmed.get(at + 1)}"
+  if cells.read_amount(written) is none { return none }
+  Text(written.trim())
 }
 
 fn Row.cell(self, column: Column, header: Row) -> Text {
