@@ -102,3 +102,12 @@ test "a small amount can still have a number in the next cell" {
   expect outcome("Rep,Q1,Q2\nBo,100,200", deals)
     == ["Bo Q1 10000 Deal on line 2=11200 Deal on line 3=100", "Bo Q2 20000"]
 }
+
+test "a Year column keeps the quarters of different years apart" {
+  expect outcome(
+    "Rep,Year,Quarter,Quota\nBo,2025,Q4,9\nBo,2026,Q1,9",
+    "Deal,Rep,Year,Quarter,Amount\nAcme,Bo,2025,Q4,3\nBolt,Bo,2026,Q1,8",
+  ) == ["Bo 2025 Q4 900 Acme=300", "Bo 2026 Q1 900 Bolt=800"]
+  expect outcome("Rep,Q1 2026\nBo,9", "Rep,Year,Quarter,Amount\nBo,2025,Q1,6\nBo,2026,Q1,6")
+    == ["2: Bo has no quota for 2025 Q1."]
+}
