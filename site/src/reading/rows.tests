@@ -1,5 +1,6 @@
 import decimal
 import ../rules/money
+import ../rules/quarter { QuarterNumber }
 import ../rules/team
 import ./sheets { Sheets, outcome }
 
@@ -110,4 +111,38 @@ test "a Year column keeps the quarters of different years apart" {
   ) == ["Bo 2025 Q4 900 Acme=300", "Bo 2026 Q1 900 Bolt=800"]
   expect outcome("Rep,Q1 2026\nBo,9", "Rep,Year,Quarter,Amount\nBo,2025,Q1,6\nBo,2026,Q1,6")
     == ["2: Bo has no quota for 2025 Q1."]
+}
+
+type Year = Int where 2024 <= it <= 2026
+
+test "a year means the same in a column of its own as beside its quarter" (
+  periods: [(Year, QuarterNumber); 3],
+) {
+  heading = each("Year", "Fiscal Year", "FY")
+  is_short = each(false, true)
+  var together = "Rep,Quarter,Amount", apart = "Rep,{heading},Quarter,Amount"
+  var across = "Rep,{heading},Q1,Q2,Q3,Q4"
+  for i, (year, number) in periods {
+    written = if is_short { "FY{year % 100}" } else { "{year}" }
+    together.add("\nBo,Q{number} {year},{i + 1}")
+    apart.add("\nBo,{written},Q{number},{i + 1}")
+    across.add("\nBo,{written}{",".repeat(number)}{i + 1}")
+  }
+
+  expect outcome(each(together, apart, across), each(together, apart))
+    == outcome(together, together)
+}
+
+test "a year that can't be read is refused" {
+  expect outcome(
+    each("Rep,Year,Q1\nBo,last,9", "Rep,Year,Quarter,Quota\nBo,last,Q1,9"),
+    "Rep,Year,Quarter,Amount\nBo,25/26,Q1,6",
+  ) == ["2: “last” isn't a year such as 2026.", "2: “25/26” isn't a year such as 2026."]
+}
+
+test "a Year column is passed over if it has the year's total, or the row has a full date" {
+  expect outcome(
+    "Rep,Q1,Year\nBo,5000,5000",
+    "Deal,Rep,Year,Date,Amount\nA,Bo,{each("2027", "1")},2026-03-01,6",
+  ) == ["Bo 2026 Q1 500000 A=600"]
 }
