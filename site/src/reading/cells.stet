@@ -53,6 +53,14 @@ pub fn read_quarter(cell: Str) -> Quarter? {
   Quarter { year, number: try QuarterNumber.of(number) }
 }
 
+// Reads "2026" or "FY26". With no quarter or date round it, a number such as 5000 isn't a year.
+pub fn read_year_alone(cell: Str) -> Int? {
+  words = words_of(cell).filter(word => word != "fy")
+  [digits] = words[..] else return none
+  year = try read_year(digits)
+  if 1900 <= year <= 2099 { year } else { none }
+}
+
 // Reads a quarter, or else a date, which falls in a quarter of the calendar year.
 pub fn read_quarter_or_date(cell: Str, order: DateOrder) -> Quarter? {
   if read_quarter(cell) is some(quarter) { return quarter }

@@ -2,7 +2,7 @@
 import csv
 import unicode
 import ../rules/money { Amount, Cents, Quota }
-import ../rules/quarter { Quarter }
+import ../rules/quarter { Quarter, unnamed_year }
 import ./cells { DateOrder }
 
 pub data Problem { line: Int, message: Text }
@@ -17,6 +17,7 @@ data Row { line: Int, cells: List<Text>, untrimmed: List<Text> }
 table Column | title: Str              | headings: Str {
   rep        | "Rep"                   | "rep,sales rep,salesperson,seller,owner,opportunity owner,deal owner,employee"
   closed     | "Close date or Quarter" | "quarter,fiscal quarter,fiscal period,period,close date,closed,date"
+  year       | "Year"                  | "year,fiscal year,fy"
   amount     | "Amount"                | "amount,value,acv,arr,bookings,revenue"
   deal       | "Deal"                  | "deal,deal name,opportunity,opportunity name,account,account name,customer,id"
   quota      | "Quota"                 | "quota,target,amount"
@@ -183,13 +184,17 @@ fn quota_in(header: Row, row: Row) -> QuotaRow {
   QuotaRow {
     line: row.line,
     rep: row.rep(header),
-    quarter,
+    quarter: row.in_year(quarter, row.cell(:year, header)),
     quota: row.quota(row.cell(:quota, header)),
   }
 }
 
 // A blank cell means that the rep had no quota in that quarter.
 fn quotas_across(header: Row, row: Row) -> List<QuotaRow> {
+  // Beside the quarters, a column that's headed Year may have their total.
+  year = row.cell(:year, header)
+  is_total = cells.read_year_alone(year) is none and cells.read_amount(year) is not none
+
   var quotas = List<QuotaRow>()
   for at, written in row.cells {
     quarter = cells.read_quarter(header.cells[at]) else continue
@@ -197,7 +202,7 @@ fn quotas_across(header: Row, row: Row) -> List<QuotaRow> {
     quotas.push(QuotaRow {
       line: row.line,
       rep: row.rep(header),
-      quarter,
+      quarter: if is_total { quarter } else { row.in_year(quarter, year) },
       quota: row.quota(written),
     })
   }
@@ -213,7 +218,13 @@ fn deal_in(header: Row, row: Row, order: DateOrder) -> DealRow {
   amount = Amount.of(row.cents(row.cell(:amount, header)))
     else fail row.problem("A deal can't be over $1 billion.")
   name = as_shown(row.cell(:deal, header))
-  DealRow { line: row.line, rep: row.rep(header), quarter, name, amount }
+  DealRow {
+    line: row.line,
+    rep: row.rep(header),
+    quarter: row.in_year(quarter, row.cell(:year, header)),
+    name,
+    amount,
+  }
 }
 
 fn is_deal(header: Row, row: Row, order: DateOrder) -> Bool {
@@ -262,6 +273,13 @@ fn Row.rep(self, header: Row) -> Text {
   name = @cell(:rep, header)
   if name.is_empty() { fail @problem("The rep's name is missing.") }
   name
+}
+
+// A plain "Q1" takes the year that's written elsewhere in its row.
+fn Row.in_year(self, quarter: Quarter, written: Str) -> Quarter {
+  if quarter.year != unnamed_year or written.is_empty() { return quarter }
+  year = cells.read_year_alone(written) else fail @problem("“{written}” isn't a year such as 2026.")
+  Quarter { ..quarter, year }
 }
 
 fn Row.quota(self, written: Str) -> Quota {
