@@ -146,3 +146,15 @@ test "a Year column is passed over if it has the year's total, or the row has a 
     "Deal,Rep,Year,Date,Amount\nA,Bo,{each("2027", "1")},2026-03-01,6",
   ) == ["Bo 2026 Q1 500000 A=600"]
 }
+
+test "a rep is the same person however their name is spaced" {
+  expect outcome(
+    "Rep,Quarter,Quota\nAnn Lee,Q1,9\nAnn  Lee,Q2,9",
+    "Deal,Rep,Quarter,Amount\nAcme,{each("Ann Lee", "Ann\u{a0}Lee")},Q1,3\nBolt,Ann  Lee,Q2,8",
+  ) == ["Ann Lee Q1 900 Acme=300", "Ann Lee Q2 900 Bolt=800"]
+}
+
+test "a mark of direction doesn't make two deals' names differ" {
+  expect outcome("Rep,Q1\nBo,9", "Deal,Rep,Quarter,Amount\nAcme,Bo,Q1,1\nAcme\u{200e},Bo,Q1,1")
+    == ["Bo Q1 900 Acme (line 2)=100 Acme (line 3)=100"]
+}
