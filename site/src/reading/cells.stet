@@ -1,8 +1,9 @@
-// Reads amounts, quarters and dates as a spreadsheet writes them. A cell that could be misread is
-// refused.
+// Reads names, amounts, quarters and dates as a spreadsheet writes them. A cell that could be
+// misread is refused.
 import decimal
 import json { Json }
 import time
+import unicode
 import ../rules/money { Cents }
 import ../rules/quarter { Quarter, QuarterNumber, unnamed_year }
 
@@ -14,6 +15,29 @@ const months: List<Text> = [
   "january", "february", "march", "april", "may", "june", "july", "august", "september", "october",
   "november", "december",
 ]
+
+// Reps and deals are known by their names, so two names mustn't differ only in what a page doesn't
+// show: their spacing, an invisible character, or how an accent was typed.
+pub fn read_name(cell: Str) -> Text {
+  var visible = "", last: Char = ' '
+  for c in cell.chars {
+    if not unicode.is_default_ignorable(c) {
+      last = c
+    } else if not can_reshape(c, last) {
+      continue
+    }
+
+    visible.push_char(c)
+  }
+
+  unicode.words(unicode.nfc(visible)).join(" ")
+}
+
+// Joiners and variation selectors are invisible, but change how Persian or an emoji is drawn.
+fn can_reshape(mark: Char, last: Char) -> Bool {
+  mark is '\u{200c}' | '\u{200d}' | '\u{fe00}'..='\u{fe0f}' | '\u{e0100}'..='\u{e01ef}'
+    and not (last <= '~' or last.is_space() or unicode.script(last) == :latin)
+}
 
 // Reads "1234.5" or "$1,234.50". A minus sign or parentheses make it negative.
 pub fn read_amount(cell: Str) -> Cents? {

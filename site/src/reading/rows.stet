@@ -217,7 +217,7 @@ fn deal_in(header: Row, row: Row, order: DateOrder) -> DealRow {
     else fail row.problem("“{written}” isn't a quarter, or a date in the chosen order.")
   amount = Amount.of(row.cents(row.cell(:amount, header)))
     else fail row.problem("A deal can't be over $1 billion.")
-  name = as_shown(row.cell(:deal, header))
+  name = cells.read_name(row.cell(:deal, header))
   DealRow {
     line: row.line,
     rep: row.rep(header),
@@ -231,16 +231,6 @@ fn is_deal(header: Row, row: Row, order: DateOrder) -> Bool {
   _ = deal_in(header, row, order) catch _ { return false }
   true
 }
-
-// A loophole is known by its deal's name, so two names mustn't differ only in what a page doesn't
-// show: their spacing, or how an accent was typed.
-fn as_shown(name: Str) -> Text {
-  visible = unicode.split_where(name, is_invisible).join("")
-  unicode.words(unicode.nfc(visible)).join(" ")
-}
-
-// A soft hyphen, and the three spaces that have no width.
-fn is_invisible(c: Char) -> Bool { c is '\u{ad}' | '\u{200b}' | '\u{2060}' | '\u{feff}' }
 
 fn Row.new(line: Int, take untrimmed: List<Text>) -> Row {
   Row { line, cells: untrimmed.map(cell => Text(unicode.trim(cell))), untrimmed }
@@ -270,7 +260,7 @@ fn Row.cell(self, column: Column, header: Row) -> Text {
 }
 
 fn Row.rep(self, header: Row) -> Text {
-  name = @cell(:rep, header)
+  name = cells.read_name(@cell(:rep, header))
   if name.is_empty() { fail @problem("The rep's name is missing.") }
   name
 }
