@@ -178,3 +178,20 @@ test "a name keeps the joiners that shape its letters or its emoji" {
   expect outcome("Rep,Q1\n{name},9", "Deal,Rep,Quarter,Amount\n{name},{name},Q1,1")
     == ["{name} Q1 900 {name}=100"]
 }
+
+test "a quoted cell can follow a comma and a space, as in the dialog's example" {
+  expect outcome(
+    "Rep, Q1\nBo, \"180,000\"",
+    "Deal, Rep, Quarter, Amount\n\"Acme, Inc.\" , Bo, Q1, \"42,500\"",
+  ) == ["Bo Q1 18000000 Acme, Inc.=4250000"]
+}
+
+test "a name from a spreadsheet can begin with a quoted word" {
+  expect outcome("Rep,Q1\nBo,9", "Deal\tRep\tQuarter\tAmount\n\"Phoenix\" renewal\tBo\tQ1\t5")
+    == ["Bo Q1 900 \"Phoenix\" renewal=500"]
+}
+
+test "an empty cell beside a quoted one keeps its place" {
+  expect outcome("Rep\tQ1\tQ2\tQ3\tQ4\nBo\t\t\"1,000\"\t\t5", "Deal,Rep,Quarter,Amount\nA,Bo,Q2,1")
+    == ["Bo Q2 100000 A=100", "Bo Q4 500"]
+}
