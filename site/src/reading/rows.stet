@@ -79,7 +79,8 @@ fn split(text: Str, edit problems: List<Problem>) -> Sheet? {
 }
 
 fn rows_of(text: Str, separator: csv.Separator) -> List<Row> {
-  repaired = csv.repair(text, separator, csv.Leniency { quotes: :allow_bare })
+  leniency = csv.Leniency { quotes: :allow_stray, trim_around_quotes: true }
+  repaired = csv.repair(text, separator, leniency)
   var reader = csv.reader(repaired, separator), rows = List<Row>()
   while reader.next() {
     row = Row(reader.line, reader.row)
