@@ -195,3 +195,8 @@ test "an empty cell beside a quoted one keeps its place" {
   expect outcome("Rep\tQ1\tQ2\tQ3\tQ4\nBo\t\t\"1,000\"\t\t5", "Deal,Rep,Quarter,Amount\nA,Bo,Q2,1")
     == ["Bo Q2 100000 A=100", "Bo Q4 500"]
 }
+
+test "ditto marks side by side don't move a quota to another quarter" {
+  expect outcome("Rep\tRegion\tTeam\tQ1\tQ2\nBo\t\"\t\"\t1000\t2000", "Rep,Quarter,Amount\nBo,Q1,5")
+    == ["2: A quote here takes in the cells after it. Remove it."]
+}
