@@ -200,3 +200,17 @@ test "ditto marks side by side don't move a quota to another quarter" {
   expect outcome("Rep\tRegion\tTeam\tQ1\tQ2\nBo\t\"\t\"\t1000\t2000", "Rep,Quarter,Amount\nBo,Q1,5")
     == ["2: A quote here takes in the cells after it. Remove it."]
 }
+
+test "two stray quotes in one row of a spreadsheet are refused, wherever they fall" {
+  first = each(0..5)
+  close = (1, each(first + 1..6))
+  sheet = "Rep,Region,Team,Q1,Q2,Notes\nBo,West,Red,1000,2000,30"
+  lines = with_stray_quotes(sheet, (1, first), close, "\t")
+  damaged = lines.join("\n").replace("\"\t", each("\"\t", "\" wide\t"))
+  expect Sheets { quotas: damaged, deals: "Rep,Quarter,Amount\nBo,Q1,5" }.read() fails _
+}
+
+test "a quoted cell from a spreadsheet can still have a tab" {
+  expect outcome("Rep,Q1\nBo,9", "Deal\tRep\tQuarter\tAmount\n\"A\tB\"\tBo\tQ1\t5")
+    == ["Bo Q1 900 A B=500"]
+}
