@@ -101,8 +101,21 @@ fn Sheet.refuse_stray_quotes(edit self, edit problems: List<Problem>, is_sound: 
       is_sound(line) or (@separator == '\t' and line.cells.size == @header.cells.size)
     })
 
-    if row_count > 1 { problems.push(row.problem(message)) } else { @rows.push(row) }
+    if row_count > 1 {
+      problems.push(row.problem(message))
+    } else if @has_merged_cells(row) {
+      problems.push(row.problem("A quote here takes in the cells after it. Remove it."))
+    } else {
+      @rows.push(row)
+    }
   }
+}
+
+// A spreadsheet copies rows of one width, so a short one with a tab inside a cell has lost a cell.
+fn Sheet.has_merged_cells(self, row: Row) -> Bool {
+  @separator == '\t'
+    and row.cells.size < @header.cells.size
+    and row.untrimmed.any(cell => cell.has('\t'))
 }
 
 // Splits a row that has several lines as if there were no quotes round its line breaks. For any
