@@ -214,3 +214,10 @@ test "a quoted cell from a spreadsheet can still have a tab" {
   expect outcome("Rep,Q1\nBo,9", "Deal\tRep\tQuarter\tAmount\n\"A\tB\"\tBo\tQ1\t5")
     == ["Bo Q1 900 A B=500"]
 }
+
+test "tabs inside a quoted cell aren't taken for the separator" {
+  expect outcome(
+    "Rep,Q1\nBo,9",
+    "Deal,Rep,Quarter,Amount\nB,Bo,Q1,1\nA,\"\t\n\t\n\t\n\t\n\ta\",Q1,1\nC,Bo,Q1,1",
+  ) == ["3: a has no quota for Q1."]
+}
