@@ -221,3 +221,10 @@ test "tabs inside a quoted cell aren't taken for the separator" {
     "Deal,Rep,Quarter,Amount\nB,Bo,Q1,1\nA,\"\t\n\t\n\t\n\t\n\ta\",Q1,1\nC,Bo,Q1,1",
   ) == ["3: a has no quota for Q1."]
 }
+
+test "a table inside a quoted note doesn't change how the sheet is split" {
+  (outer, inner) = (each(",", "\t", ";", "|"), each(",", "\t", ";", "|"))
+  note = "seats{inner}20\n".repeat(each(1, 5, 30))
+  deals = "Deal,Rep,Quarter,Amount,Notes\nA,Bo,Q1,5,".replace(",", outer) + "\"{note}\""
+  expect outcome("Rep,Q1\nBo,9", deals) == ["Bo Q1 900 A=500"]
+}
