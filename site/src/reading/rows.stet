@@ -63,7 +63,7 @@ pub fn read_deals(text: Str, order: DateOrder, edit problems: List<Problem>) -> 
 
 // Leaves out the blank rows.
 fn split(text: Str, edit problems: List<Problem>) -> Sheet? {
-  separator = csv.guess_separator(text)
+  separator = separator_of(text)
   var rows = rows_of(text, separator) catch error {
     problems.push(Problem { line: error.line, message: "{error.kind.message()}" })
     return none
@@ -76,6 +76,20 @@ fn split(text: Str, edit problems: List<Problem>) -> Sheet? {
 
   header = rows.remove(0)
   Sheet { separator, header, rows }
+}
+
+// The guess allows for a title above the headings, and so can settle on a table in a quoted note.
+fn separator_of(text: Str) -> csv.Separator {
+  guess = csv.guess_separator(text)
+  if count_headings(text, guess) != 1 { return guess }
+  others: List<csv.Separator> = ['\t', ',', ';', '|']
+  others.first_where(other => count_headings(text, other) is some(count) and count > 1) else guess
+}
+
+fn count_headings(text: Str, separator: csv.Separator) -> Int? {
+  var reader = csv.reader(text, separator)
+  _ = reader.next() catch _ { return none }
+  reader.row.size
 }
 
 fn rows_of(text: Str, separator: csv.Separator) -> List<Row> {

@@ -222,6 +222,11 @@ test "tabs inside a quoted cell aren't taken for the separator" {
   ) == ["3: a has no quota for Q1."]
 }
 
+test "a heading can have a quote and another separator in it" {
+  deals = "Rep\tQuarter\tAmount\t{each("Size, 27\"", "Size,\"large\"")}\nBo\tQ1\t5\tx"
+  expect outcome("Rep,Q1\nBo,9", deals) == ["Bo Q1 900 Deal on line 2=500"]
+}
+
 test "a table inside a quoted note doesn't change how the sheet is split" {
   (outer, inner) = (each(",", "\t", ";", "|"), each(",", "\t", ";", "|"))
   note = "seats{inner}20\n".repeat(each(1, 5, 30))
