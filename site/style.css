@@ -11,7 +11,7 @@
   --leak-soft: color-mix(in srgb, var(--leak) 10%, var(--card));
 }
 
-body { background: var(--paper) }
+html, body { background: var(--paper) }
 h1, h2, h3, p { margin: 0 }
 
 .app {
