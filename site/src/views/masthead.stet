@@ -26,7 +26,9 @@ pub view Masthead() {
       <h1>"Commission Curve Designer"</h1>
       <p>"Drag the curve. See what it costs, and who'd profit by sitting on a deal."</p>
     </hgroup>
-    if records.is_usable { <p id="source">"{source}: {format.team_size(records.reps)}"</p> }
+    if records.is_usable {
+      <p id="source">"{source}: {format.team_size(records.reps)}"</p>
+    }
     <button class="primary" on.click={@is_pasting = true}>
       <Icon name={icons.clipboard_paste}/>
       if records.is_sample { "Paste your data" } else { "Edit your data" }
