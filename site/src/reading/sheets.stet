@@ -40,7 +40,7 @@ fn join(quotas: [QuotaRow], deals: [DealRow], take problems: Problems) -> Roster
 
   claim if succeeds { is_tidy(result) }
 
-  // Every row is filed under its own rep and quarter, and no deal is added or repeated.
+  // Every row is filed under its own rep and quarter, and none is added or repeated.
   claim if succeeds {
     every row in quotas { holds_quota(result, row) }
   }
@@ -55,8 +55,11 @@ fn join(quotas: [QuotaRow], deals: [DealRow], take problems: Problems) -> Roster
     }
   }
 
+  claim if succeeds { count_quotas(result) == quotas.size }
+
   var roster = Roster()
   for at, row in quotas {
+    invariant problems.quotas.size > 0 or count_quotas(roster) == at
     invariant problems.quotas.size > 0 or every done in quotas[..at] { holds_quota(roster, done) }
 
     add_quota(edit roster, row) catch problem { problems.quotas.push(problem) }
@@ -66,6 +69,7 @@ fn join(quotas: [QuotaRow], deals: [DealRow], take problems: Problems) -> Roster
   if not problems.quotas.is_empty() { fail problems.by_line() }
 
   for at, row in deals {
+    invariant count_quotas(roster) == quotas.size
     invariant problems.deals.size > 0 or every done in deals[..at] { holds_deal(roster, done) }
     invariant problems.deals.size > 0 or every name: Text {
       count_named(roster, name) == deals[..at].count(done => done.name == name)
@@ -121,6 +125,7 @@ fn make_names_distinct(edit deals: List<DealRow>) {
 fn add_quota(edit roster: Roster, row: QuotaRow) {
   claim if is_tidy(old roster) { is_tidy(roster) }
   claim if succeeds { holds_quota(roster, row) }
+  claim if succeeds { count_quotas(roster) == count_quotas(old roster) + 1 }
   claim every other: QuotaRow {
     if holds_quota(old roster, other) { holds_quota(roster, other) }
   }
@@ -142,6 +147,7 @@ fn add_quota(edit roster: Roster, row: QuotaRow) {
 fn add_deal(edit roster: Roster, row: DealRow) {
   claim if is_tidy(old roster) { is_tidy(roster) }
   claim if succeeds { holds_deal(roster, row) }
+  claim count_quotas(roster) == count_quotas(old roster)
   claim every other: QuotaRow {
     if holds_quota(old roster, other) { holds_quota(roster, other) }
   }
@@ -184,6 +190,8 @@ fn too_far_past_quota(row: DealRow, quarter: Quarter) -> Problem {
     message: "This takes {row.rep} past {times} times the quota for {quarter.label()}.",
   }
 }
+
+spec fn count_quotas(roster: Roster) -> Int { roster.values().sum(rep => rep.periods.size) }
 
 spec fn count_named(roster: Roster, name: Text) -> Int { team.count_named(roster.values(), name) }
 

@@ -65,6 +65,12 @@ pub fn with_tier(plan: Plan, from: Threshold) -> Plan? {
     longer.cap == plan.cap and every tier in plan.tiers { longer.tiers.has(tier) }
   }
 
+  claim (result is none) == any tier in plan.tiers { tier.from == from }
+  claim if result is some(longer) {
+    longer.tiers.size == plan.tiers.size + 1
+      and any tier in longer.tiers { tier.from == from and tier.step == 0 }
+  }
+
   if plan.tiers.any(tier => tier.from == from) { return none }
   at = plan.tiers.count(tier => tier.from < from)
   var tiers = plan.tiers
