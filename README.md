@@ -8,9 +8,20 @@ It's written in Stet, whose pages are experimental, and has been tried only in C
     stet test
     stet prove
 
+## Questions for the owner
+
+The brief doesn't settle these, and each can mislead someone or lose their work.
+
+1. **Should holding several deals be tried?** Only one is held at a time. With a cliff at 80%, two deals of 20% in Q1 and 50% sold in Q2, the page says "No loopholes", though holding both gains $12,500.
+2. **Should the quarter after the last start with no sales?** That hides most delays at the year's end. The sample has 51 loopholes on that assumption, and 94 if reps reach their quota anyway.
+3. **Should Stage and Currency columns be read?** A "Closed Lost" row counts as won, and yen count as dollars.
+4. **Should quarters with no year be taken as one year's?** Columns headed Q4 and then Q1 are read with Q1 first, so delays between them are missed. A close date doesn't give the Quarter beside it a year, since that may be a fiscal one.
+5. **Should doubtful quota rows be refused?** A row named Total counts as a rep, and so does a name that's retyped with a look-alike letter, such as a Cyrillic A. Under four quarters, a typed `182,500, 192,500` is four small quotas.
+6. **Should Unpin and "Use these" be undoable?** Unpin discards the pinned plan, which can't be made the current one again, and "Use these" replaces the saved sheets.
+
 ## Using it
 
-1. **Paste your data,** or play with the made-up team that it opens on. Quotas need a Rep column and a column for each quarter, or else Rep, Quarter and Quota. Deals need Rep, Amount, and Close date or Quarter, and may have a Deal column for their names.
+1. **Paste your data,** or play with the made-up team that it opens on. Quotas need a Rep column and a column for each quarter, or else Rep, Quarter and Quota. Deals need Rep, Amount, and Close date or Quarter, and may have a Deal column for their names. Either sheet may have a Year column, for quarters that are written as just "Q1".
 2. **Shape the curve.** Drag a threshold sideways, and a step, a rate or the cap up and down. The arrow keys work too, and Escape abandons a drag. The cards under the chart take exact numbers, and add or remove tiers. Ctrl+Z or ⌘Z undoes a change. The thresholds' labels take three rows in turn, so they can overlap only where more than three crowd together.
 3. **Read the loopholes.** Each names a deal, and shows what its two quarters pay if it's closed on time and if it's held. Pick one to see it traced on the curve.
 4. **Compare and finish.** Pin a plan to measure changes against it, or fit the curve to a budget. Then download the pay and the loopholes, or copy the plan in words.
@@ -41,12 +52,12 @@ These are proved, in site/src/rules and site/src/reading/sheets.stet.
 - **Each rep with a listed loophole is counted once, at their largest gain,** and nobody else is. That's what "Reps who would profit" counts and "Extra pay at stake" adds up.
 - **A loophole's cause is the first in the list above that applies.** A plan with no cap is never blamed for one, nor a plan with no step for a step, nor one straight line from 0% for a steeper stretch. "Lower quota" is given only where the quarter that rises has the smaller quota, "Below zero" only where the move leaves a quarter's sales negative, and "Rounding" only for a gain of one cent.
 - **A plan that's fitted to a budget is the largest of its shape that costs no more.** It keeps the thresholds, and has each step, rate and cap multiplied by one factor, in billionths, and rounded down to a cent. The fit fails just when the budget is negative, or no plan of that shape within the limits below costs that much.
-- Once the rows' cells have been read, each quota and deal is filed under its own rep and quarter, and no deal is lost, added or repeated. If any problem was found, the sheets are refused.
+- Once the rows' cells have been read, each quota and deal is filed under its own rep and quarter, and none is lost, added or repeated. If any problem was found, the sheets are refused.
 - Setting one term of a plan changes no other, and adding or removing a tier or the cap keeps the rest.
 
 ### Where the proofs stop
 
-- **At the pasted text.** Splitting it into rows with none skipped, reading amounts and dates, filling in a missing year, and tidying names that only look alike are tested. So is that sound sheets are accepted, and that all of their rows reach the filing and all of their reps come back from it. Names that differ by a look-alike letter, such as a Cyrillic A, count as different.
+- **At the pasted text.** Splitting it into rows with none skipped, reading amounts and dates, filling in a missing year, and tidying names that only look alike are tested. So is that sound sheets are accepted, and that all of their rows reach the filing and all of their reps come back from it.
 - **At the page.** No proof says that it passes a rule the right plan, or draws the answer. That's tested by hand-worked examples, and against a plain model on 40 made-up teams and plans. The model covers the four figures at the top, the table of loopholes apart from its causes, the sum of the pay that's listed, both downloads, each loophole's totals in its panel, and the comparison with a pinned plan.
 - **At an overflow.** Arithmetic is checked as it runs, so a calculation that overflowed would stop, and not give a wrong figure. The limits below are there to prevent that, which is tested at their extremes.
 
@@ -63,8 +74,11 @@ The brief leaves these open.
 - **Deals are held one at a time.** Holding several could gain more. "Extra pay at stake" adds up each rep's one best delay.
 - One curve, in dollars, applies to everyone. A rate is paid only on the sales within its tier, and each quarter's pay is rounded down to a cent.
 - Every row of deals counts as won, and a negative amount is a refund. Dates fall in calendar quarters, so for a fiscal year, give the deals a Quarter column.
-- A deal whose name is missing or repeated is known by its line number too. Names that differ only in their spacing, or in how an accent was typed, count as repeated.
-- No row is skipped. Sheets can't be used until each problem in them is mended.
+- A deal whose name is missing or repeated is known by its line number too. Names of deals or of reps count as the same if they differ only in their spacing, an invisible character, or how an accent was typed. Joiners are kept where they could change how a name is drawn, as in Persian or an emoji.
+- No deal is skipped. Sheets can't be used until each problem in them is mended, even if they're already saved. A blank cell under a quarter means no quota, and a column with an unknown heading, such as "Q2 (revised)", is passed over.
+- A quoted cell may have several lines, unless they could be rows themselves, as between two ditto marks.
+- Between commas, an unquoted 12,500 is refused, unless the next column is a quarter or has numbers of its own. Then it's two cells.
+- When another tab saves sheets, they replace what's in this tab's dialog, unless you've edited that.
 - A deal or a quota is at most $1 billion, and a quarter's deals come to at most 1,000 times its quota or the next one. A threshold is a whole percentage up to 500%, a rate is at most $100,000, and a step or a cap is at most $10 million.
 
 ## The code
