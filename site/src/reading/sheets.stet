@@ -140,8 +140,12 @@ fn add_quota(edit roster: Roster, row: QuotaRow) {
     }
   }
 
+  spec before = rep
   rep.periods.push(Period { quarter: row.quarter, quota: row.quota })
   rep.periods.sort_by(period => period.quarter)
+
+  // The new quarter has no deals.
+  prove every name: Text { rep.count_named(name) == before.count_named(name) }
 }
 
 fn add_deal(edit roster: Roster, row: DealRow) {
