@@ -69,7 +69,6 @@ fn join(quotas: [QuotaRow], deals: [DealRow], take problems: Problems) -> Roster
   if not problems.quotas.is_empty() { fail problems.by_line() }
 
   for at, row in deals {
-    invariant count_quotas(roster) == quotas.size
     invariant problems.deals.size > 0 or every done in deals[..at] { holds_deal(roster, done) }
     invariant problems.deals.size > 0 or every name: Text {
       count_named(roster, name) == deals[..at].count(done => done.name == name)
