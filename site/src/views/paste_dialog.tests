@@ -9,6 +9,25 @@ fn open_dialog() -> BrowserTab {
   tab
 }
 
+fn enter(quota_text: Str, deal_text: Str) -> BrowserTab {
+  tab = open_dialog()
+  tab.type("Quotas", quota_text)
+  tab.type("Deals", deal_text)
+  tab
+}
+
+fn found(tab: BrowserTab) -> Text { tab.texts(css("#found")).join("") }
+
+fn problems(tab: BrowserTab) -> List<Text> { tab.texts(css(".problems li")) }
+
+// The deal and the two totals of each loophole that's listed.
+fn loopholes(tab: BrowserTab) -> List<Text> {
+  pages.table_rows(tab).map(row => {
+    cells = row.split_text(" | ").list()
+    [cells[0], cells[5], cells[6]].join(" | ")
+  })
+}
+
 test "pasted sheets take the sample's place, and outlast a reload" {
   tab = open_dialog()
   tab.type("Quotas", quotas)
@@ -118,4 +137,31 @@ test "whatever another tab saves, the dialog has this tab's unused edit, or else
 
   if ending != "leave it open" { first.click("Edit your data") }
   expect first.value("Deals") == if is_edited and not is_finished { mine } else { theirs }
+}
+
+const ann_quotas = "Rep,Q1 2026,Q2 2026\nAnn,100000,100000"
+
+const staged_deals = """
+  Deal,Rep,Quarter,Amount,Stage
+  A,Ann,Q1,30000,Closed Won
+  B,Ann,Q1,80000,Closed Lost
+  C,Ann,Q2,90000,closed - won
+  """
+
+test "a lost deal isn't paid on, tried or listed" {
+  (extra, left_out) = each(("", "1 lost deal"), ("\nA,Zed,Q3,,LOST", "2 lost deals"))
+  tab = enter(ann_quotas, staged_deals + extra)
+  expect found(tab) == "Found 1 rep and 2 deals, worth $120,000.00. Left out {left_out}."
+  tab.click("Use these")
+  expect cost(tab) == "$10,000.00"
+  expect tab.texts(css("#count dd")) == ["1", "of 2 tried a quarter later"]
+  expect loopholes(tab) == ["A | $10,000.00 | $21,000.00"]
+}
+
+test "a stage that's neither won nor lost has to be mended" {
+  (stage, fault) =
+    each(("Negotiation", "“Negotiation” isn't a known stage"), ("", "The stage is missing"))
+  tab = enter(ann_quotas, staged_deals + "\nD,Ann,Q1,5000,{stage}")
+  expect problems(tab) == ["Line 5: {fault}. Write Won or Lost, or remove the row."]
+  expect tab.is_disabled("Use these")
 }
