@@ -165,3 +165,12 @@ test "a stage that's neither won nor lost has to be mended" {
   expect problems(tab) == ["Line 5: {fault}. Write Won or Lost, or remove the row."]
   expect tab.is_disabled("Use these")
 }
+
+test "the deals that are found and left out add up to the rows" (are_lost: [Bool; 4]) {
+  rows = are_lost.map(is_lost => if is_lost { "\n,,,Lost\n" } else { "\nAnn,Q1,1,Won" })
+  tab = enter(ann_quotas, "Rep,Quarter,Amount,Stage{rows.join("")}\nAnn,Q1,1,Won")
+  lost = are_lost.count(is_lost => is_lost)
+  left_out = if lost == 0 { "" } else { " Left out {lost.with_noun("lost deal", "lost deals")}." }
+  expect found(tab)
+    == "Found 1 rep and {(5 - lost).with_noun("deal", "deals")}, worth ${5 - lost}.00.{left_out}"
+}
