@@ -21,7 +21,7 @@ The brief doesn't settle these, and each can mislead someone or lose their work.
 
 ## Using it
 
-1. **Paste your data,** or play with the made-up team that it opens on. Quotas need a Rep column and a column for each quarter, or else Rep, Quarter and Quota. Deals need Rep, Amount, and Close date or Quarter, and may have a Deal column for their names. Either sheet may have a Year column, for quarters that are written as just "Q1".
+1. **Paste your data,** or play with the made-up team that it opens on. Quotas need a Rep column and a column for each quarter, or else Rep, Quarter and Quota. Deals need Rep, Amount, and Close date or Quarter, and may have a Deal column for their names and a Stage column that says which were lost. Either sheet may have a Year column, for quarters that are written as just "Q1".
 2. **Shape the curve.** Drag a threshold sideways, and a step, a rate or the cap up and down. The arrow keys work too, and Escape abandons a drag. The cards under the chart take exact numbers, and add or remove tiers. Ctrl+Z or ⌘Z undoes a change. The thresholds' labels take three rows in turn, so they can overlap only where more than three crowd together.
 3. **Read the loopholes.** Each names a deal, and shows what its two quarters pay if it's closed on time and if it's held. Pick one to see it traced on the curve.
 4. **Compare and finish.** Pin a plan to measure changes against it, or fit the curve to a budget. Then download the pay and the loopholes, or copy the plan in words.
@@ -73,9 +73,11 @@ The brief leaves these open.
 - **Gains under $1 are counted, but not listed** until you lower that limit, since rounding alone can make a delay gain a cent.
 - **Deals are held one at a time.** Holding several could gain more. "Extra pay at stake" adds up each rep's one best delay.
 - One curve, in dollars, applies to everyone. A rate is paid only on the sales within its tier, and each quarter's pay is rounded down to a cent.
-- Every row of deals counts as won, and a negative amount is a refund. Dates fall in calendar quarters, so for a fiscal year, give the deals a Quarter column.
+- With no column headed Stage or Deal Stage, every deal counts as won. With one, "Won" and "Closed Won" count, and "Lost" and "Closed Lost" are left out, whatever their case, spacing and punctuation. Any other stage is a problem, and so is a blank one, or two such columns that disagree.
+- A lost row needs only its stage, but can't have more cells than there are headings, or a stray quote. The dialog says how many were left out, and a sheet with nothing else is refused.
+- A negative amount is a refund. Dates fall in calendar quarters, so for a fiscal year, give the deals a Quarter column.
 - A deal whose name is missing or repeated is known by its line number too. Names of deals or of reps count as the same if they differ only in their spacing, an invisible character, or how an accent was typed. Joiners are kept where they could change how a name is drawn, as in Persian or an emoji.
-- No deal is skipped. Sheets can't be used until each problem in them is mended, even if they're already saved. A blank cell under a quarter means no quota, and a column with an unknown heading, such as "Q2 (revised)", is passed over.
+- No won deal is skipped. Sheets can't be used until each problem in them is mended, even if they're already saved. A blank cell under a quarter means no quota, and a column with an unknown heading, such as "Q2 (revised)", is passed over.
 - A quoted cell may have several lines, unless they could be rows themselves, as between two ditto marks.
 - Between commas, an unquoted 12,500 is refused, unless the next column is a quarter or has numbers of its own. Then it's two cells.
 - When another tab saves sheets, they replace what's in this tab's dialog, unless you've edited that.

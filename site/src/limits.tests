@@ -25,7 +25,7 @@ test "nothing overflows at the limits" {
     deals: "Rep,Quarter,Amount"
       + rows_at_the_limit("Q1", quota, first)
       + rows_at_the_limit("Q2", quota, second),
-  }.read()
+  }.read().reps
 
   from = each(0, max_threshold)
   steepest = Plan {

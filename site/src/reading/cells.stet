@@ -1,5 +1,5 @@
-// Reads names, amounts, quarters and dates as a spreadsheet writes them. A cell that could be
-// misread is refused.
+// Reads names, stages, amounts, quarters and dates as a spreadsheet writes them. A cell that could
+// be misread is refused.
 import decimal
 import json { Json }
 import time
@@ -10,6 +10,8 @@ import ../rules/quarter { Quarter, QuarterNumber, unnamed_year }
 // How to read a date such as 3/4/2026.
 pub type DateOrder = month_first | day_first
 pub DateOrder is Json
+
+pub type Stage = won | lost
 
 const months: List<Text> = [
   "january", "february", "march", "april", "may", "june", "july", "august", "september", "october",
@@ -37,6 +39,21 @@ pub fn read_name(cell: Str) -> Text {
 fn can_reshape(mark: Char, last: Char) -> Bool {
   mark is '\u{200c}' | '\u{200d}' | '\u{fe00}'..='\u{fe0f}' | '\u{e0100}'..='\u{e01ef}'
     and not (last <= '~' or last.is_space() or unicode.script(last) == :latin)
+}
+
+// Reads "Won" or "Closed Lost", whatever its case, spacing and punctuation.
+pub fn read_stage(cell: Str) -> Stage? {
+  match unicode.split_where(cell, is_spacing_or_punctuation).join("").lower_ascii() {
+    "won" | "closedwon" => :won
+    "lost" | "closedlost" => :lost
+    else => none
+  }
+}
+
+// Outside ASCII, a symbol such as ❌ may change what a stage means.
+fn is_spacing_or_punctuation(c: Char) -> Bool {
+  if c <= '~' { return c is not 'a'..='z' | 'A'..='Z' | '0'..='9' }
+  c.is_space() or unicode.is_default_ignorable(c) or unicode.category(c).label.starts_with("P")
 }
 
 // Reads "1234.5" or "$1,234.50". A minus sign or parentheses make it negative.

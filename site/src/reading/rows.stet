@@ -9,6 +9,7 @@ pub data Problem { line: Int, message: Text }
 
 pub data QuotaRow { line: Int, rep: Text, quarter: Quarter, quota: Quota }
 pub data DealRow { line: Int, rep: Text, quarter: Quarter, name: Text, amount: Amount }
+pub data Deals { won: List<DealRow> = [], lost_count: Int = 0 }
 
 data Sheet { separator: csv.Separator, header: Row, rows: List<Row> }
 data Row { line: Int, cells: List<Text>, untrimmed: List<Text> }
@@ -20,6 +21,7 @@ table Column | title: Str              | headings: Str {
   year       | "Year"                  | "year,fiscal year,fy"
   amount     | "Amount"                | "amount,value,acv,arr,bookings,revenue"
   deal       | "Deal"                  | "deal,deal name,opportunity,opportunity name,account,account name,customer,id"
+  stage      | "Stage"                 | "stage,deal stage"
   quota      | "Quota"                 | "quota,target,amount"
 }
 
@@ -45,17 +47,32 @@ pub fn read_quotas(text: Str, edit problems: List<Problem>) -> List<QuotaRow> {
   quotas
 }
 
-pub fn read_deals(text: Str, order: DateOrder, edit problems: List<Problem>) -> List<DealRow> {
-  var deals = List<DealRow>()
+pub fn read_deals(text: Str, order: DateOrder, edit problems: List<Problem>) -> Deals {
+  var deals = Deals {}
   var sheet = split(text, edit problems) else return deals
   header = sheet.header
   if not has_columns(header, [:rep, :closed, :amount], edit problems) { return deals }
 
-  sheet.refuse_stray_quotes(edit problems, row => is_deal(header, row, order))
+  stages = positions_of(:stage, header)
+  sheet.refuse_stray_quotes(
+    edit problems,
+    row => row.is_lost(stages) or is_deal(header, row, order),
+  )
+  deals.lost_count = sheet.leave_out_lost(stages)
   if position_of(:amount, header) is some(at) { sheet.refuse_cut_amounts(edit problems, at) }
 
   for row in sheet.rows {
-    deals.push(deal_in(header, row, order)) catch problem { problems.push(problem) }
+    {
+      row.check_width(header)
+      row.check_won(stages)
+      deals.won.push(deal_in(header, row, order))
+    } catch problem {
+      problems.push(problem)
+    }
+  }
+
+  if deals.won.is_empty() and problems.is_empty() {
+    problems.push(header.problem("Every deal here was lost. Add the ones that were won."))
   }
 
   deals
@@ -155,6 +172,14 @@ fn Sheet.lines_of(self, row: Row) -> List<Row> {
 
 fn has_line_break(cell: Str) -> Bool { cell.has('\n') or cell.has('\r') }
 
+// Returns how many rows were lost. One that's too wide stays to be refused, since another of its
+// cells may have been pushed under Stage.
+fn Sheet.leave_out_lost(edit self, stages: [Size]) -> Int {
+  (row_count, width) = (@rows.size, @header.cells.size)
+  @rows.retain(row => row.cells.size > width or not row.is_lost(stages))
+  row_count - @rows.size
+}
+
 // An unquoted 12,500 gets past `check_width` if its row leaves off a later cell. So it's taken for
 // two cells only if the next column is known to have numbers of its own.
 fn Sheet.refuse_cut_amounts(edit self, edit problems: List<Problem>, at: Size) {
@@ -194,6 +219,18 @@ fn position_of(column: Column, header: Row) -> Size? {
   }
 
   none
+}
+
+// A column that decides whether a row counts mustn't be overlooked. So this finds every such
+// column, however its heading is spaced.
+fn positions_of(column: Column, header: Row) -> List<Size> {
+  var positions = List<Size>()
+  for at, cell in header.cells {
+    heading = cells.read_name(cell).lower_ascii()
+    if column.headings.split(',').list().has(heading) { positions.push(at) }
+  }
+
+  positions
 }
 
 fn quotas_in(header: Row, row: Row, is_wide: Bool) -> List<QuotaRow> {
@@ -271,6 +308,25 @@ fn Row.check_width(self, header: Row) {
   }
 }
 
+fn Row.is_lost(self, stages: [Size]) -> Bool {
+  not stages.is_empty() and stages.all(at => cells.read_stage(@cell_at(at)) == :lost)
+}
+
+// With no column of stages, every deal was won.
+fn Row.check_won(self, stages: [Size]) {
+  for at in stages {
+    written = @cell_at(at)
+    fault = match cells.read_stage(written) {
+      some(:won) => continue
+      some(:lost) => "Its stages don't agree"
+      none if written.is_empty() => "The stage is missing"
+      none => "“{written}” isn't a known stage"
+    }
+
+    fail @problem("{fault}. Write Won or Lost, or remove the row.")
+  }
+}
+
 fn Row.has_amount(self, at: Int) -> Bool {
   @cells.get(at) is some(written) and cells.read_amount(written) is not none
 }
@@ -284,8 +340,11 @@ fn Row.rejoined_amount(self, at: Size) -> Text? {
 
 fn Row.cell(self, column: Column, header: Row) -> Text {
   at = position_of(column, header) else return ""
-  @cells.get(at) else ""
+  @cell_at(at)
 }
+
+// A row may leave off its last cells.
+fn Row.cell_at(self, at: Size) -> Text { @cells.get(at) else "" }
 
 fn Row.rep(self, header: Row) -> Text {
   name = cells.read_name(@cell(:rep, header))

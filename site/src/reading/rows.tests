@@ -64,7 +64,7 @@ test "a quoted cell can still have several lines" {
   grid[each(0..4)][each(0, 4)] = "\"Ship to\nBo, 1 Main St, Salem, 97301, USA\n\nby Friday\""
   separator = each(",", "\t")
   deals = grid.map(row => row.join(separator)).join("\n")
-  expect team.total_sales(Sheets { quotas, deals }.read()) == 7_00
+  expect team.total_sales(Sheets { quotas, deals }.read().reps) == 7_00
 }
 
 test "an amount isn't cut at its comma when the row has a column to spare" {
@@ -75,7 +75,7 @@ test "an amount isn't cut at its comma when the row has a column to spare" {
 test "an amount that's typed with commas is read whole or refused" (cents: money.Quota) {
   in_full = decimal.text(cents, 2).with_commas()
   typed = each("", " ", "$") + (in_full.strip_suffix(".00") else in_full)
-  spare = each("", ",", ",Notes", ",Notes,Region,Stage")
+  spare = each("", ",", ",Notes", ",Notes,Region,Source")
   is_quota = each(false, true)
   pasted = if is_quota {
     Sheets {
@@ -86,7 +86,7 @@ test "an amount that's typed with commas is read whole or refused" (cents: money
     Sheets { quotas: "Rep,Q1\nBo,1000000000", deals: "Rep,Quarter,Amount{spare}\nBo,Q1,{typed}" }
   }
 
-  reps = pasted.read() catch _ {
+  reps = (pasted.read().reps) catch _ {
     expect typed.has(',')
     return
   }

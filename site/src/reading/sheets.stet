@@ -1,5 +1,5 @@
-// Joins the pasted deals to their quotas. No row is ever skipped, since that would understate the
-// plan's cost, so a sheet with any problem is refused.
+// Joins the pasted deals to their quotas. No won deal is ever skipped, since that would understate
+// the plan's cost, so a sheet with any problem is refused.
 import json { Json }
 import unicode
 import ../rules/quarter { Quarter, unnamed_year }
@@ -13,23 +13,26 @@ const max_times_quota = 1000
 pub data Sheets { quotas: Text, deals: Text, date_order: DateOrder = :month_first }
 pub Sheets is Json
 
+// The reps are in the order of the quota sheet. Lost deals are only counted.
+pub data Contents { reps: List<Rep>, lost_count: Int }
+
 pub data Problems { quotas: List<Problem> = [], deals: List<Problem> = [] }
 
 // Reps are kept by `unicode.name_key`, so that "ann lee" is the same person as "Ann Lee".
 type Roster = Map<Text, Rep>
 
-// Returns the reps in the order of the quota sheet, or fails with Problems.
-pub fn Sheets.read(self) -> List<Rep> {
+// Fails with Problems.
+pub fn Sheets.read(self) -> Contents {
   claim if succeeds {
-    team.has_distinct_deals(result) and team.has_distinct_periods(result)
+    team.has_distinct_deals(result.reps) and team.has_distinct_periods(result.reps)
   }
 
   var problems = Problems {}
   var quotas = rows.read_quotas(@quotas, edit problems.quotas)
   var deals = rows.read_deals(@deals, @date_order, edit problems.deals)
-  fill_in_year(edit quotas, edit deals)
-  make_names_distinct(edit deals)
-  join(quotas, deals, problems).values()
+  fill_in_year(edit quotas, edit deals.won)
+  make_names_distinct(edit deals.won)
+  Contents { reps: join(quotas, deals.won, problems).values(), lost_count: deals.lost_count }
 }
 
 // Fails if there were problems already, or if it finds more.

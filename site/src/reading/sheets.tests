@@ -5,11 +5,11 @@ const quotas = "Rep,Quarter,Quota\nAnn Lee,2026 Q2,200\nAnn Lee,2026 Q1,100"
 
 // A line for each quarter of each rep, or else for each problem.
 pub fn outcome(quota_text: Str, deal_text: Str) -> List<Text> {
-  reps = Sheets { quotas: quota_text, deals: deal_text }.read() catch problems {
+  contents = Sheets { quotas: quota_text, deals: deal_text }.read() catch problems {
     return (problems.quotas + problems.deals).map(problem => "{problem.line}: {problem.message}")
   }
 
-  reps.flat_map(rep => rep.periods.map(period => {
+  contents.reps.flat_map(rep => rep.periods.map(period => {
     deals = period.deals.map(deal => " {deal.name}={deal.amount}").join("")
     "{rep.name} {period.quarter.label()} {period.quota}{deals}"
   }))
@@ -57,7 +57,8 @@ type AwkwardName = Int where 0 <= it < 7
 test "no two deals get one name, and a name that's used once is kept" (picks: [AwkwardName; 5]) {
   written = picks.map(pick => awkward_names[pick])
   deals = "Deal,Rep,Quarter,Amount" + written.map(name => "\n{name},Bo,Q1,1").join("")
-  names = Sheets { quotas: "Rep,Q1\nBo,9", deals }.read()[0].periods[0].deals.map(it => it.name)
+  names =
+    Sheets { quotas: "Rep,Q1\nBo,9", deals }.read().reps[0].periods[0].deals.map(it => it.name)
   expect Set.of(names).size == 5
   for i, name in written {
     expect names[i].starts_with(name)
@@ -137,7 +138,7 @@ test "no deal is lost or changed" (sales: [(Bool, quarter.QuarterNumber, money.A
   }
 
   largest = ",1000000000".repeat(4)
-  for rep in (Sheets { quotas: "Rep,Q1,Q2,Q3,Q4\nAnn{largest}\nBo{largest}", deals }).read() {
+  for rep in (Sheets { quotas: "Rep,Q1,Q2,Q3,Q4\nAnn{largest}\nBo{largest}", deals }).read().reps {
     for period in rep.periods {
       own = sales.filter(sale => sale.0 == (rep.name == "Ann") and sale.1 == period.quarter.number)
       expect period.sales() == own.sum(sale => sale.2)
@@ -168,12 +169,12 @@ test "a row with any text in a cell is either counted or refused" (text: Text) {
   var cells: List<Text> = ["A", "Bo", "Q1", "1"]
   cells[each(0..4)] = "\"{text.replace("\"", "\"\"")}\""
   deals = "Deal,Rep,Quarter,Amount\nB,Bo,Q1,1\n{cells.join(",")}\nC,Bo,Q1,1"
-  reps = Sheets { quotas: "Rep,Q1\nBo,9", deals }.read() catch problems {
+  contents = Sheets { quotas: "Rep,Q1\nBo,9", deals }.read() catch problems {
     expect problems.deals.map(problem => problem.line) == [3]
     return
   }
 
-  expect team.count_deals(reps) == 3
+  expect team.count_deals(contents.reps) == 3
 }
 
 test "any text is read or refused without a panic" (a: Text, b: Text) {

@@ -15,7 +15,7 @@ pub live is_sample = @pasted == sample
 pub live own_sheets = if @is_sample { Sheets { quotas: "", deals: "" } } else { @pasted }
 
 // An earlier version of the page may have saved sheets that this one refuses.
-live reading: List<Rep>? = some(@pasted.read()) catch _ { none }
+live reading: List<Rep>? = some(@pasted.read().reps) catch _ { none }
 pub live is_usable = @reading is not none
 pub live reps: List<Rep> = @reading else []
 

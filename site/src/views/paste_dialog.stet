@@ -5,8 +5,8 @@ import widgets/dialog
 import widgets/toasts
 import ../format
 import ../reading/rows { Problem }
-import ../reading/sheets { Problems, Sheets }
-import ../rules/team { Rep }
+import ../reading/sheets { Contents, Problems, Sheets }
+import ../rules/team
 import ../state/records
 
 const most_problems_shown = 4
@@ -14,7 +14,7 @@ const most_problems_shown = 4
 const quota_example = "Rep, Q1 2026, Q2 2026\nAnn Lee, 180000, 200000"
 const deal_example = "Deal, Rep, Close date, Amount\nAcme renewal, Ann Lee, 2026-03-30, 42500"
 
-type Reading = sound(List<Rep>) | faulty(Problems)
+type Reading = sound(Contents) | faulty(Problems)
 
 pub view PasteDialog(edit entry: Sheets, on.close) {
   live reading = Reading.sound(@entry.read()) catch found { :faulty(found) }
@@ -61,8 +61,11 @@ pub view PasteDialog(edit entry: Sheets, on.close) {
           <option value="day_first">"3/4/2026 is 3 April"</option>
         </select>
         <p id="found" class="success end" role="status">
-          if @reading is :sound(reps) {
+          if @reading is :sound(Contents { reps, lost_count }) {
             "Found {format.team_size(reps)}, worth {format.exact(team.total_sales(reps))}."
+            if lost_count > 0 {
+              " Left out {lost_count.with_noun("lost deal", "lost deals")}."
+            }
           }
         </p>
       </div>

@@ -166,7 +166,8 @@ test "a stage that's neither won nor lost has to be mended" {
   expect tab.is_disabled("Use these")
 }
 
-test "the deals that are found and left out add up to the rows" (are_lost: [Bool; 4]) {
+test "the deals that are found and left out add up to the rows" {
+  are_lost = [each(false, true), each(false, true), each(false, true), each(false, true)]
   rows = are_lost.map(is_lost => if is_lost { "\n,,,Lost\n" } else { "\nAnn,Q1,1,Won" })
   tab = enter(ann_quotas, "Rep,Quarter,Amount,Stage{rows.join("")}\nAnn,Q1,1,Won")
   lost = are_lost.count(is_lost => is_lost)
