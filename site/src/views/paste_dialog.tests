@@ -175,3 +175,12 @@ test "the deals that are found and left out add up to the rows" {
   expect found(tab)
     == "Found 1 rep and {(5 - lost).with_noun("deal", "deals")}, worth ${5 - lost}.00.{left_out}"
 }
+
+test "yen are refused, unless the deal was lost" {
+  sheet = "Deal,Rep,Quarter,Amount,Currency,Deal Stage\nA,Ann,Q1,50000,usd,Won\nB,Ann,Q1,900000,JPY"
+  tab = enter(ann_quotas, "{sheet},Won")
+  expect problems(tab) == ["Line 3: “JPY” isn't USD. Give this row in US dollars, marked USD."]
+  tab.type("Deals", "{sheet},Lost")
+  tab.click("Use these")
+  expect cost(tab) == "$2,000.00"
+}
