@@ -316,3 +316,36 @@ test "a comma in a deal's name doesn't make it lost" {
   expect outcome(quotas, "Deal,Stage,Rep,Quarter,Amount\nA,Won,Bo,Q1,1\nParadise, Lost,Won,Bo,Q1,5")
     == ["3: It has more cells than there are headings. Put quotes round any with a comma."]
 }
+
+// Sheets whose only row with a currency is on line 2, in the deals or in either layout of quotas.
+fn sheets_in(currency: Str) -> List<Sheets> {
+  (headings, cells) = each(
+    ("Currency", currency),
+    ("CURRENCY\u{200b}", currency),
+    ("Currency,Currency", "USD,{currency}"),
+  )
+  deals = "Rep,Quarter,Amount\nBo,Q1,5"
+  [
+    Sheets { quotas, deals: "Rep,Quarter,Amount,{headings}\nBo,Q1,5,{cells}" },
+    Sheets { quotas: "Rep,Quarter,Quota,{headings}\nBo,Q1,9,{cells}", deals },
+    Sheets { quotas: "{headings},Rep,Q1\n{cells},Bo,9", deals },
+  ]
+}
+
+test "a row counts if its currency is USD or blank" {
+  for pasted in sheets_in(each("USD", "usd", " Usd ", "", " ")) { expect pasted.read() succeeds }
+}
+
+test "any other currency is refused, in either sheet" {
+  currency =
+    each("JPY", "eur", "CAD", "$", "US$", "U.S.D.", "USDT", "USD 000", "Dollars", "円", "-")
+  for pasted in sheets_in(currency) {
+    expect outcome(pasted.quotas, pasted.deals)
+      == ["2: “{currency}” isn't USD. Give this row in US dollars, marked USD."]
+  }
+}
+
+test "a row with no quota in it needs no currency" {
+  expect outcome("Rep,Q1,Currency\nBo,9,USD\nCy,,EUR", "Deal,Rep,Quarter,Amount\nA,Bo,Q1,5")
+    == ["Bo Q1 900 A=500"]
+}
