@@ -75,6 +75,7 @@ The brief leaves these open.
 - One curve, in dollars, applies to everyone. A rate is paid only on the sales within its tier, and each quarter's pay is rounded down to a cent.
 - With no column headed Stage or Deal Stage, every deal counts as won. With one, "Won" and "Closed Won" count, and "Lost" and "Closed Lost" are left out, whatever their case, spacing and punctuation. Any other stage is a problem, and so is a blank one, or two such columns that disagree.
 - A lost row needs only its stage, but can't have more cells than there are headings, or a stray quote. The dialog says how many were left out, and a sheet with nothing else is refused.
+- Nothing is converted. Where either sheet has a Currency column, a row with a won deal or a quota must have USD there, or a blank.
 - A negative amount is a refund. Dates fall in calendar quarters, so for a fiscal year, give the deals a Quarter column.
 - A deal whose name is missing or repeated is known by its line number too. Names of deals or of reps count as the same if they differ only in their spacing, an invisible character, or how an accent was typed. Joiners are kept where they could change how a name is drawn, as in Persian or an emoji.
 - No won deal is skipped. Sheets can't be used until each problem in them is mended, even if they're already saved. A blank cell under a quarter means no quota, and a column with an unknown heading, such as "Q2 (revised)", is passed over.

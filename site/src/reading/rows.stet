@@ -22,6 +22,7 @@ table Column | title: Str              | headings: Str {
   amount     | "Amount"                | "amount,value,acv,arr,bookings,revenue"
   deal       | "Deal"                  | "deal,deal name,opportunity,opportunity name,account,account name,customer,id"
   stage      | "Stage"                 | "stage,deal stage"
+  currency   | "Currency"              | "currency"
   quota      | "Quota"                 | "quota,target,amount"
 }
 
@@ -40,8 +41,15 @@ pub fn read_quotas(text: Str, edit problems: List<Problem>) -> List<QuotaRow> {
     if has_quotas { sheet.refuse_cut_amounts(edit problems, at) }
   }
 
+  currencies = positions_of(:currency, header)
   for row in sheet.rows {
-    quotas.append(quotas_in(header, row, is_wide)) catch problem { problems.push(problem) }
+    {
+      found = quotas_in(header, row, is_wide)
+      if not found.is_empty() { row.check_dollars(currencies) }
+      quotas.append(found)
+    } catch problem {
+      problems.push(problem)
+    }
   }
 
   quotas
@@ -61,10 +69,12 @@ pub fn read_deals(text: Str, order: DateOrder, edit problems: List<Problem>) -> 
   deals.lost_count = sheet.leave_out_lost(stages)
   if position_of(:amount, header) is some(at) { sheet.refuse_cut_amounts(edit problems, at) }
 
+  currencies = positions_of(:currency, header)
   for row in sheet.rows {
     {
       row.check_width(header)
       row.check_won(stages)
+      row.check_dollars(currencies)
       deals.won.push(deal_in(header, row, order))
     } catch problem {
       problems.push(problem)
@@ -324,6 +334,15 @@ fn Row.check_won(self, stages: [Size]) {
     }
 
     fail @problem("{fault}. Write Won or Lost, or remove the row.")
+  }
+}
+
+fn Row.check_dollars(self, currencies: [Size]) {
+  for at in currencies {
+    written = @cell_at(at)
+    if written.lower_ascii() is not "usd" | "" {
+      fail @problem("“{written}” isn't USD. Give this row in US dollars, marked USD.")
+    }
   }
 }
 
