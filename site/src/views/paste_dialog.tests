@@ -184,3 +184,15 @@ test "yen are refused, unless the deal was lost" {
   tab.click("Use these")
   expect cost(tab) == "$2,000.00"
 }
+
+test "a quarter's column isn't dropped for a note in its heading" {
+  tab = enter(
+    "Rep,Q1 2026,Q2 2026 (ramp)\nAnn,100000,20000",
+    "Deal,Rep,Quarter,Amount\nA,Ann,Q1,30000",
+  )
+  expect problems(tab)
+    == ["Line 1: “Q2 2026 (ramp)” isn't a quarter such as Q1 2026. Rename or remove that column."]
+  tab.type("Quotas", "Rep,HQ1,Q1 2026,Q2 2026,Total,Notes\nAnn,x,100000,20000,120000,new")
+  tab.click("Use these")
+  expect loopholes(tab) == ["A | $0.00 | $33,750.00"]
+}
