@@ -349,3 +349,20 @@ test "a row with no quota in it needs no currency" {
   expect outcome("Rep,Q1,Currency\nBo,9,USD\nCy,,EUR", "Deal,Rep,Quarter,Amount\nA,Bo,Q1,5")
     == ["Bo Q1 900 A=500"]
 }
+
+const one_deal = "Deal,Rep,Quarter,Amount\nA,Bo,Q1,5"
+
+test "a column whose heading names a quarter is never passed over" {
+  word = "{each("Q", "q")}{each(1..=4)}"
+  gap = each(" ", "-", "_", "/", ": ", "\u{a0}", "–")
+  heading = each("{word}{gap}2026 (ramp)", "Revised{gap}{word}", "{word}{gap}Q4", "{word}{gap}202")
+  sheet = each("Rep,Q1,{heading}\nBo,9,9", "Rep,{heading},Q1\nBo,,9", "Rep,{heading}\nBo,9")
+  expect outcome(sheet, one_deal)
+    == ["1: “{heading}” isn't a quarter such as Q1 2026. Rename or remove that column."]
+}
+
+test "other headings are passed over, and so are all beside a Quarter column" {
+  heading = each("HQ1", "FAQ 1", "Q10", "Q5 plan", "Q1x", "Q&A 1", "Total", "")
+  sheet = each("Rep,{heading},Q1\nBo,x,9", "Rep,Quarter,Quota,Q2 notes\nBo,Q1,9,x")
+  expect outcome(sheet, one_deal) == ["Bo Q1 900 A=500"]
+}
