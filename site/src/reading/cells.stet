@@ -94,6 +94,12 @@ pub fn read_quarter(cell: Str) -> Quarter? {
   Quarter { year, number: try QuarterNumber.of(number) }
 }
 
+// Whether one of Q1 to Q4 is a word of its own, as in "Q2 (ramp)" but not "HQ1".
+pub fn mentions_quarter(cell: Str) -> Bool {
+  words = unicode.split_where(cell, c => not unicode.is_letter(c) and not c.is_digit())
+  words.any(word => word.lower_ascii() is "q1" | "q2" | "q3" | "q4")
+}
+
 // Reads "2026" or "FY26". With no quarter or date round it, a number such as 5000 isn't a year.
 pub fn read_year_alone(cell: Str) -> Int? {
   words = words_of(cell).filter(word => word != "fy")

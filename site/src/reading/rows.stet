@@ -32,8 +32,10 @@ pub fn read_quotas(text: Str, edit problems: List<Problem>) -> List<QuotaRow> {
   var sheet = split(text, edit problems) else return quotas
   header = sheet.header
   is_wide = header.cells.any(heading => is_quarter(heading))
+    or (position_of(:closed, header) is none and header.cells.any(it => cells.mentions_quarter(it)))
   needed: List<Column> = if is_wide { [:rep] } else { [:rep, :closed, :quota] }
   if not has_columns(header, needed, edit problems) { return quotas }
+  if is_wide and not has_readable_quarters(header, edit problems) { return quotas }
 
   sheet.refuse_stray_quotes(edit problems, row => has_quota(header, row, is_wide))
   for at, heading in header.cells {
@@ -219,6 +221,18 @@ fn has_columns(header: Row, needed: [Column], edit problems: List<Problem>) -> B
   }
 
   missing.is_empty()
+}
+
+// Passing over a heading such as "Q2 (ramp)" would lose that quarter's quotas.
+fn has_readable_quarters(header: Row, edit problems: List<Problem>) -> Bool {
+  unreadable = header.cells.filter(it => cells.mentions_quarter(it) and not is_quarter(it))
+  for heading in unreadable {
+    problems.push(
+      header.problem("“{heading}” isn't a quarter such as Q1 2026. Rename or remove that column.")
+    )
+  }
+
+  unreadable.is_empty()
 }
 
 fn position_of(column: Column, header: Row) -> Size? {
