@@ -196,3 +196,16 @@ test "a quarter's column isn't dropped for a note in its heading" {
   tab.click("Use these")
   expect loopholes(tab) == ["A | $0.00 | $33,750.00"]
 }
+
+test "quotas that are headed Q4 and then Q1 need their years" {
+  tab = enter(
+    "Rep,Q4,Q1\nAnn,100000,100000",
+    "Deal,Rep,Quarter,Amount\nA,Ann,Q4,30000\nB,Ann,Q1,90000",
+  )
+  expect problems(tab)
+    == ["Line 1: The quarters don't rise from left to right. Give their years, as in Q4 2025."]
+  tab.type("Quotas", "Rep,{each("Q4 2025,Q1 2026", "Q1 2026,Q4 2025")}\nAnn,100000,100000")
+  tab.type("Deals", "Deal,Rep,Quarter,Amount\nA,Ann,Q4 2025,30000\nB,Ann,Q1 2026,90000")
+  tab.click("Use these")
+  expect loopholes(tab) == ["A | $10,000.00 | $21,000.00"]
+}
