@@ -366,3 +366,29 @@ test "other headings are passed over, and so are all beside a Quarter column" {
   sheet = each("Rep,{heading},Q1\nBo,x,9", "Rep,Quarter,Quota,Q2 notes\nBo,Q1,9,x")
   expect outcome(sheet, one_deal) == ["Bo Q1 900 A=500"]
 }
+
+const needs_years =
+  "1: The quarters don't rise from left to right. Give their years, as in Q4 2025."
+
+test "columns with no year are read in the order they're written, or refused" {
+  (first, second, third) = (each(1..=4), each(1..=4), each(1..=4))
+
+  // None of these gives the three columns a year.
+  (heading, cell) = each(("Notes", "2026"), ("Year", ""), ("Year", "6"), ("Q1 2030", ""))
+  sheet = "Rep,Q{first},{heading},Q{second},Q{third}\nBo,1,{cell},2,3"
+  read = outcome(sheet, "Deal,Rep,Quarter,Amount\nA,Bo,Q{first} 2026,0")
+  if first < second < third {
+    expect read == ["Bo 2026 Q{first} 100 A=0", "Bo 2026 Q{second} 200", "Bo 2026 Q{third} 300"]
+  } else {
+    expect read[0] == needs_years
+  }
+}
+
+test "columns with a year can come in any order" {
+  sheet = each("Rep,Q4 2026,Q1 2026\nBo,4,1", "Rep,Year,Q4,Q1\nBo,2026,4,1\nCy")
+  expect outcome(sheet, one_deal) == ["Bo 2026 Q1 100 A=500", "Bo 2026 Q4 400"]
+}
+
+test "a Year column has to give every row's falling quarters a year" {
+  expect outcome("Rep,Year,Q4,Q1\nBo,2026,4,1\nCy,,4,1", one_deal) == [needs_years]
+}
