@@ -54,6 +54,15 @@ pub fn read_quotas(text: Str, edit problems: List<Problem>) -> List<QuotaRow> {
     }
   }
 
+  // A Year column gives no year to a row where it's blank, or has a total.
+  lacks_years =
+    position_of(:year, header) is none or quotas.any(it => it.quarter.year == unnamed_year)
+  if lacks_years and not plain_quarters_rise(header) {
+    problems.push(
+      header.problem("The quarters don't rise from left to right. Give their years, as in Q4 2025.")
+    )
+  }
+
   quotas
 }
 
@@ -233,6 +242,17 @@ fn has_readable_quarters(header: Row, edit problems: List<Problem>) -> Bool {
   }
 
   unreadable.is_empty()
+}
+
+// Headings with no year are taken as one year's, which would be wrong for Q4 and then Q1.
+fn plain_quarters_rise(header: Row) -> Bool {
+  quarters = header.cells.filter_map(heading => cells.read_quarter(heading))
+  plain = quarters.filter(quarter => quarter.year == unnamed_year)
+  for at in 1..plain.size {
+    if plain[at] <= plain[at - 1] { return false }
+  }
+
+  true
 }
 
 fn position_of(column: Column, header: Row) -> Size? {
