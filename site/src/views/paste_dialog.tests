@@ -209,3 +209,10 @@ test "quotas that are headed Q4 and then Q1 need their years" {
   tab.click("Use these")
   expect loopholes(tab) == ["A | $10,000.00 | $21,000.00"]
 }
+
+test "the quotas' Total row isn't a rep" {
+  tab = enter("{ann_quotas}\nGRAND TOTAL,100000,100000", "Deal,Rep,Quarter,Amount\nA,Ann,Q1,30000")
+  expect problems(tab) == ["Line 3: “GRAND TOTAL” isn't a rep. Remove this row."]
+  tab.type("Quotas", "{ann_quotas}\nTotal Care Team,100000,100000")
+  expect found(tab) == "Found 2 reps and 1 deal, worth $30,000.00."
+}
