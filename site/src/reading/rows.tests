@@ -392,3 +392,22 @@ test "columns with a year can come in any order" {
 test "a Year column has to give every row's falling quarters a year" {
   expect outcome("Rep,Year,Q4,Q1\nBo,2026,4,1\nCy,,4,1", one_deal) == [needs_years]
 }
+
+test "a row of totals is refused, in either layout and whatever else it has" {
+  name = each("Total", "TOTAL", "totals", "Grand Total", "gRAND total")
+  typed = each(name, " {name}\u{200b}", name.replace(" ", "\u{a0} "))
+  sheet = each(
+    "Rep,Q1\nBo,9\n{typed},9",
+    "Rep,Q1\nBo,9\n{typed}",
+    "Q1,Sales Rep\n9,Bo\n9,{typed}",
+    "Rep,Quarter,Quota\nBo,Q1,9\n{typed},Q1,9",
+    "Rep,Quarter,Quota\nBo,Q1,9\n{typed},,9",
+  )
+  expect outcome(sheet, one_deal) == ["3: “{name}” isn't a rep. Remove this row."]
+}
+
+test "a rep's name can have Total in it, and a deal's can be just that" {
+  name = each("Total Care Team", "Ann Total", "Totally", "Grand")
+  expect outcome("Rep,Q1\n{name},9", "Deal,Rep,Quarter,Amount\nTotal,{name},Q1,5")
+    == ["{name} Q1 900 Total=500"]
+}
