@@ -46,6 +46,7 @@ pub fn read_quotas(text: Str, edit problems: List<Problem>) -> List<QuotaRow> {
   currencies = positions_of(:currency, header)
   for row in sheet.rows {
     {
+      row.check_not_total(header)
       found = quotas_in(header, row, is_wide)
       if not found.is_empty() { row.check_dollars(currencies) }
       quotas.append(found)
@@ -377,6 +378,13 @@ fn Row.check_dollars(self, currencies: [Size]) {
     if written.lower_ascii() is not "usd" | "" {
       fail @problem("“{written}” isn't USD. Give this row in US dollars, marked USD.")
     }
+  }
+}
+
+fn Row.check_not_total(self, header: Row) {
+  name = cells.read_name(@cell(:rep, header))
+  if name.lower_ascii() is "total" | "totals" | "grand total" {
+    fail @problem("“{name}” isn't a rep. Remove this row.")
   }
 }
 
