@@ -216,3 +216,15 @@ test "the quotas' Total row isn't a rep" {
   tab.type("Quotas", "{ann_quotas}\nTotal Care Team,100000,100000")
   expect found(tab) == "Found 2 reps and 1 deal, worth $30,000.00."
 }
+
+test "a garbled amount has to be mended, and the usual ways to write one needn't" {
+  tab = enter(ann_quotas, "Deal,Rep,Quarter,Amount\nA,Ann,Q1,$5$6\nA,Ann,Q1,\"0,500\"")
+  expect problems(tab) == [
+    "Line 2: “$5$6” isn't an amount such as $12,500.00.",
+    "Line 3: “0,500” isn't an amount such as $12,500.00.",
+  ]
+
+  rows = ["-$5", "$-5", "($5)", "$ (5)", "5$", "0.50"].map(amount => "\nA,Ann,Q1,{amount}")
+  tab.type("Deals", "Deal,Rep,Quarter,Amount{rows.join("")}")
+  expect found(tab) == "Found 1 rep and 6 deals, worth −$14.50."
+}
