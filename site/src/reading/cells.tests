@@ -37,3 +37,19 @@ test "the order of day and month matters only when both are numbers" {
   expect label("3/4/2026", order: :day_first) == "2026 Q2"
   expect label(each("2026-03-04", "Mar 4 2026"), order: :day_first) == "2026 Q1"
 }
+
+test "a dollar sign can be at either end of a number, and nowhere inside it" (cents: money.Quota) {
+  number = each(decimal.text(cents, 2), decimal.text(cents, 2).with_commas())
+  (before, after, sign) = each(("", "", 1), ("$", "", 1), ("-", "", -1), ("(", ")", -1))
+  for at in 0..=number.size {
+    read = read_amount("{before}{number[..at]}${number[at..]}{after}")
+    expect read == if at == 0 or at == number.size { some(sign * cents) } else { none }
+  }
+}
+
+test "a number can begin with a zero only if it has no thousands" (cents: money.Quota) {
+  number = each("0", "00", "0,", "000,") + decimal.text(cents, 2).with_commas()
+  (before, after, sign) = each(("", "", 1), ("$ ", "", 1), ("-", "", -1), ("($", ")", -1))
+  expect read_amount("{before}{number}{after}")
+    == if number.has(',') { none } else { some(sign * cents) }
+}

@@ -411,3 +411,10 @@ test "a rep's name can have Total in it, and a deal's can be just that" {
   expect outcome("Rep,Q1\n{name},9", "Deal,Rep,Quarter,Amount\nTotal,{name},Q1,5")
     == ["{name} Q1 900 Total=500"]
 }
+
+test "a garbled amount isn't taken for two cells, or as a sign that others are" {
+  garbled = each("0,500", "012,500", "1,$500")
+  deals = "Rep,Quarter,Amount,Notes\nBo,Q1,{garbled}\nBo,Q1,112,500"
+  expect outcome(quotas, deals).map(problem => problem.cut_text(" could be one amount").0)
+    == ["2: “{garbled}”", "3: “112,500”"]
+}
