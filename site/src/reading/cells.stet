@@ -58,6 +58,16 @@ fn is_spacing_or_punctuation(c: Char) -> Bool {
 
 // Reads "1234.5" or "$1,234.50". A minus sign or parentheses make it negative.
 pub fn read_amount(cell: Str) -> Cents? {
+  // $5$6 may be two amounts, and 0,500 may mean a half.
+  number = unicode.trim_where(cell, c => not c.is_digit())
+  if number.has('$') or (number.starts_with("0") and number.has(',')) { return none }
+  read_signed(cell)
+}
+
+// This is true of $5$6 and 0,500 too, though they can't be read.
+pub fn looks_like_amount(cell: Str) -> Bool { read_signed(cell) is not none }
+
+fn read_signed(cell: Str) -> Cents? {
   bare = cell.replace("$", "")
   text = bare.trim()
   if text.strip_prefix("-") is some(rest) { return -(try read_unsigned(rest)) }

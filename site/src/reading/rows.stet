@@ -389,13 +389,13 @@ fn Row.check_not_total(self, header: Row) {
 }
 
 fn Row.has_amount(self, at: Int) -> Bool {
-  @cells.get(at) is some(written) and cells.read_amount(written) is not none
+  @cells.get(at) is some(written) and cells.looks_like_amount(written)
 }
 
-// A cell and the next, with their comma put back, if that makes an amount.
+// A cell and the next, with their comma put back, if that looks like an amount.
 fn Row.rejoined_amount(self, at: Size) -> Text? {
   written = "{try @untrimmed.get(at)},{try @untrimmed.get(at + 1)}"
-  if cells.read_amount(written) is none { return none }
+  if not cells.looks_like_amount(written) { return none }
   Text(written.trim())
 }
 
