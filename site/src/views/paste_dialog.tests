@@ -228,3 +228,13 @@ test "a garbled amount has to be mended, and the usual ways to write one needn't
   tab.type("Deals", "Deal,Rep,Quarter,Amount{rows.join("")}")
   expect found(tab) == "Found 1 rep and 6 deals, worth −$14.50."
 }
+
+test "a date with a time needs its year" {
+  headings = "Deal,Rep,Close date,Amount"
+  tab = enter("Rep,Q1,Q2\nAnn,100000,100000", "{headings}\nA,Ann,Mar 4 10:30,50000")
+  expect problems(tab)
+    == ["Line 2: “Mar 4 10:30” needs a year before its time, as in Mar 4 2026 10:30."]
+  tab.type("Deals", "{headings}\nA,Ann,3/4/26 10:30,50000")
+  tab.click("Use these")
+  expect cost(tab) == "$2,000.00"
+}
