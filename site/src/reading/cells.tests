@@ -53,3 +53,39 @@ test "a number can begin with a zero only if it has no thousands" (cents: money.
   expect read_amount("{before}{number}{after}")
     == if number.has(',') { none } else { some(sign * cents) }
 }
+
+fn some_time() -> Text {
+  ending = each(
+    ":30",
+    ":10:15",
+    ":30:15.250",
+    ":30:00+01:00",
+    ":30 PM",
+    " : 30",
+    ".30",
+    "h30",
+    "am",
+    " PM",
+    " a.m.",
+  )
+  each("00", "09", "9", "10", "12", "23", "24") + ending
+}
+
+test "no part of a time is taken for a year" {
+  day = each("Mar 4", "4 March", "3/4", "03-04", "3.4.", "4-Mar", "04MAR")
+  time = some_time()
+  cell = each(day + each(" ", ", ", " - ", " @ ", "\u{a0}") + time, "{time} {day}", time)
+  expect label(cell, order: each(:month_first, :day_first)) is none
+}
+
+test "a date with a year is read whatever time follows it" {
+  year = each("12", "26", "2026")
+  date = each("Mar 4 ", "4 March, ", "3/4/", "03-04-", "3.4.", "4-Mar-", "04MAR") + year
+  time = each("", each(" ", ", ", " - ", " at ", "T") + some_time())
+  expect label(date + time) == "20{year[year.size - 2..]} Q1"
+}
+
+test "a colon can join a whole time to a year, but minutes alone make it an hour" {
+  expect label(each("04MAR23:10:30:00", "04/Mar/2023:10:30", "2023:03:04 10:30")) == "2023 Q1"
+  expect label(each("Mar-4-10:30", "3/4/10:30")) is none
+}
