@@ -83,6 +83,7 @@ The brief leaves these open.
 - Quarter columns that get no year from their heading or from a Year column have to rise from left to right. They're compared only with each other, and take the year that the rest of the sheets name, if that's just one.
 - A row of quotas whose rep is just "Total", "Totals" or "Grand Total" is a problem.
 - An amount can't have a dollar sign among its digits, as in `$5$6`, or thousands that begin with a zero, as in `0,500`.
+- A date needs its year before any time, so `Mar 4 10:30` is a problem. Four digits there are always a year, even in `Mar 4 2030`.
 - A quoted cell may have several lines, unless they could be rows themselves, as between two ditto marks.
 - Between commas, an unquoted 12,500 is refused, unless the next column is a quarter or has numbers of its own. Then it's two cells.
 - When another tab saves sheets, they replace what's in this tab's dialog, unless you've edited that.

@@ -130,8 +130,45 @@ fn read_date(cell: Str, order: DateOrder) -> time.Date? {
   words = words_of(cell)
   [first, second, third, ..] = words[..] else return none
   if first.size == 4 and is_number(first) { return date_of(first, second, third) }
+  if has_time_for_year(cell, words) { return none }
   is_day_first = not is_number(second) or (is_number(first) and order == :day_first)
   if is_day_first { date_of(third, second, first) } else { date_of(third, first, second) }
+}
+
+// Whether a date has no year before its time, as in "Mar 4 10:30", "3/4 10 am" or "10:30 12 Mar".
+pub fn lacks_year_before_time(cell: Str) -> Bool { has_time_for_year(cell, words_of(cell)) }
+
+fn has_time_for_year(cell: Str, words: [Text]) -> Bool {
+  [first, _, third, ..] = words else return false
+  if third.size > 2 or (first.size == 4 and is_number(first)) { return false }
+  gaps = gaps_between(words, cell)
+  is_time_first = gaps[0].has(':') or (gaps[0] == "." and gaps[1] == " " and words.size > 3)
+  if is_hour(first) and is_time_first { return true }
+  fourth = words.get(3) else return false
+  if not is_hour(third) { return false }
+
+  // In 3/4/10 or 04MAR10, the third number belongs to the date, and a whole time may follow it.
+  has_minutes = is_number(fourth) and (gaps[2].trim() == ":" or gaps[2] == ".")
+  if gaps[0] == gaps[1] and gaps[1] is "/" | "-" | "." | "" {
+    return has_minutes and not (is_hour(fourth) and gaps.get(3) is some(":" | "."))
+  }
+
+  has_minutes or fourth is "am" | "pm" | "a" | "p" | "h"
+}
+
+fn is_hour(word: Str) -> Bool { word.to_int() is some(0..=24) }
+
+// What a cell has between each of its words and the next.
+fn gaps_between(words: [Text], cell: Str) -> List<Text> {
+  lower = cell.lower_ascii()
+  var rest: Str = lower, gaps = List<Text>()
+  for at, word in words {
+    (gap, after) = rest.cut_text(word)
+    if at > 0 { gaps.push(gap) }
+    rest = after else panic("the words are the cell's own")
+  }
+
+  gaps
 }
 
 fn date_of(year: Str, month: Str, day: Str) -> time.Date? {

@@ -87,5 +87,5 @@ test "a date with a year is read whatever time follows it" {
 
 test "a colon can join a whole time to a year, but minutes alone make it an hour" {
   expect label(each("04MAR23:10:30:00", "04/Mar/2023:10:30", "2023:03:04 10:30")) == "2023 Q1"
-  expect label(each("Mar-4-10:30", "3/4/10:30")) is none
+  expect label(each("Mar-4-10:30", "3/4/10:30", "3/4/10:30:15")) is none
 }

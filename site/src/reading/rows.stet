@@ -323,8 +323,7 @@ fn quotas_across(header: Row, row: Row) -> List<QuotaRow> {
 fn deal_in(header: Row, row: Row, order: DateOrder) -> DealRow {
   row.check_width(header)
   written = row.cell(:closed, header)
-  quarter = cells.read_quarter_or_date(written, order)
-    else fail row.problem("“{written}” isn't a quarter, or a date in the chosen order.")
+  quarter = cells.read_quarter_or_date(written, order) else fail row.problem(date_fault(written))
   amount = Amount.of(row.cents(row.cell(:amount, header)))
     else fail row.problem("A deal can't be over $1 billion.")
   name = cells.read_name(row.cell(:deal, header))
@@ -334,6 +333,14 @@ fn deal_in(header: Row, row: Row, order: DateOrder) -> DealRow {
     quarter: row.in_year(quarter, row.cell(:year, header)),
     name,
     amount,
+  }
+}
+
+fn date_fault(written: Str) -> Text {
+  if cells.lacks_year_before_time(written) {
+    "“{written}” needs a year before its time, as in Mar 4 2026 10:30."
+  } else {
+    "“{written}” isn't a quarter, or a date in the chosen order."
   }
 }
 
