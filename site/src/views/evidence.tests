@@ -114,6 +114,15 @@ test "a picked loophole stays as the plan changes, until it's closed" {
   expect tab.is_visible("No loopholes") and tab.count(css(".arrow")) == 0
 }
 
+const caveat = "Holding several deals at once isn't tried."
+
+// Holding both A and B would lift Q2 to 90%, which pays $12,500.
+test "the all-clear says that deals are only held one at a time" {
+  deals = ["A,Q1,20000", "B,Q1,20000", "C,Q2,50000"]
+  tab = open_one_rep(Preset.cliff.plan(), 100_000, 100_000, deals)
+  expect tab.is_visible("No loopholes") and tab.is_visible(caveat)
+}
+
 test "an assumed quarter is spelled out" {
   tab = open_small_team()
   tab.store(:local, "search", `{"outlook":5}`)
