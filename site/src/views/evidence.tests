@@ -123,6 +123,13 @@ test "the all-clear says that deals are only held one at a time" {
   expect tab.is_visible("No loopholes") and tab.is_visible(caveat)
 }
 
+test "whenever no loophole is listed, the page says what wasn't tried" {
+  tab = open_small_team()
+  if each(false, true) { tab.store(:local, "plan", `{"tiers":[]}`) }
+  set_field(tab, "List gains of at least", each("4000", "4000.01"))
+  expect tab.is_visible(caveat) == (tab.count(css("td .gain")) == 0)
+}
+
 test "an assumed quarter is spelled out" {
   tab = open_small_team()
   tab.store(:local, "search", `{"outlook":5}`)
