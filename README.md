@@ -71,7 +71,7 @@ The brief leaves these open.
 
 - **The quarter after the last is unknown.** A deal that's held into a quarter with no quota on record lands in one with the same quota and no other sales. You can change those sales under the list. Any loophole that rests on this is marked "assumed".
 - **Gains under $1 are counted, but not listed** until you lower that limit, since rounding alone can make a delay gain a cent.
-- **Deals are held one at a time.** Holding several could gain more. "Extra pay at stake" adds up each rep's one best delay.
+- **Deals are held one at a time.** Holding several could gain more, as the page says whenever it lists no loopholes. "Extra pay at stake" adds up each rep's one best delay.
 - One curve, in dollars, applies to everyone. A rate is paid only on the sales within its tier, and each quarter's pay is rounded down to a cent.
 - With no column headed Stage or Deal Stage, every deal counts as won. With one, "Won" and "Closed Won" count, and "Lost" and "Closed Lost" are left out, whatever their case, spacing and punctuation. Any other stage is a problem, and so is a blank one, or two such columns that disagree.
 - A lost row needs only its stage, but can't have more cells than there are headings, or a stray quote. The dialog says how many were left out, and a sheet with nothing else is refused.

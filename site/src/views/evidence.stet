@@ -116,5 +116,6 @@ view AllClear() {
         "None of these deals would gain {format.exact(results.search.least_gain)} or more a quarter later."
       </p>
     }
+    <p>"Holding several deals at once isn't tried."</p>
   </div>
 }
