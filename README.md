@@ -42,7 +42,7 @@ The tally leaves out each of the last two while there's none.
 
 ## The rules it keeps
 
-These are proved, in site/src/rules and site/src/reading/sheets.stet.
+These are proved, in site/src/rules and site/src/reading.
 
 - **Payouts are whole cents, and add up exactly to the plan's cost.** Each quarter of each rep is paid once, on all of its deals, at what the plan's tiers come to. That's never negative or over the cap.
 - **Selling more in a quarter never pays less,** under any plan and any quota.
@@ -52,12 +52,14 @@ These are proved, in site/src/rules and site/src/reading/sheets.stet.
 - **Each rep with a listed loophole is counted once, at their largest gain,** and nobody else is. That's what "Reps who would profit" counts and "Extra pay at stake" adds up.
 - **A loophole's cause is the first in the list above that applies.** A plan with no cap is never blamed for one, nor a plan with no step for a step, nor one straight line from 0% for a steeper stretch. "Lower quota" is given only where the quarter that rises has the smaller quota, "Below zero" only where the move leaves a quarter's sales negative, and "Rounding" only for a gain of one cent.
 - **A plan that's fitted to a budget is the largest of its shape that costs no more.** It keeps the thresholds, and has each step, rate and cap multiplied by one factor, in billionths, and rounded down to a cent. The fit fails just when the budget is negative, or no plan of that shape within the limits below costs that much.
+- **When sheets are accepted, the deals found and the lost deals left out add up to the rows** that the deals' text was split into, not counting its headings or blank rows.
+- **A row that's read as lost never becomes a deal,** and just those rows are counted as left out. Only deals are paid on and tried as loopholes.
 - Once the rows' cells have been read, each quota and deal is filed under its own rep and quarter, and none is lost, added or repeated. If any problem was found, the sheets are refused.
 - Setting one term of a plan changes no other, and adding or removing a tier or the cap keeps the rest.
 
 ### Where the proofs stop
 
-- **At the pasted text.** Splitting it into rows with none skipped, reading amounts and dates, filling in a missing year, and tidying names that only look alike are tested. So is that sound sheets are accepted, and that all of their rows reach the filing and all of their reps come back from it.
+- **At the pasted text.** Splitting it into rows with none skipped, finding the Stage column, reading stages, amounts and dates, filling in a missing year, and tidying names that only look alike are tested. So is refusing another currency, a Total row, or quarters' headings that are unreadable or out of order. It's also only tested that sound sheets are accepted, that their quotas and won deals reach the filing unchanged, and that all of their reps come back from it.
 - **At the page.** No proof says that it passes a rule the right plan, or draws the answer. That's tested by hand-worked examples, and against a plain model on 40 made-up teams and plans. The model covers the four figures at the top, the table of loopholes apart from its causes, the sum of the pay that's listed, both downloads, each loophole's totals in its panel, and the comparison with a pinned plan.
 - **At an overflow.** Arithmetic is checked as it runs, so a calculation that overflowed would stop, and not give a wrong figure. The limits below are there to prevent that, which is tested at their extremes.
 

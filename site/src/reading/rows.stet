@@ -68,21 +68,51 @@ pub fn read_quotas(text: Str, edit problems: List<Problem>) -> List<QuotaRow> {
 }
 
 pub fn read_deals(text: Str, order: DateOrder, edit problems: List<Problem>) -> Deals {
-  var deals = Deals {}
-  var sheet = split(text, edit problems) else return deals
-  header = sheet.header
-  if not has_columns(header, [:rep, :closed, :amount], edit problems) { return deals }
+  claim if problems.is_empty() { has_row_count(text, result.won.size + result.lost_count) }
 
-  stages = positions_of(:stage, header)
+  sheet = split(text, edit problems) else return Deals {}
+  if not has_columns(sheet.header, [:rep, :closed, :amount], edit problems) { return Deals {} }
+  stages = positions_of(:stage, sheet.header)
+  deals_in(sheet, stages, order, edit problems)
+}
+
+fn deals_in(
+  take sheet: Sheet,
+  stages: [Size],
+  order: DateOrder,
+  edit problems: List<Problem>,
+) -> Deals {
+  // No deal comes from a lost row, and just the lost rows are left out.
+  claim if problems.is_empty() {
+    every deal in result.won {
+      any row in old sheet.rows { row.line == deal.line and not row.is_lost(stages) }
+    }
+  }
+
+  claim if problems.is_empty() {
+    result.lost_count == (old sheet.rows).count(row => row.is_lost(stages))
+  }
+
+  claim if problems.is_empty() { result.won.size + result.lost_count == old sheet.rows.size }
+
+  header = sheet.header
   sheet.refuse_stray_quotes(
     edit problems,
     row => row.is_lost(stages) or is_deal(header, row, order),
   )
-  deals.lost_count = sheet.leave_out_lost(stages)
+  var deals = Deals { lost_count: sheet.leave_out_lost(stages) }
   if position_of(:amount, header) is some(at) { sheet.refuse_cut_amounts(edit problems, at) }
 
+  spec was_sound = problems.is_empty()
   currencies = positions_of(:currency, header)
-  for row in sheet.rows {
+  for done, row in sheet.rows {
+    invariant if problems.is_empty() { was_sound and deals.won.size == done }
+    invariant if problems.is_empty() {
+      every i, kept in sheet.rows[..done] {
+        deals.won[i].line == kept.line and kept.cells.size <= header.cells.size
+      }
+    }
+
     {
       row.check_width(header)
       row.check_won(stages)
@@ -102,6 +132,12 @@ pub fn read_deals(text: Str, order: DateOrder, edit problems: List<Problem>) -> 
 
 // Leaves out the blank rows.
 fn split(text: Str, edit problems: List<Problem>) -> Sheet? {
+  claim if result is some(sheet) {
+    has_row_count(text, sheet.rows.size)
+  } else {
+    not problems.is_empty()
+  }
+
   separator = separator_of(text)
   var rows = rows_of(text, separator) catch error {
     problems.push(Problem { line: error.line, message: "{error.kind.message()}" })
@@ -146,9 +182,13 @@ fn rows_of(text: Str, separator: csv.Separator) -> List<Row> {
 // A quoted cell may have several lines, as an address does. But if they could be rows themselves,
 // the quote is a stray one, such as a ditto mark, and would make those rows vanish.
 fn Sheet.refuse_stray_quotes(edit self, edit problems: List<Problem>, is_sound: fn(Row) -> Bool) {
+  claim if problems.is_empty() { old problems.is_empty() and @rows == old @rows }
+
   message = "A quote here takes in the rows after it. Remove it."
   if @lines_of(@header).any(line => is_sound(line)) { problems.push(@header.problem(message)) }
-  for row in replace(edit @rows, []) {
+  for done, row in replace(edit @rows, []) {
+    invariant if problems.is_empty() { old problems.is_empty() and @rows == (old @rows)[..done] }
+
     // Prose has commas but no tabs, so a full set of tabs marks a row, even a faulty one.
     row_count = @lines_of(row).count(line => {
       is_sound(line) or (@separator == '\t' and line.cells.size == @header.cells.size)
@@ -205,11 +245,15 @@ fn Sheet.leave_out_lost(edit self, stages: [Size]) -> Int {
 // An unquoted 12,500 gets past `check_width` if its row leaves off a later cell. So it's taken for
 // two cells only if the next column is known to have numbers of its own.
 fn Sheet.refuse_cut_amounts(edit self, edit problems: List<Problem>, at: Size) {
+  claim if problems.is_empty() { old problems.is_empty() and @rows == old @rows }
+
   next_heading = @header.cells.get(at + 1) else return
   if @separator != ',' or is_quarter(next_heading) { return }
   if @rows.any(row => row.has_amount(at + 1) and row.rejoined_amount(at) is none) { return }
 
-  for row in replace(edit @rows, []) {
+  for done, row in replace(edit @rows, []) {
+    invariant if problems.is_empty() { old problems.is_empty() and @rows == (old @rows)[..done] }
+
     if row.rejoined_amount(at) is some(written) {
       problems.push(
         row.problem(
@@ -321,6 +365,8 @@ fn quotas_across(header: Row, row: Row) -> List<QuotaRow> {
 }
 
 fn deal_in(header: Row, row: Row, order: DateOrder) -> DealRow {
+  claim if succeeds { result.line == row.line }
+
   row.check_width(header)
   written = row.cell(:closed, header)
   quarter = cells.read_quarter_or_date(written, order) else fail row.problem(date_fault(written))
@@ -437,3 +483,8 @@ fn Row.cents(self, written: Str) -> Cents {
 }
 
 fn Row.problem(self, message: Str) -> Problem { Problem { line: @line, message } }
+
+// The text has this many rows under its headings, apart from blank ones.
+pub spec fn has_row_count(text: Str, count: Int) -> Bool {
+  if rows_of(text, separator_of(text)) returns rows { count == rows.size - 1 } else { false }
+}

@@ -27,6 +27,10 @@ pub fn Sheets.read(self) -> Contents {
     team.has_distinct_deals(result.reps) and team.has_distinct_periods(result.reps)
   }
 
+  claim if succeeds {
+    rows.has_row_count(@deals, team.count_deals(result.reps) + result.lost_count)
+  }
+
   var problems = Problems {}
   var quotas = rows.read_quotas(@quotas, edit problems.quotas)
   var deals = rows.read_deals(@deals, @date_order, edit problems.deals)
@@ -59,6 +63,7 @@ fn join(quotas: [QuotaRow], deals: [DealRow], take problems: Problems) -> Roster
   }
 
   claim if succeeds { count_quotas(result) == quotas.size }
+  claim if succeeds { count_deals(result) == deals.size }
 
   var roster = Roster()
   for at, row in quotas {
@@ -72,6 +77,7 @@ fn join(quotas: [QuotaRow], deals: [DealRow], take problems: Problems) -> Roster
   if not problems.quotas.is_empty() { fail problems.by_line() }
 
   for at, row in deals {
+    invariant problems.deals.size > 0 or count_deals(roster) == at
     invariant problems.deals.size > 0 or every done in deals[..at] { holds_deal(roster, done) }
     invariant problems.deals.size > 0 or every name: Text {
       count_named(roster, name) == deals[..at].count(done => done.name == name)
@@ -128,6 +134,7 @@ fn add_quota(edit roster: Roster, row: QuotaRow) {
   claim if is_tidy(old roster) { is_tidy(roster) }
   claim if succeeds { holds_quota(roster, row) }
   claim if succeeds { count_quotas(roster) == count_quotas(old roster) + 1 }
+  claim count_deals(roster) == count_deals(old roster)
   claim every other: QuotaRow {
     if holds_quota(old roster, other) { holds_quota(roster, other) }
   }
@@ -154,6 +161,7 @@ fn add_deal(edit roster: Roster, row: DealRow) {
   claim if is_tidy(old roster) { is_tidy(roster) }
   claim if succeeds { holds_deal(roster, row) }
   claim count_quotas(roster) == count_quotas(old roster)
+  claim count_deals(roster) == count_deals(old roster) + Int(succeeds)
   claim every other: QuotaRow {
     if holds_quota(old roster, other) { holds_quota(roster, other) }
   }
@@ -198,6 +206,10 @@ fn too_far_past_quota(row: DealRow, quarter: Quarter) -> Problem {
 }
 
 spec fn count_quotas(roster: Roster) -> Int { roster.values().sum(rep => rep.periods.size) }
+
+spec fn count_deals(roster: Roster) -> Int {
+  roster.values().sum(rep => rep.periods.sum(period => period.deals.size))
+}
 
 spec fn count_named(roster: Roster, name: Text) -> Int { team.count_named(roster.values(), name) }
 
