@@ -8,23 +8,23 @@ It's written in Stet, whose pages are experimental, and has been tried only in C
     stet test
     stet prove
 
-## Questions for the owner
-
-The brief doesn't settle these, and each can mislead someone or lose their work.
-
-1. **Should holding several deals be tried?** Only one is held at a time. With a cliff at 80%, two deals of 20% in Q1 and 50% sold in Q2, the page says "No loopholes", though holding both gains $12,500.
-2. **Should the quarter after the last start with no sales?** That hides most delays at the year's end. The sample has 51 loopholes on that assumption, and 94 if reps reach their quota anyway.
-3. **Should Stage and Currency columns be read?** A "Closed Lost" row counts as won, and yen count as dollars.
-4. **Should quarters with no year be taken as one year's?** Columns headed Q4 and then Q1 are read with Q1 first, so delays between them are missed. A close date doesn't give the Quarter beside it a year, since that may be a fiscal one.
-5. **Should doubtful quota rows be refused?** A row named Total counts as a rep, and so does a name that's retyped with a look-alike letter, such as a Cyrillic A. Under four quarters, a typed `182,500, 192,500` is four small quotas.
-6. **Should Unpin and "Use these" be undoable?** Unpin discards the pinned plan, which can't be made the current one again, and "Use these" replaces the saved sheets.
-
 ## Using it
 
 1. **Paste your data,** or play with the made-up team that it opens on. Quotas need a Rep column and a column for each quarter, or else Rep, Quarter and Quota. Deals need Rep, Amount, and Close date or Quarter, and may have a Deal column for their names and a Stage column that says which were lost. Either sheet may have a Year column, for quarters that are written as just "Q1".
 2. **Shape the curve.** Drag a threshold sideways, and a step, a rate or the cap up and down. The arrow keys work too, and Escape abandons a drag. The cards under the chart take exact numbers, and add or remove tiers. Ctrl+Z or ⌘Z undoes a change. The thresholds' labels take three rows in turn, so they can overlap only where more than three crowd together.
 3. **Read the loopholes.** Each names a deal, and shows what its two quarters pay if it's closed on time and if it's held. Pick one to see it traced on the curve.
 4. **Compare and finish.** Pin a plan to measure changes against it, or fit the curve to a budget. Then download the pay and the loopholes, or copy the plan in words.
+
+## Limits
+
+- **The quarter after the last starts with no sales, until you change that** under the list. A deal that's held into a quarter with no quota on record lands in one with the same quota and no other sales. That hides most delays at the year's end. Any loophole that rests on this is marked "assumed".
+- **Deals are held one at a time.** Holding several could gain more, as the page says whenever it lists no loopholes. "Extra pay at stake" adds up each rep's one best delay.
+- A look-alike letter, such as a Cyrillic A, makes another name. A difference in spacing doesn't.
+- Under four quarters, a typed `182,500, 192,500` is four quotas.
+- Between commas, an unreadable row inside stray quotes may go unnoticed.
+- A quarter with no year takes the year that the rest of the sheets name, if that's just one. So beside `Q4 2025`, a plain `Q1` is 2025's. A close date doesn't give the Quarter beside it a year, since that may be a fiscal one.
+- Unpin and "Use these" can't be undone. Unpin discards the pinned plan, and "Use these" replaces the saved sheets.
+- A budget has to be above zero.
 
 ## How a cause is chosen
 
@@ -71,9 +71,7 @@ These are also only tested: that a new tier changes nobody's pay; where a new ca
 
 The brief leaves these open.
 
-- **The quarter after the last is unknown.** A deal that's held into a quarter with no quota on record lands in one with the same quota and no other sales. You can change those sales under the list. Any loophole that rests on this is marked "assumed".
 - **Gains under $1 are counted, but not listed** until you lower that limit, since rounding alone can make a delay gain a cent.
-- **Deals are held one at a time.** Holding several could gain more, as the page says whenever it lists no loopholes. "Extra pay at stake" adds up each rep's one best delay.
 - One curve, in dollars, applies to everyone. A rate is paid only on the sales within its tier, and each quarter's pay is rounded down to a cent.
 - With no column headed Stage or Deal Stage, every deal counts as won. With one, "Won" and "Closed Won" count, and "Lost" and "Closed Lost" are left out, whatever their case, spacing and punctuation. Any other stage is a problem, and so is a blank one, or two such columns that disagree.
 - A lost row needs only its stage, but can't have more cells than there are headings, or a stray quote. The dialog says how many were left out, and a sheet with nothing else is refused.
@@ -82,7 +80,7 @@ The brief leaves these open.
 - A deal whose name is missing or repeated is known by its line number too. Names of deals or of reps count as the same if they differ only in their spacing, an invisible character, or how an accent was typed. Joiners are kept where they could change how a name is drawn, as in Persian or an emoji.
 - No won deal is skipped. Sheets can't be used until each problem in them is mended, even if they're already saved. A blank cell under a quarter means no quota.
 - A column with an unknown heading is passed over. But where quotas have a column for each quarter, a heading with Q1, Q2, Q3 or Q4 as a word of its own has to be a quarter. So "Q2 2026 (ramp)" is a problem, and "HQ1" and "2026Q2 (ramp)" are passed over.
-- Quarter columns that get no year from their heading or from a Year column have to rise from left to right. They're compared only with each other, and take the year that the rest of the sheets name, if that's just one.
+- Quarter columns that get no year from their heading or from a Year column have to rise from left to right. They're compared only with each other.
 - A row of quotas whose rep is just "Total", "Totals" or "Grand Total" is a problem.
 - An amount can't have a dollar sign among its digits, as in `$5$6`, or thousands that begin with a zero, as in `0,500`.
 - A date needs its year before any time, so `Mar 4 10:30` is a problem. Four digits there are always a year, even in `Mar 4 2030`.
