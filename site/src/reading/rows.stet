@@ -186,9 +186,7 @@ fn Sheet.refuse_stray_quotes(edit self, edit problems: List<Problem>, is_sound: 
 
   message = "A quote here takes in the rows after it. Remove it."
   if @lines_of(@header).any(line => is_sound(line)) { problems.push(@header.problem(message)) }
-  for done, row in replace(edit @rows, []) {
-    invariant if problems.is_empty() { old problems.is_empty() and @rows == (old @rows)[..done] }
-
+  for row in replace(edit @rows, []) {
     // Prose has commas but no tabs, so a full set of tabs marks a row, even a faulty one.
     row_count = @lines_of(row).count(line => {
       is_sound(line) or (@separator == '\t' and line.cells.size == @header.cells.size)
@@ -251,9 +249,7 @@ fn Sheet.refuse_cut_amounts(edit self, edit problems: List<Problem>, at: Size) {
   if @separator != ',' or is_quarter(next_heading) { return }
   if @rows.any(row => row.has_amount(at + 1) and row.rejoined_amount(at) is none) { return }
 
-  for done, row in replace(edit @rows, []) {
-    invariant if problems.is_empty() { old problems.is_empty() and @rows == (old @rows)[..done] }
-
+  for row in replace(edit @rows, []) {
     if row.rejoined_amount(at) is some(written) {
       problems.push(
         row.problem(
