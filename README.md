@@ -82,7 +82,7 @@ The brief leaves these open.
 - A column with an unknown heading is passed over. But where quotas have a column for each quarter, a heading with Q1, Q2, Q3 or Q4 as a word of its own has to be a quarter. So "Q2 2026 (ramp)" is a problem, and "HQ1" and "2026Q2 (ramp)" are passed over.
 - Quarter columns that get no year from their heading or from a Year column have to rise from left to right. They're compared only with each other.
 - A row of quotas whose rep is just "Total", "Totals" or "Grand Total" is a problem.
-- An amount can't have a dollar sign among its digits, as in `$5$6`, or thousands that begin with a zero, as in `0,500`.
+- An amount, in a sheet or as a budget, can't have a dollar sign among its digits, as in `$5$6`, or thousands that begin with a zero, as in `0,500`.
 - A date needs its year before any time, so `Mar 4 10:30` is a problem. Four digits there are always a year, even in `Mar 4 2030`.
 - A quoted cell may have several lines, unless they could be rows themselves, as between two ditto marks.
 - Between commas, an unquoted 12,500 is refused, unless the next column is a quarter or has numbers of its own. Then it's two cells.

@@ -16,7 +16,7 @@ test "the curve is fitted to a budget, in one step to undo" {
 test "a budget that can't be read or spent changes nothing" {
   tab = open_small_team()
   tab.click("Fit a budget")
-  set_field(tab, "Budget", each("", "plenty", "-5"))
+  set_field(tab, "Budget", each("", "plenty", "-5", "0", "$5$6", "0,500"))
   expect tab.texts(css("form .danger")) == ["Enter an amount such as $650,000."]
   set_field(tab, "Budget", "900,000,000")
   expect tab.texts(css("form .danger")) == ["No curve of this shape can cost that much."]
