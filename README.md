@@ -10,14 +10,24 @@ It's written in Stet, whose pages are experimental, and has been tried only in C
 
 ## Using it
 
-1. **Paste your data,** or play with the made-up team that it opens on. Quotas need a Rep column and a column for each quarter, or else Rep, Quarter and Quota. Deals need Rep, Amount, and Close date or Quarter, and may have a Deal column for their names and a Stage column that says which were lost. Either sheet may have a Year column, for quarters that are written as just "Q1".
+1. **Paste your data,** or play with the made-up team that it opens on. Quotas need a Rep column and a column for each quarter, or else Rep, Quarter and Quota. Deals need Rep, Amount, and Close date or Quarter, and may have a Deal column for their names and a Stage column that says which were lost. Either sheet may have a Year column, for quarters that are written as just "Q1". The quotas may give each rep's [target pay](#target-pay).
 2. **Shape the curve.** Drag a threshold sideways, and a step, a rate or the cap up and down. The arrow keys work too, and Escape abandons a drag. The cards under the chart take exact numbers, and add or remove tiers. Ctrl+Z or ⌘Z undoes a change. The thresholds' labels take three rows in turn, so they can overlap only where more than three crowd together.
 3. **Read the loopholes.** Each names a deal, and shows what its two quarters pay if it's closed on time and if it's held. Pick one to see it traced on the curve.
 4. **Compare and finish.** Pin a plan to measure changes against it, or fit the curve to a budget. Then download the pay and the loopholes, or copy the plan in words.
 
+## Target pay
+
+The quotas, in either layout, may have a column headed "Target pay", which is a quarter's, or "Annual target pay", which is divided by four and rounded down to a cent. With neither, everyone is paid by the curve as it's drawn, whatever the plan's standard, and the page shows nothing about target pay.
+
+- **The figure applies to each quota in its row,** and isn't read in a row with no quotas. It's a problem if it's blank or unreadable, or doesn't come to between $0.01 and $250,000 a quarter. So are two such columns. The heading's case and spacing don't matter, so "TargetPay" counts. "Target" alone is still a heading for quotas.
+- **The curve is drawn for one standard target pay,** from $1,000 to $250,000, which is set in a card by the tiers. It's saved, undone and pinned with the plan, and fitting a budget leaves it alone. It's $15,000 in every preset, and in plans that were saved without one.
+- **A quarter's pay** is what the curve pays, with its cap but before rounding, times that quarter's target pay, divided by the standard, and rounded down to a cent once. So the cap scales too.
+- **A held deal is paid at the target pay of the quarter that it joins.** A loophole's panel gives both quarters' target pay. Its arrows stay on the drawn curve, and are labeled with the rep's own dollars.
+- **The cost and each rep's pay are also shown as shares of target pay,** counting every quarter with a quota, and rounded down. The pay download gives each quarter's target pay, and the plan in words gives the standard.
+
 ## Limits
 
-- **The quarter after the last starts with no sales, until you change that** under the list. A deal that's held into a quarter with no quota on record lands in one with the same quota and no other sales. That hides most delays at the year's end. Any loophole that rests on this is marked "assumed".
+- **The quarter after the last starts with no sales, until you change that** under the list. A deal that's held into a quarter with no quota on record lands in one with the same quota and target pay, and no other sales. That hides most delays at the year's end. Any loophole that rests on this is marked "assumed".
 - **Deals are held one at a time.** Holding several could gain more, as the page says whenever it lists no loopholes. "Extra pay at stake" adds up each rep's one best delay.
 - A look-alike letter, such as a Cyrillic A, makes another name. A difference in spacing doesn't.
 - Under four quarters, a typed `182,500, 192,500` is four quotas.
@@ -28,17 +38,17 @@ It's written in Stet, whose pages are experimental, and has been tried only in C
 
 ## How a cause is chosen
 
-A delay raises one quarter's sales and lowers the other's. Holding a refund raises the earlier one. The cause is the first of these that applies.
+A delay raises one quarter's sales and lowers the other's. Holding a refund raises the earlier one. The cause is the first of these that applies. The cap, the steps and the stretches are judged on the curve as it's drawn.
 
 1. **Past the cap:** the quarter that falls is at the cap before the move.
-2. **Unpaid quarter:** it pays nothing before the move.
+2. **Unpaid quarter:** the rep's own pay for it is nothing before the move.
 3. **Reaches a step:** the quarter that rises reaches a step that isn't wholly above the cap.
 4. **Steeper stretch:** the curve pays more for each 1% of quota in the quarter that rises. That's on average over the stretch that each quarter moves along, with any step on it and the cap, but before rounding. One straight line from 0%, with no step or cap, never gets this cause.
-5. **Lower quota:** the quarter that rises has the smaller quota.
+5. **Lower quota** or **Higher target pay:** the quarter that rises has more target pay for each dollar of quota. It's "Lower quota" if its quota is the smaller, and otherwise "Higher target pay".
 6. **Below zero:** the plan is such a line, and the quarter that falls averages less only because its refunds take it below 0%, where it loses nothing more. On any other plan, that counts as a steeper stretch.
 7. **Rounding:** the gain comes only from rounding pay to a cent.
 
-The tally leaves out each of the last two while there's none.
+The tally leaves out "Higher target pay", "Below zero" and "Rounding" while there's none.
 
 ## The rules it keeps
 
@@ -72,7 +82,7 @@ These are also only tested: that a new tier changes nobody's pay; where a new ca
 The brief leaves these open.
 
 - **Gains under $1 are counted, but not listed** until you lower that limit, since rounding alone can make a delay gain a cent.
-- One curve, in dollars, applies to everyone. A rate is paid only on the sales within its tier, and each quarter's pay is rounded down to a cent.
+- One curve, in dollars, applies to everyone, in proportion to any target pay. A rate is paid only on the sales within its tier, and each quarter's pay is rounded down to a cent.
 - With no column headed Stage or Deal Stage, every deal counts as won. With one, "Won" and "Closed Won" count, and "Lost" and "Closed Lost" are left out, whatever their case, spacing and punctuation. Any other stage is a problem, and so is a blank one, or two such columns that disagree.
 - A lost row needs only its stage, but can't have more cells than there are headings, or a stray quote. The dialog says how many were left out, and a sheet with nothing else is refused.
 - Nothing is converted. Where either sheet has a Currency column, a row with a won deal or a quota must have USD there, or a blank.
