@@ -108,8 +108,8 @@ fn scaled(plan: Plan, factor: Factor) -> Plan? {
     tiers.push(Tier { ..tier, step, rate })
   }
 
-  cap = plan.cap else return Plan { tiers }
-  Plan { tiers, cap: try Pay.of(try times(cap, factor)) }
+  cap = plan.cap else return Plan { ..plan, tiers }
+  Plan { ..plan, tiers, cap: try Pay.of(try times(cap, factor)) }
 }
 
 fn times(amount: Cents, factor: Int) -> Cents? { amount.mul_div(factor, unchanged, :floor) }
@@ -122,10 +122,12 @@ pub spec fn has_shape_of(other: Plan, plan: Plan) -> Bool {
   any factor: Factor { is_scaled(other, plan, factor) }
 }
 
-// It has the plan's thresholds, and each of its amounts times the factor, rounded down to a cent.
+// It has the plan's thresholds and standard, and each of its other amounts times the factor,
+// rounded down to a cent.
 spec fn is_scaled(other: Plan, plan: Plan, factor: Int) -> Bool {
   billion = 1_000_000_000
   other.tiers.size == plan.tiers.size
+    and other.standard == plan.standard
     and (other.cap is none) == (plan.cap is none)
     and (other.cap else 0) == (plan.cap else 0) * factor / billion
     and every i, tier in plan.tiers {
@@ -135,9 +137,10 @@ spec fn is_scaled(other: Plan, plan: Plan, factor: Int) -> Bool {
     }
 }
 
-// They have the same thresholds, and no amount is larger in the first.
+// They have the same thresholds and standard, and no amount is larger in the first.
 pub spec fn is_at_most(small: Plan, large: Plan) -> Bool {
   small.tiers.size == large.tiers.size
+    and small.standard == large.standard
     and (small.cap is none) == (large.cap is none)
     and (small.cap else 0) <= (large.cap else 0)
     and every i, tier in small.tiers {

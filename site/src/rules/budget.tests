@@ -35,3 +35,15 @@ test "the largest step can be shrunk by one cent" {
   largest = Plan { tiers: [Tier { from: 100, step: max_pay }] }
   expect fit(largest, [ann], max_pay - 1) == Plan { tiers: [Tier { from: 100, step: max_pay - 1 }] }
 }
+
+test "the fit goes by each rep's own pay, and leaves the standard" {
+  senior = rep("Ann", [period(1, [100_000_00], target_pay: 40_000_00)])
+  plan = Plan {
+    tiers: [Tier { from: 100, step: 6_000_00 }],
+    cap: each(none, some(6_000_00)),
+    standard: 20_000_00,
+  }
+
+  fitted = fit(plan, [senior], 6_000_00) else panic("this budget can be reached")
+  expect fitted.tiers[0].step == 3_000_00 and fitted.standard == 20_000_00
+}

@@ -1,5 +1,5 @@
 // A plan and a team that are small enough to work out by hand.
-import ./money { Amount, Quota }
+import ./money { Amount, Quota, TargetPay }
 import ./plan { Pay, Plan, Tier }
 import ./quarter { Quarter, QuarterNumber }
 import ./team { Deal, Period, Rep }
@@ -11,9 +11,14 @@ pub const capped_plan = Plan {
 }
 
 // Each deal is named after its amount in dollars.
-pub fn period(number: QuarterNumber, amounts: [Amount], quota: Quota = 100_000_00) -> Period {
+pub fn period(
+  number: QuarterNumber,
+  amounts: [Amount],
+  quota: Quota = 100_000_00,
+  target_pay: TargetPay? = none,
+) -> Period {
   deals = amounts.map(amount => Deal { name: "{amount / 100}", amount })
-  Period { quarter: Quarter { year: 2026, number }, quota, deals }
+  Period { quarter: Quarter { year: 2026, number }, quota, target_pay, deals }
 }
 
 pub fn rep(name: Str, periods: [Period]) -> Rep { Rep { name, periods } }

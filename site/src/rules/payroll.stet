@@ -1,10 +1,10 @@
 // What a plan would have paid everyone.
-import ./money { Cents, Quota }
+import ./money { Cents, Quota, TargetPay }
 import ./plan { Plan }
 import ./quarter { Quarter }
 import ./team { Period, Rep }
 
-pub data Payout { quarter: Quarter, quota: Quota, sales: Cents, pay: Cents }
+pub data Payout { quarter: Quarter, quota: Quota, target_pay: TargetPay?, sales: Cents, pay: Cents }
 
 pub type Statement {
   pub readonly rep: Text,
@@ -34,8 +34,9 @@ fn statement_of(plan: Plan, rep: Rep) -> Statement {
 }
 
 fn payout_for(plan: Plan, period: Period) -> Payout {
-  (quarter, quota, sales) = (period.quarter, period.quota, period.sales())
-  Payout { quarter, quota, sales, pay: plan.pay(sales, quota) }
+  (quota, target_pay, sales) = (period.quota, period.target_pay, period.sales())
+  pay = plan.own_pay(sales, quota, target_pay)
+  Payout { quarter: period.quarter, quota, target_pay, sales, pay }
 }
 
 // Each of the rep's quarters is paid once, on all of its deals, at what the plan owes.
@@ -48,14 +49,33 @@ pub spec fn is_statement_of(statement: Statement, plan: Plan, rep: Rep) -> Bool 
 pub spec fn is_payout_for(payout: Payout, plan: Plan, period: Period) -> Bool {
   payout.quarter == period.quarter
     and payout.quota == period.quota
+    and payout.target_pay == period.target_pay
     and payout.sales == period.deals.sum(deal => deal.amount)
-    and payout.pay == plan.owed(payout.sales, period.quota)
+    and payout.pay == plan.own_owed(payout.sales, period.quota, period.target_pay)
 }
 
 pub spec fn cost_of(plan: Plan, reps: [Rep]) -> Int { reps.sum(rep => owed_to(plan, rep)) }
 
 pub spec fn owed_to(plan: Plan, rep: Rep) -> Int {
-  rep.periods.sum(period => plan.owed(period.deals.sum(deal => deal.amount), period.quota))
+  rep.periods.sum(period => owed_in(plan, period))
+}
+
+pub spec fn owed_in(plan: Plan, period: Period) -> Int {
+  plan.own_owed(period.deals.sum(deal => deal.amount), period.quota, period.target_pay)
+}
+
+// Whatever else differs between two teams, such as another quarter's target pay, a quarter that's
+// the same in both is paid the same.
+pub proof fn a_quarter_is_paid_on_its_own(
+  plan: Plan,
+  before: [Rep],
+  after: [Rep],
+  i: Size,
+  j: Size,
+) {
+  require i < before.size and j < before[i].periods.size
+  require i < after.size and after[i].periods.get(j) == before[i].periods[j]
+  claim run(plan, after).statements[i].payouts[j] == run(plan, before).statements[i].payouts[j]
 }
 
 pub fn Statement.sales(self) -> Cents { @payouts.sum(payout => payout.sales) }

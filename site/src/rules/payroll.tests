@@ -19,3 +19,16 @@ test "the cost is the sum of the rounded payouts" {
 }
 
 test "an empty team costs nothing" { expect run(capped_plan, []).cost == 0 }
+
+test "a raise changes the pay of its own quarter, and of no other" {
+  (raised, pay) = each((15_000_00, 6_000_00), (20_000_00, 8_000_00))
+  payroll = run(capped_plan, [
+    rep("Ann", [
+      period(1, [100_000_00], target_pay: 7_500_00),
+      period(2, [100_000_00], target_pay: raised),
+    ]),
+    rep("Bo", [period(2, [100_000_00], target_pay: 30_000_00)]),
+  ])
+
+  expect payroll.payouts().map(payout => payout.pay) == [3_000_00, pay, 12_000_00]
+}

@@ -1,27 +1,44 @@
 // A commission plan, and what it pays one person for one quarter.
 import json { Json }
-import ./money { Cents, Quota, dollar }
+import ./money { Cents, Quota, TargetPay, dollar, max_target_pay }
 
 pub const max_threshold = 500
 pub const max_rate = 100_000 * dollar
 pub const max_pay = 10_000_000 * dollar
+pub const min_standard = 1_000 * dollar
 
 // A share of quota, in percentage points.
 pub type Threshold = Int where 0 <= it <= max_threshold
 pub type Rate = Cents where 0 <= it <= max_rate
 pub type Pay = Cents where 0 <= it <= max_pay
 
+// The target pay that a curve is drawn for.
+pub type Standard = Cents where min_standard <= it <= max_target_pay
+
 // Reaching `from` earns `step` at once. Each point of quota after that earns `rate`, until the next
 // tier begins.
 pub data Tier { from: Threshold, step: Pay = 0, rate: Rate = 0 }
 pub Tier is Json
 
-pub data Plan { tiers: List<Tier>, cap: Pay? = none }
+pub data Plan { tiers: List<Tier>, cap: Pay? = none, standard: Standard = 15_000_00 }
   where every i in 1..tiers.size { tiers[i - 1].from < tiers[i].from }
 
 pub Plan is Json
 
-// The pay for a quarter's sales, rounded down to a whole cent.
+// What a rep is paid for a quarter's sales. One with no target pay is on the standard.
+pub fn Plan.own_pay(self, sales: Cents, quota: Quota, target_pay: TargetPay?) -> Cents {
+  claim result >= 0
+  claim if @cap is some(cap) { result * @standard <= cap * (target_pay else @standard) }
+  claim result == @own_owed(sales, quota, target_pay)
+
+  // On the standard, it's just what the curve shows.
+  claim if (target_pay else @standard) == @standard { result == @owed(sales, quota) }
+
+  target = target_pay else return @pay(sales, quota)
+  Int(@pay_times_quota(sales, quota) * target / (quota * @standard))
+}
+
+// The pay for a quarter's sales on the curve as it's drawn, rounded down to a whole cent.
 pub fn Plan.pay(self, sales: Cents, quota: Quota) -> Cents {
   claim result >= 0
   claim if @cap is some(cap) { result <= cap }
@@ -101,6 +118,11 @@ pub fn Plan.is_straight(self) -> Bool {
     and @tiers.all(tier => tier.step == 0 and tier.rate == first.rate)
 }
 
+// The curve's pay before rounding, times the target pay, over the standard, and rounded down once.
+pub spec fn Plan.own_owed(self, sales: Int, quota: Quota, target_pay: TargetPay?) -> Int {
+  @unrounded(sales, quota) * (target_pay else @standard) / (quota * @standard)
+}
+
 pub spec fn Plan.owed(self, sales: Int, quota: Quota) -> Int {
   match @cap {
     some(cap) => min(cap, @earned(sales, quota))
@@ -150,6 +172,31 @@ pub proof fn selling_more_never_pays_less(plan: Plan, less: Cents, more: Cents, 
   prove every i in tiers {
     plan.earned_in_tier(i, less, quota) <= plan.earned_in_tier(i, more, quota)
   }
+}
+
+pub proof fn selling_more_never_lowers_own_pay(
+  plan: Plan,
+  less: Cents,
+  more: Cents,
+  quota: Quota,
+  target_pay: TargetPay?,
+) {
+  require less <= more
+  claim plan.own_pay(less, quota, target_pay) <= plan.own_pay(more, quota, target_pay)
+  claim plan.own_owed(less, quota, target_pay) <= plan.own_owed(more, quota, target_pay)
+
+  unrounded_pay_never_falls(plan, less, more, quota)
+}
+
+pub proof fn a_higher_target_pay_never_pays_less(
+  plan: Plan,
+  sales: Cents,
+  quota: Quota,
+  lower: TargetPay,
+  higher: TargetPay,
+) {
+  require lower <= higher
+  claim plan.own_pay(sales, quota, lower) <= plan.own_pay(sales, quota, higher)
 }
 
 pub proof fn unrounded_pay_never_falls(plan: Plan, less: Cents, more: Cents, quota: Quota) {

@@ -38,3 +38,34 @@ test "a saved plan whose thresholds are out of order can't be read" {
   expect json.try_decode<Plan>(`{"tiers":[{"from":80},{"from":90}]}`) is not none
   expect json.try_decode<Plan>(`{"tiers":[{"from":90},{"from":80}]}`) is none
 }
+
+test "a plan that was saved with no standard is drawn for $15,000" {
+  expect json.decode<Plan>(`{"tiers":[]}`).standard == 15_000_00
+}
+
+test "a saved plan whose standard is out of range can't be read" {
+  (cents, is_read) =
+    each((999_99, false), (1_000_00, true), (250_000_00, true), (250_000_01, false))
+  expect (json.try_decode<Plan>(`{"tiers":[],"standard":` + "{cents}}") is not none) == is_read
+}
+
+test "a rep's pay and cap are in proportion to their target pay" {
+  expect capped_plan.own_pay(quota, quota, 30_000_00) == 12_000_00
+  expect capped_plan.own_pay(2 * quota, quota, 30_000_00) == 32_000_00
+  expect capped_plan.own_pay(2 * quota, quota, 7_500_00) == 8_000_00
+  expect Plan { ..capped_plan, standard: 20_000_00 }.own_pay(quota, quota, 30_000_00) == 9_000_00
+}
+
+// The curve pays $1,666.66 and two thirds of a cent.
+test "their pay is rounded just once" {
+  expect capped_plan.own_pay(2_00, 3_00, 45_000_00) == 5_000_00
+  expect capped_plan.own_pay(2_00, 3_00, 30_000_00) == 3_333_33
+}
+
+test "with no target pay, or the standard one, they're paid what's drawn" (
+  standard: Standard,
+  sales: u16,
+) {
+  plan = Plan { ..capped_plan, standard }
+  expect plan.own_pay(sales, 30_001, each(none, some(standard))) == capped_plan.pay(sales, 30_001)
+}

@@ -1,11 +1,16 @@
 // Last year's record: who had what quota, and which deals they closed.
-import ./money { Amount, Cents, Quota }
+import ./money { Amount, Cents, Quota, TargetPay }
 import ./quarter { Quarter }
 
 pub data Deal { name: Text, amount: Amount }
 
-// One quarter of one rep's year.
-pub data Period { quarter: Quarter, quota: Quota, deals: List<Deal> = [] }
+// One quarter of one rep's year. It has no target pay if the sheets give none.
+pub data Period {
+  quarter: Quarter,
+  quota: Quota,
+  target_pay: TargetPay? = none,
+  deals: List<Deal> = [],
+}
 
 pub data Rep { name: Text, periods: List<Period> = [] }
 

@@ -40,6 +40,7 @@ pub fn limits(plan: Plan, term: Term) -> (Int, Int) {
 // Moves a term as near to `wanted` as it can go.
 pub fn with_value(plan: Plan, term: Term, wanted: Int) -> Plan {
   claim every other: Term { other == term or get(result, other) == get(plan, other) }
+  claim result.standard == plan.standard
   claim if get(plan, term) is not none and limits(plan, term).0 <= wanted <= limits(plan, term).1 {
     get(result, term) == wanted
   }
@@ -55,7 +56,7 @@ pub fn with_value(plan: Plan, term: Term, wanted: Int) -> Plan {
     :cap => cap = value
   }
 
-  Plan { tiers, cap }
+  Plan { ..plan, tiers, cap }
 }
 
 // The new tier carries on at the rate before it, so nobody's pay changes until it's adjusted.
@@ -65,6 +66,7 @@ pub fn with_tier(plan: Plan, from: Threshold) -> Plan? {
     longer.cap == plan.cap and every tier in plan.tiers { longer.tiers.has(tier) }
   }
 
+  claim if result is some(longer) { longer.standard == plan.standard }
   claim (result is none) == any tier in plan.tiers { tier.from == from }
   claim if result is some(longer) {
     longer.tiers.size == plan.tiers.size + 1
@@ -79,7 +81,7 @@ pub fn with_tier(plan: Plan, from: Threshold) -> Plan? {
 }
 
 pub fn without_tier(plan: Plan, from: Threshold) -> Plan {
-  claim result.cap == plan.cap
+  claim result.cap == plan.cap and result.standard == plan.standard
   claim every tier: Tier {
     result.tiers.has(tier) == (plan.tiers.has(tier) and tier.from != from)
   }
@@ -89,14 +91,14 @@ pub fn without_tier(plan: Plan, from: Threshold) -> Plan {
 
 // A new cap starts at the pay for 150% of quota, or past the last threshold if that's higher.
 pub fn with_cap(plan: Plan) -> Plan {
-  claim result.tiers == plan.tiers and result.cap is not none
+  claim result.tiers == plan.tiers and result.standard == plan.standard and result.cap is not none
 
   percent = max(150, (plan.tiers.last()?.from else 0) + 25)
   Plan { ..plan, cap: min(plan.pay_before_cap(percent, 100), max_pay) }
 }
 
 pub fn without_cap(plan: Plan) -> Plan {
-  claim result.tiers == plan.tiers and result.cap is none
+  claim result.tiers == plan.tiers and result.standard == plan.standard and result.cap is none
 
   Plan { ..plan, cap: none }
 }

@@ -32,3 +32,15 @@ test "a new cap starts at 150%, or 25 points past the last threshold, within its
   expect with_cap(Plan { tiers: [Tier { from: 0, rate: max_rate }] }).cap == max_pay
   expect with_cap(Plan { tiers: [] }).cap == 0
 }
+
+test "every change to the curve keeps the standard" {
+  plan = Plan { ..capped_plan, standard: 20_000_00 }
+  changed = each(
+    with_value(plan, each(Term.threshold(0), Term.step(0), Term.rate(0), Term.cap), 60),
+    with_tier(plan, 75) else panic("no tier begins there"),
+    without_tier(plan, 50),
+    with_cap(plan),
+    without_cap(plan),
+  )
+  expect changed.standard == 20_000_00
+}
