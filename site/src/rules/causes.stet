@@ -1,24 +1,26 @@
 // What makes a loophole pay, and so what to change.
 import ./delays { Delay, Standing }
 import ./loopholes { Loophole }
-import ./money { Cents, Quota }
+import ./money { Cents, Quota, TargetPay }
 import ./plan { Plan, selling_more_never_pays_less, unrounded_pay_never_falls }
 import ./quarter { Quarter }
 
-pub table Cause | title: Str        | explanation: Str {
-  cap           | "Past the cap"    | "One quarter is at the cap, so its last sales earn more in the other."
-  floor         | "Unpaid quarter"  | "One quarter pays nothing anyway, so its sales are free to go to the other."
-  step          | "Reaches a step"  | "The move lifts one quarter onto a step, and costs the other less than it brings."
-  rate          | "Steeper stretch" | "The same sales earn a higher rate in one quarter than in the other."
-  quota         | "Lower quota"     | "The same sales count for more against a smaller quota."
-  below_zero    | "Below zero"      | "The move leaves one quarter's sales below zero, where refunds cost nothing."
-  rounding      | "Rounding"        | "The gain comes only from rounding pay to a cent."
+pub table Cause | title: Str          | explanation: Str {
+  cap           | "Past the cap"      | "One quarter is at the cap, so its last sales earn more in the other."
+  floor         | "Unpaid quarter"    | "One quarter pays nothing anyway, so its sales are free to go to the other."
+  step          | "Reaches a step"    | "The move lifts one quarter onto a step, and costs the other less than it brings."
+  rate          | "Steeper stretch"   | "The same sales earn a higher rate in one quarter than in the other."
+  quota         | "Lower quota"       | "The same sales count for more against a smaller quota."
+  target_pay    | "Higher target pay" | "The same sales earn more in the quarter with the higher target pay."
+  below_zero    | "Below zero"        | "The move leaves one quarter's sales below zero, where refunds cost nothing."
+  rounding      | "Rounding"          | "The gain comes only from rounding pay to a cent."
 }
 
-// What a delay does to one of its two quarters.
+// What a delay does to one of its two quarters. The pay is the rep's own.
 pub data Shift {
   quarter: Quarter,
   quota: Quota,
+  target_pay: TargetPay?,
   sales: Cents,
   sales_if_held: Cents,
   pay: Cents,
@@ -35,7 +37,8 @@ pub fn shifts(loophole: Loophole) -> (Shift, Shift) {
 
 fn shift(standing: Standing, extra_sales: Cents, pay: Cents, pay_if_held: Cents) -> Shift {
   (quarter, quota, sales) = (standing.quarter, standing.quota, standing.sales)
-  Shift { quarter, quota, sales, sales_if_held: sales + extra_sales, pay, pay_if_held }
+  (target_pay, sales_if_held) = (standing.target_pay, sales + extra_sales)
+  Shift { quarter, quota, target_pay, sales, sales_if_held, pay, pay_if_held }
 }
 
 pub fn cause_of(loophole: Loophole, plan: Plan) -> Cause {
@@ -52,6 +55,7 @@ pub fn cause_of(loophole: Loophole, plan: Plan) -> Cause {
   claim if is_one_straight_line(plan) { result != :rate }
 
   claim if result == :quota { rising_quarter_has_smaller_quota(loophole.delay) }
+  claim if result == :target_pay { rising_quarter_has_higher_target_pay(loophole.delay, plan) }
   claim if result == :below_zero { leaves_a_quarter_below_zero(loophole.delay) }
   claim if result == :rounding and loopholes.has_true_figures(loophole, plan) { loophole.gain == 1 }
 
@@ -61,7 +65,7 @@ pub fn cause_of(loophole: Loophole, plan: Plan) -> Cause {
   prove stretch_of(falling) == fall_of(loophole.delay)
   prove stretch_of(rising) == rise_of(loophole.delay)
 
-  if falling.pay == plan.cap { return :cap }
+  if plan.pay(falling.sales, falling.quota) == plan.cap { return :cap }
   if falling.pay == 0 { return :floor }
   if climbs_step(rising, plan) { return :step }
 
@@ -69,7 +73,10 @@ pub fn cause_of(loophole: Loophole, plan: Plan) -> Cause {
   // But there's no stretch of the line to blame for that.
   is_steeper = steepness(rising, plan) > steepness(falling, plan)
   if is_steeper and not plan.is_straight() { return :rate }
-  if rising.quota < falling.quota { return :quota }
+  if has_more_target_pay_per_dollar(rising, falling, plan) {
+    return if rising.quota < falling.quota { :quota } else { :target_pay }
+  }
+
   if is_steeper { return :below_zero }
 
   // Before rounding, no more is won than is lost, and rounding moves each by less than a cent.
@@ -81,6 +88,12 @@ pub fn cause_of(loophole: Loophole, plan: Plan) -> Cause {
   prove (lost + 1) * falling.quota <= (lost + 1) * rising.quota  // The rising quota isn't lower.
   prove won <= lost + 1                                          // So the gain is at most a cent.
   :rounding
+}
+
+// For each dollar of quota, that is. Multiplying across leaves no fraction.
+fn has_more_target_pay_per_dollar(rising: Shift, falling: Shift, plan: Plan) -> Bool {
+  (rising.target_pay else plan.standard) * falling.quota
+    > (falling.target_pay else plan.standard) * rising.quota
 }
 
 // The average pay for each 1% of quota that a quarter moves along, times 100 times the deal's size.
@@ -108,33 +121,37 @@ fn climbs_step(rising: Shift, plan: Plan) -> Bool {
 }
 
 // The sales that a quarter moves between, in either direction.
-pub spec data Stretch { quota: Quota, low: Int, high: Int }
+pub spec data Stretch { quota: Quota, target_pay: TargetPay?, low: Int, high: Int }
 
 pub spec fn fall_of(delay: Delay) -> Stretch {
   falling = if delay.deal.amount > 0 { delay.from } else { delay.to }
   low = falling.sales - delay.deal.amount.abs()
-  Stretch { quota: falling.quota, low, high: falling.sales }
+  Stretch { quota: falling.quota, target_pay: falling.target_pay, low, high: falling.sales }
 }
 
 pub spec fn rise_of(delay: Delay) -> Stretch {
   rising = if delay.deal.amount > 0 { delay.to } else { delay.from }
   high = rising.sales + delay.deal.amount.abs()
-  Stretch { quota: rising.quota, low: rising.sales, high }
+  Stretch { quota: rising.quota, target_pay: rising.target_pay, low: rising.sales, high }
 }
 
 spec fn stretch_of(moved: Shift) -> Stretch {
   (before, after) = (moved.sales, moved.sales_if_held)
-  Stretch { quota: moved.quota, low: min(before, after), high: max(before, after) }
+  (low, high) = (min(before, after), max(before, after))
+  Stretch { quota: moved.quota, target_pay: moved.target_pay, low, high }
 }
 
 // The list in README.md, under "How a cause is chosen".
 pub spec fn first_cause(fall: Stretch, rise: Stretch, plan: Plan) -> Cause {
   is_steeper = worth(rise, plan) > worth(fall, plan)
+  is_richer = (rise.target_pay else plan.standard) * fall.quota
+    > (fall.target_pay else plan.standard) * rise.quota
   if plan.cap is some(cap) and plan.earned(fall.high, fall.quota) >= cap { return :cap }
-  if plan.owed(fall.high, fall.quota) == 0 { return :floor }
+  if plan.own_owed(fall.high, fall.quota, fall.target_pay) == 0 { return :floor }
   if reaches_step(rise, plan) { return :step }
   if is_steeper and not is_one_straight_line(plan) { return :rate }
-  if rise.quota < fall.quota { return :quota }
+  if is_richer and rise.quota < fall.quota { return :quota }
+  if is_richer { return :target_pay }
   if is_steeper and is_one_straight_line(plan) and fall.low < 0 { return :below_zero }
   :rounding
 }
@@ -166,6 +183,11 @@ pub spec fn rising_quarter_has_smaller_quota(delay: Delay) -> Bool {
   } else {
     delay.from.quota < delay.to.quota
   }
+}
+
+pub spec fn rising_quarter_has_higher_target_pay(delay: Delay, plan: Plan) -> Bool {
+  (from, to) = (delay.from.target_pay else plan.standard, delay.to.target_pay else plan.standard)
+  if delay.deal.amount > 0 { to > from } else { from > to }
 }
 
 pub spec fn leaves_a_quarter_below_zero(delay: Delay) -> Bool {

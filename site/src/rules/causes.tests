@@ -20,6 +20,42 @@ test "a refund's quarters change places" {
   expect cause(99, 80, -1) == :step
 }
 
+// The cause for holding the first deal, where each quarter has a quota, a target pay and its deals.
+fn cause_with(plan: Plan, quarters: [(Quota, TargetPay, List<money.Amount>)]) -> Cause? {
+  periods = List.filled_by(2, i => {
+    (quota, target_pay, amounts) = quarters[i]
+    period(i + 1, amounts, quota: quota, target_pay: target_pay)
+  })
+
+  cause_of(try loopholes.try_delay(plan, delays.all([rep("Ann", periods)], 0)[0]), plan)
+}
+
+test "the cap is judged on the curve as drawn, and an unpaid quarter on the rep's own pay" {
+  (sales, target_pay, expected) = each(
+    (170_00, 7_500_00, Cause.cap),    // Their own pay is half of the drawn cap.
+    (115_00, 26_666_67, Cause.step),  // Their own pay is just the drawn cap.
+    (60_00, 1, Cause.floor),          // The curve pays $1,000, which comes to under a cent.
+  )
+  first: List<money.Amount> = [10_00, sales - 10_00]
+  expect cause_with(capped_plan, [(100_00, target_pay, first), (100_00, 45_000_00, [90_00])])
+    == expected
+}
+
+test "more target pay for each dollar of quota is blamed on the quota only if that's smaller" {
+  line = Plan { tiers: [Tier { from: 0, rate: 150_00 }] }
+  (quota, target_pay, expected) = each(
+    (120_00, 24_000_00, Cause.target_pay),
+    (100_00, 15_001_00, Cause.target_pay),
+    (80_00, 24_000_00, Cause.quota),
+    (50_00, 10_000_00, Cause.quota),
+  )
+  expect cause_with(line, [(100_00, 15_000_00, [60_00]), (quota, target_pay, [])]) == expected
+
+  // For a refund, it's the earlier quarter that rises.
+  expect cause_with(line, [(quota, target_pay, [-10_00, 50_00]), (100_00, 15_000_00, [50_00])])
+    == expected
+}
+
 test "a cent's difference in rate is seen at the largest figures" {
   largest = money.max_amount
   ann = rep("Ann", [
@@ -42,8 +78,16 @@ type SmallQuota = Int where 1 <= it <= 60
 type SmallAmount = Int where -30 <= it <= 60
 type Year = [(SmallQuota, List<SmallAmount>); 3]
 
-fn loopholes_in(year: Year, plan: Plan) -> List<Loophole> {
-  periods = List.filled_by(3, i => period(i + 1, year[i].1.map(it => it), quota: year[i].0))
+// Target pay is drawn in thirds of the standard, so that it ties too.
+type Thirds = Int where 1 <= it <= 6
+type Raises = [Thirds; 3]
+
+fn loopholes_in(year: Year, raises: Raises?, plan: Plan) -> List<Loophole> {
+  var periods = List.filled_by(3, i => period(i + 1, year[i].1.map(it => it), quota: year[i].0))
+  if raises is some(thirds) {
+    for i in 0..3 { periods[i].target_pay = thirds[i] * 5_000_00 }
+  }
+
   loopholes.find(plan, delays.all([rep("Ann", periods)], 0))
 }
 
@@ -59,7 +103,9 @@ fn expected_title(loophole: Loophole, plan: Plan, is_straight: Bool) -> Text {
   (delay, size) = (loophole.delay, loophole.delay.deal.amount.abs())
   (down, up) = if delay.deal.amount < 0 { (delay.to, delay.from) } else { (delay.from, delay.to) }
   if plan.pay(down.sales, down.quota) == plan.cap { return "Past the cap" }
-  if plan.pay(down.sales, down.quota) == 0 { return "Unpaid quarter" }
+  (down_target, up_target) = (down.target_pay else 15_000_00, up.target_pay else 15_000_00)
+  exact_pay = average_rate(plan, -1, down.sales, down.quota).0
+  if exact_pay * down_target < down.quota * 15_000_00 { return "Unpaid quarter" }
   for tier in plan.tiers {
     foot = plan.pay_before_cap(tier.from, 100) - tier.step
     if tier.step == 0 or (plan.cap is some(cap) and foot >= cap) { continue }
@@ -71,7 +117,10 @@ fn expected_title(loophole: Loophole, plan: Plan, is_straight: Bool) -> Text {
   (won, over) = average_rate(plan, up.sales, up.sales + size, up.quota)
   (lost, under) = average_rate(plan, down.sales - size, down.sales, down.quota)
   if won * under > lost * over and not is_straight { return "Steeper stretch" }
-  if up.quota < down.quota { return "Lower quota" }
+  if up_target * down.quota > down_target * up.quota {
+    return if up.quota < down.quota { "Lower quota" } else { "Higher target pay" }
+  }
+
   if won * under > lost * over { "Below zero" } else { "Rounding" }
 }
 
@@ -79,6 +128,7 @@ test "the causes on a curve match a plain model" (
   terms: [(SmallPercent, SmallPay?, SmallRate)],
   cap: SmallPay?,
   year: Year,
+  raises: Raises,
 ) {
   tiers = terms.map(((from, step, rate)) => Tier { from, step: step else 0, rate })
   plan = plan_of(tiers, cap.map(it => it))
@@ -86,7 +136,7 @@ test "the causes on a curve match a plain model" (
     and plan.tiers.first()?.from == 0
     and plan.tiers.all(tier => tier == Tier { from: tier.from, rate: plan.tiers[0].rate })
 
-  for loophole in loopholes_in(year, plan) {
+  for loophole in loopholes_in(year, none, plan) + loopholes_in(year, raises, plan) {
     expect cause_of(loophole, plan).title == expected_title(loophole, plan, is_straight)
   }
 }
@@ -95,9 +145,23 @@ test "the causes on a straight line match it too, however many tiers the line ha
   thresholds: List<SmallPercent>,
   rate: SmallRate,
   year: Year,
+  raises: Raises,
 ) {
   plan = plan_of((thresholds + [0]).map(from => Tier { from, rate }), none)
-  for loophole in loopholes_in(year, plan) {
+  for loophole in loopholes_in(year, none, plan) + loopholes_in(year, raises, plan) {
     expect cause_of(loophole, plan).title == expected_title(loophole, plan, true)
   }
+}
+
+test "a team that's all on the standard has the loopholes and causes of one with no target pay" (
+  terms: [(SmallPercent, SmallPay?, SmallRate)],
+  cap: SmallPay?,
+  year: Year,
+  thirds: Thirds,
+) {
+  tiers = terms.map(((from, step, rate)) => Tier { from, step: step else 0, rate })
+  plain = plan_of(tiers, cap.map(it => it))
+  plan = Plan { ..plain, standard: thirds * 5_000_00 }
+  expect loopholes_in(year, [thirds; 3], plan).map(it => (it.on_time, it.held, cause_of(it, plan)))
+    == loopholes_in(year, none, plain).map(it => (it.on_time, it.held, cause_of(it, plain)))
 }

@@ -1,12 +1,18 @@
 // The ways to hold one deal until the next quarter. They don't depend on the plan, so they're
 // listed once and priced again whenever the curve moves.
-import ./money { Cents, Quota }
+import ./money { Cents, Quota, TargetPay }
 import ./plan { Threshold }
 import ./quarter { Quarter }
 import ./team { Deal, Period, Rep }
 
 // Where a quarter stands before any deal is moved.
-pub data Standing { quarter: Quarter, quota: Quota, sales: Cents, is_assumed: Bool = false }
+pub data Standing {
+  quarter: Quarter,
+  quota: Quota,
+  target_pay: TargetPay?,
+  sales: Cents,
+  is_assumed: Bool = false,
+}
 
 pub data Delay { rep: Text, deal: Deal, from: Standing, to: Standing }
 
@@ -55,7 +61,8 @@ pub fn delay_of(rep: Rep, period: Period, deal: Deal, outlook: Threshold) -> Del
 }
 
 fn standing_of(period: Period) -> Standing {
-  Standing { quarter: period.quarter, quota: period.quota, sales: period.sales() }
+  (quarter, quota, target_pay) = (period.quarter, period.quota, period.target_pay)
+  Standing { quarter, quota, target_pay, sales: period.sales() }
 }
 
 fn standing_after(rep: Rep, period: Period, outlook: Threshold) -> Standing {
@@ -66,17 +73,20 @@ fn standing_after(rep: Rep, period: Period, outlook: Threshold) -> Standing {
 
   // Rounding up makes an outlook of 80% reach a threshold at 80%.
   sales = (period.quota * outlook).ceil_div(100)
-  Standing { quarter, quota: period.quota, sales, is_assumed: true }
+  Standing { quarter, quota: period.quota, target_pay: period.target_pay, sales, is_assumed: true }
 }
 
 pub spec fn describes(standing: Standing, period: Period) -> Bool {
   standing.quarter == period.quarter
     and standing.quota == period.quota
+    and standing.target_pay == period.target_pay
     and standing.sales == period.deals.sum(deal => deal.amount)
 }
 
-// It has the quota of the quarter before it, and the fewest cents of sales that reach the outlook.
+// It has the quota and the target pay of the quarter before it, and the fewest cents of sales that
+// reach the outlook.
 pub spec fn is_assumed_after(standing: Standing, period: Period, outlook: Threshold) -> Bool {
   standing.quota == period.quota
+    and standing.target_pay == period.target_pay
     and (standing.sales - 1) * 100 < outlook * period.quota <= standing.sales * 100
 }

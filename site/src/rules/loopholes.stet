@@ -54,8 +54,8 @@ pub fn try_delay(plan: Plan, delay: Delay) -> Loophole? {
 }
 
 fn earnings(plan: Plan, delay: Delay, moved: Cents) -> Earnings {
-  first = plan.pay(delay.from.sales - moved, delay.from.quota)
-  second = plan.pay(delay.to.sales + moved, delay.to.quota)
+  first = plan.own_pay(delay.from.sales - moved, delay.from.quota, delay.from.target_pay)
+  second = plan.own_pay(delay.to.sales + moved, delay.to.quota, delay.to.target_pay)
   Earnings { first, second, total: first + second }
 }
 
@@ -100,7 +100,7 @@ pub spec fn has_true_figures(loophole: Loophole, plan: Plan) -> Bool {
 }
 
 pub spec fn owed(plan: Plan, standing: Standing, extra_sales: Int) -> Int {
-  plan.owed(standing.sales + extra_sales, standing.quota)
+  plan.own_owed(standing.sales + extra_sales, standing.quota, standing.target_pay)
 }
 
 // On a team such as `Sheets.read` returns, a loophole's name fits one deal and no other loophole.
@@ -127,5 +127,5 @@ pub proof fn the_gain_is_real(plan: Plan, loophole: Loophole, from: Period, to: 
 }
 
 pub spec fn owed_for(plan: Plan, deals: [Deal], period: Period) -> Int {
-  plan.owed(deals.sum(deal => deal.amount), period.quota)
+  plan.own_owed(deals.sum(deal => deal.amount), period.quota, period.target_pay)
 }

@@ -1,4 +1,5 @@
 import ./examples { capped_plan, period, plan_of, rep }
+import ./money { TargetPay }
 import ./payroll
 import ./plan { Pay, Threshold, Tier }
 import ./team { Rep }
@@ -34,6 +35,23 @@ test "an assumed quarter takes the quota just before it, and its sales are round
   expect found(capped_plan, [ann], outlook: 80) == [("10000", 3_000_00, 6_000_00)]
 }
 
+test "a held deal is paid at the target pay of the quarter that it joins" {
+  ann = rep("Ann", [
+    period(1, [60_000_00, 10_000_00], target_pay: 15_000_00),
+    period(2, [60_000_00], target_pay: 30_000_00),
+  ])
+  expect found(capped_plan, [ann]).has(("10000", 4_000_00, 5_000_00))
+}
+
+test "an assumed quarter takes the target pay just before it" {
+  ann = rep("Ann", [
+    period(1, [], target_pay: 7_500_00),
+    period(2, [30_000_00], target_pay: 30_000_00),
+    period(4, [], target_pay: 45_000_00),
+  ])
+  expect found(capped_plan, [ann], outlook: 80) == [("30000", 6_000_00, 16_000_00)]
+}
+
 test "only each rep's best gain counts" {
   ann = rep("Ann", [period(1, [10_000_00, 20_000_00]), period(2, [60_000_00])])
   bo = rep("Bo", [period(1, [5_000_00]), period(2, [60_000_00])])
@@ -47,16 +65,20 @@ type SmallQuota = Int where 1 <= it <= 150
 test "the gains match moving each deal and running the payroll again" (
   tiers: [Tier],
   cap: Pay?,
-  quarters: [(SmallQuota, List<SmallAmount>); 3],
+  quarters: [(SmallQuota, TargetPay?, List<SmallAmount>); 3],
 ) {
   plan = plan_of(tiers, cap)
   var ann = rep("Ann", [])
-  for i, (quota, amounts) in quarters {
-    ann.periods.push(period(i + 1, amounts.map(amount => amount * 100), quota: quota * 100))
+  for i, (quota, target_pay, amounts) in quarters {
+    ann.periods.push(
+      period(i + 1, amounts.map(amount => amount * 100), quota: quota * 100, target_pay: target_pay)
+    )
   }
 
   var with_next = copy ann
-  with_next.periods.push(period(4, [], quota: ann.periods[2].quota))
+  with_next.periods.push(
+    period(4, [], quota: ann.periods[2].quota, target_pay: ann.periods[2].target_pay)
+  )
   var gains = List<Cents>()
   for i, source in ann.periods {
     for at in 0..source.deals.size {

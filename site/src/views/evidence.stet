@@ -94,7 +94,7 @@ view CauseTally() {
     <h3>"All loopholes, by cause"</h3>
     for cause in causes.Cause.all {
       count = @found.count(other => other == cause)
-      if count == 0 and cause is :below_zero | :rounding { continue }
+      if count == 0 and cause is :target_pay | :below_zero | :rounding { continue }
       <p>
         <span>"{cause.title} "</span>
         <span class="bar" style.width="{F64(count) * 100.0 / F64(max(@found.size, 1))}%"></span>
