@@ -1,18 +1,28 @@
 // Reads the rows of a pasted sheet of quotas or deals, finding its columns by their headings.
 import csv
 import unicode
-import ../rules/money { Amount, Cents, Quota }
+import ../rules/money { Amount, Cents, Quota, TargetPay }
 import ../rules/quarter { Quarter, unnamed_year }
 import ./cells { DateOrder }
 
 pub data Problem { line: Int, message: Text }
 
-pub data QuotaRow { line: Int, rep: Text, quarter: Quarter, quota: Quota }
+pub data QuotaRow {
+  line: Int,
+  rep: Text,
+  quarter: Quarter,
+  quota: Quota,
+  target_pay: TargetPay? = none,
+}
+
 pub data DealRow { line: Int, rep: Text, quarter: Quarter, name: Text, amount: Amount }
 pub data Deals { won: List<DealRow> = [], lost_count: Int = 0 }
 
 data Sheet { separator: csv.Separator, header: Row, rows: List<Row> }
 data Row { line: Int, cells: List<Text>, untrimmed: List<Text> }
+
+// A column of target pay, and how many quarters its figures cover.
+data PayColumn { at: Size, quarter_count: Int }
 
 // A column's headings are in order of preference, in case a sheet has several.
 table Column | title: Str              | headings: Str {
@@ -37,10 +47,16 @@ pub fn read_quotas(text: Str, edit problems: List<Problem>) -> List<QuotaRow> {
   if not has_columns(header, needed, edit problems) { return quotas }
   if is_wide and not has_readable_quarters(header, edit problems) { return quotas }
 
+  pay_columns = pay_columns_of(header)
+  if pay_columns.size > 1 {
+    problems.push(header.problem("More than one column gives target pay. Keep just one."))
+    return quotas
+  }
+
   sheet.refuse_stray_quotes(edit problems, row => has_quota(header, row, is_wide))
   for at, heading in header.cells {
     has_quotas = if is_wide { is_quarter(heading) } else { position_of(:quota, header) == at }
-    if has_quotas { sheet.refuse_cut_amounts(edit problems, at) }
+    if has_quotas or pay_columns.first()?.at == at { sheet.refuse_cut_amounts(edit problems, at) }
   }
 
   currencies = positions_of(:currency, header)
@@ -48,8 +64,10 @@ pub fn read_quotas(text: Str, edit problems: List<Problem>) -> List<QuotaRow> {
     {
       row.check_not_total(header)
       found = quotas_in(header, row, is_wide)
-      if not found.is_empty() { row.check_dollars(currencies) }
-      quotas.append(found)
+      if found.is_empty() { continue }
+      row.check_dollars(currencies)
+      target_pay = pay_columns.first().map(column => row.target_pay(column))
+      quotas.append(found.map(quota => QuotaRow { ..quota, target_pay }))
     } catch problem {
       problems.push(problem)
     }
@@ -318,6 +336,19 @@ fn positions_of(column: Column, header: Row) -> List<Size> {
   positions
 }
 
+fn pay_columns_of(header: Row) -> List<PayColumn> {
+  var columns = List<PayColumn>()
+  for at, cell in header.cells {
+    match cells.read_name(cell).lower_ascii().replace(" ", "") {
+      "targetpay" => columns.push(PayColumn { at, quarter_count: 1 })
+      "annualtargetpay" => columns.push(PayColumn { at, quarter_count: 4 })
+      else => continue
+    }
+  }
+
+  columns
+}
+
 fn quotas_in(header: Row, row: Row, is_wide: Bool) -> List<QuotaRow> {
   row.check_width(header)
   if is_wide { quotas_across(header, row) } else { [quota_in(header, row)] }
@@ -472,6 +503,13 @@ fn Row.in_year(self, quarter: Quarter, written: Str) -> Quarter {
 fn Row.quota(self, written: Str) -> Quota {
   Quota.of(@cents(written))
     else fail @problem("A quota has to be above zero, and at most $1 billion.")
+}
+
+fn Row.target_pay(self, column: PayColumn) -> TargetPay {
+  written = @cell_at(column.at)
+  if written.is_empty() { fail @problem("The target pay is missing.") }
+  TargetPay.of(@cents(written) / column.quarter_count)
+    else fail @problem("Target pay has to come to between $0.01 and $250,000 a quarter.")
 }
 
 fn Row.cents(self, written: Str) -> Cents {

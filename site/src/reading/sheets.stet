@@ -150,7 +150,7 @@ fn add_quota(edit roster: Roster, row: QuotaRow) {
   }
 
   spec before = rep
-  rep.periods.push(Period { quarter: row.quarter, quota: row.quota })
+  rep.periods.push(Period { quarter: row.quarter, quota: row.quota, target_pay: row.target_pay })
   rep.periods.sort_by(period => period.quarter)
 
   // The new quarter has no deals.
@@ -223,7 +223,11 @@ spec fn is_tidy(roster: Roster) -> Bool {
 spec fn holds_quota(roster: Roster, row: QuotaRow) -> Bool {
   key = known_key(row.rep) else return false
   rep = roster.get(key) else return false
-  any period in rep.periods { period.quarter == row.quarter and period.quota == row.quota }
+  any period in rep.periods {
+    period.quarter == row.quarter
+      and period.quota == row.quota
+      and period.target_pay == row.target_pay
+  }
 }
 
 spec fn holds_deal(roster: Roster, row: DealRow) -> Bool {

@@ -11,7 +11,8 @@ pub fn outcome(quota_text: Str, deal_text: Str) -> List<Text> {
 
   contents.reps.flat_map(rep => rep.periods.map(period => {
     deals = period.deals.map(deal => " {deal.name}={deal.amount}").join("")
-    "{rep.name} {period.quarter.label()} {period.quota}{deals}"
+    target_pay = period.target_pay.map(cents => " for {cents}") else ""
+    "{rep.name} {period.quarter.label()} {period.quota}{target_pay}{deals}"
   }))
 }
 

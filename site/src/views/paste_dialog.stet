@@ -44,7 +44,7 @@ pub view PasteDialog(edit entry: Sheets, on.close) {
           example={quota_example}
           problems={@problems.quotas}
         >
-          "Rep, and a column for each quarter. Or Rep, Quarter and Quota."
+          "Rep, and a column for each quarter. Or Rep, Quarter and Quota. Either may have Target pay or Annual target pay."
         </SheetField>
         <SheetField
           name="Deals"

@@ -238,3 +238,20 @@ test "a date with a time needs its year" {
   tab.click("Use these")
   expect cost(tab) == "$2,000.00"
 }
+
+test "an annual target pay is divided by four, and one that's out of range has to be mended" {
+  headings = "Rep,ANNUAL target pay,Q1 2026"
+  tab = enter("{headings}\nAnn,1000000.04,100000", "Deal,Rep,Quarter,Amount\nA,Ann,Q1,100000")
+  expect tab.has_text(css("dialog"), "Either may have Target pay or Annual target pay.")
+  expect problems(tab)
+    == ["Line 2: Target pay has to come to between $0.01 and $250,000 a quarter."]
+
+  (sheet, total) = each(
+    ("{headings}\nAnn,\"$80,000.03\",100000", "$20,000.00"),
+    ("{headings}\nAnn,1000000,100000", "$250,000.00"),
+    ("Rep,Quarter,Target\nAnn,Q1 2026,100000", "$15,000.00"),
+  )
+  tab.type("Quotas", sheet)
+  tab.click("Use these")
+  expect cost(tab) == total
+}
