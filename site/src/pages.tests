@@ -13,6 +13,7 @@ import test_tabs { BrowserTab, css, open_tab }
 import ./reading/sheets { Sheets }
 import ./rules/examples { capped_plan }
 import ./rules/plan { Plan }
+import ./rules/presets { Preset }
 
 pub const quotas = "Rep,Q1 2026,Q2 2026\nAnn,100000,100000\nBo,100000,200000\nCy,,100000"
 
@@ -35,6 +36,23 @@ pub fn open_one_rep(plan: Plan, first_quota: Int, second_quota: Int, rows: [Str]
     quotas: "Rep,Q1,Q2\nAnn,{first_quota},{second_quota}",
     deals: "Rep,Deal,Quarter,Amount\n" + rows.map(row => "Ann,{row}").join("\n"),
   })
+}
+
+pub const standard_field = "Drawn for a target pay of"
+pub const across = "Rep,Target pay,Q1 2026,Q2 2026"
+
+// Each row of the deals is written as "A,Ann,Q1,5000".
+pub fn open_preset(preset: Preset, quota_text: Str, rows: [Str]) -> BrowserTab {
+  deal_text = "Deal,Rep,Quarter,Amount\n{rows.join("\n")}"
+  open_with(preset.plan(), Sheets { quotas: quota_text, deals: deal_text })
+}
+
+// The opening plan is drawn to pay $15,000 for Q1, and its cap of $34,000 for Q2. Ann is paid twice
+// that, and Bo half.
+pub fn open_mixed_team() -> BrowserTab {
+  open_preset(:accelerator, "{across}\nAnn,30000,100000,100000\nBo,7500,100000,100000", [
+    "A,Ann,Q1,100000", "B,Bo,Q1,100000", "C,Ann,Q2,200000", "D,Bo,Q2,200000",
+  ])
 }
 
 pub fn open_with(plan: Plan, sheets: Sheets) -> BrowserTab {

@@ -24,6 +24,11 @@ pub fn total_sales(reps: [Rep]) -> Cents {
   reps.sum(rep => rep.periods.sum(period => period.sales()))
 }
 
+// Sheets give a target pay for every quarter, or for none.
+pub fn has_target_pay(reps: [Rep]) -> Bool {
+  reps.any(rep => rep.periods.any(period => period.target_pay is not none))
+}
+
 // No rep appears twice, and nor does any of a rep's quarters.
 pub spec fn has_distinct_periods(reps: [Rep]) -> Bool {
   reps.all_distinct(rep => rep.name)

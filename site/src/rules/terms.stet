@@ -1,6 +1,6 @@
 // The changes that can be made to a plan. Each leaves its thresholds in order and no amount
 // negative.
-import ./plan { Plan, Threshold, Tier, max_pay, max_rate, max_threshold }
+import ./plan { Plan, Standard, Threshold, Tier, max_pay, max_rate, max_threshold }
 
 // One of a plan's numbers. A tier is known by its position.
 pub type Term = threshold(Size) | step(Size) | rate(Size) | cap
@@ -101,4 +101,11 @@ pub fn without_cap(plan: Plan) -> Plan {
   claim result.tiers == plan.tiers and result.standard == plan.standard and result.cap is none
 
   Plan { ..plan, cap: none }
+}
+
+// The curve stays as it's drawn, so a higher standard pays each rep less.
+pub fn with_standard(plan: Plan, standard: Standard) -> Plan {
+  claim result.tiers == plan.tiers and result.cap == plan.cap and result.standard == standard
+
+  Plan { ..plan, standard }
 }

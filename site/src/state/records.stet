@@ -18,5 +18,6 @@ pub live own_sheets = if @is_sample { Sheets { quotas: "", deals: "" } } else { 
 live reading: List<Rep>? = some(@pasted.read().reps) catch _ { none }
 pub live is_usable = @reading is not none
 pub live reps: List<Rep> = @reading else []
+pub live has_target_pay = team.has_target_pay(@reps)
 
 pub fn replace(next: Sheets) { @saved.set(next) }

@@ -2,15 +2,18 @@
 import icons { Icon }
 import widgets/toasts
 import ../format
-import ../rules/plan { Threshold, Tier }
+import ../rules/money { Cents, max_target_pay }
+import ../rules/plan { Standard, Threshold, Tier, min_standard }
 import ../rules/terms { Term }
 import ../state/draft
+import ../state/records
 import ./amount_fields { MoneyField, PercentField }
 
 pub view TermsForm() {
   <section class="terms" aria-label="Terms of the plan" tabindex="-1">
     for i, tier in draft.plan.tiers key i { <TierCard index={i} tier={tier}/> }
     <CapCard/>
+    if records.has_target_pay { <StandardCard/> }
     <NewTierCard/>
   </section>
 }
@@ -54,11 +57,40 @@ view CapCard() {
     </header>
     if draft.plan.cap is some(cap) {
       <TermField name="At most" term={:cap} amount={cap}/>
-      <p>"No rep is paid more than this for a quarter."</p>
+      if records.has_target_pay {
+        <p>
+          "This is for a target pay of {format.short(draft.plan.standard)}. Each rep's cap scales with their own target pay."
+        </p>
+      } else {
+        <p>"No rep is paid more than this for a quarter."</p>
+      }
     } else {
       <p>"There's no limit on a quarter's pay."</p>
     }
   </div>
+}
+
+view StandardCard() {
+  label = "Drawn for a target pay of"
+  share = format.share(draft.plan.pay(100, 100), draft.plan.standard)
+
+  <div class="panel">
+    <header><h3>"Standard"</h3></header>
+    <label class="term">
+      {label}
+      <MoneyField label={label} cents={draft.plan.standard} on.enter={enter_standard(value)}/>
+    </label>
+    <p>"At quota, the curve pays {share} of target pay."</p>
+  </div>
+}
+
+fn enter_standard(cents: Cents) {
+  if Standard.of(cents) is some(standard) {
+    return draft.replace(terms.with_standard(draft.plan, standard))
+  }
+
+  range = "{format.short(min_standard)} to {format.short(max_target_pay)}"
+  toasts.show("The standard target pay has to be from {range}.", kind: :warning)
 }
 
 view NewTierCard() {

@@ -1,5 +1,7 @@
+import json
 import test_tabs { css, open_tab }
-import ../pages { cost, open_small_team, set_field }
+import ../pages { cost, open_mixed_team, open_small_team, set_field, standard_field }
+import ../reading/sheets { Sheets }
 
 with test_tabs
 
@@ -73,4 +75,75 @@ test "a straight line leaves nothing to gain but a cent of rounding, if quotas n
   tab.click("Straight line")
   set_field(tab, "List gains of at least", "0.02")
   expect tab.is_visible("None of these deals would gain $0.02 or more a quarter later.")
+}
+
+test "the standard is pinned, saved and undone with the plan, and a fit leaves it alone" {
+  tab = open_mixed_team()
+  expect cost(tab) == "$122,500.00"
+    and tab.is_visible("At quota, the curve pays 100.0% of target pay.")
+  tab.click("Pin to compare")
+  set_field(tab, standard_field, "20000.00")
+  for shown in [tab, open_tab("/")] {
+    expect cost(shown) == "$91,875.00" and shown.value(standard_field) == "20000.00"
+    expect shown.texts(css("#cost .comparison")) == ["$30,625.00 below pinned"]
+    expect shown.is_visible("At quota, the curve pays 75.0% of target pay.")
+  }
+
+  set_field(tab, standard_field, "999.99")
+  tab.click("Undo")
+  expect cost(tab) == "$122,500.00"
+  tab.click("Fit a budget")
+  set_field(tab, "Budget", "$98,000")
+  expect cost(tab) == "$98,000.00" and tab.value(standard_field) == "15000.00"
+  expect tab.is_visible("At quota, the curve pays 80.0% of target pay.")
+}
+
+test "a standard is taken from $1,000 to $250,000, and anything else is turned down" {
+  tab = open_mixed_team()
+  set_field(tab, standard_field, each("999.99", "250000.01", "-20000"))
+  expect tab.is_visible("The standard target pay has to be from $1,000 to $250,000.")
+  expect tab.value(standard_field) == "15000.00"
+  set_field(tab, standard_field, "lots")
+  expect cost(tab) == "$122,500.00" and tab.is_disabled("Undo")
+  set_field(tab, standard_field, "1000")
+  expect cost(tab) == "$1,837,500.00"
+  set_field(tab, standard_field, "250,000")
+  expect cost(tab) == "$7,350.00"
+}
+
+test "a change to the curve keeps the standard, and a preset brings back $15,000" {
+  tab = open_mixed_team()
+  set_field(tab, standard_field, "20000.00")
+  tab.press_in("Tier 1 rate handle", "up")
+  expect tab.value("Tier 1 rate") == "205.00" and tab.value(standard_field) == "20000.00"
+  tab.click("Start from")
+  tab.click("Straight line")
+  expect tab.value(standard_field) == "15000.00"
+}
+
+test "the cap's card says that it scales, just when there's target pay" {
+  expect open_small_team().is_visible("No rep is paid more than this for a quarter.")
+  tab = open_mixed_team()
+  expect not tab.is_visible("No rep is paid more than this for a quarter.")
+  expect tab.is_visible(
+    "This is for a target pay of $15,000. Each rep's cap scales with their own target pay."
+  )
+}
+
+test "the sample team is paid as drawn with no target pay, or with the standard one" {
+  tab = open_tab("/")
+  figures = css(".figures dt + dd")
+  as_drawn: List<Text> = ["$723,316.46", "51", "11", "$58,873.66"]
+  expect tab.texts(figures) == as_drawn and not tab.is_visible(standard_field)
+
+  lines = records.sample.quotas.lines()
+  quotas = "{lines[0]},Target pay" + lines[1..].map(line => "\n{line},20000").join("")
+  tab.store(:local, "sheets", json.encode(Sheets { ..records.sample, quotas }))
+  expect tab.texts(figures) == ["$964,421.94", "51", "11", "$78,498.21"]
+  set_field(tab, standard_field, "20000")
+  expect tab.texts(figures) == as_drawn
+
+  // The plan keeps its new standard, and everyone is on it.
+  tab.store(:local, "sheets", json.encode(records.sample))
+  expect tab.texts(figures) == as_drawn and not tab.is_visible(standard_field)
 }
