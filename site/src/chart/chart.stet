@@ -28,7 +28,9 @@ pub view Chart() {
         <Axes scale={@scale}/>
         <Guides plan={draft.plan} scale={@scale}/>
         <Curve plan={draft.plan} scale={@scale}/>
-        if spotlight.loophole is some(loophole) { <Trace loophole={loophole} scale={@scale}/> }
+        if spotlight.loophole is some(loophole) {
+          <Trace loophole={loophole} plan={draft.plan} scale={@scale}/>
+        }
       </svg>
       <Handles plan={draft.plan} scale={@scale}/>
     </div>

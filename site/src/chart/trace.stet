@@ -1,23 +1,26 @@
-// Traces a loophole on the curve: one quarter slides down it, and the other climbs by more.
+// Traces a loophole on the curve: one quarter slides down it, and the other climbs. The arrows
+// follow the curve as it's drawn, and their labels give the rep's own dollars.
 import ../format
 import ../rules/causes { Shift }
 import ../rules/loopholes { Loophole }
+import ../rules/plan { Plan }
 import ./geometry { Scale }
 
-pub view Trace(loophole: Loophole, scale: Scale) {
+pub view Trace(loophole: Loophole, plan: Plan, scale: Scale) {
   (left, joined) = causes.shifts(loophole)
 
   <Arrowhead id="falling-head"/>
   <Arrowhead id="rising-head"/>
-  <Arrow shift={left} scale={scale}/>
-  <Arrow shift={joined} scale={scale}/>
+  <Arrow shift={left} plan={plan} scale={scale}/>
+  <Arrow shift={joined} plan={plan} scale={scale}/>
 }
 
 // An arrow turns a corner to keep clear of the curve. A gain passes above it, and a loss below.
-view Arrow(shift: Shift, scale: Scale) {
+view Arrow(shift: Shift, plan: Plan, scale: Scale) {
   from_x = scale.x(geometry.percent_of(shift.sales, shift.quota))
   to_x = scale.x(geometry.percent_of(shift.sales_if_held, shift.quota))
-  (from_y, to_y) = (scale.y(shift.pay), scale.y(shift.pay_if_held))
+  from_y = scale.y(plan.pay(shift.sales, shift.quota))
+  to_y = scale.y(plan.pay(shift.sales_if_held, shift.quota))
   change = shift.pay_if_held - shift.pay
 
   // There's no room under an arrow that runs along the axis, so its label goes inside its corner.

@@ -66,9 +66,15 @@ view Story(loophole: Loophole) {
     earnings={loophole.held}
   />
   <p class="note"><strong>"{cause.title}. "</strong>{cause.explanation}</p>
-  if delay.to.is_assumed {
+  if delay.from.target_pay is some(first) and delay.to.target_pay is some(second) {
     <p class="note">
-      "{delay.to.quarter.label()} has no record, so it's assumed to have the same quota and {format.short(delay.to.sales)} of other sales."
+      "Target pay is {format.short(first)} in {delay.from.quarter.label()}, and {format.short(second)} in {delay.to.quarter.label()}."
+    </p>
+  }
+  if delay.to.is_assumed {
+    kept = if delay.to.target_pay is none { "quota" } else { "quota and target pay," }
+    <p class="note">
+      "{delay.to.quarter.label()} has no record, so it's assumed to have the same {kept} and {format.short(delay.to.sales)} of other sales."
     </p>
   }
 }

@@ -1,6 +1,6 @@
 import json
 import test_tabs { BrowserTab, css, open_tab }
-import ../pages { open_one_rep, open_small_team, set_field }
+import ../pages { across, open_one_rep, open_preset, open_small_team, set_field }
 import ../rules/examples { capped_plan }
 import ../rules/presets { Preset }
 
@@ -155,4 +155,31 @@ test "the tally fits in the panel, with a row for rounding" {
   tab.store(:local, "search", `{"least_gain":1}`)
   (tally, panel) = (tab.bounding_box(css(".tally")), tab.bounding_box(css("#evidence")))
   expect tab.count(css(".tally p")) == 6 and tally.y + tally.height < panel.y + panel.height
+}
+
+test "a raise is explained and counted, with both quarters' target pay" {
+  quotas = "Rep,Quarter,Quota,Target pay\nAnn,Q1 2026,100000,15000\nAnn,Q2 2026,120000,24000"
+  tab = open_preset(:straight, quotas, ["A,Ann,Q1,60000"])
+  expect tab.texts(css(".note")) == [
+    "Higher target pay. The same sales earn more in the quarter with the higher target pay.",
+    "Target pay is $15,000 in 2026 Q1, and $24,000 in 2026 Q2.",
+  ]
+  expect causes_found(tab) == ["Higher target pay 1"]
+}
+
+test "the arrows stay on the drawn curve, and are labeled with the rep's own dollars" {
+  tab = open_preset(:accelerator, "{across}\nAnn,30000,100000,", ["A,Ann,Q1,30000"])
+  set_field(tab, "Assume that a quarter with no record reaches", "90")
+  expect tab.texts(css(".receipt .total dd")) == ["$20,000.00", "$42,000.00"]
+  expect tab.texts(css(".note")) == [
+    "Unpaid quarter. One quarter pays nothing anyway, so its sales are free to go to the other.",
+    "Target pay is $30,000 in 2026 Q1, and $30,000 in 2026 Q2.",
+    "2026 Q2 has no record, so it's assumed to have the same quota and target pay, and $90,000 of other sales.",
+  ]
+  expect tab.texts(css(".arrow text")) == ["2026 Q1 $0.00", "2026 Q2 +$22,000.00"]
+
+  // On an axis that goes up to $40,000, these are $10,000 and $21,000.
+  expect tab.texts(css(".pay-tick")).last() == "$40k"
+  expect tab.attribute(css(".rising circle"), "cy") == "75%"
+  expect tab.attribute(css(".rising .tip"), "y2") == "47.5%"
 }

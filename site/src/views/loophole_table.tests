@@ -1,5 +1,5 @@
 import test_tabs { BrowserTab, css, open_tab }
-import ../pages { open_one_rep, open_small_team, set_field, table_rows }
+import ../pages { across, open_one_rep, open_preset, open_small_team, set_field, table_rows }
 import ../rules/plan { Tier }
 import ../rules/presets { Preset }
 
@@ -90,4 +90,30 @@ test "the loopholes can be filtered by cause" {
   tab.click("Filter by Cause")
   tab.click("Lower quota")
   expect verdicts(tab) == ["A | Lower quota | $12,000.00 | $12,400.00"]
+}
+
+const first_quarter = "Rep,Quarter,Quota,Target pay\nAnn,Q1 2026,100000,15000"
+
+test "on a straight line, a deal is worth holding for more target pay per dollar of quota" {
+  (second, expected) = each(
+    ("120000,24000", "A | Higher target pay | $9,000.00 | $12,000.00"),
+    ("80000,24000", "A | Lower quota | $9,000.00 | $18,000.00"),
+    ("50000,7500", ""),
+  )
+  tab = open_preset(:straight, "{first_quarter}\nAnn,Q2 2026,{second}", ["A,Ann,Q1,60000"])
+  expect verdicts(tab).join("\n") == expected
+  expect tab.is_visible("No loopholes") == expected.is_empty()
+}
+
+test "a lower quota isn't to blame if the target pay falls with it" {
+  deals = ["A,Ann,Q1,0.10", "B,Ann,Q2,1000.10"]
+  tab = open_preset(:straight, "{first_quarter}\nAnn,Q2 2026,50000,7500", deals)
+  set_field(tab, "List gains of at least", "0.01")
+  expect verdicts(tab) == ["A | Rounding | $150.02 | $150.03"]
+}
+
+test "a junior rep is past the cap at their own, lower, pay" {
+  deals = ["A,Bo,Q1,160000", "B,Bo,Q1,50000"]
+  expect verdicts(open_preset(:accelerator, "{across}\nBo,7500,100000,100000", deals))
+    == ["A | Past the cap | $17,000.00 | $18,000.00", "B | Past the cap | $17,000.00 | $18,000.00"]
 }
