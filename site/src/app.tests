@@ -1,5 +1,7 @@
 import test_tabs { css, open_tab }
-import ./pages { cost, open_small_team, set_field, table_rows }
+import ./pages {
+  across, cost, open_mixed_team, open_preset, open_small_team, set_field, table_rows,
+}
 
 with test_tabs
 
@@ -26,6 +28,43 @@ test "the reps can be sorted by their share of quota" {
   tab.click("Everyone's pay")
   tab.click("Of quota")
   expect tab.texts(css("tbody tr > :first-child")) == ["Bo", "Cy", "Ann"]
+}
+
+test "a mixed team's cost and pay are given as shares of their target pay" {
+  tab = open_mixed_team()
+  expect tab.texts(css("#cost dd"))
+    == ["$122,500.00", "20.4% of $600,000 in sales", "163.3% of $75,000 in target pay"]
+  expect tab.is_visible("No loopholes")
+  tab.click("Everyone's pay")
+  expect table_rows(tab) == [
+    "Ann | $300,000 | 150.0% | $30,000.00 at 100.0% | $68,000.00 at 200.0% | $98,000.00 | $60,000 | 163.3%",
+    "Bo | $300,000 | 150.0% | $7,500.00 at 100.0% | $17,000.00 at 200.0% | $24,500.00 | $15,000 | 163.3%",
+  ]
+}
+
+test "pay is rounded once, and a quarter with no quota has no target pay" {
+  tab = open_preset(:accelerator, "{across}\nAnn,45000,300000,", ["A,Ann,Q1,130000"])
+  expect cost(tab) == "$2,000.00" and tab.is_visible("4.4% of $45,000 in target pay")
+}
+
+// Each has a quarter with no sales, whose target pay counts.
+test "the reps can be sorted by their target pay, and by their share of it" {
+  quotas = "{across}\nAnn,20000,1000,1000\nBo,4500,1000,1000\nCy,10000,1000,1000"
+  tab = open_preset(:straight, quotas, ["A,Ann,Q1,900", "B,Bo,Q1,1200", "C,Cy,Q1,150"])
+  tab.click("Everyone's pay")
+  tab.click("Target pay")
+  expect tab.texts(css("tbody td:nth-last-child(2)")) == ["$9,000", "$20,000", "$40,000"]
+  tab.click("Of target")
+  expect tab.texts(css("tbody td:last-child")) == ["7.5%", "45.0%", "60.0%"]
+}
+
+test "nothing speaks of target pay when the sheets give none" {
+  has_column = each(false, true)
+  tab = if has_column { open_mixed_team() } else { open_small_team() }
+  for report in ["Loopholes", "Everyone's pay", "In words"] {
+    tab.click(report)
+    expect tab.screen().lower_ascii().contains("target") == has_column
+  }
 }
 
 test "changes are undone and redone in order, by button or by key" {

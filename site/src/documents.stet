@@ -7,14 +7,18 @@ import ./rules/money { Cents }
 import ./rules/payroll { Payroll }
 import ./rules/plan { Plan, Tier }
 
-pub fn pay_sheet(payroll: Payroll) -> Text {
+pub fn pay_sheet(payroll: Payroll, has_target_pay: Bool) -> Text {
   var sheet = csv.Writer.for_people(',')
-  sheet.write_row(["Rep", "Quarter", "Quota", "Sales", "Pay"])
+  var headings: List<Text> = ["Rep", "Quarter", "Quota", "Sales", "Pay"]
+  if has_target_pay { headings.push("Target pay") }
+  sheet.write_row(headings)
   for statement in payroll.statements {
     for payout in statement.payouts {
       sheet.write_cell(statement.rep)
       sheet.write_cell(payout.quarter.label())
-      finish_row(edit sheet, [payout.quota, payout.sales, payout.pay])
+      var amounts: List<Cents> = [payout.quota, payout.sales, payout.pay]
+      if payout.target_pay is some(cents) { amounts.push(cents) }
+      finish_row(edit sheet, amounts)
     }
   }
 
@@ -49,7 +53,7 @@ fn finish_row(edit sheet: csv.Writer, amounts: [Cents]) {
 }
 
 // The plan as sentences, to put in an announcement.
-pub fn wording(plan: Plan) -> List<Text> {
+pub fn wording(plan: Plan, has_target_pay: Bool) -> List<Text> {
   first = plan.tiers.first() else return ["This plan pays no commission."]
   var lines: List<Text> = [
     "Commission is worked out each quarter, from the share of your quota that you reach.",
@@ -61,6 +65,12 @@ pub fn wording(plan: Plan) -> List<Text> {
     some(cap) => "These amounts add up, to at most {format.short(cap)} a quarter."
     none => "These amounts add up, with no cap."
   })
+
+  if has_target_pay {
+    lines.push(
+      "These amounts are for a target pay of {format.short(plan.standard)} a quarter. Yours, with any cap, are in proportion to your own target pay."
+    )
+  }
 
   lines.push("Part of 1% is paid in proportion, and the total is rounded down to a whole cent.")
   lines

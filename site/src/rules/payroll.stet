@@ -82,6 +82,11 @@ pub fn Statement.sales(self) -> Cents { @payouts.sum(payout => payout.sales) }
 
 pub fn Statement.quota(self) -> Cents { @payouts.sum(payout => payout.quota) }
 
+// It's zero if the sheets give none.
+pub fn Statement.target_pay(self) -> Cents {
+  @payouts.filter_map(payout => payout.target_pay).sum()
+}
+
 // Every quarter in which somebody is paid, from the earliest.
 pub fn Payroll.quarters(self) -> List<Quarter> {
   Set.of(@payouts().map(payout => payout.quarter)).keys().sorted()

@@ -9,7 +9,17 @@ import ../state/records
 import ../state/results
 
 // The table sorts by these fields. `index` is the position of the rep's statement.
-data PayRow { index: Int, rep: Text, sales: Cents, share: F64, total: Cents, change: Cents }
+data PayRow {
+  index: Int,
+  rep: Text,
+  sales: Cents,
+  share: F64,
+  total: Cents,
+  target_pay: Cents,
+  target_share: F64,
+  change: Cents,
+}
+
 PayRow is fields.Fields
 
 // The children go at the end of the table's toolbar.
@@ -19,7 +29,7 @@ pub view PayTable(children: view()) {
     records.reps.size,
     index => row_for(index, results.pay.statements[index], baseline.pay),
   )
-  live columns = columns_for(@quarters, baseline.plan is not none)
+  live columns = columns_for(@quarters, records.has_target_pay, baseline.plan is not none)
   live table = data_table.table(@rows, row => row.rep, @columns, default_sort: "-total")
 
   <DataTable table={@table} label="Pay" empty="There's nobody to pay.">
@@ -31,6 +41,8 @@ pub view PayTable(children: view()) {
         "sales" => "{format.short(row.sales)}"
         "share" => "{format.share(row.sales, statement.quota())}"
         "total" => <strong>{format.exact(row.total)}</strong>
+        "target_pay" => "{format.short(row.target_pay)}"
+        "target_share" => "{format.share(row.total, row.target_pay)}"
         "change" => "{format.change(row.change)}"
         else => <QuarterPay statement={statement} label={field}/>
       }
@@ -55,11 +67,13 @@ view QuarterPay(statement: Statement, label: Str) {
 fn row_for(index: Int, statement: Statement, pinned: Payroll?) -> PayRow {
   sales = statement.sales()
   share = F64(sales) / F64(statement.quota())
-  change = if pinned is some(before) { statement.total - before.statements[index].total } else { 0 }
-  PayRow { index, rep: statement.rep, sales, share, total: statement.total, change }
+  (total, target_pay) = (statement.total, statement.target_pay())
+  target_share = if target_pay == 0 { 0.0 } else { F64(total) / F64(target_pay) }
+  change = if pinned is some(before) { total - before.statements[index].total } else { 0 }
+  PayRow { index, rep: statement.rep, sales, share, total, target_pay, target_share, change }
 }
 
-fn columns_for(quarters: [Quarter], is_comparing: Bool) -> List<Column> {
+fn columns_for(quarters: [Quarter], has_target_pay: Bool, is_comparing: Bool) -> List<Column> {
   var columns: List<Column> = [
     column("rep", "Rep"),
     column("sales", "Sales", searchable: false),
@@ -70,6 +84,11 @@ fn columns_for(quarters: [Quarter], is_comparing: Bool) -> List<Column> {
   }
 
   columns.push(column("total", "Total pay", searchable: false))
+  if has_target_pay {
+    columns.push(column("target_pay", "Target pay", searchable: false))
+    columns.push(column("target_share", "Of target", searchable: false))
+  }
+
   if is_comparing {
     columns.push(column("change", "Against pinned", searchable: false))
   }

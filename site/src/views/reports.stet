@@ -5,6 +5,7 @@ import widgets/tabs
 import widgets/toasts
 import ../documents
 import ../state/draft
+import ../state/records
 import ../state/results
 import ./loophole_table { LoopholeTable }
 import ./pay_table { PayTable }
@@ -34,7 +35,9 @@ pub view Reports() {
           <Download on.click={save("loopholes.csv", documents.loophole_sheet(results.listed))}/>
         </LoopholeTable>
         :pay => <PayTable>
-          <Download on.click={save("pay.csv", documents.pay_sheet(results.pay))}/>
+          <Download
+            on.click={save("pay.csv", documents.pay_sheet(results.pay, records.has_target_pay))}
+          />
         </PayTable>
         :wording => <Wording/>
       }
@@ -48,7 +51,7 @@ view Download(...button) {<button ...><Icon name={icons.download}/>"Download all
 fn save(name: Str, sheet: Str) { Files.download(File(["\u{feff}{sheet}"], name)) }
 
 view Wording() {
-  live lines = documents.wording(draft.plan)
+  live lines = documents.wording(draft.plan, records.has_target_pay)
 
   action copy_lines() {
     skip if running

@@ -1,5 +1,5 @@
 import test_tabs { css }
-import ../pages { open_small_team }
+import ../pages { open_mixed_team, open_small_team, set_field, standard_field }
 
 with test_tabs
 
@@ -42,4 +42,29 @@ test "the plan is put in words, which can be copied" {
   ]
   tab.click("Copy the wording")
   expect tab.copied() == lines.join("\n")
+}
+
+test "the pay downloads with each quarter's target pay last" {
+  tab = open_mixed_team()
+  tab.click("Everyone's pay")
+  tab.click("Download all")
+  expect tab.downloads()[0].text().lines() == [
+    "Rep,Quarter,Quota,Sales,Pay,Target pay",
+    "Ann,2026 Q1,100000.00,100000.00,30000.00,30000.00",
+    "Ann,2026 Q2,100000.00,200000.00,68000.00,30000.00",
+    "Bo,2026 Q1,100000.00,100000.00,7500.00,7500.00",
+    "Bo,2026 Q2,100000.00,200000.00,17000.00,7500.00",
+  ]
+}
+
+test "the wording gives the standard, just before its sentence on rounding" {
+  tab = open_mixed_team()
+  standard = each("15,000", "20,000.50")
+  set_field(tab, standard_field, standard)
+  tab.click("In words")
+  expect tab.texts(css(".wording li"))[5..] == [
+    "These amounts add up, to at most $34,000 a quarter.",
+    "These amounts are for a target pay of ${standard} a quarter. Yours, with any cap, are in proportion to your own target pay.",
+    "Part of 1% is paid in proportion, and the total is rounded down to a whole cent.",
+  ]
 }

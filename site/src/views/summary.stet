@@ -1,4 +1,5 @@
 import ../format
+import ../rules/money { Cents }
 import ../rules/team
 import ../state/baseline
 import ../state/records
@@ -8,6 +9,7 @@ type Unit = cents | count
 
 pub view Summary() {
   live sales = team.total_sales(records.reps)
+  live target_pay = results.pay.statements.sum(statement => statement.target_pay())
   has_leaks = not results.listed.is_empty()
 
   <dl class="figures" class.leaking={has_leaks}>
@@ -18,8 +20,8 @@ pub view Summary() {
       now={results.pay.cost}
       pinned={baseline.pay?.cost}
     >
-      <span class="share">"{format.share(results.pay.cost, @sales)} of "</span>
-      "{format.short(@sales)} in sales"
+      <CostShare whole={@sales} name="sales"/>
+      if records.has_target_pay { <CostShare whole={@target_pay} name="target pay"/> }
     </Figure>
     <Figure
       id="count"
@@ -27,7 +29,7 @@ pub view Summary() {
       now={results.listed.size}
       pinned={baseline.listed?.size}
     >
-      "of {results.tried.size.with_commas()} tried a quarter later"
+      <dd>"of {results.tried.size.with_commas()} tried a quarter later"</dd>
     </Figure>
     <Figure
       id="who"
@@ -35,7 +37,7 @@ pub view Summary() {
       now={results.best_gains.size}
       pinned={baseline.best_gains?.size}
     >
-      "of {records.reps.size.with_commas()} on the team"
+      <dd>"of {records.reps.size.with_commas()} on the team"</dd>
     </Figure>
     <Figure
       id="exposure"
@@ -44,16 +46,23 @@ pub view Summary() {
       now={results.best_gains.values().sum()}
       pinned={baseline.best_gains?.values().sum()}
     >
-      "if each holds their one best deal"
+      <dd>"if each holds their one best deal"</dd>
     </Figure>
   </dl>
+}
+
+view CostShare(whole: Cents, name: Str) {
+  <dd>
+    <span class="share">"{format.share(results.pay.cost, whole)} of "</span>
+    "{format.short(whole)} in {name}"
+  </dd>
 }
 
 view Figure(name: Str, now: Int, pinned: Int?, children: view(), unit: Unit = :count, ...div) {
   <div ...>
     <dt>{name}</dt>
     <dd>{unit.write(now)}</dd>
-    <dd>children()</dd>
+    children()
     if pinned is some(before) {
       <dd class="comparison" class.more={now > before} class.less={now < before}>
         {unit.compare(now, before)}
