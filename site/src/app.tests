@@ -97,6 +97,13 @@ test "the page fits a phone" {
   expect not tab.overflows_horizontally(css("html"))
 }
 
+test "it fits with target pay too" {
+  tab = open_mixed_team()
+  tab.resize(360, 740)
+  tab.click("Everyone's pay")
+  expect not tab.overflows_horizontally(css("html"))
+}
+
 test "the steepest plan and the most lopsided sales are paid exactly" {
   tab = open_tab("/")
   tab.click("Paste your data")

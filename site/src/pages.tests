@@ -14,6 +14,7 @@ import ./reading/sheets { Sheets }
 import ./rules/examples { capped_plan }
 import ./rules/plan { Plan }
 import ./rules/presets { Preset }
+import ./state/records
 
 pub const quotas = "Rep,Q1 2026,Q2 2026\nAnn,100000,100000\nBo,100000,200000\nCy,,100000"
 
@@ -53,6 +54,13 @@ pub fn open_mixed_team() -> BrowserTab {
   open_preset(:accelerator, "{across}\nAnn,30000,100000,100000\nBo,7500,100000,100000", [
     "A,Ann,Q1,100000", "B,Bo,Q1,100000", "C,Ann,Q2,200000", "D,Bo,Q2,200000",
   ])
+}
+
+// Every rep's is $20,000.
+pub fn sample_with_target_pay() -> Sheets {
+  lines = records.sample.quotas.lines()
+  rows = lines[1..].map(line => "\n{line},20000")
+  Sheets { ..records.sample, quotas: "{lines[0]},Target pay{rows.join("")}" }
 }
 
 pub fn open_with(plan: Plan, sheets: Sheets) -> BrowserTab {

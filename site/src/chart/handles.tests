@@ -215,7 +215,12 @@ test "the plot holds still on a phone when a drag departs from the pinned plan" 
 test "no change in the figures above the plot moves it, at any width" {
   set_time_limit(5m)
   tab = open_tab("/")
-  if each(false, true) { tab.click("Pin to compare") }
+  (is_pinned, has_target_pay) = each((false, false), (true, false), (true, true))
+  if is_pinned { tab.click("Pin to compare") }
+  if has_target_pay {
+    tab.store(:local, "sheets", json.encode(pages.sample_with_target_pay()))
+  }
+
   widths = List.filled_by(14, i => 320 + i * 12) + List.filled_by(18, i => 768 + i * 24)
   tops = plot_tops(tab, widths)
   for rate in [0, 400_00, 4_000_00] {

@@ -1,5 +1,6 @@
 /* Leaving a field can change what's here. If that moved the page, the click that left would miss. */
 #evidence { contain: size; min-height: 37rem; overflow-y: auto; outline: none }
+#evidence.tall { min-height: 46rem }
 #evidence > * { flex: none }
 
 .story { min-height: 3lh; font-size: 1.15rem; line-height: 1.35; overflow-wrap: anywhere }
@@ -18,7 +19,7 @@
 
 .tally { display: grid; gap: 0.25rem; margin-top: auto; padding-top: 0.75rem; border-top: 1px solid var(--border) }
 .tally :is(h3, p) { font-size: 0.85rem }
-.tally p { display: grid; grid-template-columns: 7rem 1fr 2.5rem; align-items: center; color: var(--muted-foreground) }
+.tally p { display: grid; grid-template-columns: 7.5rem 1fr 2.5rem; align-items: center; color: var(--muted-foreground) }
 .tally .number { color: var(--foreground); text-align: end }
 .bar { height: 0.5rem; border-radius: 0.25rem; background: var(--leak); transition: width 150ms }
 

@@ -6,11 +6,18 @@ import ../rules/delays { Delay, Standing }
 import ../rules/loopholes { Earnings, Loophole }
 import ../rules/money { Cents }
 import ../state/draft
+import ../state/records
 import ../state/results
 import ../state/spotlight
 
 pub view Evidence() {
-  <section id="evidence" class="panel" aria-label="Loophole" tabindex="-1">
+  <section
+    id="evidence"
+    class="panel"
+    class.tall={records.has_target_pay}
+    aria-label="Loophole"
+    tabindex="-1"
+  >
     if spotlight.loophole is some(loophole) {
       <Pager/>
       if spotlight.dropped is some(deal) {

@@ -183,3 +183,13 @@ test "the arrows stay on the drawn curve, and are labeled with the rep's own dol
   expect tab.attribute(css(".rising circle"), "cy") == "75%"
   expect tab.attribute(css(".rising .tip"), "y2") == "47.5%"
 }
+
+test "the tally fits in the panel under the notes on target pay and an assumed quarter" {
+  quotas = "Rep,Quarter,Quota,Target pay\nAnn,Q1 2026,100000,15000\nAnn,Q2 2026,120000,24000"
+  tab = open_preset(:accelerator, quotas, ["A,Ann,Q1,20000", "B,Ann,Q1,70000", "C,Ann,Q2,60000"])
+  tab.resize(each(390, 1280), 700)
+  tab.store(:local, "search", `{"outlook":90}`)
+  (tally, panel) = (tab.bounding_box(css(".tally")), tab.bounding_box(css("#evidence")))
+  expect tab.count(css(".note")) == 3 and tab.count(css(".tally p")) == 6
+  expect tally.y + tally.height < panel.y + panel.height
+}

@@ -16,4 +16,5 @@ p { color: var(--muted-foreground); font-size: 0.85rem }
   font-weight: normal;
 }
 
+.long { flex-wrap: wrap }
 .new .input { flex: 1; min-width: 0 }

@@ -76,7 +76,7 @@ view StandardCard() {
 
   <div class="panel">
     <header><h3>"Standard"</h3></header>
-    <label class="term">
+    <label class="term long">
       {label}
       <MoneyField label={label} cents={draft.plan.standard} on.enter={enter_standard(value)}/>
     </label>

@@ -1,7 +1,6 @@
 import json
 import test_tabs { css, open_tab }
 import ../pages { cost, open_mixed_team, open_small_team, set_field, standard_field }
-import ../reading/sheets { Sheets }
 
 with test_tabs
 
@@ -136,9 +135,7 @@ test "the sample team is paid as drawn with no target pay, or with the standard 
   as_drawn: List<Text> = ["$723,316.46", "51", "11", "$58,873.66"]
   expect tab.texts(figures) == as_drawn and not tab.is_visible(standard_field)
 
-  lines = records.sample.quotas.lines()
-  quotas = "{lines[0]},Target pay" + lines[1..].map(line => "\n{line},20000").join("")
-  tab.store(:local, "sheets", json.encode(Sheets { ..records.sample, quotas }))
+  tab.store(:local, "sheets", json.encode(pages.sample_with_target_pay()))
   expect tab.texts(figures) == ["$964,421.94", "51", "11", "$78,498.21"]
   set_field(tab, standard_field, "20000")
   expect tab.texts(figures) == as_drawn
