@@ -7,9 +7,9 @@ import ./rules/budget
 import ./rules/causes
 import ./rules/delays
 import ./rules/loopholes
-import ./rules/money { Cents, max_amount }
+import ./rules/money { Cents, max_amount, max_target_pay }
 import ./rules/payroll
-import ./rules/plan { Plan, Tier, max_pay, max_rate, max_threshold }
+import ./rules/plan { Plan, Tier, max_pay, max_rate, max_threshold, min_standard }
 
 // Deals that come to 1,000 times the quota, or refunds if the sign is negative.
 fn rows_at_the_limit(quarter: Str, quota: Cents, sign: Int) -> Text {
@@ -43,5 +43,34 @@ test "nothing overflows at the limits" {
   }
 
   expect budget.fit(steepest, reps, pay.cost) == steepest
+  expect budget.fit(steepest, reps, Int.max_value()) is none
+}
+
+test "nor does it with the highest target pay and the lowest standard, or the other way round" {
+  quota = each(1, max_amount)
+  (first, second) = each((1, 1), (1, -1), (-1, 1))
+  (early, late) = (each(1, max_target_pay), each(1, max_target_pay))
+  written = decimal.text(quota, 2)
+  reps = Sheets {
+    quotas: "Rep,Quarter,Quota,Target pay"
+      + "\nAnn,Q1,{written},{decimal.text(early, 2)}"
+      + "\nAnn,Q2,{written},{decimal.text(late, 2)}",
+    deals: "Rep,Quarter,Amount"
+      + rows_at_the_limit("Q1", quota, first)
+      + rows_at_the_limit("Q2", quota, second),
+  }.read().reps
+
+  standard = each(min_standard, max_target_pay)
+  steepest = Plan { tiers: [Tier { from: 0, step: max_pay, rate: max_rate }], standard }
+  full_pay = i128(max_pay + max_rate * 100_000)
+  cost = payroll.run(steepest, reps).cost
+  expect cost
+    == full_pay * early * Int(first > 0) / standard + full_pay * late * Int(second > 0) / standard
+
+  for loophole in loopholes.find(steepest, delays.all(reps, max_threshold)) {
+    expect causes.cause_of(loophole, steepest) != :rounding
+  }
+
+  expect budget.fit(steepest, reps, cost) == steepest
   expect budget.fit(steepest, reps, Int.max_value()) is none
 }

@@ -10,7 +10,7 @@ pub const quarters: List<Text> = ["2026 Q3", "2026 Q4", "2027 Q1", "2027 Q2"]
 pub const reps: List<Text> = ["Ann", "Bo", "Cy"]
 
 // A quarter is a position in `quarters`.
-pub data Target { rep: Text, quarter: Int, quota: Int }
+pub data Target { rep: Text, quarter: Int, quota: Int, target_pay: Int? = none }
 pub data Sale { name: Text, rep: Text, quarter: Int, amount: Int }
 pub data Team { targets: List<Target> = [], sales: List<Sale> = [] }
 pub data Gain { sale: Sale, is_assumed: Bool, on_time: Int, held: Int }
@@ -48,42 +48,57 @@ pub fn made_up_team(seed: Int) -> Team {
   team
 }
 
+// Each quarter gets a target pay of its own.
+pub fn Team.with_target_pay(self, seed: Int) -> Team {
+  var rng = random.new(seed), team = copy self
+  for edit target in team.targets { target.target_pay = 5_000_00 + rng.below(30_000_00) }
+  team
+}
+
 pub fn Team.sheets(self) -> Sheets {
-  quotas = @targets.map(it => "\n{it.rep},{quarters[it.quarter]},{decimal.text(it.quota, 2)}")
+  heading = if @targets[0].target_pay is none { "" } else { ",Target pay" }
+  quotas = @targets.map(it => {
+    target_pay = it.target_pay.map(cents => ",{decimal.text(cents, 2)}") else ""
+    "\n{it.rep},{quarters[it.quarter]},{decimal.text(it.quota, 2)}{target_pay}"
+  })
+
   deals =
     @sales.map(it => "\n{it.name},{it.rep},{quarters[it.quarter]},{decimal.text(it.amount, 2)}")
   Sheets {
-    quotas: "Rep,Quarter,Quota{quotas.join("")}",
+    quotas: "Rep,Quarter,Quota{heading}{quotas.join("")}",
     deals: "Deal,Rep,Quarter,Amount{deals.join("")}",
   }
 }
 
-// Climbs the curve by 1% of quota at a time.
-pub fn pay(plan: Plan, sales: Int, quota: Int) -> Int {
+// Climbs the curve by 1% of quota at a time. The total is kept times the quota, so that it's exact.
+pub fn pay(plan: Plan, sales: Int, target: Target) -> Int {
+  quota = target.quota
   var total = 0, rate = 0, percent = 0
   while percent * quota <= sales * 100 {
     if plan.tiers.first_where(it => it.from == percent) is some(tier) {
-      total += tier.step
+      total += tier.step * quota
       rate = tier.rate
     }
 
-    total += rate * min(sales * 100 - percent * quota, quota) / quota
+    total += rate * min(sales * 100 - percent * quota, quota)
     percent += 1
   }
 
-  if plan.cap is some(cap) and total > cap { cap } else { total }
+  if plan.cap is some(cap) and total > cap * quota { total = cap * quota }
+  target_pay = target.target_pay else return total / quota
+  Int(i128(total) * target_pay / plan.standard / quota)
 }
 
 pub fn Team.sold(self, rep: Str, quarter: Int) -> Int {
   @sales.filter(sale => sale.rep == rep and sale.quarter == quarter).sum(sale => sale.amount)
 }
 
-fn Team.quota(self, rep: Str, quarter: Int) -> Int? {
-  @targets.first_where(target => target.rep == rep and target.quarter == quarter)?.quota
+fn Team.target(self, rep: Str, quarter: Int) -> Target? {
+  @targets.first_where(target => target.rep == rep and target.quarter == quarter)
 }
 
 pub fn Team.cost(self, plan: Plan) -> Int {
-  @targets.sum(target => pay(plan, @sold(target.rep, target.quarter), target.quota))
+  @targets.sum(target => pay(plan, @sold(target.rep, target.quarter), target))
 }
 
 // Moves each deal in turn, and keeps the moves that pay more.
@@ -91,13 +106,13 @@ pub fn Team.gains(self, plan: Plan, outlook: Int) -> List<Gain> {
   var gains = List<Gain>()
   for at, sale in @sales {
     (rep, next) = (sale.rep, sale.quarter + 1)
-    is_assumed = @quota(rep, next) is none
+    is_assumed = @target(rep, next) is none
     var trial = copy self
     trial.targets.retain(target => target.rep == rep and sale.quarter <= target.quarter <= next)
     if is_assumed {
-      quota = @quota(rep, sale.quarter) else panic("every deal has a quota")
-      amount = (quota * outlook + 99) / 100
-      trial.targets.push(Target { rep, quarter: next, quota })
+      before = @target(rep, sale.quarter) else panic("every deal has a quota")
+      amount = (before.quota * outlook + 99) / 100
+      trial.targets.push(Target { ..before, quarter: next })
       trial.sales.push(Sale { name: "Other sales", rep, quarter: next, amount })
     }
 

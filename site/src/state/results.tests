@@ -10,6 +10,7 @@ import ../pages { open_with, set_field, table_rows }
 import ../rules/plan { Plan }
 
 const case_count = 40
+const mixed_count = 20
 
 data Case { plan: Plan, team: Team, outlook: Int, least_gain: Int }
 
@@ -19,6 +20,13 @@ fn Case.new(seed: Int) -> Case {
   // In half of the cases the limit is exactly one of the gains, which has to be listed.
   gain = team.gains(plan, outlook).first()?.cents() else 1
   Case { plan, team, outlook, least_gain: if seed < case_count / 2 { 1 } else { gain } }
+}
+
+// A case whose quarters have their own target pay, and whose plan has its own standard.
+fn Case.mixed(seed: Int) -> Case {
+  case = Case(seed)
+  plan = Plan { ..case.plan, standard: 8_000_00 + seed * 777_77 }
+  Case { ..case, plan, team: case.team.with_target_pay(seed) }
 }
 
 fn Case.open(self) -> BrowserTab {
@@ -76,6 +84,19 @@ test "all that the page reports matches the model" with test_tabs {
   expect_comparison(tab, case, Case { ..case, plan: model.made_up_plan(seed + case_count) })
 }
 
+test "it matches the model with target pay too" with test_tabs {
+  set_time_limit(10m)
+  seed = each(0..mixed_count)
+  case = Case.mixed(seed)
+  tab = case.open()
+  expect_figures(tab, case)
+  expect_loophole_table(tab, case)
+  expect_evidence(tab, case)
+  expect_payouts(tab, case)
+  expect_shares_of_target_pay(tab, case)
+  expect_comparison(tab, case, Case { ..case, plan: Case.mixed(seed + mixed_count).plan })
+}
+
 fn expect_figures(tab: BrowserTab, case: Case) {
   figures = case.figures()
   expect tab.texts(css(".figures dt + dd")) == List.filled_by(4, i => write_figure(i, figures[i]))
@@ -128,7 +149,8 @@ fn expect_payouts(tab: BrowserTab, case: Case) {
   tab.click("Everyone's pay")
   expect downloaded_rows(tab) == case.team.targets.map(target => {
     sales = case.team.sold(target.rep, target.quarter)
-    amounts = [target.quota, sales, model.pay(case.plan, sales, target.quota)]
+    var amounts: List<Int> = [target.quota, sales, model.pay(case.plan, sales, target)]
+    if target.target_pay is some(cents) { amounts.push(cents) }
     "{target.rep},{quarters[target.quarter]},{cells_of(amounts)}"
   })
 
@@ -137,6 +159,19 @@ fn expect_payouts(tab: BrowserTab, case: Case) {
   expect tab.texts(css("td .two-lines")).sum(leading_cents) == cost
   expect tab.texts(css("td strong")).sum(leading_cents) == cost
   expect tab.is_visible("Everyone's pay adds up to {format.exact(cost)}")
+}
+
+fn expect_shares_of_target_pay(tab: BrowserTab, case: Case) {
+  whole = case.team.targets.filter_map(target => target.target_pay).sum()
+  share = format.share(case.team.cost(case.plan), whole)
+  expect tab.is_visible("{share} of {format.short(whole)} in target pay")
+
+  for rep in model.reps {
+    own = Team { ..case.team, targets: case.team.targets.filter(target => target.rep == rep) }
+    target_pay = own.targets.filter_map(target => target.target_pay).sum()
+    ending = "| {format.short(target_pay)} | {format.share(own.cost(case.plan), target_pay)}"
+    expect table_rows(tab).any(row => row.starts_with(rep) and row.ends_with(ending))
+  }
 }
 
 fn leading_cents(cell: Text) -> Int {
