@@ -2,8 +2,10 @@
 import ./delays { Delay, Standing }
 import ./loopholes { Loophole }
 import ./money { Cents, Quota, TargetPay }
-import ./plan { Plan, selling_more_never_pays_less, unrounded_pay_never_falls }
+import ./plan { Plan, unrounded_pay_is_never_negative, unrounded_pay_never_falls }
 import ./quarter { Quarter }
+
+part lemmas/causes
 
 pub table Cause | title: Str          | explanation: Str {
   cap           | "Past the cap"      | "One quarter is at the cap, so its last sales earn more in the other."
@@ -80,13 +82,7 @@ pub fn cause_of(loophole: Loophole, plan: Plan) -> Cause {
   if is_steeper { return :below_zero }
 
   // Before rounding, no more is won than is lost, and rounding moves each by less than a cent.
-  spec won = plan.owed(rising.sales_if_held, rising.quota) - plan.owed(rising.sales, rising.quota)
-  spec lost =
-    plan.owed(falling.sales, falling.quota) - plan.owed(falling.sales_if_held, falling.quota)
-  proof selling_more_never_pays_less(plan, falling.sales_if_held, falling.sales, falling.quota)
-  prove (won - 1) * rising.quota < (lost + 1) * falling.quota
-  prove (lost + 1) * falling.quota <= (lost + 1) * rising.quota  // The rising quota isn't lower.
-  prove won <= lost + 1                                          // So the gain is at most a cent.
+  proof rounding_gains_at_most_a_cent(stretch_of(falling), stretch_of(rising), plan)
   :rounding
 }
 

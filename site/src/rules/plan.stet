@@ -2,6 +2,8 @@
 import json { Json }
 import ./money { Cents, Quota, TargetPay, dollar, max_target_pay }
 
+part lemmas/plan
+
 pub const max_threshold = 500
 pub const max_rate = 100_000 * dollar
 pub const max_pay = 10_000_000 * dollar
@@ -34,6 +36,7 @@ pub fn Plan.own_pay(self, sales: Cents, quota: Quota, target_pay: TargetPay?) ->
   // On the standard, it's just what the curve shows.
   claim if (target_pay else @standard) == @standard { result == @owed(sales, quota) }
 
+  proof own_pay_rounds_down(self, sales, quota, target_pay)
   target = target_pay else return @pay(sales, quota)
   Int(@pay_times_quota(sales, quota) * target / (quota * @standard))
 }
@@ -197,6 +200,12 @@ pub proof fn a_higher_target_pay_never_pays_less(
 ) {
   require lower <= higher
   claim plan.own_pay(sales, quota, lower) <= plan.own_pay(sales, quota, higher)
+}
+
+pub proof fn unrounded_pay_is_never_negative(plan: Plan, sales: Int, quota: Quota) {
+  claim plan.unrounded(sales, quota) >= 0
+
+  prove every i in range_list(0, plan.tiers.size) { plan.unrounded_in_tier(i, sales, quota) >= 0 }
 }
 
 pub proof fn unrounded_pay_never_falls(plan: Plan, less: Cents, more: Cents, quota: Quota) {
