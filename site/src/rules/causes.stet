@@ -2,7 +2,9 @@
 import ./delays { Delay, Standing }
 import ./loopholes { Loophole }
 import ./money { Cents, Quota, TargetPay }
-import ./plan { Plan, unrounded_pay_is_never_negative, unrounded_pay_never_falls }
+import ./plan {
+  Plan, own_pay_rounds_down, unrounded_pay_is_never_negative, unrounded_pay_never_falls,
+}
 import ./quarter { Quarter }
 
 part lemmas/causes
@@ -148,6 +150,26 @@ pub spec fn first_cause(fall: Stretch, rise: Stretch, plan: Plan) -> Cause {
   if is_steeper and not is_one_straight_line(plan) { return :rate }
   if is_richer and rise.quota < fall.quota { return :quota }
   if is_richer { return :target_pay }
+  if is_steeper and is_one_straight_line(plan) and fall.low < 0 { return :below_zero }
+  :rounding
+}
+
+// Where both quarters are on the standard, the cause depends on just the drawn curve and the
+// quotas.
+pub proof fn the_standard_changes_no_cause(fall: Stretch, rise: Stretch, plan: Plan) {
+  require target_of(fall, plan) == plan.standard and target_of(rise, plan) == plan.standard
+  claim first_cause(fall, rise, plan) == first_cause_as_drawn(fall, rise, plan)
+
+  own_pay_rounds_down(plan, fall.high, fall.quota, fall.target_pay)
+}
+
+spec fn first_cause_as_drawn(fall: Stretch, rise: Stretch, plan: Plan) -> Cause {
+  is_steeper = worth(rise, plan) > worth(fall, plan)
+  if plan.cap is some(cap) and plan.earned(fall.high, fall.quota) >= cap { return :cap }
+  if plan.owed(fall.high, fall.quota) == 0 { return :floor }
+  if reaches_step(rise, plan) { return :step }
+  if is_steeper and not is_one_straight_line(plan) { return :rate }
+  if rise.quota < fall.quota { return :quota }
   if is_steeper and is_one_straight_line(plan) and fall.low < 0 { return :below_zero }
   :rounding
 }

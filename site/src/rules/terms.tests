@@ -23,6 +23,8 @@ test "a new tier changes nobody's pay" (tiers: [Tier], from: Threshold, sales: u
   }
 
   expect longer.pay(sales, Int(quota) + 1) == plan.pay(sales, Int(quota) + 1)
+  expect longer.own_pay(sales, Int(quota) + 1, 47_111_11)
+    == plan.own_pay(sales, Int(quota) + 1, 47_111_11)
   expect longer != plan and without_tier(longer, from) == plan
 }
 

@@ -1,7 +1,7 @@
 // The pay before rounding is within a cent of what's drawn, so the standard pays just that.
 part of plan
 
-proof fn own_pay_rounds_down(plan: Plan, sales: Cents, quota: Quota, target_pay: TargetPay?) {
+pub proof fn own_pay_rounds_down(plan: Plan, sales: Cents, quota: Quota, target_pay: TargetPay?) {
   spec own = plan.own_owed(sales, quota, target_pay)
   spec target = target_pay else plan.standard
   claim own >= 0
