@@ -1,7 +1,7 @@
 // Stretches or shrinks a whole curve, so that it costs what there is to spend.
 import ./money { Cents, Quota }
 import ./payroll { cost_of, owed_in, owed_to }
-import ./plan { Pay, Plan, Rate, Tier, max_pay, unrounded_pay_is_never_negative }
+import ./plan { Pay, Plan, Rate, Tier, max_pay }
 import ./team { Period, Rep }
 
 part lemmas/budget

@@ -204,8 +204,6 @@ pub proof fn a_higher_target_pay_never_pays_less(
 
 pub proof fn unrounded_pay_is_never_negative(plan: Plan, sales: Int, quota: Quota) {
   claim plan.unrounded(sales, quota) >= 0
-
-  prove every i in range_list(0, plan.tiers.size) { plan.unrounded_in_tier(i, sales, quota) >= 0 }
 }
 
 pub proof fn unrounded_pay_never_falls(plan: Plan, less: Cents, more: Cents, quota: Quota) {

@@ -42,12 +42,9 @@ proof fn larger_tier_pays_no_less(small: Plan, large: Plan, i: Int, sales: Int, 
   claim small.unrounded_in_tier(i, sales, quota) <= large.unrounded_in_tier(i, sales, quota)
 
   (less, more) = (small.tiers[i], large.tiers[i])
-  prove less.from == more.from and less.step <= more.step and less.rate <= more.rate
   if i + 1 < small.tiers.size {
     width = small.tiers[i + 1].from - less.from
     prove large.tiers[i + 1].from == small.tiers[i + 1].from and width > 0
-    prove less.step + less.rate * width <= more.step + more.rate * width
-    prove (less.step + less.rate * width) * quota <= (more.step + more.rate * width) * quota
   }
 }
 
@@ -73,12 +70,9 @@ proof fn pay_starts_at_zero(plan: Plan, other: Plan, factor: Int, period: Period
   claim if factor == 0 { owed_in(other, period) == 0 }
 
   spec sales = period.deals.sum(deal => deal.amount)
-  unrounded_pay_is_never_negative(other, sales, period.quota)
   if factor == 0 {
     prove every i in range_list(0, other.tiers.size) {
       other.unrounded_in_tier(i, sales, period.quota) == 0
     }
-
-    prove other.unrounded(sales, period.quota) == 0
   }
 }

@@ -16,6 +16,7 @@ proof fn rounding_gains_at_most_a_cent(fall: Stretch, rise: Stretch, plan: Plan)
   spec lost = worth(fall, plan) * target_of(fall, plan) * rise.quota
   prove won <= worth(rise, plan) * (target_of(fall, plan) * rise.quota) <= lost
 
+  // Rounding moves each by less than a cent, so they end up less than two cents apart.
   spec cent = plan.standard * rise.quota * fall.quota
   prove (own_worth(rise, plan) - 1) * cent < won
   prove lost < (own_worth(fall, plan) + 1) * cent
@@ -27,7 +28,6 @@ proof fn own_worth_is_within_a_cent(stretch: Stretch, plan: Plan) {
   claim (own_worth(stretch, plan) - 1) * cent < exact < (own_worth(stretch, plan) + 1) * cent
 
   unrounded_pay_is_never_negative(plan, stretch.low, stretch.quota)
-  unrounded_pay_is_never_negative(plan, stretch.high, stretch.quota)
 }
 
 // How far the rep's own pay moves along a stretch.

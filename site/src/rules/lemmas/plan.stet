@@ -12,9 +12,6 @@ pub proof fn own_pay_rounds_down(plan: Plan, sales: Cents, quota: Quota, target_
   only_the_last_tier_adds_a_fraction(plan, plan.tiers.size, sales, quota)
   prove 0 <= exact - plan.owed(sales, quota) * quota < quota
   unrounded_pay_is_never_negative(plan, sales, quota)
-  prove own * (quota * plan.standard) <= exact * target < (own + 1) * (quota * plan.standard)
-  if target == plan.standard { prove own * quota <= exact < (own + 1) * quota }
-  if plan.cap is some(cap) { prove exact * target <= cap * quota * target }
 }
 
 proof fn only_the_last_tier_adds_a_fraction(plan: Plan, count: Size, sales: Int, quota: Quota) {
