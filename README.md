@@ -30,7 +30,8 @@ The quotas, in either layout, may have a column headed "Target pay", which is a 
 - **The quarter after the last starts with no sales, until you change that** under the list. A deal that's held into a quarter with no quota on record lands in one with the same quota and target pay, and no other sales. That hides most delays at the year's end. Any loophole that rests on this is marked "assumed".
 - **Deals are held one at a time.** Holding several could gain more, as the page says whenever it lists no loopholes. "Extra pay at stake" adds up each rep's one best delay.
 - A look-alike letter, such as a Cyrillic A, makes another name. A difference in spacing doesn't.
-- Under four quarters, a typed `182,500, 192,500` is four quotas.
+- Under four quarters, a typed `182,500, 192,500` is four quotas. In the same way, a target pay typed as `22,500` just before a quarter's column is two cells, which is noticed only if that makes the row too wide.
+- A pinned curve is drawn in its own dollars, for its own standard. So if only the standard has changed, the two curves coincide, though the figures differ.
 - Between commas, an unreadable row inside stray quotes may go unnoticed.
 - A quarter with no year takes the year that the rest of the sheets name, if that's just one. So beside `Q4 2025`, a plain `Q1` is 2025's. A close date doesn't give the Quarter beside it a year, since that may be a fiscal one.
 - Unpin and "Use these" can't be undone. Unpin discards the pinned plan, and "Use these" replaces the saved sheets.
@@ -54,28 +55,30 @@ The tally leaves out "Higher target pay", "Below zero" and "Rounding" while ther
 
 These are proved, in site/src/rules and site/src/reading.
 
-- **Payouts are whole cents, and add up exactly to the plan's cost.** Each quarter of each rep is paid once, on all of its deals, at what the plan's tiers come to. That's never negative or over the cap.
-- **Selling more in a quarter never pays less,** under any plan and any quota.
+- **Payouts are whole cents, and add up exactly to the plan's cost.** Each quarter of each rep is paid once, on all of its deals, at what the plan's tiers come to, scaled to that quarter's target pay and rounded down once. That's never negative, or over the cap when that's scaled in the same way.
+- **Selling more in a quarter never pays less,** under any plan, quota and target pay.
+- **For the same sales and quota, a higher target pay never pays less.** Changing one quarter's target pay changes no other quarter's pay.
+- **A quarter with the standard target pay, or with none, is paid just what the curve shows.** A delay between two such quarters gets its totals and its cause from the drawn curve and the quotas alone.
 - **Every loophole names one real deal, and is listed once.** Whatever is pasted, no two deals get the same name, and no rep or rep's quarter appears twice.
-- **A loophole's two totals prove the gain.** They're what the plan pays for the two quarters with the deal where it was, and with it moved, and the second is larger. The later quarter is assumed only if it isn't on record. It then has the earlier one's quota, and the fewest cents of sales that reach the share you chose.
+- **A loophole's two totals prove the gain.** They're what the plan pays for the two quarters with the deal where it was, and with it moved, and the second is larger. The later quarter is assumed only if it isn't on record. It then has the earlier one's quota and target pay, and the fewest cents of sales that reach the share you chose.
 - **No single delay is missed.** Every deal is tried a quarter later, and each that would gain even a cent is found, with the largest gain first. Exactly those under your limit are hidden, and the rest keep their order.
 - **Each rep with a listed loophole is counted once, at their largest gain,** and nobody else is. That's what "Reps who would profit" counts and "Extra pay at stake" adds up.
-- **A loophole's cause is the first in the list above that applies.** A plan with no cap is never blamed for one, nor a plan with no step for a step, nor one straight line from 0% for a steeper stretch. "Lower quota" is given only where the quarter that rises has the smaller quota, "Below zero" only where the move leaves a quarter's sales negative, and "Rounding" only for a gain of one cent.
-- **A plan that's fitted to a budget is the largest of its shape that costs no more.** It keeps the thresholds, and has each step, rate and cap multiplied by one factor, in billionths, and rounded down to a cent. The fit fails just when the budget is negative, or no plan of that shape within the limits below costs that much.
+- **A loophole's cause is the first in the list above that applies.** A plan with no cap is never blamed for one, nor a plan with no step for a step, nor one straight line from 0% for a steeper stretch. "Lower quota" is given only where the quarter that rises has the smaller quota, "Higher target pay" only where it has the higher target pay, "Below zero" only where the move leaves a quarter's sales negative, and "Rounding" only for a gain of one cent.
+- **A plan that's fitted to a budget is the largest of its shape that costs no more.** It keeps the thresholds and the standard, and has each step, rate and cap multiplied by one factor, in billionths, and rounded down to a cent. The fit fails just when the budget is negative, or no plan of that shape within the limits below costs that much.
 - **When sheets are accepted, the deals found and the lost deals left out add up to the rows** that the deals' text was split into, not counting its headings or blank rows.
 - **A row that's read as lost never becomes a deal,** and just those rows are counted as left out. Only deals are paid on and tried as loopholes.
-- Once the rows' cells have been read, each quota and deal is filed under its own rep and quarter, and none is lost, added or repeated. If any problem was found, the sheets are refused.
-- Setting one term of a plan changes no other, and adding or removing a tier or the cap keeps the rest.
+- Once the rows' cells have been read, each quota, with its target pay, and each deal is filed under its own rep and quarter, and none is lost, added or repeated. If any problem was found, the sheets are refused.
+- Setting one term of a plan, or its standard, changes no other, and adding or removing a tier or the cap keeps the rest.
 
 ### Where the proofs stop
 
-- **At the pasted text.** Splitting it into rows with none skipped, finding the Stage column, reading stages, amounts and dates, filling in a missing year, and tidying names that only look alike are tested. So is refusing another currency, a Total row, or quarters' headings that are unreadable or out of order. It's also only tested that sound sheets are accepted, that their quotas and won deals reach the filing unchanged, and that all of their reps come back from it.
-- **At the page.** No proof says that it passes a rule the right plan, or draws the answer. That's tested by hand-worked examples, and against a plain model on 40 made-up teams and plans. The model covers the four figures at the top, the table of loopholes apart from its causes, the sum of the pay that's listed, both downloads, each loophole's totals in its panel, and the comparison with a pinned plan.
-- **At an overflow.** Arithmetic is checked as it runs, so a calculation that overflowed would stop, and not give a wrong figure. The limits below are there to prevent that, which is tested at their extremes.
+- **At the pasted text.** Splitting it into rows with none skipped, finding the Stage and Target pay columns, reading stages, amounts and dates, dividing an annual target pay, filling in a missing year, and tidying names that only look alike are tested. So is refusing another currency, a Total row, or quarters' headings that are unreadable or out of order. It's also only tested that sound sheets are accepted, that their quotas, target pay and won deals reach the filing unchanged, and that all of their reps come back from it.
+- **At the page.** No proof says that it passes a rule the right plan, or draws the answer. That's tested by hand-worked examples, and against a plain model on 60 made-up teams and plans, of which 20 have target pay. The model covers the four figures at the top, the shares of target pay, the table of loopholes apart from its causes, the sum of the pay that's listed, both downloads, each loophole's totals in its panel, and the comparison with a pinned plan.
+- **At an overflow.** Arithmetic is checked as it runs, so a calculation that overflowed would stop, and not give a wrong figure. The limits below are there to prevent that, which is tested at their extremes for one rep. A team's cost could still overflow, but only with more than 20,000 quarters near all of those limits at once.
 
 The limits on a plan's amounts, and the order of its thresholds, are checked as it runs wherever they aren't proved, as when a saved plan is loaded.
 
-These are also only tested: that a new tier changes nobody's pay; where a new cap starts; how many cents of a budget are left over; the plan in words; and the chart, with its dragging, undo and saving.
+These are also only tested: that a new tier changes nobody's pay; where a new cap starts; how many cents of a budget are left over; the plan in words; adding up target pay; and the chart, with its dragging, undo and saving.
 
 ## What it takes for granted
 
