@@ -74,7 +74,7 @@ These are proved, in site/src/rules and site/src/reading.
 
 - **At the pasted text.** Splitting it into rows with none skipped, finding the Stage and Target pay columns, reading stages, amounts and dates, dividing an annual target pay, filling in a missing year, and tidying names that only look alike are tested. So is refusing another currency, a Total row, or quarters' headings that are unreadable or out of order. It's also only tested that sound sheets are accepted, that their quotas, target pay and won deals reach the filing unchanged, and that all of their reps come back from it.
 - **At the page.** No proof says that it passes a rule the right plan, or draws the answer. That's tested by hand-worked examples, and against a plain model on 60 made-up teams and plans, of which 20 have target pay. The model covers the four figures at the top, the shares of target pay, the table of loopholes apart from its causes, the sum of the pay that's listed, both downloads, each loophole's totals in its panel, and the comparison with a pinned plan.
-- **At an overflow.** Arithmetic is checked as it runs, so a calculation that overflowed would stop, and not give a wrong figure. The limits below are there to prevent that, which is tested at their extremes for one rep. A team's cost could still overflow, but only with more than 20,000 quarters near all of those limits at once.
+- **At an overflow.** Arithmetic is checked as it runs, so a calculation that overflowed would stop, and not give a wrong figure. The limits below are there to prevent that, which is tested at their extremes for one rep. A team's cost could still overflow, but even at those extremes that takes more than 20,000 quarters.
 
 The limits on a plan's amounts, and the order of its thresholds, are checked as it runs wherever they aren't proved, as when a saved plan is loaded.
 
