@@ -11,9 +11,18 @@ It's written in Stet, whose pages are experimental, and has been tried only in C
 ## Using it
 
 1. **Paste your data,** or play with the made-up team that it opens on. Quotas need a Rep column and a column for each quarter, or else Rep, Quarter and Quota. Deals need Rep, Amount, and Close date or Quarter, and may have a Deal column for their names and a Stage column that says which were lost. Either sheet may have a Year column, for quarters that are written as just "Q1". The quotas may give each rep's [target pay](#target-pay).
-2. **Shape the curve.** Drag a threshold sideways, and a step, a rate or the cap up and down. The arrow keys work too, and Escape abandons a drag. The cards under the chart take exact numbers, and add or remove tiers. Ctrl+Z or ⌘Z undoes a change. The thresholds' labels take three rows in turn, so they can overlap only where more than three crowd together.
+2. **Shape the curve.** Drag a threshold sideways, and a step, a rate or the cap up and down. The arrow keys work too, and Escape abandons a drag. The cards under the chart take exact numbers, add or remove tiers, and have the switch for [rates that go back to the first dollar](#rates-that-go-back-to-the-first-dollar). Ctrl+Z or ⌘Z undoes a change. The thresholds' labels take three rows in turn, so they can overlap only where more than three crowd together.
 3. **Read the loopholes.** Each names a deal, and shows what its two quarters pay if it's closed on time and if it's held. Pick one to see it traced on the curve.
 4. **Compare and finish.** Pin a plan to measure changes against it, or fit the curve to a budget. Then download the pay and the loopholes, or copy the plan in words.
+
+## Rates that go back to the first dollar
+
+With the switch "Rates go back to the first dollar" on, a rep who reaches a tier is topped up to its rate on all of that quarter's sales, back to 0% of quota. Below the first tier they still earn nothing. Steps are paid on top, and then the cap, target pay and rounding apply.
+
+- **A top-up never takes pay away,** since selling more must never pay less. It's the tier's rate times its threshold, less all that the rates and the earlier top-ups have paid by then, or nothing if they've paid that much already. So after $200 from 0%, a tier of $100 from 100% has no jump: the rep keeps their $20,000, and earns $100 for each further 1%.
+- **A top-up is a jump in the curve,** which the chart draws together with the tier's step. It counts as a step in choosing a loophole's cause. A step's handle is at the top of the jump, and changes only the step.
+- **The switch is saved, undone and pinned with the plan.** It's off in every preset, and in plans that were saved without it. Flipping it changes no threshold, step, rate or cap, and fitting a budget leaves it alone.
+- **The plan in words has a sentence for it,** after the tiers. A plan with no tiers still says only that it pays no commission.
 
 ## Target pay
 
@@ -43,8 +52,8 @@ A delay raises one quarter's sales and lowers the other's. Holding a refund rais
 
 1. **Past the cap:** the quarter that falls is at the cap before the move.
 2. **Unpaid quarter:** the rep's own pay for it is nothing before the move.
-3. **Reaches a step:** the quarter that rises reaches a step that isn't wholly above the cap.
-4. **Steeper stretch:** the curve pays more for each 1% of quota in the quarter that rises. That's on average over the stretch that each quarter moves along, with any step on it and the cap, but before rounding. One straight line from 0%, with no step or cap, never gets this cause.
+3. **Reaches a step:** the quarter that rises reaches a jump that isn't wholly above the cap. A jump is a tier's step together with any top-up.
+4. **Steeper stretch:** the curve pays more for each 1% of quota in the quarter that rises. That's on average over the stretch that each quarter moves along, with any jump on it and the cap, but before rounding. One straight line from 0%, with no step or cap, never gets this cause.
 5. **Lower quota** or **Higher target pay:** the quarter that rises has more target pay for each dollar of quota. It's "Lower quota" if its quota is the smaller, and otherwise "Higher target pay".
 6. **Below zero:** the plan is such a line, and the quarter that falls averages less only because its refunds take it below 0%, where it loses nothing more. On any other plan, that counts as a steeper stretch.
 7. **Rounding:** the gain comes only from rounding pay to a cent.
@@ -85,7 +94,7 @@ These are also only tested: that a new tier changes nobody's pay; where a new ca
 The brief leaves these open.
 
 - **Gains under $1 are counted, but not listed** until you lower that limit, since rounding alone can make a delay gain a cent.
-- One curve, in dollars, applies to everyone, in proportion to any target pay. A rate is paid only on the sales within its tier, and each quarter's pay is rounded down to a cent.
+- One curve, in dollars, applies to everyone, in proportion to any target pay. Unless rates go back to the first dollar, a rate is paid only on the sales within its tier. Each quarter's pay is rounded down to a cent.
 - With no column headed Stage or Deal Stage, every deal counts as won. With one, "Won" and "Closed Won" count, and "Lost" and "Closed Lost" are left out, whatever their case, spacing and punctuation. Any other stage is a problem, and so is a blank one, or two such columns that disagree.
 - A lost row needs only its stage, but can't have more cells than there are headings, or a stray quote. The dialog says how many were left out, and a sheet with nothing else is refused.
 - Nothing is converted. Where either sheet has a Currency column, a row with a won deal or a quota must have USD there, or a blank.
