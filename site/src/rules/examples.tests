@@ -24,7 +24,7 @@ pub fn period(
 pub fn rep(name: Str, periods: [Period]) -> Rep { Rep { name, periods } }
 
 // Generated tiers are seldom in order, so this sorts them and drops those that repeat a threshold.
-pub fn plan_of(tiers: [Tier], cap: Pay?) -> Plan {
+pub fn plan_of(tiers: [Tier], cap: Pay?, is_retroactive: Bool = false) -> Plan {
   by_threshold = Map.of(tiers, tier => (tier.from, tier))
-  Plan { tiers: by_threshold.values().sorted_by(tier => tier.from), cap }
+  Plan { tiers: by_threshold.values().sorted_by(tier => tier.from), cap, is_retroactive }
 }

@@ -22,8 +22,14 @@ pub type Standard = Cents where min_standard <= it <= max_target_pay
 pub data Tier { from: Threshold, step: Pay = 0, rate: Rate = 0 }
 pub Tier is Json
 
-pub data Plan { tiers: List<Tier>, cap: Pay? = none, standard: Standard = 15_000_00 }
-  where every i in 1..tiers.size { tiers[i - 1].from < tiers[i].from }
+// If it's retroactive, its rates go back to the first dollar: reaching a tier also tops up what the
+// rates have paid so far to that tier's rate on all of the sales.
+pub data Plan {
+  tiers: List<Tier>,
+  cap: Pay? = none,
+  standard: Standard = 15_000_00,
+  is_retroactive: Bool = false,
+} where every i in 1..tiers.size { tiers[i - 1].from < tiers[i].from }
 
 pub Plan is Json
 
@@ -55,13 +61,15 @@ pub fn Plan.pay_before_cap(self, sales: Cents, quota: Quota) -> Cents {
   claim result >= 0
   claim result == @earned(sales, quota)
 
-  var total = 0
+  var total = 0, steps = 0
   for i, tier in @tiers {
     invariant total >= 0
     invariant total == range_list(0, i).sum(done => @earned_in_tier(done, sales, quota))
 
     stretch = @stretch_in_tier(i, sales, quota) else continue
+    if @is_retroactive { total = max(total, steps + tier.rate * tier.from) }
     total += tier.step + pro_rata(tier.rate, stretch, quota)
+    steps += tier.step
   }
 
   total
@@ -73,7 +81,7 @@ pub fn Plan.pay_times_quota(self, sales: Cents, quota: Quota) -> i128 {
   claim 0 <= result - @owed(sales, quota) * quota < quota
   claim if @is_straight() { result == @tiers[0].rate * max(sales * 100, 0) }
 
-  var total: i128 = 0
+  var total: i128 = 0, steps = 0
   for i, tier in @tiers {
     // Only the last tier that's reached can add a fraction of a cent.
     spec fraction =
@@ -90,7 +98,12 @@ pub fn Plan.pay_times_quota(self, sales: Cents, quota: Quota) -> i128 {
     invariant if @is_straight() { total == @tiers[0].rate * max(covered, 0) }
 
     stretch = @stretch_in_tier(i, sales, quota) else continue
+    if @is_retroactive {
+      total = max(total, i128(steps + tier.rate * tier.from) * quota)
+    }
+
     total += i128(tier.step) * quota + i128(tier.rate) * stretch
+    steps += tier.step
   }
 
   if @cap is some(cap) { min(total, i128(cap) * quota) } else { total }
@@ -143,10 +156,26 @@ pub spec fn Plan.earned_in_tier(self, i: Int, sales: Int, quota: Quota) -> Int {
   tier = @tiers.get(i) else return 0
   if sales * 100 < tier.from * quota { return 0 }
   if @tiers.get(i + 1) is some(next) and sales * 100 >= next.from * quota {
-    return tier.step + tier.rate * (next.from - tier.from)
+    return @owed_at_once(i) + tier.rate * (next.from - tier.from)
   }
 
-  tier.step + tier.rate * (sales * 100 - tier.from * quota) / quota
+  @owed_at_once(i) + tier.rate * (sales * 100 - tier.from * quota) / quota
+}
+
+// What reaching a tier earns: its step, and any top-up. That's never negative, even where the rate
+// falls, or selling more would pay less.
+pub spec fn Plan.owed_at_once(self, i: Int) -> Int {
+  tier = @tiers.get(i) else return 0
+  if not @is_retroactive { return tier.step }
+  tier.step + max(0, tier.rate * tier.from - @owed_by_rates(i))
+}
+
+// What the rates and their top-ups have earned on the way to a tier, before its own top-up.
+pub spec fn Plan.owed_by_rates(self, i: Int) -> Int {
+  if i <= 0 or i >= @tiers.size { return 0 }
+  (last, before) = (@tiers[i - 1], @owed_by_rates(i - 1))
+  topped_up = if @is_retroactive { max(before, last.rate * last.from) } else { before }
+  topped_up + last.rate * (@tiers[i].from - last.from)
 }
 
 // What's owed before it's rounded, times the quota.
@@ -159,10 +188,10 @@ pub spec fn Plan.unrounded_in_tier(self, i: Int, sales: Int, quota: Quota) -> In
   tier = @tiers.get(i) else return 0
   if sales * 100 < tier.from * quota { return 0 }
   if @tiers.get(i + 1) is some(next) and sales * 100 >= next.from * quota {
-    return (tier.step + tier.rate * (next.from - tier.from)) * quota
+    return (@owed_at_once(i) + tier.rate * (next.from - tier.from)) * quota
   }
 
-  tier.step * quota + tier.rate * (sales * 100 - tier.from * quota)
+  @owed_at_once(i) * quota + tier.rate * (sales * 100 - tier.from * quota)
 }
 
 pub proof fn selling_more_never_pays_less(plan: Plan, less: Cents, more: Cents, quota: Quota) {

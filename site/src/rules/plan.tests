@@ -1,4 +1,4 @@
-import ./examples { capped_plan }
+import ./examples { capped_plan, plan_of }
 
 const quota = 200_000_00
 
@@ -68,4 +68,47 @@ test "with no target pay, or the standard one, they're paid what's drawn" (
 ) {
   plan = Plan { ..capped_plan, standard }
   expect plan.own_pay(sales, 30_001, each(none, some(standard))) == capped_plan.pay(sales, 30_001)
+}
+
+test "a plan that was saved with no switch pays each rate only within its tier" {
+  expect not json.decode<Plan>(`{"tiers":[],"standard":2000000}`).is_retroactive
+}
+
+test "a rate that goes back is paid on all of the sales, with the steps on top and then the cap" {
+  plan = Plan { ..capped_plan, cap: 25_000_00, is_retroactive: true }
+  (sales, expected) = each(
+    (-5_000_00, 0),
+    (99_999_99, 0),
+    (100_000_00, 5_000_00),
+    (199_999_99, 9_999_99),
+    (200_000_00, 21_000_00),
+    (221_000_00, 23_100_00),
+    (400_000_00, 25_000_00),
+  )
+  expect plan.pay(sales, quota) == expected
+  expect plan.own_pay(sales, quota, 7_500_00) == expected / 2
+}
+
+test "a lower rate takes nothing back, and a later one tops up only what the total is short of" {
+  plan = Plan {
+    tiers: [
+      Tier { from: 20, step: 1_000_00, rate: 300_00 },
+      Tier { from: 50, rate: 100_00 },
+      Tier { from: 100, rate: 150_00 },  // The rates have paid $20,000, which is over $15,000.
+      Tier { from: 120, rate: 200_00 },  // They've paid $23,000, which is $1,000 short.
+    ],
+    is_retroactive: true,
+  }
+
+  (percent, expected) =
+    each((50, 16_000_00), (60, 17_000_00), (100, 21_000_00), (119, 23_850_00), (120, 25_000_00))
+  expect plan.pay(percent, 100) == expected
+  expect plan.own_pay(percent, 100, 30_000_00) == 2 * expected
+}
+
+test "the last cent before a threshold never pays more than the threshold does" (tiers: [Tier]) {
+  plan = plan_of(tiers, none, is_retroactive: true)
+  for tier in plan.tiers {
+    expect plan.pay(tier.from * quota / 100 - 1, quota) <= plan.pay(tier.from, 100)
+  }
 }

@@ -16,7 +16,7 @@ test "a term that the plan doesn't have is left alone" {
 }
 
 test "a new tier changes nobody's pay" (tiers: [Tier], from: Threshold, sales: u16, quota: u16) {
-  plan = plan_of(tiers, none)
+  plan = plan_of(tiers, none, is_retroactive: each(false, true))
   longer = with_tier(plan, from) else {
     expect tiers.any(tier => tier.from == from)
     return
