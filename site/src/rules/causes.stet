@@ -53,10 +53,12 @@ pub fn cause_of(loophole: Loophole, plan: Plan) -> Cause {
   // Nobody is sent to change a part of the curve that isn't there.
   claim if result == :cap { plan.cap is not none }
   claim if result == :step {
-    any tier in plan.tiers { tier.step > 0 }
+    any tier in plan.tiers {
+      tier.step > 0 or (plan.is_retroactive and tier.from > 0 and tier.rate > 0)
+    }
   }
 
-  claim if is_one_straight_line(plan) { result != :rate }
+  claim if is_one_straight_line(plan) { result != :rate and result != :step }
 
   claim if result == :quota { rising_quarter_has_smaller_quota(loophole.delay) }
   claim if result == :target_pay { rising_quarter_has_higher_target_pay(loophole.delay, plan) }
@@ -108,14 +110,18 @@ fn steepness(moved: Shift, plan: Plan) -> i128 {
   (plan.pay_times_quota(moved.sales_if_held, moved.quota) - before).abs()
 }
 
-// A step that's wholly above the cap pays nothing, so it doesn't count.
+// A top-up counts as a step. A jump that's wholly above the cap pays nothing, so it doesn't count.
 fn climbs_step(rising: Shift, plan: Plan) -> Bool {
   claim if rising.sales <= rising.sales_if_held { result == reaches_step(stretch_of(rising), plan) }
 
-  plan.tiers.any(tier => {
+  for i, tier in plan.tiers {
     is_crossed = rising.sales * 100 < tier.from * rising.quota <= rising.sales_if_held * 100
-    is_crossed and plan.pay(tier.from, 100) > plan.pay_before_cap(tier.from, 100) - tier.step
-  })
+    if not is_crossed { continue }
+    foot = plan.pay_before_cap(tier.from, 100) - plan.jump(i)
+    if plan.pay(tier.from, 100) > foot { return true }
+  }
+
+  false
 }
 
 // The sales that a quarter moves between, in either direction.
@@ -175,10 +181,10 @@ spec fn first_cause_as_drawn(fall: Stretch, rise: Stretch, plan: Plan) -> Cause 
 }
 
 spec fn reaches_step(rise: Stretch, plan: Plan) -> Bool {
-  any tier in plan.tiers {
-    tier.step > 0
+  any i, tier in plan.tiers {
+    plan.owed_at_once(i) > 0
       and rise.low * 100 < tier.from * rise.quota <= rise.high * 100
-      and if plan.cap is some(cap) { plan.earned(tier.from, 100) - tier.step < cap }
+      and if plan.cap is some(cap) { plan.earned(tier.from, 100) - plan.owed_at_once(i) < cap }
   }
 }
 

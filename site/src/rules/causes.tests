@@ -1,5 +1,5 @@
 import ./examples { capped_plan, period, plan_of, rep }
-import ./plan { Tier }
+import ./plan { Pay, Tier }
 
 // The cause for holding a deal from the first of two quarters. The figures are shares of quota.
 fn cause(first: Int, second: Int, deal: Int) -> Cause? {
@@ -28,6 +28,22 @@ fn cause_with(plan: Plan, quarters: [(Quota, TargetPay, List<money.Amount>)]) ->
   })
 
   cause_of(try loopholes.try_delay(plan, delays.all([rep("Ann", periods)], 0)[0]), plan)
+}
+
+test "a top-up counts as a step, unless there's none to pay or it's wholly above the cap" {
+  (rate, cap, expected) = each<(Int, Pay?, Cause)>(
+    (150_00, none, Cause.step),
+    (150_00, some(10_000_01), Cause.step),
+    (150_00, some(10_000_00), Cause.quota),
+    (100_00, none, Cause.quota),
+    (90_00, none, Cause.quota),
+  )
+  tiers: List<Tier> = [Tier { from: 0, rate: 100_00 }, Tier { from: 100, rate }]
+  plan = Plan { tiers, cap, is_retroactive: true }
+
+  // The second quarter rises from 80% to 100%, while the first falls from 25% to 20%.
+  expect cause_with(plan, [(400_00, 15_000_00, [20_00, 80_00]), (100_00, 15_000_00, [80_00])])
+    == expected
 }
 
 test "the cap is judged on the curve as drawn, and an unpaid quarter on the rep's own pay" {
@@ -95,7 +111,7 @@ fn loopholes_in(year: Year, raises: Raises?, plan: Plan) -> List<Loophole> {
 // A plan whose amounts are all multiples of the quota has nothing to round.
 fn average_rate(plan: Plan, low: Cents, high: Cents, quota: Quota) -> (Int, Int) {
   tiers = plan.tiers.map(tier => Tier { ..tier, step: tier.step * quota, rate: tier.rate * quota })
-  magnified = Plan { tiers, cap: plan.cap.map(cap => cap * quota) }
+  magnified = Plan { ..plan, tiers, cap: plan.cap.map(cap => cap * quota) }
   (magnified.pay(high, quota) - magnified.pay(low, quota), (high - low) * 100)
 }
 
@@ -106,9 +122,13 @@ fn expected_title(loophole: Loophole, plan: Plan, is_straight: Bool) -> Text {
   (down_target, up_target) = (down.target_pay else 15_000_00, up.target_pay else 15_000_00)
   exact_pay = average_rate(plan, -1, down.sales, down.quota).0
   if exact_pay * down_target < down.quota * 15_000_00 { return "Unpaid quarter" }
-  for tier in plan.tiers {
-    foot = plan.pay_before_cap(tier.from, 100) - tier.step
-    if tier.step == 0 or (plan.cap is some(cap) and foot >= cap) { continue }
+  for i, tier in plan.tiers {
+    // Without this tier, the curve would arrive at the foot of its jump.
+    foot = Plan { ..plan, tiers: plan.tiers[..i] }.pay_before_cap(tier.from, 100)
+    if foot == plan.pay_before_cap(tier.from, 100) or (plan.cap is some(cap) and foot >= cap) {
+      continue
+    }
+
     if up.sales < (tier.from * up.quota).ceil_div(100) <= up.sales + size {
       return "Reaches a step"
     }
@@ -131,7 +151,7 @@ test "the causes on a curve match a plain model" (
   raises: Raises,
 ) {
   tiers = terms.map(((from, step, rate)) => Tier { from, step: step else 0, rate })
-  plan = plan_of(tiers, cap.map(it => it))
+  plan = plan_of(tiers, cap.map(it => it), is_retroactive: each(false, true))
   is_straight = cap is none
     and plan.tiers.first()?.from == 0
     and plan.tiers.all(tier => tier == Tier { from: tier.from, rate: plan.tiers[0].rate })
@@ -147,7 +167,8 @@ test "the causes on a straight line match it too, however many tiers the line ha
   year: Year,
   raises: Raises,
 ) {
-  plan = plan_of((thresholds + [0]).map(from => Tier { from, rate }), none)
+  tiers = (thresholds + [0]).map(from => Tier { from, rate })
+  plan = plan_of(tiers, none, is_retroactive: each(false, true))
   for loophole in loopholes_in(year, none, plan) + loopholes_in(year, raises, plan) {
     expect cause_of(loophole, plan).title == expected_title(loophole, plan, true)
   }
@@ -160,7 +181,7 @@ test "a team that's all on the standard has the loopholes and causes of one with
   thirds: Thirds,
 ) {
   tiers = terms.map(((from, step, rate)) => Tier { from, step: step else 0, rate })
-  plain = plan_of(tiers, cap.map(it => it))
+  plain = plan_of(tiers, cap.map(it => it), is_retroactive: each(false, true))
   plan = Plan { ..plain, standard: thirds * 5_000_00 }
   expect loopholes_in(year, [thirds; 3], plan).map(it => (it.on_time, it.held, cause_of(it, plan)))
     == loopholes_in(year, none, plain).map(it => (it.on_time, it.held, cause_of(it, plain)))

@@ -109,6 +109,30 @@ pub fn Plan.pay_times_quota(self, sales: Cents, quota: Quota) -> i128 {
   if @cap is some(cap) { min(total, i128(cap) * quota) } else { total }
 }
 
+// How far the curve rises at a tier's threshold, before the cap: its step, and any top-up.
+pub fn Plan.jump(self, i: Size) -> Cents {
+  require i < @tiers.size
+  claim result == @owed_at_once(i)
+
+  tier = @tiers[i]
+  if not @is_retroactive { return tier.step }
+  tier.step + max(0, tier.rate * tier.from - @paid_by_rates(i))
+}
+
+// What the rates and their top-ups have paid on the way to a tier, before its own top-up.
+pub fn Plan.paid_by_rates(self, i: Size) -> Cents {
+  require i < @tiers.size
+  claim result == @owed_by_rates(i)
+
+  var paid = 0
+  for done, tier in @tiers[..i] {
+    if @is_retroactive { paid = max(paid, tier.rate * tier.from) }
+    paid += tier.rate * (@tiers[done + 1].from - tier.from)
+  }
+
+  paid
+}
+
 // How many points of a tier the sales cover, times the quota, so that nothing is rounded. It's none
 // if they don't reach the tier.
 fn Plan.stretch_in_tier(self, i: Size, sales: Cents, quota: Quota) -> Int? {
