@@ -31,6 +31,12 @@ pub const deals = """
 
 pub fn open_small_team() -> BrowserTab { open_with(capped_plan, Sheets { quotas, deals }) }
 
+// With its rates going back, the plan jumps to $5,000 at 50%, and from $10,000 to the cap at 100%.
+// Ann is paid $16,000 and $9,000, Bo $6,000, and Cy $5,550.
+pub fn open_small_retroactive_team() -> BrowserTab {
+  open_with(Plan { ..capped_plan, is_retroactive: true }, Sheets { quotas, deals })
+}
+
 // A team of one, with quotas in dollars for Q1 and Q2. A deal is written as "A,Q1,5000".
 pub fn open_one_rep(plan: Plan, first_quota: Int, second_quota: Int, rows: [Str]) -> BrowserTab {
   open_with(plan, Sheets {

@@ -1,5 +1,5 @@
 import test_tabs { BrowserTab, css }
-import ../pages { open_small_team }
+import ../pages { open_small_retroactive_team, open_small_team }
 
 with test_tabs
 
@@ -16,6 +16,16 @@ test "the curve is drawn through the plan's corners, against labeled axes" {
   expect tab.texts(css(".pay-tick")) == ["$0", "$5k", "$10k", "$15k", "$20k"]
   expect tab.attribute(css(".curve"), "points")
     == "0.00,100.00 25.00,100.00 50.00,75.00 50.00,70.00 75.00,20.00 100.00,20.00"
+}
+
+test "a top-up is drawn as a jump, with the step's handle at the top" {
+  tab = open_small_retroactive_team()
+  expect tab.texts(css(".pay-tick")).last() == "$30k"
+  expect tab.attribute(css(".curve"), "points")
+    == "0.00,100.00 25.00,100.00 25.00,83.33 50.00,66.67 50.00,46.67 100.00,46.67"
+  expect tab.attribute(css(".uncapped"), "points")
+    == "0.00,100.00 25.00,100.00 25.00,83.33 50.00,66.67 50.00,30.00 100.00,-36.67"
+  expect place(tab, "Tier 2 step handle") == "left: 50%, margin-top: 0px, top: 30%"
 }
 
 test "each quarter has a dot at the share that it reached" {

@@ -26,11 +26,17 @@ pub fn Drag.plan(self) -> Plan {
   // The handle stops at the edge of the plot, where it can still be seen.
   (x, y) = position(@original, @term, @scale)
   (length, room) = if is_sideways { (@plot_size.0, 100.0 - x) } else { (@plot_size.1, y) }
-  change = min(pixels / length, room / 100.0) * F64(range_of(@original, @term, @scale))
+  share = min(pixels / length, room / 100.0)
 
   value = terms.get(@original, @term) else return @original
+  wanted = if @term is :rate(i) and @original.is_retroactive {
+    geometry.retroactive_rate_for(@original, i, share * F64(@scale.max_pay))
+  } else {
+    F64(value) + share * F64(range_of(@original, @term, @scale))
+  }
+
   notch = notch_of(@original, @term, @scale)
-  notches = ((F64(value) + change) / F64(notch)).round().to_int() else return @original
+  notches = (wanted / F64(notch)).round().to_int() else return @original
   terms.with_value(@original, @term, notches * notch)
 }
 
@@ -63,7 +69,10 @@ fn range_of(plan: Plan, term: Term, scale: Scale) -> Int {
   match term {
     :threshold(_) => scale.max_percent
     :step(_) | :cap => scale.max_pay
-    :rate(i) => scale.max_pay * 2 / geometry.tier_width(plan, i)
+    :rate(i) => {
+      reach_back = if plan.is_retroactive { plan.tiers[i].from } else { 0 }
+      scale.max_pay * 2 / (reach_back * 2 + geometry.tier_width(plan, i))
+    }
   }
 }
 

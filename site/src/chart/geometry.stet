@@ -73,6 +73,16 @@ pub fn rate_point(plan: Plan, index: Size) -> Point {
   Point { percent: start.percent + F64(width) / 2.0, pay: start.pay + tier.rate * width / 2 }
 }
 
+// The rate that would raise that point by `lift` cents, in a plan whose rates go back. The point is
+// on the higher of two lines, the one from 0% and the one from what's been paid before the tier, so
+// it gets there at the lower of their two rates.
+pub fn retroactive_rate_for(plan: Plan, index: Size, lift: F64) -> F64 {
+  (tier, paid) = (plan.tiers[index], plan.paid_by_rates(index))
+  run = F64(tier_width(plan, index)) / 2.0
+  height = F64(max(paid, tier.rate * tier.from)) + F64(tier.rate) * run + lift
+  min(height / (F64(tier.from) + run), (height - F64(paid)) / run)
+}
+
 // The last tier has no end, so it's given one that's always on the chart.
 pub fn tier_width(plan: Plan, index: Size) -> Int {
   from = plan.tiers[index].from
@@ -86,9 +96,9 @@ pub fn label_lift(index: Size) -> Int { index % label_rows * label_row_height }
 // The corners of the curve as it would be with no cap.
 pub fn uncapped_outline(plan: Plan, max_percent: Int) -> List<Point> {
   var points: List<Point> = [Point { percent: 0.0, pay: 0 }]
-  for tier in plan.tiers {
-    top = uncapped_at(plan, tier.from)
-    if tier.step > 0 { points.push(Point { ..top, pay: top.pay - tier.step }) }
+  for i, tier in plan.tiers {
+    (top, jump) = (uncapped_at(plan, tier.from), plan.jump(i))
+    if jump > 0 { points.push(Point { ..top, pay: top.pay - jump }) }
     points.push(top)
   }
 

@@ -1,5 +1,6 @@
 import ../rules/examples { capped_plan, plan_of }
-import ../rules/plan { Pay, Tier }
+import ../rules/plan { Pay, Rate, Tier }
+import ../rules/terms
 
 test "the scale has room for the cap and for the best quarter, within reason" {
   expect Scale.fitting([capped_plan], 170)
@@ -8,7 +9,7 @@ test "the scale has room for the cap and for the best quarter, within reason" {
 }
 
 test "the outline passes through what the plan pays" (tiers: [Tier], cap: Pay?) {
-  plan = plan_of(tiers, cap)
+  plan = plan_of(tiers, cap, is_retroactive: each(false, true))
   scale = Scale.fitting([plan], 0)
   points = outline(plan, scale.max_percent)
   expect points.all(point => point.pay <= scale.max_pay)
@@ -21,6 +22,19 @@ test "the outline passes through what the plan pays" (tiers: [Tier], cap: Pay?) 
     slope = F64(right.pay - left.pay) / (right.percent - left.percent)
     drawn = F64(left.pay) + slope * (percent - left.percent)
     expect (drawn - F64(plan.pay(halves, 200))).abs() < 1.0
+  }
+}
+
+test "a rate that goes back is found again from the height of its handle" (
+  tiers: [Tier],
+  rate: Rate,
+) {
+  plan = plan_of(tiers, none, is_retroactive: true)
+  for i in 0..plan.tiers.size {
+    lift = rate_point(terms.with_value(plan, :rate(i), rate), i).pay - rate_point(plan, i).pay
+
+    // A point's height is rounded to a cent, and may be just half of 1% into its tier.
+    expect (retroactive_rate_for(plan, i, F64(lift)) - F64(rate)).abs() < 1.001
   }
 }
 

@@ -1,7 +1,7 @@
 import json
 import random
 import test_tabs { BrowserTab, css, open_tab }
-import ../pages { cost, open_small_team, set_field }
+import ../pages { cost, open_small_retroactive_team, open_small_team, set_field }
 import ../rules/plan { Tier }
 import ../rules/presets { Preset }
 
@@ -46,6 +46,37 @@ test "a step, a rate and the cap each follow the pointer" {
 
   pull(tab, "Cap", up: -0.3)
   expect reading(tab, "Cap") == "Cap $10,000" and cost(tab) == "$20,770.00"
+}
+
+// With rates that go back, the plot is $30,000 high.
+test "a top-up follows its threshold, and a step is dragged on top of it" {
+  tab = open_small_retroactive_team()
+  expect cost(tab) == "$36,550.00"
+  pull(tab, "Tier 1 threshold", right: -0.1)
+  tab.pointer_up()
+  expect reading(tab, "Tier 1 threshold") == "30%" and cost(tab) == "$39,550.00"
+
+  pull(tab, "Tier 1 step", up: 0.1)
+  expect reading(tab, "Tier 1 step") == "$3,000 step" and cost(tab) == "$51,550.00"
+  tab.press("escape")
+  tab.pointer_up()
+
+  pull(tab, "Cap", up: -0.2)
+  expect reading(tab, "Cap") == "Cap $10,000" and cost(tab) == "$33,550.00"
+}
+
+// The handle is at 125%, where the curve pays the step and $25,000. Under $100 there's no top-up,
+// and the handle moves along just the 25 points that it's into its tier.
+test "a rate that goes back keeps its handle under the pointer, with a top-up or without" {
+  set_time_limit(2m)
+  tab = open_small_retroactive_team()
+  (dollars, rate) = each((2_500.0, 220), (-5_000.0, 160), (-12_500.0, 100), (-13_500.0, 60))
+  pull(tab, "Tier 2 rate", up: dollars / 30_000.0)
+  expect reading(tab, "Tier 2 rate") == "${rate} per 1%"
+
+  (handle, plot) = (tab.bounding_box("Tier 2 rate handle"), tab.bounding_box(css("#plot")))
+  pointer_y = plot.y + plot.height * (4_000.0 - dollars) / 30_000.0
+  expect (handle.y + handle.height / 2.0 - pointer_y).abs() < 1.0
 }
 
 test "the axes hold still until a drag is over" {
