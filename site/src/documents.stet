@@ -60,6 +60,11 @@ pub fn wording(plan: Plan, has_target_pay: Bool) -> List<Text> {
   ]
   if first.from > 0 { lines.push("Below {first.from}%, you earn no commission.") }
   for i, tier in plan.tiers { lines.push(tier_wording(tier, plan.tiers.get(i + 1)?.from)) }
+  if plan.is_retroactive {
+    lines.push(
+      "Once you reach a tier, you're topped up to its rate on all of that quarter's sales, back to the first dollar."
+    )
+  }
 
   lines.push(match plan.cap {
     some(cap) => "These amounts add up, to at most {format.short(cap)} a quarter."

@@ -46,6 +46,7 @@ pub fn open_one_rep(plan: Plan, first_quota: Int, second_quota: Int, rows: [Str]
 }
 
 pub const standard_field = "Drawn for a target pay of"
+pub const retroactive_switch = "Rates go back to the first dollar"
 pub const across = "Rep,Target pay,Q1 2026,Q2 2026"
 
 // Each row of the deals is written as "A,Ann,Q1,5000".

@@ -40,7 +40,7 @@ pub fn limits(plan: Plan, term: Term) -> (Int, Int) {
 // Moves a term as near to `wanted` as it can go.
 pub fn with_value(plan: Plan, term: Term, wanted: Int) -> Plan {
   claim every other: Term { other == term or get(result, other) == get(plan, other) }
-  claim result.standard == plan.standard
+  claim result.standard == plan.standard and result.is_retroactive == plan.is_retroactive
   claim if get(plan, term) is not none and limits(plan, term).0 <= wanted <= limits(plan, term).1 {
     get(result, term) == wanted
   }
@@ -67,6 +67,7 @@ pub fn with_tier(plan: Plan, from: Threshold) -> Plan? {
   }
 
   claim if result is some(longer) { longer.standard == plan.standard }
+  claim if result is some(longer) { longer.is_retroactive == plan.is_retroactive }
   claim (result is none) == any tier in plan.tiers { tier.from == from }
   claim if result is some(longer) {
     longer.tiers.size == plan.tiers.size + 1
@@ -82,6 +83,7 @@ pub fn with_tier(plan: Plan, from: Threshold) -> Plan? {
 
 pub fn without_tier(plan: Plan, from: Threshold) -> Plan {
   claim result.cap == plan.cap and result.standard == plan.standard
+  claim result.is_retroactive == plan.is_retroactive
   claim every tier: Tier {
     result.tiers.has(tier) == (plan.tiers.has(tier) and tier.from != from)
   }
@@ -92,6 +94,7 @@ pub fn without_tier(plan: Plan, from: Threshold) -> Plan {
 // A new cap starts at the pay for 150% of quota, or past the last threshold if that's higher.
 pub fn with_cap(plan: Plan) -> Plan {
   claim result.tiers == plan.tiers and result.standard == plan.standard and result.cap is not none
+  claim result.is_retroactive == plan.is_retroactive
 
   percent = max(150, (plan.tiers.last()?.from else 0) + 25)
   Plan { ..plan, cap: min(plan.pay_before_cap(percent, 100), max_pay) }
@@ -99,6 +102,7 @@ pub fn with_cap(plan: Plan) -> Plan {
 
 pub fn without_cap(plan: Plan) -> Plan {
   claim result.tiers == plan.tiers and result.standard == plan.standard and result.cap is none
+  claim result.is_retroactive == plan.is_retroactive
 
   Plan { ..plan, cap: none }
 }
@@ -106,6 +110,14 @@ pub fn without_cap(plan: Plan) -> Plan {
 // The curve stays as it's drawn, so a higher standard pays each rep less.
 pub fn with_standard(plan: Plan, standard: Standard) -> Plan {
   claim result.tiers == plan.tiers and result.cap == plan.cap and result.standard == standard
+  claim result.is_retroactive == plan.is_retroactive
 
   Plan { ..plan, standard }
+}
+
+pub fn with_retroactive(plan: Plan, is_retroactive: Bool) -> Plan {
+  claim result.tiers == plan.tiers and result.cap == plan.cap and result.standard == plan.standard
+  claim result.is_retroactive == is_retroactive
+
+  Plan { ..plan, is_retroactive }
 }

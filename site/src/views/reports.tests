@@ -1,5 +1,5 @@
 import test_tabs { css }
-import ../pages { open_mixed_team, open_small_team, set_field, standard_field }
+import ../pages { open_mixed_team, open_small_team, retroactive_switch, set_field, standard_field }
 
 with test_tabs
 
@@ -67,4 +67,16 @@ test "the wording gives the standard, just before its sentence on rounding" {
     "These amounts are for a target pay of ${standard} a quarter. Yours, with any cap, are in proportion to your own target pay.",
     "Part of 1% is paid in proportion, and the total is rounded down to a whole cent.",
   ]
+}
+
+test "the wording says that rates go back, after its tiers, and is otherwise the same" {
+  tab = open_small_team()
+  tab.click("In words")
+  var lines = tab.texts(css(".wording li"))
+  tab.click(retroactive_switch)
+  lines.insert(
+    4,
+    "Once you reach a tier, you're topped up to its rate on all of that quarter's sales, back to the first dollar.",
+  )
+  expect tab.texts(css(".wording li")) == lines
 }

@@ -18,3 +18,6 @@ p { color: var(--muted-foreground); font-size: 0.85rem }
 
 .long { flex-wrap: wrap }
 .new .input { flex: 1; min-width: 0 }
+
+.retroactive { display: flex; flex-wrap: wrap; align-items: center; gap: 0.25rem 1rem; padding-inline: 1rem }
+.retroactive label { font-size: 0.9rem; font-weight: 600 }

@@ -10,12 +10,34 @@ import ../state/records
 import ./amount_fields { MoneyField, PercentField }
 
 pub view TermsForm() {
+  <RetroactiveSwitch/>
   <section class="terms" aria-label="Terms of the plan" tabindex="-1">
     for i, tier in draft.plan.tiers key i { <TierCard index={i} tier={tier}/> }
     <CapCard/>
     if records.has_target_pay { <StandardCard/> }
     <NewTierCard/>
   </section>
+}
+
+view RetroactiveSwitch() {
+  <div class="retroactive">
+    <label>
+      <input
+        type="checkbox"
+        role="switch"
+        checked={draft.plan.is_retroactive}
+        on.change={draft.replace(terms.with_retroactive(draft.plan, checked))}
+      />
+      "Rates go back to the first dollar"
+    </label>
+    if draft.plan.is_retroactive {
+      <p>
+        "Reaching a tier tops a rep up to its rate on the whole quarter. A lower rate takes nothing back."
+      </p>
+    } else {
+      <p>"Each rate is paid only on the sales within its tier."</p>
+    }
+  </div>
 }
 
 view TierCard(index: Size, tier: Tier) {
