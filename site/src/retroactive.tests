@@ -102,6 +102,13 @@ test "on the sample team, the switch is compared with a pinned plan, saved and u
   expect not has_sentence(tab)
 }
 
+test "no handle covers the label of the sample team's largest gain" {
+  tab = open_tab("/")
+  tab.click(retroactive_switch)
+  label = tab.bounding_box(css(".arrow.rising text"))
+  expect not tab.bounding_boxes(css(".handle")).any(handle => handle.overlaps(label))
+}
+
 test "a plan is pinned with its switch, and flipping that changes no other term" {
   tab = open_tab("/")
   tab.click(retroactive_switch)

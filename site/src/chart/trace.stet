@@ -26,7 +26,12 @@ view Arrow(shift: Shift, plan: Plan, scale: Scale) {
   // There's no room under an arrow that runs along the axis, so its label goes inside its corner.
   is_on_axis = change <= 0 and to_y > 85.0
   is_label_above = change > 0 or is_on_axis
-  label_x = (if is_on_axis { from_x - 7.0 } else { (from_x + to_x) / 2.0 }).clamp(12.0, 90.0)
+
+  // Top-ups lift handles to just above the cap, so a gain that ends there is labeled at its corner.
+  is_under_handles =
+    plan.is_retroactive and change > 0 and plan.pay(shift.sales_if_held, shift.quota) == plan.cap
+  beside_x = if is_under_handles { from_x } else { (from_x + to_x) / 2.0 }
+  label_x = (if is_on_axis { from_x - 7.0 } else { beside_x }).clamp(12.0, 90.0)
 
   <g class="arrow" class.rising={change > 0}>
     <line x1="{from_x}%" y1="{from_y}%" x2="{from_x}%" y2="{to_y}%"/>
