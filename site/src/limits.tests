@@ -31,9 +31,11 @@ test "nothing overflows at the limits" {
   steepest = Plan {
     tiers: [Tier { from, step: max_pay, rate: max_rate }],
     cap: each(none, some(max_pay)),
+    is_retroactive: each(false, true),
   }
 
-  full_pay = steepest.cap else (max_pay + max_rate * (100_000 - from))
+  paid_from = if steepest.is_retroactive { 0 } else { from }
+  full_pay = steepest.cap else (max_pay + max_rate * (100_000 - paid_from))
   pay = payroll.run(steepest, reps)
   expect pay.cost == full_pay * (Int(first > 0) + Int(second > 0))
   expect Scale.fitting([steepest], pay.best_percent()).max_pay > max_pay
@@ -73,4 +75,17 @@ test "nor does it with the highest target pay and the lowest standard, or the ot
 
   expect budget.fit(steepest, reps, cost) == steepest
   expect budget.fit(steepest, reps, Int.max_value()) is none
+}
+
+test "nor does it with a top-up and the largest step at every threshold" {
+  tiers = List.filled_by(max_threshold + 1, from => {
+    Tier { from, step: max_pay, rate: max_rate - max_threshold + from }
+  })
+
+  steepest = Plan { tiers, standard: min_standard, is_retroactive: true }
+  full_pay = (max_threshold + 1) * max_pay + max_rate * 100_000
+  quota = each(1, max_amount)
+  expect steepest.pay(1000 * quota, quota) == full_pay
+  expect steepest.own_pay(1000 * quota, quota, max_target_pay) == 250 * full_pay
+  expect geometry.outline(steepest, 550).size == 2 * tiers.size + 2
 }

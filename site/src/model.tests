@@ -73,17 +73,21 @@ pub fn Team.sheets(self) -> Sheets {
 // Climbs the curve by 1% of quota at a time. The total is kept times the quota, so that it's exact.
 pub fn pay(plan: Plan, sales: Int, target: Target) -> Int {
   quota = target.quota
-  var total = 0, rate = 0, percent = 0
+  var total = 0, steps = 0, rate = 0, percent = 0
   while percent * quota <= sales * 100 {
     if plan.tiers.first_where(it => it.from == percent) is some(tier) {
-      total += tier.step * quota
+      steps += tier.step * quota
       rate = tier.rate
     }
 
     total += rate * min(sales * 100 - percent * quota, quota)
     percent += 1
+
+    // Wherever they've got to, they're owed at least this rate on all of it.
+    if plan.is_retroactive { total = max(total, rate * min(sales * 100, percent * quota)) }
   }
 
+  total += steps
   if plan.cap is some(cap) and total > cap * quota { total = cap * quota }
   target_pay = target.target_pay else return total / quota
   Int(i128(total) * target_pay / plan.standard / quota)

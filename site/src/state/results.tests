@@ -11,6 +11,7 @@ import ../rules/plan { Plan }
 
 const case_count = 40
 const mixed_count = 20
+const retroactive_count = 20
 
 data Case { plan: Plan, team: Team, outlook: Int, least_gain: Int }
 
@@ -27,6 +28,12 @@ fn Case.mixed(seed: Int) -> Case {
   case = Case(seed)
   plan = Plan { ..case.plan, standard: 8_000_00 + seed * 777_77 }
   Case { ..case, plan, team: case.team.with_target_pay(seed) }
+}
+
+// A case whose rates go back to the first dollar. Every other one has target pay.
+fn Case.retroactive(seed: Int) -> Case {
+  case = if seed % 2 == 0 { Case(seed) } else { Case.mixed(seed) }
+  Case { ..case, plan: Plan { ..case.plan, is_retroactive: true } }
 }
 
 fn Case.open(self) -> BrowserTab {
@@ -95,6 +102,26 @@ test "it matches the model with target pay too" with test_tabs {
   expect_payouts(tab, case)
   expect_shares_of_target_pay(tab, case)
   expect_comparison(tab, case, Case { ..case, plan: Case.mixed(seed + mixed_count).plan })
+}
+
+test "the cases whose rates go back have rates that rise, and rates that fall" {
+  plans = List.filled_by(retroactive_count, seed => Case.retroactive(seed).plan)
+  changes = plans.flat_map(plan => {
+    List.filled_by(plan.tiers.size - 1, i => plan.tiers[i + 1].rate - plan.tiers[i].rate)
+  })
+
+  expect changes.count(change => change > 0) >= 8 and changes.count(change => change < 0) >= 8
+}
+
+test "it matches the model when rates go back to the first dollar" with test_tabs {
+  set_time_limit(10m)
+  case = Case.retroactive(each(0..retroactive_count))
+  tab = case.open()
+  expect_figures(tab, case)
+  expect_loophole_table(tab, case)
+  expect_evidence(tab, case)
+  expect_payouts(tab, case)
+  expect_comparison(tab, case, Case { ..case, plan: Plan { ..case.plan, is_retroactive: false } })
 }
 
 fn expect_figures(tab: BrowserTab, case: Case) {
