@@ -1,7 +1,7 @@
 // Stretches or shrinks a whole curve, so that it costs what there is to spend.
 import ./money { Cents, Quota }
 import ./payroll { cost_of, owed_in, owed_to }
-import ./plan { Pay, Plan, Rate, Tier, max_pay }
+import ./plan { Pay, Plan, Rate, Tier, max_pay, passed_tiers_pay_in_full }
 import ./team { Period, Rep }
 
 part lemmas/budget
@@ -122,12 +122,13 @@ pub spec fn has_shape_of(other: Plan, plan: Plan) -> Bool {
   any factor: Factor { is_scaled(other, plan, factor) }
 }
 
-// It has the plan's thresholds and standard, and each of its other amounts times the factor,
-// rounded down to a cent.
+// It has the plan's thresholds, standard and switch, and each of its other amounts times the
+// factor, rounded down to a cent.
 spec fn is_scaled(other: Plan, plan: Plan, factor: Int) -> Bool {
   billion = 1_000_000_000
   other.tiers.size == plan.tiers.size
     and other.standard == plan.standard
+    and other.is_retroactive == plan.is_retroactive
     and (other.cap is none) == (plan.cap is none)
     and (other.cap else 0) == (plan.cap else 0) * factor / billion
     and every i, tier in plan.tiers {
@@ -137,10 +138,11 @@ spec fn is_scaled(other: Plan, plan: Plan, factor: Int) -> Bool {
     }
 }
 
-// They have the same thresholds and standard, and no amount is larger in the first.
+// They have the same thresholds, standard and switch, and no amount is larger in the first.
 pub spec fn is_at_most(small: Plan, large: Plan) -> Bool {
   small.tiers.size == large.tiers.size
     and small.standard == large.standard
+    and small.is_retroactive == large.is_retroactive
     and (small.cap is none) == (large.cap is none)
     and (small.cap else 0) <= (large.cap else 0)
     and every i, tier in small.tiers {

@@ -65,6 +65,7 @@ pub fn Plan.pay_before_cap(self, sales: Cents, quota: Quota) -> Cents {
   for i, tier in @tiers {
     invariant total >= 0
     invariant total == range_list(0, i).sum(done => @earned_in_tier(done, sales, quota))
+    invariant if @reaches(i, sales, quota) { total == steps + @owed_by_rates(i) }
 
     stretch = @stretch_in_tier(i, sales, quota) else continue
     if @is_retroactive { total = max(total, steps + tier.rate * tier.from) }
@@ -93,6 +94,7 @@ pub fn Plan.pay_times_quota(self, sales: Cents, quota: Quota) -> i128 {
     }
 
     invariant total == range_list(0, i).sum(done => @unrounded_in_tier(done, sales, quota))
+    invariant if @reaches(i, sales, quota) { total == (steps + @owed_by_rates(i)) * quota }
     invariant 0 <= fraction < quota
     invariant if i < @tiers.size and covered == @tiers[i].from * quota { fraction == 0 }
     invariant if @is_straight() { total == @tiers[0].rate * max(covered, 0) }
@@ -113,6 +115,7 @@ pub fn Plan.pay_times_quota(self, sales: Cents, quota: Quota) -> i128 {
 pub fn Plan.jump(self, i: Size) -> Cents {
   require i < @tiers.size
   claim result == @owed_at_once(i)
+  claim result >= @tiers[i].step and (@is_retroactive or result == @tiers[i].step)
 
   tier = @tiers[i]
   if not @is_retroactive { return tier.step }
@@ -126,6 +129,8 @@ pub fn Plan.paid_by_rates(self, i: Size) -> Cents {
 
   var paid = 0
   for done, tier in @tiers[..i] {
+    invariant paid == @owed_by_rates(done)
+
     if @is_retroactive { paid = max(paid, tier.rate * tier.from) }
     paid += tier.rate * (@tiers[done + 1].from - tier.from)
   }
@@ -196,10 +201,22 @@ pub spec fn Plan.owed_at_once(self, i: Int) -> Int {
 
 // What the rates and their top-ups have earned on the way to a tier, before its own top-up.
 pub spec fn Plan.owed_by_rates(self, i: Int) -> Int {
+  claim result >= 0
+  claim if @is_straight() and 0 <= i < @tiers.size { result == @tiers[i].rate * @tiers[i].from }
+
   if i <= 0 or i >= @tiers.size { return 0 }
   (last, before) = (@tiers[i - 1], @owed_by_rates(i - 1))
   topped_up = if @is_retroactive { max(before, last.rate * last.from) } else { before }
   topped_up + last.rate * (@tiers[i].from - last.from)
+}
+
+pub spec fn Plan.reaches(self, i: Int, sales: Int, quota: Quota) -> Bool {
+  0 <= i < @tiers.size and sales * 100 >= @tiers[i].from * quota
+}
+
+// The steps of the first `count` tiers.
+pub spec fn Plan.owed_in_steps(self, count: Size) -> Int {
+  range_list(0, count).sum(i => @tiers.get(i)?.step else 0)
 }
 
 // What's owed before it's rounded, times the quota.
@@ -253,6 +270,50 @@ pub proof fn a_higher_target_pay_never_pays_less(
 ) {
   require lower <= higher
   claim plan.own_pay(sales, quota, lower) <= plan.own_pay(sales, quota, higher)
+}
+
+// Before the cap, a rep has their steps and at least their tier's rate on all of their sales. They
+// have no more than that unless an earlier rate was higher.
+pub proof fn a_tier_pays_back_to_the_first_dollar(plan: Plan, i: Size, sales: Cents, quota: Quota) {
+  require plan.is_retroactive
+  require plan.reaches(i, sales, quota) and not plan.reaches(i + 1, sales, quota)
+
+  spec rate = plan.tiers[i].rate
+  spec promised = plan.owed_in_steps(i + 1) + rate * sales * 100 / quota
+  claim plan.earned(sales, quota) >= promised
+  claim if (every earlier in 0..i { plan.tiers[earlier].rate <= rate }) {
+    plan.earned(sales, quota) == promised
+  }
+
+  passed_tiers_pay_in_full(plan, i, sales, quota)
+  tiers_out_of_reach_pay_nothing(plan, i + 1, plan.tiers.size, sales, quota)
+  rates_pay_no_more_than_the_highest(plan, i, rate)
+}
+
+pub proof fn nothing_is_paid_below_the_first_tier(
+  plan: Plan,
+  sales: Cents,
+  quota: Quota,
+  target_pay: TargetPay?,
+) {
+  require not plan.reaches(0, sales, quota)
+  claim plan.owed(sales, quota) == 0 and plan.own_owed(sales, quota, target_pay) == 0
+
+  tiers_out_of_reach_pay_nothing(plan, 0, plan.tiers.size, sales, quota)
+}
+
+pub proof fn going_back_never_pays_less(
+  plan: Plan,
+  sales: Cents,
+  quota: Quota,
+  target_pay: TargetPay?,
+) {
+  spec retroactive = Plan { ..plan, is_retroactive: true }
+  claim plan.own_owed(sales, quota, target_pay) <= retroactive.own_owed(sales, quota, target_pay)
+
+  prove every i in range_list(0, plan.tiers.size) {
+    plan.unrounded_in_tier(i, sales, quota) <= retroactive.unrounded_in_tier(i, sales, quota)
+  }
 }
 
 pub proof fn unrounded_pay_is_never_negative(plan: Plan, sales: Int, quota: Quota) {

@@ -28,24 +28,61 @@ proof fn larger_plan_pays_no_less(small: Plan, large: Plan, period: Period) {
   claim owed_in(small, period) <= owed_in(large, period)
 
   (sales, quota) = (period.deals.sum(deal => deal.amount), period.quota)
-  prove every i in range_list(0, small.tiers.size) {
-    small.unrounded_in_tier(i, sales, quota) <= large.unrounded_in_tier(i, sales, quota)
-  } by {
-    larger_tier_pays_no_less(small, large, i, sales, quota)
-  }
-
+  larger_tiers_pay_no_less(small, large, small.tiers.size, sales, quota)
   prove small.unrounded(sales, quota) <= large.unrounded(sales, quota)
 }
 
-proof fn larger_tier_pays_no_less(small: Plan, large: Plan, i: Int, sales: Int, quota: Quota) {
-  require is_at_most(small, large) and 0 <= i < small.tiers.size
-  claim small.unrounded_in_tier(i, sales, quota) <= large.unrounded_in_tier(i, sales, quota)
+// A higher rate can shrink the next tier's top-up, so it's only together that tiers pay no less.
+proof fn larger_tiers_pay_no_less(small: Plan, large: Plan, count: Size, sales: Int, quota: Quota) {
+  require is_at_most(small, large) and count <= small.tiers.size
+  claim range_list(0, count).sum(i => small.unrounded_in_tier(i, sales, quota))
+    <= range_list(0, count).sum(i => large.unrounded_in_tier(i, sales, quota))
 
-  (less, more) = (small.tiers[i], large.tiers[i])
-  if i + 1 < small.tiers.size {
-    width = small.tiers[i + 1].from - less.from
-    prove large.tiers[i + 1].from == small.tiers[i + 1].from and width > 0
+  if count > 0 {
+    last = count - 1
+    larger_tiers_pay_no_less(small, large, last, sales, quota)
+    if small.reaches(last, sales, quota) {
+      passed_tiers_pay_in_full(small, last, sales, quota)
+      passed_tiers_pay_in_full(large, last, sales, quota)
+      larger_terms_come_to_no_less(small, large, last)
+      larger_tier_ends_no_lower(small, large, last, sales, quota)
+    }
   }
+}
+
+proof fn larger_terms_come_to_no_less(small: Plan, large: Plan, i: Size) {
+  require is_at_most(small, large) and i < small.tiers.size
+  claim small.owed_in_steps(i) <= large.owed_in_steps(i)
+  claim small.owed_by_rates(i) <= large.owed_by_rates(i)
+
+  if i > 0 { larger_terms_come_to_no_less(small, large, i - 1) }
+}
+
+proof fn larger_tier_ends_no_lower(small: Plan, large: Plan, i: Size, sales: Int, quota: Quota) {
+  require is_at_most(small, large) and small.reaches(i, sales, quota)
+  require small.owed_by_rates(i) <= large.owed_by_rates(i)
+  claim small.owed_by_rates(i) * quota + small.unrounded_in_tier(i, sales, quota)
+    <= large.owed_by_rates(i) * quota + large.unrounded_in_tier(i, sales, quota)
+
+  // Each climbs the same stretch at its own rate, from the top of its jump.
+  spec end = if small.reaches(i + 1, sales, quota) {
+    small.tiers[i + 1].from * quota
+  } else {
+    sales * 100
+  }
+
+  spec stretch = end - small.tiers[i].from * quota
+  prove small.reaches(i + 1, sales, quota) == large.reaches(i + 1, sales, quota)
+  prove stretch >= 0
+  prove small.unrounded_in_tier(i, sales, quota)
+    == small.owed_at_once(i) * quota + small.tiers[i].rate * stretch
+  prove large.unrounded_in_tier(i, sales, quota)
+    == large.owed_at_once(i) * quota + large.tiers[i].rate * stretch
+  prove small.tiers[i].rate * stretch <= large.tiers[i].rate * stretch
+  prove small.owed_by_rates(i) + small.owed_at_once(i)
+    <= large.owed_by_rates(i) + large.owed_at_once(i)
+  prove (small.owed_by_rates(i) + small.owed_at_once(i)) * quota
+    <= (large.owed_by_rates(i) + large.owed_at_once(i)) * quota
 }
 
 proof fn cost_starts_at_zero(plan: Plan, other: Plan, factor: Int, reps: [Rep]) {

@@ -1,4 +1,5 @@
-// The pay before rounding is within a cent of what's drawn, so the standard pays just that.
+// The pay before rounding is within a cent of what's drawn, so the standard pays just that. And the
+// tiers, with their top-ups, add up to what the steps and the rates come to.
 part of plan
 
 pub proof fn own_pay_rounds_down(plan: Plan, sales: Cents, quota: Quota, target_pay: TargetPay?) {
@@ -27,4 +28,43 @@ proof fn only_the_last_tier_adds_a_fraction(plan: Plan, count: Size, sales: Int,
   if count > 0 {
     only_the_last_tier_adds_a_fraction(plan, count - 1, sales, quota)
   }
+}
+
+// The tiers before one that's reached have paid their steps, and all that their rates come to.
+pub proof fn passed_tiers_pay_in_full(plan: Plan, count: Size, sales: Int, quota: Quota) {
+  require plan.reaches(count, sales, quota)
+
+  spec in_full = plan.owed_in_steps(count) + plan.owed_by_rates(count)
+  claim range_list(0, count).sum(i => plan.earned_in_tier(i, sales, quota)) == in_full
+  claim range_list(0, count).sum(i => plan.unrounded_in_tier(i, sales, quota)) == in_full * quota
+
+  if count > 0 { passed_tiers_pay_in_full(plan, count - 1, sales, quota) }
+}
+
+proof fn tiers_out_of_reach_pay_nothing(
+  plan: Plan,
+  first: Size,
+  count: Size,
+  sales: Int,
+  quota: Quota,
+) {
+  require first <= count <= plan.tiers.size and not plan.reaches(first, sales, quota)
+  claim not plan.reaches(count, sales, quota)
+  claim range_list(0, count).sum(i => plan.earned_in_tier(i, sales, quota))
+    == range_list(0, first).sum(i => plan.earned_in_tier(i, sales, quota))
+  claim range_list(0, count).sum(i => plan.unrounded_in_tier(i, sales, quota))
+    == range_list(0, first).sum(i => plan.unrounded_in_tier(i, sales, quota))
+
+  if count > first {
+    tiers_out_of_reach_pay_nothing(plan, first, count - 1, sales, quota)
+  }
+}
+
+proof fn rates_pay_no_more_than_the_highest(plan: Plan, i: Size, highest: Rate) {
+  require i < plan.tiers.size
+  claim if (every earlier in 0..i { plan.tiers[earlier].rate <= highest }) {
+    plan.owed_by_rates(i) <= highest * plan.tiers[i].from
+  }
+
+  if i > 0 { rates_pay_no_more_than_the_highest(plan, i - 1, highest) }
 }
