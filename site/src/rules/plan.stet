@@ -63,7 +63,6 @@ pub fn Plan.pay_before_cap(self, sales: Cents, quota: Quota) -> Cents {
 
   var total = 0, steps = 0
   for i, tier in @tiers {
-    invariant total >= 0
     invariant total == range_list(0, i).sum(done => @earned_in_tier(done, sales, quota))
     invariant if @reaches(i, sales, quota) { total == steps + @owed_by_rates(i) }
 
@@ -129,8 +128,6 @@ pub fn Plan.paid_by_rates(self, i: Size) -> Cents {
 
   var paid = 0
   for done, tier in @tiers[..i] {
-    invariant paid == @owed_by_rates(done)
-
     if @is_retroactive { paid = max(paid, tier.rate * tier.from) }
     paid += tier.rate * (@tiers[done + 1].from - tier.from)
   }

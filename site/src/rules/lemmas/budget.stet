@@ -29,7 +29,6 @@ proof fn larger_plan_pays_no_less(small: Plan, large: Plan, period: Period) {
 
   (sales, quota) = (period.deals.sum(deal => deal.amount), period.quota)
   larger_tiers_pay_no_less(small, large, small.tiers.size, sales, quota)
-  prove small.unrounded(sales, quota) <= large.unrounded(sales, quota)
 }
 
 // A higher rate can shrink the next tier's top-up, so it's only together that tiers pay no less.
@@ -72,17 +71,13 @@ proof fn larger_tier_ends_no_lower(small: Plan, large: Plan, i: Size, sales: Int
   }
 
   spec stretch = end - small.tiers[i].from * quota
-  prove small.reaches(i + 1, sales, quota) == large.reaches(i + 1, sales, quota)
   prove stretch >= 0
   prove small.unrounded_in_tier(i, sales, quota)
     == small.owed_at_once(i) * quota + small.tiers[i].rate * stretch
   prove large.unrounded_in_tier(i, sales, quota)
     == large.owed_at_once(i) * quota + large.tiers[i].rate * stretch
-  prove small.tiers[i].rate * stretch <= large.tiers[i].rate * stretch
   prove small.owed_by_rates(i) + small.owed_at_once(i)
     <= large.owed_by_rates(i) + large.owed_at_once(i)
-  prove (small.owed_by_rates(i) + small.owed_at_once(i)) * quota
-    <= (large.owed_by_rates(i) + large.owed_at_once(i)) * quota
 }
 
 proof fn cost_starts_at_zero(plan: Plan, other: Plan, factor: Int, reps: [Rep]) {

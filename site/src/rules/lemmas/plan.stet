@@ -9,9 +9,7 @@ pub proof fn own_pay_rounds_down(plan: Plan, sales: Cents, quota: Quota, target_
   claim if target == plan.standard { own == plan.owed(sales, quota) }
   claim if plan.cap is some(cap) { own * plan.standard <= cap * target }
 
-  spec exact = plan.unrounded(sales, quota)
   only_the_last_tier_adds_a_fraction(plan, plan.tiers.size, sales, quota)
-  prove 0 <= exact - plan.owed(sales, quota) * quota < quota
   unrounded_pay_is_never_negative(plan, sales, quota)
 }
 
