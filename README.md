@@ -11,7 +11,7 @@ It's written in Stet, whose pages are experimental, and has been tried only in C
 ## Using it
 
 1. **Paste your data,** or play with the made-up team that it opens on. Quotas need a Rep column and a column for each quarter, or else Rep, Quarter and Quota. Deals need Rep, Amount, and Close date or Quarter, and may have a Deal column for their names and a Stage column that says which were lost. Either sheet may have a Year column, for quarters that are written as just "Q1". The quotas may give each rep's [target pay](#target-pay).
-2. **Shape the curve.** Drag a threshold sideways, and a step, a rate or the cap up and down. The arrow keys work too, and Escape abandons a drag. The cards under the chart take exact numbers, add or remove tiers, and have the switch for [rates that go back to the first dollar](#rates-that-go-back-to-the-first-dollar). Ctrl+Z or ⌘Z undoes a change. The thresholds' labels take three rows in turn, so they can overlap only where more than three crowd together.
+2. **Shape the curve.** Drag a threshold sideways, and a step, a rate or the cap up and down. The arrow keys work too, and Escape abandons a drag. The cards under the chart take exact numbers, and add or remove tiers. Just above them is the switch for [rates that go back to the first dollar](#rates-that-go-back-to-the-first-dollar). Ctrl+Z or ⌘Z undoes a change. The thresholds' labels take three rows in turn, so they can overlap only where more than three crowd together.
 3. **Read the loopholes.** Each names a deal, and shows what its two quarters pay if it's closed on time and if it's held. Pick one to see it traced on the curve.
 4. **Compare and finish.** Pin a plan to measure changes against it, or fit the curve to a budget. Then download the pay and the loopholes, or copy the plan in words.
 
@@ -65,29 +65,30 @@ The tally leaves out "Higher target pay", "Below zero" and "Rounding" while ther
 These are proved, in site/src/rules and site/src/reading.
 
 - **Payouts are whole cents, and add up exactly to the plan's cost.** Each quarter of each rep is paid once, on all of its deals, at what the plan's tiers come to, scaled to that quarter's target pay and rounded down once. That's never negative, or over the cap when that's scaled in the same way.
-- **Selling more in a quarter never pays less,** under any plan, quota and target pay.
+- **Selling more in a quarter never pays less,** under any plan, quota and target pay, whether or not rates go back to the first dollar.
+- **When rates go back, a rep earns their steps and at least their tier's rate on all of their sales,** on the drawn curve before the cap, and rounded down. They earn exactly that unless an earlier tier's rate was higher. Below the first tier they earn nothing, and turning the switch on never lowers anyone's pay. With it off, no tier has a top-up.
 - **For the same sales and quota, a higher target pay never pays less.** Changing one quarter's target pay changes no other quarter's pay.
 - **A quarter with the standard target pay, or with none, is paid just what the curve shows.** A delay between two such quarters gets its totals and its cause from the drawn curve and the quotas alone.
 - **Every loophole names one real deal, and is listed once.** Whatever is pasted, no two deals get the same name, and no rep or rep's quarter appears twice.
 - **A loophole's two totals prove the gain.** They're what the plan pays for the two quarters with the deal where it was, and with it moved, and the second is larger. The later quarter is assumed only if it isn't on record. It then has the earlier one's quota and target pay, and the fewest cents of sales that reach the share you chose.
 - **No single delay is missed.** Every deal is tried a quarter later, and each that would gain even a cent is found, with the largest gain first. Exactly those under your limit are hidden, and the rest keep their order.
 - **Each rep with a listed loophole is counted once, at their largest gain,** and nobody else is. That's what "Reps who would profit" counts and "Extra pay at stake" adds up.
-- **A loophole's cause is the first in the list above that applies.** A plan with no cap is never blamed for one, nor a plan with no step for a step, nor one straight line from 0% for a steeper stretch. "Lower quota" is given only where the quarter that rises has the smaller quota, "Higher target pay" only where it has the higher target pay, "Below zero" only where the move leaves a quarter's sales negative, and "Rounding" only for a gain of one cent.
-- **A plan that's fitted to a budget is the largest of its shape that costs no more.** It keeps the thresholds and the standard, and has each step, rate and cap multiplied by one factor, in billionths, and rounded down to a cent. The fit fails just when the budget is negative, or no plan of that shape within the limits below costs that much.
+- **A loophole's cause is the first in the list above that applies.** A plan with no cap is never blamed for one, nor one straight line from 0% for a step or a steeper stretch. A plan with no step is blamed for one only if its rates go back and a tier above 0% has a rate. "Lower quota" is given only where the quarter that rises has the smaller quota, "Higher target pay" only where it has the higher target pay, "Below zero" only where the move leaves a quarter's sales negative, and "Rounding" only for a gain of one cent.
+- **A plan that's fitted to a budget is the largest of its shape that costs no more.** It keeps the thresholds, the standard and the switch, and has each step, rate and cap multiplied by one factor, in billionths, and rounded down to a cent. The fit fails just when the budget is negative, or no plan of that shape within the limits below costs that much.
 - **When sheets are accepted, the deals found and the lost deals left out add up to the rows** that the deals' text was split into, not counting its headings or blank rows.
 - **A row that's read as lost never becomes a deal,** and just those rows are counted as left out. Only deals are paid on and tried as loopholes.
 - Once the rows' cells have been read, each quota, with its target pay, and each deal is filed under its own rep and quarter, and none is lost, added or repeated. If any problem was found, the sheets are refused.
-- Setting one term of a plan, or its standard, changes no other, and adding or removing a tier or the cap keeps the rest.
+- Setting one term of a plan, its standard or its switch changes no other, and adding or removing a tier or the cap keeps the rest.
 
 ### Where the proofs stop
 
 - **At the pasted text.** Splitting it into rows with none skipped, finding the Stage and Target pay columns, reading stages, amounts and dates, dividing an annual target pay, filling in a missing year, and tidying names that only look alike are tested. So is refusing another currency, a Total row, or quarters' headings that are unreadable or out of order. It's also only tested that sound sheets are accepted, that their quotas, target pay and won deals reach the filing unchanged, and that all of their reps come back from it.
-- **At the page.** No proof says that it passes a rule the right plan, or draws the answer. That's tested by hand-worked examples, and against a plain model on 60 made-up teams and plans, of which 20 have target pay. The model covers the four figures at the top, the shares of target pay, the table of loopholes apart from its causes, the sum of the pay that's listed, both downloads, each loophole's totals in its panel, and the comparison with a pinned plan.
+- **At the page.** No proof says that it passes a rule the right plan, or draws the answer. That's tested by hand-worked examples, and against a plain model on 80 made-up teams and plans, of which 30 have target pay and 20 have rates that go back. The model covers the four figures at the top, the shares of target pay, the table of loopholes apart from its causes, the sum of the pay that's listed, both downloads, each loophole's totals in its panel, and the comparison with a pinned plan.
 - **At an overflow.** Arithmetic is checked as it runs, so a calculation that overflowed would stop, and not give a wrong figure. The limits below are there to prevent that, which is tested at their extremes for one rep. A team's cost could still overflow, but even at those extremes that takes more than 20,000 quarters.
 
 The limits on a plan's amounts, and the order of its thresholds, are checked as it runs wherever they aren't proved, as when a saved plan is loaded.
 
-These are also only tested: that a new tier changes nobody's pay; where a new cap starts; how many cents of a budget are left over; the plan in words; adding up target pay; and the chart, with its dragging, undo and saving.
+These are also only tested: that a new tier changes nobody's pay; where a new cap starts; how many cents of a budget are left over; the plan in words; adding up target pay; that the switch is off in presets and older plans; and the chart, with its jumps, dragging, undo and saving.
 
 ## What it takes for granted
 
