@@ -62,33 +62,45 @@ The tally leaves out "Higher target pay", "Below zero" and "Rounding" while ther
 
 ## The rules it keeps
 
-These are proved, in site/src/rules and site/src/reading.
+These are proved, in site/src/rules and site/src/reading. They hold for the quotas and deals as the page has read them. Reading your sheets, and showing the answers on the screen, are [only tested](#where-the-proofs-stop).
 
-- **Payouts are whole cents, and add up exactly to the plan's cost.** Each quarter of each rep is paid once, on all of its deals, at what the plan's tiers come to, scaled to that quarter's target pay and rounded down once. That's never negative, or over the cap when that's scaled in the same way.
+- **Payouts are whole cents, and add up exactly to the plan's cost.** Each rep is paid once for each quarter, on all of its deals. The pay is what the curve gives, scaled to that quarter's target pay, and rounded down once. It's never negative, and never over the cap, which is scaled in the same way.
 - **Selling more in a quarter never pays less,** under any plan, quota and target pay, whether or not rates go back to the first dollar.
-- **When rates go back, a rep earns their steps and at least their tier's rate on all of their sales,** on the drawn curve before the cap, and rounded down. They earn exactly that unless an earlier tier's rate was higher. Below the first tier they earn nothing, and turning the switch on never lowers anyone's pay. With it off, no tier has a top-up.
+- **When rates go back, a rep earns their tier's rate on all of their sales, plus their steps.** That's rounded down, and the cap and target pay apply afterward. It can be more only if an earlier tier's rate was higher, and is never less. Below the first tier they earn nothing.
+- **Turning that switch on never lowers anyone's pay.** With it off, no tier has a top-up.
 - **For the same sales and quota, a higher target pay never pays less.** Changing one quarter's target pay changes no other quarter's pay.
 - **A quarter with the standard target pay, or with none, is paid just what the curve shows.** A delay between two such quarters gets its totals and its cause from the drawn curve and the quotas alone.
-- **Every loophole names one real deal, and is listed once.** Whatever is pasted, no two deals get the same name, and no rep or rep's quarter appears twice.
-- **A loophole's two totals prove the gain.** They're what the plan pays for the two quarters with the deal where it was, and with it moved, and the second is larger. The later quarter is assumed only if it isn't on record. It then has the earlier one's quota and target pay, and the fewest cents of sales that reach the share you chose.
-- **No single delay is missed.** Every deal is tried a quarter later, and each that would gain even a cent is found, with the largest gain first. Exactly those under your limit are hidden, and the rest keep their order.
+- **Every loophole names one real deal, and is listed once.** No two deals get the same name, and no rep or rep's quarter appears twice. A row that's pasted twice still counts as two deals.
+- **A loophole's two totals prove the gain.** They're what the plan pays for the two quarters with the deal where it was, and with it moved, and the second is larger. The later quarter is assumed only if the rep has no quota for it. It then has the earlier one's quota and target pay, and just enough sales to reach the share of quota that you chose.
+- **No single delay is missed.** Every deal is tried a quarter later, by itself, and each that would gain even a cent is found. Only the gains under your limit are hidden, and the rest are listed with the largest first.
 - **Each rep with a listed loophole is counted once, at their largest gain,** and nobody else is. That's what "Reps who would profit" counts and "Extra pay at stake" adds up.
-- **A loophole's cause is the first in the list above that applies.** A plan with no cap is never blamed for one, nor one straight line from 0% for a step or a steeper stretch. A plan with no step is blamed for one only if its rates go back and a tier above 0% has a rate. "Lower quota" is given only where the quarter that rises has the smaller quota, "Higher target pay" only where it has the higher target pay, "Below zero" only where the move leaves a quarter's sales negative, and "Rounding" only for a gain of one cent.
-- **A plan that's fitted to a budget is the largest of its shape that costs no more.** It keeps the thresholds, the standard and the switch, and has each step, rate and cap multiplied by one factor, in billionths, and rounded down to a cent. The fit fails just when the budget is negative, or no plan of that shape within the limits below costs that much.
-- **When sheets are accepted, the deals found and the lost deals left out add up to the rows** that the deals' text was split into, not counting its headings or blank rows.
+- **A loophole's cause is the first in the list above that applies.** It never blames something that isn't there:
+  - "Past the cap" needs a cap.
+  - "Reaches a step" needs a step, or else a rate that goes back from a threshold above 0%.
+  - One straight line from 0% never gets "Reaches a step" or "Steeper stretch".
+  - "Lower quota" needs the quarter that rises to have the smaller quota, and "Higher target pay" needs it to have the higher target pay.
+  - "Below zero" needs the move to leave a quarter's sales negative.
+  - "Rounding" needs a gain of just one cent.
+- **A plan that's fitted to a budget is the largest of its shape that costs no more.** It keeps the thresholds, the standard and the switch. Each step, rate and cap is multiplied by one factor, in billionths, and rounded down to a cent. That rounding can leave some of the budget unspent, such as $13.36 of $650,000 on the sample team. A budget above zero is refused only if no plan of that shape, within the limits below, costs that much.
+- **Each row of deals is counted, as one deal or as one lost deal,** whenever the sheets are accepted. The headings and blank rows don't count.
 - **A row that's read as lost never becomes a deal,** and just those rows are counted as left out. Only deals are paid on and tried as loopholes.
-- Once the rows' cells have been read, each quota, with its target pay, and each deal is filed under its own rep and quarter, and none is lost, added or repeated. If any problem was found, the sheets are refused.
-- Setting one term of a plan, its standard or its switch changes no other, and adding or removing a tier or the cap keeps the rest.
+- **Each quota and deal that's been read is filed under its rep and quarter,** and none is lost, added or repeated. A quota keeps its target pay. Sheets with a known problem are refused.
+- **Changing one part of a plan leaves the rest alone.** That goes for setting a number or the switch, and for adding or removing a tier or the cap.
 
 ### Where the proofs stop
 
-- **At the pasted text.** Splitting it into rows with none skipped, finding the Stage and Target pay columns, reading stages, amounts and dates, dividing an annual target pay, filling in a missing year, and tidying names that only look alike are tested. So is refusing another currency, a Total row, or quarters' headings that are unreadable or out of order. It's also only tested that sound sheets are accepted, that their quotas, target pay and won deals reach the filing unchanged, and that all of their reps come back from it.
+- **At the pasted text.** A sheet that's misread gives wrong figures, though every rule above still holds. REVIEWS.md has sheets that are misread today. These are only tested:
+  - Splitting the text into rows, with none skipped.
+  - Choosing which column gives the rep, the date, the amount, the quota, the stage and the target pay.
+  - Reading stages, amounts and dates, dividing an annual target pay, filling in a missing year, and tidying names that only look alike.
+  - Refusing another currency, a Total row, or quarters' headings that are unreadable or out of order, and accepting sheets that are sound.
+  - Passing on the quotas, the won deals and any problems unchanged, from the code that reads them to the code that files them, and passing on every rep from there.
 - **At the page.** No proof says that it passes a rule the right plan, or draws the answer. That's tested by hand-worked examples, and against a plain model on 80 made-up teams and plans, of which 30 have target pay and 20 have rates that go back. The model covers the four figures at the top, the shares of target pay, the table of loopholes apart from its causes, the sum of the pay that's listed, both downloads, each loophole's totals in its panel, and the comparison with a pinned plan.
 - **At an overflow.** Arithmetic is checked as it runs, so a calculation that overflowed would stop, and not give a wrong figure. The limits below are there to prevent that, which is tested at their extremes for one rep. A team's cost could still overflow, but even at those extremes that takes more than 20,000 quarters.
 
 The limits on a plan's amounts, and the order of its thresholds, are checked as it runs wherever they aren't proved, as when a saved plan is loaded.
 
-These are also only tested: that a new tier changes nobody's pay; where a new cap starts; how many cents of a budget are left over; the plan in words; adding up target pay; that the switch is off in presets and older plans; and the chart, with its jumps, dragging, undo and saving.
+These are also only tested: that a new tier changes nobody's pay; where a new cap starts; how much of a budget is left over; the plan in words; adding up target pay; that the switch is off in presets and older plans; and the chart, with its jumps, dragging, undo and saving.
 
 ## What it takes for granted
 
