@@ -89,3 +89,11 @@ pub fn table_rows(tab: BrowserTab) -> List<Text> {
   cells = tab.texts(css("tbody :is(th, td)"))
   cells.chunks(tab.count(css("thead th"))).list().map(row => row.join(" | "))
 }
+
+// The deal and the two totals of each loophole that's listed.
+pub fn loopholes(tab: BrowserTab) -> List<Text> {
+  table_rows(tab).map(row => {
+    cells = row.split_text(" | ").list()
+    [cells[0], cells[5], cells[6]].join(" | ")
+  })
+}

@@ -1,5 +1,5 @@
 import test_tabs { BrowserTab, css, open_tab }
-import ../pages { cost, deals, open_small_team, quotas }
+import ../pages { cost, deals, loopholes, open_small_team, quotas }
 
 with test_tabs
 
@@ -19,14 +19,6 @@ fn enter(quota_text: Str, deal_text: Str) -> BrowserTab {
 fn found(tab: BrowserTab) -> Text { tab.texts(css("#found")).join("") }
 
 fn problems(tab: BrowserTab) -> List<Text> { tab.texts(css(".problems li")) }
-
-// The deal and the two totals of each loophole that's listed.
-fn loopholes(tab: BrowserTab) -> List<Text> {
-  pages.table_rows(tab).map(row => {
-    cells = row.split_text(" | ").list()
-    [cells[0], cells[5], cells[6]].join(" | ")
-  })
-}
 
 test "pasted sheets take the sample's place, and outlast a reload" {
   tab = open_dialog()
