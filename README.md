@@ -10,10 +10,30 @@ It's written in Stet, whose pages are experimental, and has been tried only in C
 
 ## Using it
 
-1. **Paste your data,** or play with the made-up team that it opens on. Quotas need a Rep column and a column for each quarter, or else Rep, Quarter and Quota. Deals need Rep, Amount, and Close date or Quarter, and may have a Deal column for their names and a Stage column that says which were lost. Either sheet may have a Year column, for quarters that are written as just "Q1". The quotas may give each rep's [target pay](#target-pay).
+1. **Paste your data,** or play with the made-up team that it opens on. Quotas need a Rep column and a column for each quarter, or else Rep, Quarter and Quota. Deals need Rep, Amount, and Close date or Quarter, and may have a Deal column for their names and a Stage column that says which were lost. Either sheet may have a Year column, for quarters that are written as just "Q1". The quotas may give each rep's [target pay](#target-pay). [Other headings](#the-headings-that-are-read) work too.
 2. **Shape the curve.** Drag a threshold sideways, and a step, a rate or the cap up and down. The arrow keys work too, and Escape abandons a drag. The cards under the chart take exact numbers, and add or remove tiers. Just above them is the switch for [rates that go back to the first dollar](#rates-that-go-back-to-the-first-dollar). Ctrl+Z or ⌘Z undoes a change. The thresholds' labels take three rows in turn, so they can overlap only where more than three crowd together.
 3. **Read the loopholes.** Each names a deal, and shows what its two quarters pay if it's closed on time and if it's held. Pick one to see it traced on the curve.
 4. **Compare and finish.** Pin a plan to measure changes against it, or fit the curve to a budget. Then download the pay and the loopholes, or copy the plan in words.
+
+## The headings that are read
+
+Case, spacing, line breaks and underscores make no difference to a heading, so "Close_Date" and "closedate" are both Close date. A problem names its line, says what to mend, and stops the sheets being used, even saved ones.
+
+| For | In | The headings | Where a sheet has several |
+|-|-|-|-|
+| The rep | Both | Rep, Sales rep, Salesperson, Seller, Owner, Opportunity owner, Deal owner, Employee | The first in this list is read. |
+| The quarter | Both | Quarter, Fiscal Quarter, Fiscal Period, Period | The first in this list is read. |
+| The close date | Both | Close date, Closed, Date | The first in this list is read, but only if there's no column for the quarter. In the quotas it has to hold quarters. |
+| The year of a plain "Q1" | Both | Year, Fiscal Year, FY | The first in this list is read. |
+| The currency | Both | Currency | All are read. |
+| The amount | Deals | Amount, Value, ACV, ARR, Bookings, Revenue | The first in this list is read. |
+| The deal's name | Deals | Deal, Deal name, Opportunity, Opportunity name, Account, Account name, Customer, ID | The first in this list is read. |
+| The stage | Deals | Stage, Deal Stage | All are read, and have to agree. |
+| One quarter's quotas | Quotas | A quarter, such as Q1, Q1 2026, 2026-Q1 or Q1 FY26 | All are read, and then no column is read for the quarter, the close date or the quota. |
+| The quota | Quotas | Quota, Target, Amount | The first in this list is read. |
+| The target pay | Quotas | Target pay, Annual target pay | It's a problem. |
+
+- **A heading that's nearly right is a problem,** unless its sheet has a column that's read for that purpose. That's one that contains "stage" or "status" in the deals, "target pay" in the quotas, or "currency" in either. Spacing doesn't count here either, so "Last agent" contains "stage". Any other unknown heading is passed over.
 
 ## Rates that go back to the first dollar
 
@@ -28,7 +48,7 @@ With the switch "Rates go back to the first dollar" on, a rep who reaches a tier
 
 The quotas, in either layout, may have a column headed "Target pay", which is a quarter's, or "Annual target pay", which is divided by four and rounded down to a cent. With neither, everyone is paid by the curve as it's drawn, whatever the plan's standard, and the page shows nothing about target pay.
 
-- **The figure applies to each quota in its row,** and isn't read in a row with no quotas. It's a problem if it's blank or unreadable, or doesn't come to between $0.01 and $250,000 a quarter. So are two such columns. The heading's case and spacing don't matter, so "TargetPay" counts. "Target" alone is still a heading for quotas.
+- **The figure applies to each quota in its row,** and isn't read in a row with no quotas. It's a problem if it's blank or unreadable, or doesn't come to between $0.01 and $250,000 a quarter. So are two such columns. "Target" alone is still a heading for quotas.
 - **The curve is drawn for one standard target pay,** from $1,000 to $250,000, which is set in a card by the tiers. It's saved, undone and pinned with the plan, and fitting a budget leaves it alone. It's $15,000 in every preset, and in plans that were saved without one.
 - **A quarter's pay** is what the curve pays, with its cap but before rounding, times that quarter's target pay, divided by the standard, and rounded down to a cent once. So the cap scales too.
 - **A held deal is paid at the target pay of the quarter that it joins.** A loophole's panel gives both quarters' target pay. Its arrows stay on the drawn curve, and are labeled with the rep's own dollars.
@@ -108,13 +128,13 @@ The brief leaves these open.
 
 - **Gains under $1 are counted, but not listed** until you lower that limit, since rounding alone can make a delay gain a cent.
 - One curve, in dollars, applies to everyone, in proportion to any target pay. Unless rates go back to the first dollar, a rate is paid only on the sales within its tier. Each quarter's pay is rounded down to a cent.
-- With no column headed Stage or Deal Stage, every deal counts as won. With one, "Won" and "Closed Won" count, and "Lost" and "Closed Lost" are left out, whatever their case, spacing and punctuation. Any other stage is a problem, and so is a blank one, or two such columns that disagree.
+- With no column of stages, every deal counts as won. With one, "Won" and "Closed Won" count, and "Lost" and "Closed Lost" are left out, whatever their case, spacing and punctuation. Any other stage is a problem, and so is a blank one, or two such columns that disagree.
 - A lost row needs only its stage, but can't have more cells than there are headings, or a stray quote. The dialog says how many were left out, and a sheet with nothing else is refused.
 - Nothing is converted. Where either sheet has a Currency column, a row with a won deal or a quota must have USD there, or a blank.
 - A negative amount is a refund. Dates fall in calendar quarters, so for a fiscal year, give the deals a Quarter column.
 - A deal whose name is missing or repeated is known by its line number too. Names of deals or of reps count as the same if they differ only in their spacing, an invisible character, or how an accent was typed. Joiners are kept where they could change how a name is drawn, as in Persian or an emoji.
 - No won deal is skipped. Sheets can't be used until each problem in them is mended, even if they're already saved. A blank cell under a quarter means no quota.
-- A column with an unknown heading is passed over. But where quotas have a column for each quarter, a heading with Q1, Q2, Q3 or Q4 as a word of its own has to be a quarter. So "Q2 2026 (ramp)" is a problem, and "HQ1" and "2026Q2 (ramp)" are passed over.
+- Where quotas have a column for each quarter, a heading with Q1, Q2, Q3 or Q4 as a word of its own has to be a quarter. So "Q2 2026 (ramp)" is a problem, and "HQ1" and "2026Q2 (ramp)" are passed over.
 - Quarter columns that get no year from their heading or from a Year column have to rise from left to right. They're compared only with each other.
 - A row of quotas whose rep is just "Total", "Totals" or "Grand Total" is a problem.
 - An amount, in a sheet or as a budget, can't have a dollar sign among its digits, as in `$5$6`, or thousands that begin with a zero, as in `0,500`.

@@ -41,6 +41,11 @@ fn can_reshape(mark: Char, last: Char) -> Bool {
     and not (last <= '~' or last.is_space() or unicode.script(last) == :latin)
 }
 
+// A column's name is its heading in lower case, with no spacing, line breaks or underscores.
+pub fn read_heading(cell: Str) -> Text {
+  read_name(cell).lower_ascii().replace(" ", "").replace("_", "")
+}
+
 // Reads "Won" or "Closed Lost", whatever its case, spacing and punctuation.
 pub fn read_stage(cell: Str) -> Stage? {
   match unicode.split_where(cell, is_spacing_or_punctuation).join("").lower_ascii() {
@@ -102,6 +107,14 @@ pub fn read_quarter(cell: Str) -> Quarter? {
   }
 
   Quarter { year, number: try QuarterNumber.of(number) }
+}
+
+// Spacing makes no difference to a heading, so there "Q32026" is a quarter too.
+pub fn read_quarter_heading(cell: Str) -> Quarter? {
+  if read_quarter(cell) is some(quarter) { return quarter }
+  var name = read_heading(cell)
+  for number in 1..=4 { name = name.replace("q{number}", "q{number} ") }
+  read_quarter(name)
 }
 
 // Whether one of Q1 to Q4 is a word of its own, as in "Q2 (ramp)" but not "HQ1".

@@ -18,22 +18,33 @@ pub data QuotaRow {
 pub data DealRow { line: Int, rep: Text, quarter: Quarter, name: Text, amount: Amount }
 pub data Deals { won: List<DealRow> = [], lost_count: Int = 0 }
 
-data Sheet { separator: csv.Separator, header: Row, rows: List<Row> }
+data Sheet { separator: csv.Separator, header: Header, rows: List<Row> }
 data Row { line: Int, cells: List<Text>, untrimmed: List<Text> }
+
+// The row of headings, with each one's name, and the quarter that it stands for.
+data Header {
+  line: Int,
+  cells: List<Text>,
+  untrimmed: List<Text>,
+  names: List<Text>,
+  quarters: List<Quarter?>,
+}
 
 // A column of target pay, and how many quarters its figures cover.
 data PayColumn { at: Size, quarter_count: Int }
 
-// A column's headings are in order of preference, in case a sheet has several.
-table Column | title: Str              | headings: Str {
-  rep        | "Rep"                   | "rep,sales rep,salesperson,seller,owner,opportunity owner,deal owner,employee"
-  closed     | "Close date or Quarter" | "quarter,fiscal quarter,fiscal period,period,close date,closed,date"
-  year       | "Year"                  | "year,fiscal year,fy"
-  amount     | "Amount"                | "amount,value,acv,arr,bookings,revenue"
-  deal       | "Deal"                  | "deal,deal name,opportunity,opportunity name,account,account name,customer,id"
-  stage      | "Stage"                 | "stage,deal stage"
-  currency   | "Currency"              | "currency"
-  quota      | "Quota"                 | "quota,target,amount"
+// A column's names are as `cells.read_heading` gives them, and in order of preference, in case a
+// sheet has several.
+table Column | title: Str                        | names: Str {
+  rep        | "Rep"                             | "rep,salesrep,salesperson,seller,owner,opportunityowner,dealowner,employee"
+  closed     | "Close date or Quarter"           | "quarter,fiscalquarter,fiscalperiod,period,closedate,closed,date"
+  year       | "Year"                            | "year,fiscalyear,fy"
+  amount     | "Amount"                          | "amount,value,acv,arr,bookings,revenue"
+  deal       | "Deal"                            | "deal,dealname,opportunity,opportunityname,account,accountname,customer,id"
+  stage      | "Stage"                           | "stage,dealstage"
+  currency   | "Currency"                        | "currency"
+  quota      | "Quota"                           | "quota,target,amount"
+  target_pay | "Target pay or Annual target pay" | "targetpay,annualtargetpay"
 }
 
 // A sheet has either a row for each rep and quarter, or a column for each quarter.
@@ -41,11 +52,13 @@ pub fn read_quotas(text: Str, edit problems: List<Problem>) -> List<QuotaRow> {
   var quotas = List<QuotaRow>()
   var sheet = split(text, edit problems) else return quotas
   header = sheet.header
-  is_wide = header.cells.any(heading => is_quarter(heading))
+  is_wide = header.quarters.any(quarter => quarter is not none)
     or (position_of(:closed, header) is none and header.cells.any(it => cells.mentions_quarter(it)))
   needed: List<Column> = if is_wide { [:rep] } else { [:rep, :closed, :quota] }
   if not has_columns(header, needed, edit problems) { return quotas }
   if is_wide and not has_readable_quarters(header, edit problems) { return quotas }
+  refuse_near_misses(header, :target_pay, ["targetpay"], edit problems)
+  refuse_near_misses(header, :currency, ["currency"], edit problems)
 
   pay_columns = pay_columns_of(header)
   if pay_columns.size > 1 {
@@ -54,8 +67,8 @@ pub fn read_quotas(text: Str, edit problems: List<Problem>) -> List<QuotaRow> {
   }
 
   sheet.refuse_stray_quotes(edit problems, row => has_quota(header, row, is_wide))
-  for at, heading in header.cells {
-    has_quotas = if is_wide { is_quarter(heading) } else { position_of(:quota, header) == at }
+  for at, quarter in header.quarters {
+    has_quotas = if is_wide { quarter is not none } else { position_of(:quota, header) == at }
     if has_quotas or pay_columns.first()?.at == at { sheet.refuse_cut_amounts(edit problems, at) }
   }
 
@@ -90,6 +103,8 @@ pub fn read_deals(text: Str, order: DateOrder, edit problems: List<Problem>) -> 
 
   sheet = split(text, edit problems) else return Deals {}
   if not has_columns(sheet.header, [:rep, :closed, :amount], edit problems) { return Deals {} }
+  refuse_near_misses(sheet.header, :stage, ["stage", "status"], edit problems)
+  refuse_near_misses(sheet.header, :currency, ["currency"], edit problems)
   stages = positions_of(:stage, sheet.header)
   deals_in(sheet, stages, order, edit problems)
 }
@@ -167,7 +182,7 @@ fn split(text: Str, edit problems: List<Problem>) -> Sheet? {
     return none
   }
 
-  header = rows.remove(0)
+  header = Header(rows.remove(0))
   Sheet { separator, header, rows }
 }
 
@@ -203,7 +218,10 @@ fn Sheet.refuse_stray_quotes(edit self, edit problems: List<Problem>, is_sound: 
   claim if problems.is_empty() { old problems.is_empty() and @rows == old @rows }
 
   message = "A quote here takes in the rows after it. Remove it."
-  if @lines_of(@header).any(line => is_sound(line)) { problems.push(@header.problem(message)) }
+  if @lines_of(@header.unwrapped()).any(line => is_sound(line)) {
+    problems.push(@header.problem(message))
+  }
+
   for row in replace(edit @rows, []) {
     // Prose has commas but no tabs, so a full set of tabs marks a row, even a faulty one.
     row_count = @lines_of(row).count(line => {
@@ -280,9 +298,9 @@ fn Sheet.refuse_cut_amounts(edit self, edit problems: List<Problem>, at: Size) {
   }
 }
 
-fn is_quarter(heading: Str) -> Bool { cells.read_quarter(heading) is not none }
+fn is_quarter(heading: Str) -> Bool { cells.read_quarter_heading(heading) is not none }
 
-fn has_columns(header: Row, needed: [Column], edit problems: List<Problem>) -> Bool {
+fn has_columns(header: Header, needed: [Column], edit problems: List<Problem>) -> Bool {
   missing = needed.filter(column => position_of(column, header) is none)
   for column in missing {
     problems.push(Problem { line: header.line, message: "No column is headed {column.title}." })
@@ -291,8 +309,18 @@ fn has_columns(header: Row, needed: [Column], edit problems: List<Problem>) -> B
   missing.is_empty()
 }
 
+// Passing over a heading such as "Status" would pay on lost deals, with nothing to show for it.
+fn refuse_near_misses(header: Header, column: Column, hints: [Str], edit problems: List<Problem>) {
+  if position_of(column, header) is not none { return }
+  for at, name in header.names {
+    if not hints.any(hint => name.contains(hint)) { continue }
+    advice = "Head it {column.title} if that's what it gives, or else remove it."
+    problems.push(header.problem("“{header.cells[at]}” isn't read. {advice}"))
+  }
+}
+
 // Passing over a heading such as "Q2 (ramp)" would lose that quarter's quotas.
-fn has_readable_quarters(header: Row, edit problems: List<Problem>) -> Bool {
+fn has_readable_quarters(header: Header, edit problems: List<Problem>) -> Bool {
   unreadable = header.cells.filter(it => cells.mentions_quarter(it) and not is_quarter(it))
   for heading in unreadable {
     problems.push(
@@ -304,8 +332,8 @@ fn has_readable_quarters(header: Row, edit problems: List<Problem>) -> Bool {
 }
 
 // Headings with no year are taken as one year's, which would be wrong for Q4 and then Q1.
-fn plain_quarters_rise(header: Row) -> Bool {
-  quarters = header.cells.filter_map(heading => cells.read_quarter(heading))
+fn plain_quarters_rise(header: Header) -> Bool {
+  quarters = header.quarters.filter_map(quarter => quarter)
   plain = quarters.filter(quarter => quarter.year == unnamed_year)
   for at in 1..plain.size {
     if plain[at] <= plain[at - 1] { return false }
@@ -314,51 +342,42 @@ fn plain_quarters_rise(header: Row) -> Bool {
   true
 }
 
-fn position_of(column: Column, header: Row) -> Size? {
-  for heading in column.headings.split(',') {
-    if header.cells.find_where(cell => cell.bytes.equals_no_case_ascii(heading)) is some(at) {
-      return at
-    }
+fn position_of(column: Column, header: Header) -> Size? {
+  for name in column.names.split(',') {
+    if header.names.find_where(other => other == name) is some(at) { return at }
   }
 
   none
 }
 
-// A column that decides whether a row counts mustn't be overlooked. So this finds every such
-// column, however its heading is spaced.
-fn positions_of(column: Column, header: Row) -> List<Size> {
+// A column that decides whether a row counts mustn't be overlooked, so this finds every one.
+fn positions_of(column: Column, header: Header) -> List<Size> {
   var positions = List<Size>()
-  for at, cell in header.cells {
-    heading = cells.read_name(cell).lower_ascii()
-    if column.headings.split(',').list().has(heading) { positions.push(at) }
+  for at, name in header.names {
+    if column.has_name(name) { positions.push(at) }
   }
 
   positions
 }
 
-fn pay_columns_of(header: Row) -> List<PayColumn> {
-  var columns = List<PayColumn>()
-  for at, cell in header.cells {
-    match cells.read_name(cell).lower_ascii().replace(" ", "") {
-      "targetpay" => columns.push(PayColumn { at, quarter_count: 1 })
-      "annualtargetpay" => columns.push(PayColumn { at, quarter_count: 4 })
-      else => continue
-    }
-  }
+fn Column.has_name(self, name: Str) -> Bool { @names.split(',').list().has(name) }
 
-  columns
+fn pay_columns_of(header: Header) -> List<PayColumn> {
+  positions_of(:target_pay, header).map(at => {
+    PayColumn { at, quarter_count: if header.names[at] == "annualtargetpay" { 4 } else { 1 } }
+  })
 }
 
-fn quotas_in(header: Row, row: Row, is_wide: Bool) -> List<QuotaRow> {
+fn quotas_in(header: Header, row: Row, is_wide: Bool) -> List<QuotaRow> {
   row.check_width(header)
   if is_wide { quotas_across(header, row) } else { [quota_in(header, row)] }
 }
 
-fn has_quota(header: Row, row: Row, is_wide: Bool) -> Bool {
+fn has_quota(header: Header, row: Row, is_wide: Bool) -> Bool {
   (quotas_in(header, row, is_wide).size > 0) catch _ { false }
 }
 
-fn quota_in(header: Row, row: Row) -> QuotaRow {
+fn quota_in(header: Header, row: Row) -> QuotaRow {
   written = row.cell(:closed, header)
   quarter = cells.read_quarter(written)
     else fail row.problem("“{written}” isn't a quarter such as Q1 2026.")
@@ -371,14 +390,14 @@ fn quota_in(header: Row, row: Row) -> QuotaRow {
 }
 
 // A blank cell means that the rep had no quota in that quarter.
-fn quotas_across(header: Row, row: Row) -> List<QuotaRow> {
+fn quotas_across(header: Header, row: Row) -> List<QuotaRow> {
   // Beside the quarters, a column that's headed Year may have their total.
   year = row.cell(:year, header)
   is_total = cells.read_year_alone(year) is none and cells.read_amount(year) is not none
 
   var quotas = List<QuotaRow>()
   for at, written in row.cells {
-    quarter = cells.read_quarter(header.cells[at]) else continue
+    quarter = header.quarters[at] else continue
     if written.is_empty() { continue }
     quotas.push(QuotaRow {
       line: row.line,
@@ -391,7 +410,7 @@ fn quotas_across(header: Row, row: Row) -> List<QuotaRow> {
   quotas
 }
 
-fn deal_in(header: Row, row: Row, order: DateOrder) -> DealRow {
+fn deal_in(header: Header, row: Row, order: DateOrder) -> DealRow {
   claim if succeeds { result.line == row.line }
 
   row.check_width(header)
@@ -417,17 +436,39 @@ fn date_fault(written: Str) -> Text {
   }
 }
 
-fn is_deal(header: Row, row: Row, order: DateOrder) -> Bool {
+fn is_deal(header: Header, row: Row, order: DateOrder) -> Bool {
   _ = deal_in(header, row, order) catch _ { return false }
   true
 }
+
+fn Header.new(row: Row) -> Header {
+  Header {
+    line: row.line,
+    cells: row.cells,
+    untrimmed: row.untrimmed,
+    names: row.cells.map(cell => cells.read_heading(cell)),
+    quarters: row.cells.map(cell => cells.read_quarter_heading(cell)),
+  }
+}
+
+// The headings as a row, with each known one on a single line, since its quotes aren't stray.
+fn Header.unwrapped(self) -> Row {
+  var row = copy @untrimmed
+  for at, name in @names {
+    if @quarters[at] is not none or Column.all.any(it => it.has_name(name)) { row[at] = name }
+  }
+
+  Row(@line, row)
+}
+
+fn Header.problem(self, message: Str) -> Problem { Problem { line: @line, message } }
 
 fn Row.new(line: Int, take untrimmed: List<Text>) -> Row {
   Row { line, cells: untrimmed.map(cell => Text(unicode.trim(cell))), untrimmed }
 }
 
 // Without this, an unquoted 12,500 between commas would be read as 12.
-fn Row.check_width(self, header: Row) {
+fn Row.check_width(self, header: Header) {
   if @cells.size > header.cells.size {
     fail @problem("It has more cells than there are headings. Put quotes round any with a comma.")
   }
@@ -461,7 +502,7 @@ fn Row.check_dollars(self, currencies: [Size]) {
   }
 }
 
-fn Row.check_not_total(self, header: Row) {
+fn Row.check_not_total(self, header: Header) {
   name = cells.read_name(@cell(:rep, header))
   if name.lower_ascii() is "total" | "totals" | "grand total" {
     fail @problem("“{name}” isn't a rep. Remove this row.")
@@ -479,7 +520,7 @@ fn Row.rejoined_amount(self, at: Size) -> Text? {
   Text(written.trim())
 }
 
-fn Row.cell(self, column: Column, header: Row) -> Text {
+fn Row.cell(self, column: Column, header: Header) -> Text {
   at = position_of(column, header) else return ""
   @cell_at(at)
 }
@@ -487,7 +528,7 @@ fn Row.cell(self, column: Column, header: Row) -> Text {
 // A row may leave off its last cells.
 fn Row.cell_at(self, at: Size) -> Text { @cells.get(at) else "" }
 
-fn Row.rep(self, header: Row) -> Text {
+fn Row.rep(self, header: Header) -> Text {
   name = cells.read_name(@cell(:rep, header))
   if name.is_empty() { fail @problem("The rep's name is missing.") }
   name
