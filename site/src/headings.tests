@@ -76,3 +76,51 @@ test "target pay isn't passed over for a note in its heading" {
   expect answer(quotas_with_pay(heading), deals)
     == near_miss(heading, "Target pay or Annual target pay")
 }
+
+test "a contract's Period doesn't overrule the Close date" {
+  rows = "A,Ann,3/20/2026,4/1/2026 - 3/31/2027,100000\nB,Ann,4/10/2026,5/1/2026,100000"
+  fault =
+    "“Period” needs a quarter such as Q1 2026. To go by “Close date”, rename or remove “Period”."
+  expect answer(quotas, "Deal,Rep,Close date,Period,Amount\n{rows}")
+    == ["Line 2: {fault}", "Line 3: {fault}"]
+  expect answer(quotas, "Deal,Rep,Close date,Term,Amount\n{rows}") == usual_answer
+}
+
+test "a Period may have quarters beside the Close date, or dates by itself" {
+  sheet = each(
+    "Deal,Rep,Close date,Fiscal Period,Amount\nA,Ann,11/5/2025,Q1-2026,100000\nB,Ann,2/5/2026,Q2-2026,100000",
+    "Deal,Rep,Period,Amount\nA,Ann,3/20/2026,100000\nB,Ann,4/10/2026,100000",
+  )
+  expect answer(quotas, sheet) == usual_answer
+}
+
+test "a calendar Year doesn't overrule the Fiscal Year" {
+  fiscal = "Rep,Q1 FY25,Q1 FY26,Q2 FY26\nAnn,50000,100000,100000"
+  rest = "Fiscal Year,Fiscal Quarter,Amount\nA,Ann,2025,2026,Q1,100000\nB,Ann,2026,2026,Q2,100000"
+  expect answer(fiscal, "Deal,Rep,Year,{rest}")
+    == ["Line 1: “Year” and “Fiscal Year” could each give the year. Keep just one."]
+  expect answer(fiscal, "Deal,Rep,Calendar year,{rest}") == usual_answer
+}
+
+test "a Quarter doesn't overrule the Fiscal Quarter" {
+  expect answer(quotas, "Deal,Rep,Quarter,Fiscal Quarter,Amount\nA,Ann,Q1,Q1,100000")
+    == ["Line 1: “Quarter” and “Fiscal Quarter” could each give the quarter. Keep just one."]
+}
+
+fn repeated(heading: Str) -> Text {
+  "Line 1: More than one column is headed “{heading}”. Keep just one."
+}
+
+test "a second table beside the first doesn't vanish" {
+  expect answer(
+    quotas,
+    "Deal,Rep,Quarter,Amount,,Deal,Rep,Quarter,Amount\nA,Ann,Q1,100000,,B,Ann,Q2,100000",
+  ) == [repeated("Deal"), repeated("Rep"), repeated("Quarter"), repeated("Amount")]
+  expect answer("Rep,Q1 2026,,Rep,Q2 2026\nAnn,100000,,Bo,50000\nBo,50000,,Ann,100000", deals)
+    == [repeated("Rep")]
+}
+
+test "columns that aren't read may share a heading, or have none" {
+  expect answer(quotas, deals.replace("Amount", each("Amount,Notes,Notes", "Amount,,")))
+    == usual_answer
+}
