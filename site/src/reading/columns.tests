@@ -106,3 +106,134 @@ test "a column that may decide what's paid is passed over only beside one that's
     expect read == without and read[0].starts_with("Bo ")
   }
 }
+
+// A column's heading, and its cells in two rows. Columns for the same purpose disagree.
+const deal_columns: List<(Text, Text, Text)> = [
+  ("Rep", "Bo", "Cy"),
+  ("Quarter", "Q1", "Q2"),
+  ("Amount", "1", "2"),
+  ("REP", "Cy", "Bo"),
+  ("Owner", "Cy", "Cy"),
+  ("Quarter", "Q2", "Q1"),
+  ("Period", "Q2", "Q2"),
+  ("Date", "2026-04-01", "2026-01-01"),
+  ("Year", "2026", "2026"),
+  ("Year", "2025", "2025"),
+  ("Amount_", "3", "4"),
+  ("Value", "5", "6"),
+  ("Deal name", "A", "B"),
+  ("DealName", "C", "D"),
+  ("Stage", "Won", "Lost"),
+  ("Stage", "Lost", "Won"),
+]
+
+const quota_columns: List<(Text, Text, Text)> = [
+  ("Rep", "Bo", "Cy"),
+  ("Quarter", "Q1", "Q1"),
+  ("Quota", "1", "2"),
+  ("rep", "Cy", "Bo"),
+  ("Quarter", "Q1", "Q2"),
+  ("Quota", "3", "4"),
+  ("Target", "5", "6"),
+  ("Q1 2026", "7", "8"),
+  ("Q1_2026", "9", "10"),
+  ("Q2 2026", "11", ""),
+  ("2026-Q2", "", "12"),
+  ("FY", "2026", "2026"),
+  ("FY", "2026", "2025"),
+  ("Target pay", "13", "14"),
+  ("Target pay", "15", "16"),
+]
+
+fn sheet_of(columns: [(Text, Text, Text)]) -> Text {
+  rows = [columns.map(it => it.0), columns.map(it => it.1), columns.map(it => it.2)]
+  rows.map(row => row.join(",")).join("\n")
+}
+
+test "the order of a sheet's columns never changes what's read" {
+  is_deals = each(false, true)
+  pool = if is_deals { deal_columns } else { quota_columns }
+  first = each(3..pool.size)
+  columns = pool[..3] + [pool[first], pool[each(first..pool.size)]]
+
+  // With no rotation, reversing them swaps every pair.
+  at = each(0..columns.size)
+  all_quotas = "Rep,Q1 2025,Q2 2025,Q1 2026,Q2 2026\nBo,9,9,9,9\nCy,9,9,9,9"
+  other = if is_deals { each(all_quotas, "Rep,Q1,Q2\nBo,9,9\nCy,9,9") } else { one_deal }
+  readings = [columns, (columns[at..] + columns[..at]).reversed()].map(order => {
+    sheet = sheet_of(order)
+    if is_deals { outcome(other, sheet) } else { outcome(sheet, other) }
+  })
+
+  if readings.all(read => not read[0][0].is_digit()) {
+    expect readings[0].sorted() == readings[1].sorted()
+  }
+}
+
+test "no sheet has two columns for the quarter, or two for the year" {
+  (headings, cell) = each((quarter_headings, "Q1"), (year_headings, "2026"))
+  (first, second) = (any_of(headings), any_of(headings))
+  (is_deals, layout) =
+    each((true, "Rep,Date,Amount\nBo,Q1,5"), (false, "Rep,Date,Quota\nBo,Q1,9"), (false, one_quota))
+  sheet = with_column(with_column(layout, first, cell), second, cell)
+  read = if is_deals { outcome(one_quota, sheet) } else { outcome(sheet, one_deal) }
+  expect read.size == 1 and read[0].starts_with("1: ") and read[0].contains("“{first}”")
+}
+
+test "beside close dates, a won deal goes by a quarter or is refused" {
+  (heading, dates) = (any_of(quarter_headings), any_of(date_headings))
+  cell = each("Q2", "FY26 Q2", "4/1/2026", "2026-04-01 to 2027-03-31", "12 months", "")
+  sheet = "Deal,Rep,{dates},{heading},Amount,Stage\nA,Bo,1/5/2026,{cell},5,Won\nB,Bo,,soon,5,Lost"
+  read = outcome("Rep,Q2 2026\nBo,9", sheet)
+  if cell.ends_with("Q2") {
+    expect read == ["Bo 2026 Q2 900 A=500"]
+  } else {
+    expect read.size == 1 and read[0].starts_with("2: “{heading}”")
+  }
+}
+
+test "a heading can be repeated just if its column isn't read, or has stages or currencies" {
+  // The columns after the bar may be repeated.
+  (is_deals, headings, cells) = each(
+    (
+      true,
+      "Deal,Rep,Quarter,Year,Amount,|Stage,Currency,Account,Owner,Date,Value,Quota,Q1,",
+      "A,Bo,Q1,2026,5,Won,USD,x,x,x,x,x,x,x",
+    ),
+    (true, "ID,Owner,Closed,ARR,|Date,Revenue,Target pay", "A,Bo,1/5/2026,5,x,x,x"),
+    (
+      false,
+      "Rep,Date,Target,FY,Target pay,|Currency,Owner,Amount,Deal,Stage",
+      "Bo,Q1,9,2026,5,USD,x,x,x,x",
+    ),
+    (false, "Rep,Q1 2026,Q2 2026,Year,Annual target pay,|Quota,Date,Total", "Bo,9,,9,5,x,x,x"),
+  )
+  all = headings.replace("|", "").split(',').list()
+  at = each(0..all.size)
+  sheet = "{all.join(",")}\n{cells}"
+  twin = each(Text(all[at]), all[at].upper_ascii().replace(" ", "_"))
+  readings = [sheet, with_column(sheet, twin, cells.split(',').list()[at])].map(it => {
+    if is_deals { outcome(one_quota, it) } else { outcome(it, one_deal) }
+  })
+
+  expect readings[0][0].starts_with("Bo 2026 Q1")
+  if at < headings.cut('|').0.split(',').list().size - 1 {
+    expect readings[1] == ["1: More than one column is headed “{all[at]}”. Keep just one."]
+  } else {
+    expect readings[1] == readings[0]
+  }
+}
+
+test "of several columns for one purpose, the one that README.md lists first is read" {
+  (headings, sheet, good) = each(
+    (rep_headings, "Deal,Quarter,Amount\nA,Q1,5", "Bo"),
+    (date_headings, "Deal,Rep,Amount\nA,Bo,5", "1/5/2026"),
+    (amount_headings, "Deal,Rep,Quarter\nA,Bo,Q1", "5"),
+    (deal_headings, "Rep,Quarter,Amount\nBo,Q1,5", "A"),
+    (quota_headings, "Rep,Quarter\nBo,Q1 2026", "9"),
+  )
+  at = each(1..headings.size)
+  both = with_column(with_column(sheet, headings[at], "x"), headings[each(0..at)], good)
+  read = if headings == quota_headings { outcome(both, one_deal) } else { outcome(one_quota, both) }
+  expect read == ["Bo 2026 Q1 900 A=500"]
+}
