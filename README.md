@@ -22,9 +22,9 @@ Case, spacing, line breaks and underscores make no difference to a heading, so "
 | For | In | The headings | Where a sheet has several |
 |-|-|-|-|
 | The rep | Both | Rep, Sales rep, Salesperson, Seller, Owner, Opportunity owner, Deal owner, Employee | The first in this list is read. |
-| The quarter | Both | Quarter, Fiscal Quarter, Fiscal Period, Period | The first in this list is read. |
+| The quarter | Both | Quarter, Fiscal Quarter, Fiscal Period, Period | It's a problem. |
 | The close date | Both | Close date, Closed, Date | The first in this list is read, but only if there's no column for the quarter. In the quotas it has to hold quarters. |
-| The year of a plain "Q1" | Both | Year, Fiscal Year, FY | The first in this list is read. |
+| The year of a plain "Q1" | Both | Year, Fiscal Year, FY | It's a problem. |
 | The currency | Both | Currency | All are read. |
 | The amount | Deals | Amount, Value, ACV, ARR, Bookings, Revenue | The first in this list is read. |
 | The deal's name | Deals | Deal, Deal name, Opportunity, Opportunity name, Account, Account name, Customer, ID | The first in this list is read. |
@@ -34,6 +34,8 @@ Case, spacing, line breaks and underscores make no difference to a heading, so "
 | The target pay | Quotas | Target pay, Annual target pay | It's a problem. |
 
 - **A heading that's nearly right is a problem,** unless its sheet has a column that's read for that purpose. That's one that contains "stage" or "status" in the deals, "target pay" in the quotas, or "currency" in either. Spacing doesn't count here either, so "Last agent" contains "stage". Any other unknown heading is passed over.
+- **A column that's read can't have the same name as another,** as when two tables stand side by side. Only columns of stages or currencies may be repeated. So wherever the sheets are accepted, the order of their columns makes no difference.
+- **Beside a column of close dates, the column for the quarter has to give each won deal a quarter.** So a contract's Period is a problem. With no close dates beside it, it may hold dates.
 
 ## Rates that go back to the first dollar
 

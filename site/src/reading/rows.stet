@@ -33,11 +33,16 @@ data Header {
 // A column of target pay, and how many quarters its figures cover.
 data PayColumn { at: Size, quarter_count: Int }
 
+const quarter_names = "quarter,fiscalquarter,fiscalperiod,period"
+const date_names = "closedate,closed,date"
+
 // A column's names are as `cells.read_heading` gives them, and in order of preference, in case a
 // sheet has several.
 table Column | title: Str                        | names: Str {
   rep        | "Rep"                             | "rep,salesrep,salesperson,seller,owner,opportunityowner,dealowner,employee"
-  closed     | "Close date or Quarter"           | "quarter,fiscalquarter,fiscalperiod,period,closedate,closed,date"
+  closed     | "Close date or Quarter"           | "{quarter_names},{date_names}"
+  quarter    | "Quarter"                         | quarter_names
+  date       | "Close date"                      | date_names
   year       | "Year"                            | "year,fiscalyear,fy"
   amount     | "Amount"                          | "amount,value,acv,arr,bookings,revenue"
   deal       | "Deal"                            | "deal,dealname,opportunity,opportunityname,account,accountname,customer,id"
@@ -59,6 +64,8 @@ pub fn read_quotas(text: Str, edit problems: List<Problem>) -> List<QuotaRow> {
   if is_wide and not has_readable_quarters(header, edit problems) { return quotas }
   refuse_near_misses(header, :target_pay, ["targetpay"], edit problems)
   refuse_near_misses(header, :currency, ["currency"], edit problems)
+  refuse_rivals(header, needed + [:target_pay], edit problems)
+  if not problems.is_empty() { return quotas }
 
   pay_columns = pay_columns_of(header)
   if pay_columns.size > 1 {
@@ -95,7 +102,10 @@ pub fn read_quotas(text: Str, edit problems: List<Problem>) -> List<QuotaRow> {
     )
   }
 
-  quotas
+  // This comes last, since a second Q1 more often needs its year than removing.
+  repeats = repeats_in(header, at => header.quarters[at] is not none)
+  problems.extend(repeats)
+  if repeats.is_empty() { quotas } else { [] }
 }
 
 pub fn read_deals(text: Str, order: DateOrder, edit problems: List<Problem>) -> Deals {
@@ -105,6 +115,9 @@ pub fn read_deals(text: Str, order: DateOrder, edit problems: List<Problem>) -> 
   if not has_columns(sheet.header, [:rep, :closed, :amount], edit problems) { return Deals {} }
   refuse_near_misses(sheet.header, :stage, ["stage", "status"], edit problems)
   refuse_near_misses(sheet.header, :currency, ["currency"], edit problems)
+  refuse_rivals(sheet.header, [:rep, :closed, :amount, :deal], edit problems)
+  if not problems.is_empty() { return Deals {} }
+
   stages = positions_of(:stage, sheet.header)
   deals_in(sheet, stages, order, edit problems)
 }
@@ -150,6 +163,7 @@ fn deals_in(
       row.check_width(header)
       row.check_won(stages)
       row.check_dollars(currencies)
+      row.check_quarter(header)
       deals.won.push(deal_in(header, row, order))
     } catch problem {
       problems.push(problem)
@@ -319,6 +333,36 @@ fn refuse_near_misses(header: Header, column: Column, hints: [Str], edit problem
   }
 }
 
+// Of two columns that compete, one would win in silence. In any sheet, that goes for the quarter
+// and the year, as well as for the columns that are read.
+fn refuse_rivals(header: Header, read: [Column], edit problems: List<Problem>) {
+  single: List<Column> = [:quarter, :year]
+  positions = (single + read).filter_map(column => position_of(column, header))
+  problems.extend(repeats_in(header, at => positions.has(at)))
+
+  for column in single {
+    first = position_of(column, header) else continue
+    for at in positions_of(column, header) {
+      if header.names[at] == header.names[first] { continue }
+      both = "“{header.cells[first]}” and “{header.cells[at]}”"
+      problems.push(header.problem("{both} could each give the {column.name}. Keep just one."))
+    }
+  }
+}
+
+fn repeats_in(header: Header, is_read: fn(Size) -> Bool) -> List<Problem> {
+  var repeats = List<Problem>()
+  for at, name in header.names {
+    if is_read(at) and header.names.find(name) == at and header.names[at + 1..].has(name) {
+      repeats.push(
+        header.problem("More than one column is headed “{header.cells[at]}”. Keep just one.")
+      )
+    }
+  }
+
+  repeats
+}
+
 // Passing over a heading such as "Q2 (ramp)" would lose that quarter's quotas.
 fn has_readable_quarters(header: Header, edit problems: List<Problem>) -> Bool {
   unreadable = header.cells.filter(it => cells.mentions_quarter(it) and not is_quarter(it))
@@ -344,7 +388,7 @@ fn plain_quarters_rise(header: Header) -> Bool {
 
 fn position_of(column: Column, header: Header) -> Size? {
   for name in column.names.split(',') {
-    if header.names.find_where(other => other == name) is some(at) { return at }
+    if header.names.find(name) is some(at) { return at }
   }
 
   none
@@ -500,6 +544,17 @@ fn Row.check_dollars(self, currencies: [Size]) {
       fail @problem("“{written}” isn't USD. Give this row in US dollars, marked USD.")
     }
   }
+}
+
+// Beside the close dates, a Period that isn't a quarter is something else, such as a contract's
+// term.
+fn Row.check_quarter(self, header: Header) {
+  at = position_of(:quarter, header) else return
+  date_at = position_of(:date, header) else return
+  if cells.read_quarter(@cell_at(at)) is not none { return }
+  heading = "“{header.cells[at]}”"
+  advice = "To go by “{header.cells[date_at]}”, rename or remove {heading}."
+  fail @problem("{heading} needs a quarter such as Q1 2026. {advice}")
 }
 
 fn Row.check_not_total(self, header: Header) {

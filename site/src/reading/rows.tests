@@ -470,9 +470,12 @@ test "a row with no quota in it needs no target pay" {
 }
 
 test "two columns of target pay are refused, even if they agree" {
-  (heading, cell) = each(("target pay", "5"), ("Annual target pay", "20"))
+  (heading, cell, fault) = each(
+    ("target pay", "5", "is headed “Target pay”"),
+    ("Annual target pay", "20", "gives target pay"),
+  )
   expect outcome("Rep,Target pay,Q1,{heading}\nBo,5,9,{cell}", one_deal)
-    == ["1: More than one column gives target pay. Keep just one."]
+    == ["1: More than one column {fault}. Keep just one."]
 }
 
 test "a target pay isn't cut at its comma, or read in another currency" {
