@@ -124,3 +124,30 @@ test "columns that aren't read may share a heading, or have none" {
   expect answer(quotas, deals.replace("Amount", each("Amount,Notes,Notes", "Amount,,")))
     == usual_answer
 }
+
+fn lacks_year(line: Int, quarter: Str) -> Text {
+  "Line {line}: {quarter} has no year, but other quarters in this sheet do. Give their years, as in Q4 2025."
+}
+
+test "a year that's written only where it changes has to be filled in" {
+  (quota_year, deal_year) = (each("", "2026"), each("", "2026"))
+  shown = answer(
+    "Rep,Year,Quarter,Quota\nAnn,2025,Q4,100000\nAnn,2026,Q1,100000\nAnn,{quota_year},Q2,100000",
+    "Deal,Rep,Quarter,Amount\nA,Ann,Q1 2026,100000\nB,Ann,Q2 {deal_year},100000",
+  )
+  var expected = List<Text>()
+  if quota_year.is_empty() { expected.push(lacks_year(4, "Q2")) }
+  if deal_year.is_empty() { expected.push(lacks_year(3, "Q2")) }
+  expect shown == if expected.is_empty() { usual_answer } else { expected }
+}
+
+test "the Q1 after Q4 2025 isn't taken for 2025's" {
+  expect answer(
+    "Rep,Q4 2025,Q1\nAnn,100000,100000\nBo,100000,100000",
+    "Deal,Rep,Quarter,Amount\nA,Ann,Q4,30000\nB,Ann,Q1,90000",
+  ) == [lacks_year(1, "Q1")]
+}
+
+test "quotas with no years take the year of the deals' dates" {
+  expect answer("Rep,Q1,Q2\nAnn,100000,100000", dated_deals("Close date")) == usual_answer
+}
