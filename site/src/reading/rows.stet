@@ -54,6 +54,12 @@ table Column | title: Str                        | names: Str {
 
 // A sheet has either a row for each rep and quarter, or a column for each quarter.
 pub fn read_quotas(text: Str, edit problems: List<Problem>) -> List<QuotaRow> {
+  // Every quota has a year, or none has.
+  claim if problems.is_empty() {
+    result.all(it => it.quarter.year == unnamed_year)
+      or result.all(it => it.quarter.year != unnamed_year)
+  }
+
   var quotas = List<QuotaRow>()
   var sheet = split(text, edit problems) else return quotas
   header = sheet.header
@@ -110,6 +116,12 @@ pub fn read_quotas(text: Str, edit problems: List<Problem>) -> List<QuotaRow> {
 
 pub fn read_deals(text: Str, order: DateOrder, edit problems: List<Problem>) -> Deals {
   claim if problems.is_empty() { has_row_count(text, result.won.size + result.lost_count) }
+
+  // Every won deal has a year, or none has.
+  claim if problems.is_empty() {
+    result.won.all(it => it.quarter.year == unnamed_year)
+      or result.won.all(it => it.quarter.year != unnamed_year)
+  }
 
   sheet = split(text, edit problems) else return Deals {}
   if not has_columns(sheet.header, [:rep, :closed, :amount], edit problems) { return Deals {} }

@@ -134,6 +134,40 @@ test "a year means the same in a column of its own as beside its quarter" (
     == outcome(together, together)
 }
 
+type YearPlace = nowhere | with_quarter | own_column
+
+test "a quarter gets the year that it was meant to have, or the years are asked for" {
+  periods = each([(2026, 1), (2026, 2), (2026, 3)], [(2025, 4), (2026, 1), (2026, 2)])
+  var down = "Rep,Year,Quarter,Amount", whole = copy down, headings = "Rep,Year", across = ""
+  var plain_count = 0
+  for i, (year, number) in periods {
+    place = YearPlace.all[each(0..3)]
+    quarter = if place == :with_quarter { "Q{number} {year}" } else { "Q{number}" }
+    year_cell = if place == :own_column { "{year}" } else { "" }
+    down.add("\nBo,{year_cell},{quarter},{i + 1}")
+    whole.add("\nBo,,Q{number} {year},{i + 1}")
+    headings.add(",{quarter}")
+    across.add("\nBo,{year_cell}{",".repeat(i + 1)}{i + 1}")
+    plain_count += Int(place == :nowhere)
+  }
+
+  read = each(outcome(down, whole), outcome(headings + across, whole), outcome(whole, down))
+  if plain_count == 0 or (plain_count == 3 and periods[0].0 == 2026) {
+    expect read == outcome(whole, whole)
+  } else if plain_count < 3 {
+    expect read.all(problem => problem.contains("Give their years"))
+  } else {
+    expect read.all(problem => problem[0].is_digit())
+  }
+}
+
+test "a date counts as having a year, and a lost deal or a blank quota doesn't count" {
+  dated = "Deal,Rep,Date,Amount,Stage\nA,Bo,2026-01-05,5,Won\nB,Bo,Q1,6,"
+  expect outcome("Rep,Q1 2026,Q2\nBo,9,", dated + "Lost") == ["Bo 2026 Q1 900 A=500"]
+  expect outcome("Rep,Q1 2026\nBo,9", dated + "Won")
+    == ["3: Q1 has no year, but other quarters in this sheet do. Give their years, as in Q4 2025."]
+}
+
 test "a year that can't be read is refused" {
   expect outcome(
     each("Rep,Year,Q1\nBo,last,9", "Rep,Year,Quarter,Quota\nBo,last,Q1,9"),
