@@ -36,6 +36,7 @@ Case, spacing, line breaks and underscores make no difference to a heading, so "
 - **A heading that's nearly right is a problem,** unless its sheet has a column that's read for that purpose. That's one that contains "stage" or "status" in the deals, "target pay" in the quotas, or "currency" in either. Spacing doesn't count here either, so "Last agent" contains "stage". Any other unknown heading is passed over.
 - **A column that's read can't have the same name as another,** as when two tables stand side by side. Only columns of stages or currencies may be repeated. So wherever the sheets are accepted, the order of their columns makes no difference.
 - **Beside a column of close dates, the column for the quarter has to give each won deal a quarter.** So a contract's Period is a problem. With no close dates beside it, it may hold dates.
+- **Within one sheet, either every quota or won deal has a year, or none has.** The year may come from its heading, its cell or a Year column, and a mix is a problem. A sheet with no years takes the other sheet's, if that names just one.
 
 ## Rates that go back to the first dollar
 
@@ -64,7 +65,7 @@ The quotas, in either layout, may have a column headed "Target pay", which is a 
 - Under four quarters, a typed `182,500, 192,500` is four quotas. In the same way, a target pay typed as `22,500` just before a quarter's column is two cells, which is noticed only if that makes the row too wide.
 - A pinned curve is drawn in its own dollars, for its own standard. So if only the standard has changed, the two curves coincide, though the figures differ.
 - Between commas, an unreadable row inside stray quotes may go unnoticed.
-- A quarter with no year takes the year that the rest of the sheets name, if that's just one. So beside `Q4 2025`, a plain `Q1` is 2025's. A close date doesn't give the Quarter beside it a year, since that may be a fiscal one.
+- A close date doesn't give the Quarter beside it a year, since that may be a fiscal one.
 - Unpin and "Use these" can't be undone. Unpin discards the pinned plan, and "Use these" replaces the saved sheets.
 - A budget has to be above zero.
 

@@ -99,19 +99,11 @@ pub fn read_quotas(text: Str, edit problems: List<Problem>) -> List<QuotaRow> {
     }
   }
 
-  // A Year column gives no year to a row where it's blank, or has a total.
-  lacks_years =
-    position_of(:year, header) is none or quotas.any(it => it.quarter.year == unnamed_year)
-  if lacks_years and not plain_quarters_rise(header) {
-    problems.push(
-      header.problem("The quarters don't rise from left to right. Give their years, as in Q4 2025.")
-    )
-  }
-
-  // This comes last, since a second Q1 more often needs its year than removing.
-  repeats = repeats_in(header, at => header.quarters[at] is not none)
-  problems.extend(repeats)
-  if repeats.is_empty() { quotas } else { [] }
+  // The years come first, since a second Q1 more often needs its year than removing.
+  faults =
+    year_faults(header, quotas, is_wide) + repeats_in(header, at => header.quarters[at] is not none)
+  problems.extend(faults)
+  if faults.is_empty() { quotas } else { [] }
 }
 
 pub fn read_deals(text: Str, order: DateOrder, edit problems: List<Problem>) -> Deals {
@@ -131,7 +123,10 @@ pub fn read_deals(text: Str, order: DateOrder, edit problems: List<Problem>) -> 
   if not problems.is_empty() { return Deals {} }
 
   stages = positions_of(:stage, sheet.header)
-  deals_in(sheet, stages, order, edit problems)
+  deals = deals_in(sheet, stages, order, edit problems)
+  faults = missing_years(deals.won.map(it => (it.line, it.quarter)))
+  problems.extend(faults)
+  if faults.is_empty() { deals } else { Deals {} }
 }
 
 fn deals_in(
@@ -385,6 +380,32 @@ fn has_readable_quarters(header: Header, edit problems: List<Problem>) -> Bool {
   }
 
   unreadable.is_empty()
+}
+
+fn year_faults(header: Header, quotas: [QuotaRow], is_wide: Bool) -> List<Problem> {
+  // A Year column gives no year to a row where it's blank, or has a total.
+  has_column = position_of(:year, header) is not none
+  lacks_years = not has_column or quotas.any(it => it.quarter.year == unnamed_year)
+  if lacks_years and not plain_quarters_rise(header) {
+    return [
+      header.problem(
+        "The quarters don't rise from left to right. Give their years, as in Q4 2025."
+      ),
+    ]
+  }
+
+  is_in_headings = is_wide and not has_column
+  missing_years(quotas.map(it => (if is_in_headings { header.line } else { it.line }, it.quarter)))
+}
+
+// Takes each quarter of a sheet with its line. Beside Q4 2025, a plain Q1 could be in either year.
+fn missing_years(written: [(Int, Quarter)]) -> List<Problem> {
+  plain = written.filter(((_, quarter)) => quarter.year == unnamed_year)
+  if plain.size == written.size { return [] }
+  Set.of(plain).keys().map(((line, quarter)) => Problem {
+    line,
+    message: "{quarter.label()} has no year, but other quarters in this sheet do. Give their years, as in Q4 2025.",
+  })
 }
 
 // Headings with no year are taken as one year's, which would be wrong for Q4 and then Q1.

@@ -290,8 +290,8 @@ test "a lost row changes no more than a blank line would" (picks: [LostRow?]) {
       staged.add("\nLost,{lost_rows[at]}")
       plain.add("\n")
     } else {
-      staged.add("\nWon,B,Bo,Q2,{i}")
-      plain.add("\nB,Bo,Q2,{i}")
+      staged.add("\nWon,B,Bo,Q2 2026,{i}")
+      plain.add("\nB,Bo,Q2 2026,{i}")
     }
   }
 

@@ -94,7 +94,7 @@ fn Problems.by_line(self) -> Problems {
   Problems { quotas: @quotas.sorted_by(it => it.line), deals: @deals.sorted_by(it => it.line) }
 }
 
-// A plain "Q1" takes the year that the other rows name, if they name just one.
+// A sheet with no years takes the other sheet's, if that names just one.
 fn fill_in_year(edit quotas: List<QuotaRow>, edit deals: List<DealRow>) {
   years = quotas.map(row => row.quarter.year) + deals.map(row => row.quarter.year)
   year = years.max() else return
