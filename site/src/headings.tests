@@ -151,3 +151,17 @@ test "the Q1 after Q4 2025 isn't taken for 2025's" {
 test "quotas with no years take the year of the deals' dates" {
   expect answer("Rep,Q1,Q2\nAnn,100000,100000", dated_deals("Close date")) == usual_answer
 }
+
+test "a sign in a quarter's heading isn't ignored" {
+  (first, second) = each(
+    ("Q1 2026", each("Q2 2026 (¥)", "Q2 2026 (円)", "2026Q2 (€)", "Q2 2026 %")),
+    ("Q1", "Q2 (50%)"),
+  )
+  expect answer("Rep,{first},{second}\nAnn,100000,100000", deals)
+    == ["Line 1: “{second}” isn't a quarter such as Q1 2026. Rename or remove that column."]
+}
+
+test "a quarter's heading may have a dollar sign, or the usual punctuation" {
+  heading = each("Q2 2026 ($)", "Q2’26", "2026-Q2", "2026Q2", "Q2 (FY26)")
+  expect answer(quotas.replace("Q2 2026", heading), deals) == usual_answer
+}
