@@ -237,3 +237,28 @@ test "of several columns for one purpose, the one that README.md lists first is 
   read = if headings == quota_headings { outcome(both, one_deal) } else { outcome(one_quota, both) }
   expect read == ["Bo 2026 Q1 900 A=500"]
 }
+
+// These include the minus sign.
+const dashes = "-‐‑‒–—―−﹘﹣－"
+
+test "a quarter's heading is read just if its signs are harmless, wherever they are" {
+  others = "¥€£₹¢＄円ユéＫ²½٥‰％（×°№·“”′´•✓💶\u{301}"
+  (allowed, refused) =
+    ("$/.,_() \t\u{a0}\u{3000}\u{200b}\u{feff}'’‘ʼ＇{dashes}", "!\"#%&*+:;<=>?@[\\]^`\{|}~{others}")
+  is_allowed = each(true, false)
+  (before, after) =
+    each(("", "Q2 2026"), ("Q", "2 2026"), ("Q2", "26"), ("2026Q2 (", ")"), ("Q2FY26", ""))
+  for sign in (if is_allowed { allowed } else { refused }).chars {
+    heading = "{before}{sign}{after}"
+    cell = "\"{heading.replace("\"", "\"\"")}\""
+    for quotas in ["Rep,Q1 2026,{cell}\nBo,9,8", "Rep,{cell},Date\nBo,8"] {
+      read = outcome(quotas, "Deal,Rep,Quarter,Amount\nA,Bo,Q2,5")
+      if is_allowed {
+        expect read.last() == "Bo 2026 Q2 800 A=500"
+      } else {
+        expect read
+          == ["1: “{heading}” isn't a quarter such as Q1 2026. Rename or remove that column."]
+      }
+    }
+  }
+}
