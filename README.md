@@ -36,6 +36,9 @@ Case, spacing, line breaks and underscores make no difference to a heading, so "
 - **A heading that's nearly right is a problem,** unless its sheet has a column that's read for that purpose. That's one that contains "stage" or "status" in the deals, "target pay" in the quotas, or "currency" in either. Spacing doesn't count here either, so "Last agent" contains "stage". Any other unknown heading is passed over.
 - **A column that's read can't have the same name as another,** as when two tables stand side by side. Only columns of stages or currencies may be repeated. So wherever the sheets are accepted, the order of their columns makes no difference.
 - **Beside a column of close dates, the column for the quarter has to give each won deal a quarter.** So a contract's Period is a problem. With no close dates beside it, it may hold dates.
+- **A quarter's heading has just the quarter and its year,** with any spacing, dashes, apostrophes and `$ / . , _ ( )`. Any other sign is a problem, as in "Q1 2026 (¥)" or "Q1 %".
+- Where quotas have a column for each quarter, a heading with Q1, Q2, Q3 or Q4 as a word of its own has to be a quarter. So "Q2 2026 (ramp)" is a problem, and "HQ1" and "2026Q2 (ramp)" are passed over.
+- Quarter columns that get no year from their heading or from a Year column have to rise from left to right. They're compared only with each other.
 - **Within one sheet, either every quota or won deal has a year, or none has.** The year may come from its heading, its cell or a Year column, and a mix is a problem. A sheet with no years takes the other sheet's, if that names just one.
 
 ## Rates that go back to the first dollar
@@ -137,8 +140,6 @@ The brief leaves these open.
 - A negative amount is a refund. Dates fall in calendar quarters, so for a fiscal year, give the deals a Quarter column.
 - A deal whose name is missing or repeated is known by its line number too. Names of deals or of reps count as the same if they differ only in their spacing, an invisible character, or how an accent was typed. Joiners are kept where they could change how a name is drawn, as in Persian or an emoji.
 - No won deal is skipped. Sheets can't be used until each problem in them is mended, even if they're already saved. A blank cell under a quarter means no quota.
-- Where quotas have a column for each quarter, a heading with Q1, Q2, Q3 or Q4 as a word of its own has to be a quarter. So "Q2 2026 (ramp)" is a problem, and "HQ1" and "2026Q2 (ramp)" are passed over.
-- Quarter columns that get no year from their heading or from a Year column have to rise from left to right. They're compared only with each other.
 - A row of quotas whose rep is just "Total", "Totals" or "Grand Total" is a problem.
 - An amount, in a sheet or as a budget, can't have a dollar sign among its digits, as in `$5$6`, or thousands that begin with a zero, as in `0,500`.
 - A date needs its year before any time, so `Mar 4 10:30` is a problem. Four digits there are always a year, even in `Mar 4 2030`.

@@ -117,6 +117,20 @@ pub fn read_quarter_heading(cell: Str) -> Quarter? {
   read_quarter(name)
 }
 
+// A quarter is read from its ASCII letters and digits, but a sign such as ¥ or % may change what
+// its heading means.
+pub fn has_odd_sign(heading: Str) -> Bool {
+  for c in heading.chars {
+    is_blank = c.is_space() or unicode.is_default_ignorable(c)
+    is_dash = c == '−' or unicode.category(c) == :dash_punctuation
+    is_apostrophe = c is '\'' | '’' | '‘' | 'ʼ' | '＇'
+    is_plain = c is 'a'..='z' | 'A'..='Z' | '0'..='9' | '$' | '/' | '.' | ',' | '_' | '(' | ')'
+    if not (is_blank or is_dash or is_apostrophe or is_plain) { return true }
+  }
+
+  false
+}
+
 // Whether one of Q1 to Q4 is a word of its own, as in "Q2 (ramp)" but not "HQ1".
 pub fn mentions_quarter(cell: Str) -> Bool {
   words = unicode.split_where(cell, c => not unicode.is_letter(c) and not c.is_digit())

@@ -370,9 +370,13 @@ fn repeats_in(header: Header, is_read: fn(Size) -> Bool) -> List<Problem> {
   repeats
 }
 
-// Passing over a heading such as "Q2 (ramp)" would lose that quarter's quotas.
+// Passing over a heading such as "Q2 (ramp)" would lose that quarter's quotas, and reading "Q2 (¥)"
+// would take yen for dollars.
 fn has_readable_quarters(header: Header, edit problems: List<Problem>) -> Bool {
-  unreadable = header.cells.filter(it => cells.mentions_quarter(it) and not is_quarter(it))
+  unreadable = header.cells.filter(it => {
+    if is_quarter(it) { cells.has_odd_sign(it) } else { cells.mentions_quarter(it) }
+  })
+
   for heading in unreadable {
     problems.push(
       header.problem("“{heading}” isn't a quarter such as Q1 2026. Rename or remove that column.")
