@@ -11,7 +11,7 @@ It's written in Stet, whose pages are experimental, and has been tried only in C
 ## Using it
 
 1. **Paste your data,** or play with the made-up team that it opens on. Quotas need a Rep column and a column for each quarter, or else Rep, Quarter and Quota. Deals need Rep, Amount, and Close date or Quarter, and may have a Deal column for their names and a Stage column that says which were lost. Either sheet may have a Year column, for quarters that are written as just "Q1". The quotas may give each rep's [target pay](#target-pay). [Other headings](#the-headings-that-are-read) work too.
-2. **Shape the curve.** Drag a threshold sideways, and a step, a rate or the cap up and down. The arrow keys work too, and Escape abandons a drag. The cards under the chart take exact numbers, and add or remove tiers. Just above them is the switch for [rates that go back to the first dollar](#rates-that-go-back-to-the-first-dollar). Ctrl+Z or ⌘Z undoes a change. The thresholds' labels take three rows in turn, so they can overlap only where more than three crowd together.
+2. **Shape the curve.** Drag a threshold sideways, and a step, a rate or the cap up and down. The arrow keys work too, and Escape abandons a drag. The cards under the chart take exact numbers, and add or remove tiers. Just above them is the switch for [rates that go back to the first dollar](#rates-that-go-back-to-the-first-dollar). Ctrl+Z or ⌘Z [undoes a change](#undo), and with Shift redoes it. The thresholds' labels take three rows in turn, so they can overlap only where more than three crowd together.
 3. **Read the loopholes.** Each names a deal, and shows what its two quarters pay if it's closed on time and if it's held. Pick one to see it traced on the curve.
 4. **Compare and finish.** Pin a plan to measure changes against it, or fit the curve to a budget. Then download the pay and the loopholes, or copy the plan in words.
 
@@ -59,6 +59,12 @@ The quotas, in either layout, may have a column headed "Target pay", which is a 
 - **A quarter's pay** is what the curve pays, with its cap but before rounding, times that quarter's target pay, divided by the standard, and rounded down to a cent once. So the cap scales too.
 - **A held deal is paid at the target pay of the quarter that it joins.** A loophole's panel gives both quarters' target pay. Its arrows stay on the drawn curve, and are labeled with the rep's own dollars.
 - **The cost and each rep's pay are also shown as shares of target pay,** counting every quarter with a quota, and rounded down. The pay download gives each quarter's target pay, and the plan in words gives the standard.
+
+## Undo
+
+- **In the cards' fields, and the two under the loopholes, the keys do just what the Undo and Redo buttons do.** So unless you're partway through typing, the cards show the plan that the cost is for. The two numbers under the loopholes aren't part of the plan, and aren't undone.
+- **If you've typed something there and not entered it, undo takes back only that typing,** and redo does nothing. Text that isn't a number, or that the New tier card turned down, hasn't been entered.
+- **Other text boxes have the browser's own undo,** which never changes the plan.
 
 ## Limits
 

@@ -12,12 +12,13 @@ import ./views/plan_toolbar { PlanToolbar }
 import ./views/reports { Reports }
 import ./views/summary { Summary }
 import ./views/terms_form { TermsForm }
+import ./views/undoable_input { redo_keys, undo_keys }
 
 type Shortcut = undo | redo | cancel_drag
 
 const commands = [
-  Command { id: Shortcut.undo, label: "Undo", keys: "mod+z" },
-  Command { id: Shortcut.redo, label: "Redo", keys: "mod+shift+z" },
+  Command { id: Shortcut.undo, label: "Undo", keys: undo_keys },
+  Command { id: Shortcut.redo, label: "Redo", keys: redo_keys },
   Command { id: Shortcut.cancel_drag, label: "Abandon a drag", keys: "escape" },
 ]
 

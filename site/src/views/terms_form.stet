@@ -8,6 +8,7 @@ import ../rules/terms { Term }
 import ../state/draft
 import ../state/records
 import ./amount_fields { MoneyField, PercentField }
+import ./undoable_input { UndoableInput }
 
 pub view TermsForm() {
   <RetroactiveSwitch/>
@@ -117,6 +118,7 @@ fn enter_standard(cents: Cents) {
 
 view NewTierCard() {
   var from: Threshold? = none
+  var typed_over: Text? = none
 
   <form
     class="panel new"
@@ -125,7 +127,9 @@ view NewTierCard() {
     <header><h3>"New tier"</h3></header>
     <div class="term">
       <span class="input">
-        <input
+        <UndoableInput
+          typed_over={edit @typed_over}
+          on.take_back={@from = none}
           aria-label="New tier's threshold"
           placeholder="From"
           inputmode="numeric"
