@@ -34,7 +34,7 @@ Case, spacing, line breaks and underscores make no difference to a heading, so "
 | The target pay | Quotas | Target pay, Annual target pay | It's a problem. |
 
 - **A heading that's nearly right is a problem,** unless its sheet has a column that's read for that purpose. That's one that contains "stage" or "status" in the deals, "target pay" in the quotas, or "currency" in either. Spacing doesn't count here either, so "Last agent" contains "stage". Any other unknown heading is passed over.
-- **A column that's read can't have the same name as another,** as when two tables stand side by side. Only columns of stages or currencies may be repeated. So wherever the sheets are accepted, the order of their columns makes no difference.
+- **A column that's read can't have the same name as another,** as when two tables stand side by side. Only columns of stages or currencies may be repeated. If sheets are accepted with their columns in two orders, the figures are the same.
 - **Beside a column of close dates, the column for the quarter has to give each won deal a quarter.** So a contract's Period is a problem. With no close dates beside it, it may hold dates.
 - **A quarter's heading has just the quarter and its year,** with any spacing, dashes, apostrophes and `$ / . , _ ( )`. Any other sign is a problem, as in "Q1 2026 (¥)" or "Q1 %".
 - Where quotas have a column for each quarter, a heading with Q1, Q2, Q3 or Q4 as a word of its own has to be a quarter. So "Q2 2026 (ramp)" is a problem, and "HQ1" and "2026Q2 (ramp)" are passed over.
@@ -70,13 +70,24 @@ The quotas, in either layout, may have a column headed "Target pay", which is a 
 
 - **The quarter after the last starts with no sales, until you change that** under the list. A deal that's held into a quarter with no quota on record lands in one with the same quota and target pay, and no other sales. That hides most delays at the year's end. Any loophole that rests on this is marked "assumed".
 - **Deals are held one at a time.** Holding several could gain more, as the page says whenever it lists no loopholes. "Extra pay at stake" adds up each rep's one best delay.
-- A look-alike letter, such as a Cyrillic A, makes another name. A difference in spacing doesn't.
-- Under four quarters, a typed `182,500, 192,500` is four quotas. In the same way, a target pay typed as `22,500` just before a quarter's column is two cells, which is noticed only if that makes the row too wide.
 - A pinned curve is drawn in its own dollars, for its own standard. So if only the standard has changed, the two curves coincide, though the figures differ.
-- Between commas, an unreadable row inside stray quotes may go unnoticed.
-- A close date doesn't give the Quarter beside it a year, since that may be a fiscal one.
 - Unpin and "Use these" can't be undone. Unpin discards the pinned plan, and "Use these" replaces the saved sheets.
 - A budget has to be above zero.
+
+### How a sheet can still be misread
+
+Each of these can give wrong figures with no warning.
+
+- **A heading in other words is passed over.** A lost deal under "Outcome" is paid on, yen under "CCY" count as dollars, and "OTE" or "Target-pay" isn't target pay. Deals go by a Date even if a "Close-date" is beside it. "2026Q2 (ramp)" loses that quarter's quotas.
+- **The column that comes first in the table above may be the wrong one,** as with an Amount beside the ACV that you pay on, or a second table whose headings all differ from the first's. Beside a Stage, a Status that says "Canceled" is passed over, and so is an "Amount Currency" beside a Currency.
+- **A column with no rival is taken at its word.** A Date or a Period with a contract's dates is read as the close date, and a calendar Year gives a Fiscal Quarter its year.
+- **A sheet with no years is taken as one year's,** even if its rows go from Q4 to Q1. A close date doesn't give the Quarter beside it a year, since that may be a fiscal one.
+- **A number beside a quarter is its year,** so "Q2 (50)" is in 2050. Signs are refused only in headings, so in a cell "Q2 (50%)" is too.
+- **Dates go by the calendar,** even against quotas headed "Q1 FY26". One such as 01.03.2026 is read month first, unless you change that in the dialog.
+- **Rows that aren't deals or reps may count.** A Total row among the deals is paid on, and so is a row that's pasted twice. Among the quotas, "Subtotal" is a rep.
+- **A typed comma can split a cell.** Under four quarters, a typed `182,500, 192,500` is four quotas. In the same way, a target pay typed as `22,500` just before a quarter's column is two cells, which is noticed only if that makes the row too wide. If a row leaves off its last cell, a comma in a name can shift its amount, and `$62,000.00` is $62 if the next column has numbers of its own.
+- Between commas, an unreadable row inside stray quotes may go unnoticed.
+- A look-alike letter, such as a Cyrillic A, makes another name. A difference in spacing doesn't.
 
 ## How a cause is chosen
 
@@ -116,16 +127,17 @@ These are proved, in site/src/rules and site/src/reading. They hold for the quot
 - **A plan that's fitted to a budget is the largest of its shape that costs no more.** It keeps the thresholds, the standard and the switch. Each step, rate and cap is multiplied by one factor, in billionths, and rounded down to a cent. That rounding can leave some of the budget unspent, such as $13.36 of $650,000 on the sample team. A budget above zero is refused only if no plan of that shape, within the limits below, costs that much.
 - **Each row of deals is counted, as one deal or as one lost deal,** whenever the sheets are accepted. The headings and blank rows don't count.
 - **A row that's read as lost never becomes a deal,** and just those rows are counted as left out. Only deals are paid on and tried as loopholes.
+- **No sheet is accepted with a year for only some of its quotas or won deals.** Finding each one's year is only tested.
 - **Each quota and deal that's been read is filed under its rep and quarter,** and none is lost, added or repeated. A quota keeps its target pay. Sheets with a known problem are refused.
 - **Changing one part of a plan leaves the rest alone.** That goes for setting a number or the switch, and for adding or removing a tier or the cap.
 
 ### Where the proofs stop
 
-- **At the pasted text.** A sheet that's misread gives wrong figures, though every rule above still holds. REVIEWS.md has sheets that are misread today. These are only tested:
+- **At the pasted text.** A sheet that's misread gives wrong figures, though every rule above still holds. [Some still are.](#how-a-sheet-can-still-be-misread) These are only tested:
   - Splitting the text into rows, with none skipped.
-  - Choosing which column gives the rep, the date, the amount, the quota, the stage and the target pay.
+  - Choosing which column gives the rep, the date, the amount, the quota, the stage and the target pay, and that the columns' order makes no difference.
   - Reading stages, amounts and dates, dividing an annual target pay, filling in a missing year, and tidying names that only look alike.
-  - Refusing another currency, a Total row, or quarters' headings that are unreadable or out of order, and accepting sheets that are sound.
+  - Refusing another currency, a Total row, headings that are nearly right or that compete, or quarters' headings that are unreadable or out of order, and accepting sheets that are sound.
   - Passing on the quotas, the won deals and any problems unchanged, from the code that reads them to the code that files them, and passing on every rep from there.
 - **At the page.** No proof says that it passes a rule the right plan, or draws the answer. That's tested by hand-worked examples, and against a plain model on 80 made-up teams and plans, of which 30 have target pay and 20 have rates that go back. The model covers the four figures at the top, the shares of target pay, the table of loopholes apart from its causes, the sum of the pay that's listed, both downloads, each loophole's totals in its panel, and the comparison with a pinned plan.
 - **At an overflow.** Arithmetic is checked as it runs, so a calculation that overflowed would stop, and not give a wrong figure. The limits below are there to prevent that, which is tested at their extremes for one rep. A team's cost could still overflow, but even at those extremes that takes more than 20,000 quarters.
