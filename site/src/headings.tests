@@ -165,3 +165,21 @@ test "a quarter's heading may have a dollar sign, or the usual punctuation" {
   heading = each("Q2 2026 ($)", "Q2’26", "2026-Q2", "2026Q2", "Q2 (FY26)")
   expect answer(quotas.replace("Q2 2026", heading), deals) == usual_answer
 }
+
+test "a missing column is reported alone, and near misses come before repeats" {
+  sheet = "Deal,Rep,Rep,Quarter,Amount,Currency Code,Status\nA,Ann,Ann,Q1,100000,USD,Won"
+  expect answer(quotas, sheet)
+    == near_miss("Status", "Stage") + near_miss("Currency Code", "Currency") + [repeated("Rep")]
+  expect answer(quotas, sheet.replace("Amount", "Sum")) == ["Line 1: No column is headed Amount."]
+}
+
+test "a repeated quarter is reported along with the rows' problems, and after its years" {
+  expect answer("Rep,Q1 2026,Q1_2026\nAnn,100000,100000\nBo,lots,", deals)
+    == [repeated("Q1 2026"), "Line 3: “lots” isn't an amount such as $12,500.00."]
+  expect answer("Rep,Q1,Q1\nAnn,100000,100000", deals) == [
+    "Line 1: The quarters don't rise from left to right. Give their years, as in Q4 2025.",
+    repeated("Q1"),
+  ]
+  expect answer("Rep,Q1 2026,2026-Q1\nAnn,100000,100000", deals)
+    == ["Line 2: Ann already has a quota for 2026 Q1."]
+}

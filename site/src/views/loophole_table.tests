@@ -1,3 +1,4 @@
+import csv
 import test_tabs { BrowserTab, css, open_tab }
 import ../pages { across, open_one_rep, open_preset, open_small_team, set_field, table_rows }
 import ../rules/plan { Tier }
@@ -36,6 +37,29 @@ test "small gains are counted when they aren't listed" {
   set_field(tab, "List gains of at least", "1000")
   expect tab.texts(css("td .gain")) == ["+$4,000.00", "+$1,000.00"]
   expect tab.is_visible("(1 smaller one is hidden)")
+}
+
+test "a setting that's entered past its limit stops there" {
+  (field, entered, shown) = each(
+    ("Assume that a quarter with no record reaches", "900", "500"),
+    ("List gains of at least", "0", "0.01"),
+  )
+  tab = open_tab("/")
+  set_field(tab, field, entered)
+  expect tab.value(field) == shown
+  expect tab.texts(css("#count dd"))[0] == "51"
+    and tab.texts(css("#exposure dd"))[0] == "$58,873.66"
+}
+
+test "a name like a formula is listed as it is, and downloads as text" {
+  tab = open_preset(:accelerator, "Rep,Q4\nAnn,100000", ["=1+1,Ann,Q4,30000"])
+  set_field(tab, "Assume that a quarter with no record reaches", "90")
+  expect table_rows(tab) == [
+    "=1+1 | Ann | $30,000 | Q4 → Next Q1 assumed | Unpaid quarter | $10,000.00 | $21,000.00 | +$11,000.00",
+  ]
+  tab.click("Download all")
+  expect csv.rows(tab.downloads()[0].text(), ',')[1].join(",")
+    == "'=1+1,Ann,Q4,Next Q1 (assumed),30000.00,10000.00,21000.00,11000.00"
 }
 
 // The deal, the cause and the two totals of each row.

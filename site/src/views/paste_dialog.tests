@@ -247,3 +247,17 @@ test "an annual target pay is divided by four, and one that's out of range has t
   tab.click("Use these")
   expect cost(tab) == total
 }
+
+test "a row gets one problem, for its first fault" {
+  headings = "Deal,Rep,Quarter,Amount,Stage,Currency"
+  rows = "A,,soon,lots,Open,JPY\nB,,soon,lots,Won,JPY\nC,,soon,lots,Won,USD\nD,,Q1,lots,Won,USD"
+  tab = enter(ann_quotas, "{headings}\n{rows}")
+  expect problems(tab) == [
+    "Line 2: “Open” isn't a known stage. Write Won or Lost, or remove the row.",
+    "Line 3: “JPY” isn't USD. Give this row in US dollars, marked USD.",
+    "Line 4: “soon” isn't a quarter, or a date in the chosen order.",
+    "Line 5: “lots” isn't an amount such as $12,500.00.",
+  ]
+  tab.type("Deals", "{headings}\nE,,Q1,5,Won,USD")
+  expect problems(tab) == ["Line 2: The rep's name is missing."]
+}

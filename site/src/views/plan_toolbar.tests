@@ -1,4 +1,4 @@
-import test_tabs { css }
+import test_tabs { css, open_tab }
 import ../pages { cost, open_small_team, set_field }
 
 with test_tabs
@@ -21,4 +21,11 @@ test "a budget that can't be read or spent changes nothing" {
   set_field(tab, "Budget", "900,000,000")
   expect tab.texts(css("form .danger")) == ["No curve of this shape can cost that much."]
   expect cost(tab) == "$21,550.00"
+}
+
+test "rounding leaves a little of the sample team's budget unspent" {
+  tab = open_tab("/")
+  tab.click("Fit a budget")
+  set_field(tab, "Budget", "$650,000")
+  expect cost(tab) == "$649,986.64" and tab.value("Tier 1 rate") == "179.72"
 }

@@ -1,4 +1,4 @@
-import test_tabs { css }
+import test_tabs { css, open_tab }
 import ../pages { open_mixed_team, open_small_team, retroactive_switch, set_field, standard_field }
 
 with test_tabs
@@ -79,4 +79,21 @@ test "the wording says that rates go back, after its tiers, and is otherwise the
     "Once you reach a tier, you're topped up to its rate on all of that quarter's sales, back to the first dollar.",
   )
   expect tab.texts(css(".wording li")) == lines
+}
+
+test "the wording covers steps with no rate, no cap, and no tiers" {
+  tab = open_tab("/")
+  tab.click("In words")
+  tab.click("Start from")
+  tab.click("Staircase of bonuses")
+  lines = tab.texts(css(".wording li"))
+  expect lines.size == 9
+  expect lines[2] == "At 50%, you earn a bonus of $4,000. From there to 75%, you earn nothing more."
+  expect lines[6] == "At 150%, you earn a bonus of $8,000. From there on, you earn nothing more."
+  expect lines[7] == "These amounts add up, with no cap."
+
+  tab.click("Start from")
+  tab.click("Straight line")
+  tab.click("Remove tier 1")
+  expect tab.texts(css(".wording li")) == ["This plan pays no commission."]
 }

@@ -68,6 +68,13 @@ test "the cap can be taken off and put back" {
   expect cost(tab) == "$21,550.00" and tab.count(css(".handle.cap")) == 1
 }
 
+test "a cap that's turned off is forgotten, and comes back at the pay for 150%" {
+  tab = open_tab("/")
+  tab.click("Cap the pay")
+  tab.click("Cap the pay")
+  expect tab.value(css("input[aria-label=Cap]")) == "33750.00" and cost(tab) == "$722,316.46"
+}
+
 test "a straight line leaves nothing to gain but a cent of rounding, if quotas never fall" {
   tab = open_tab("/")
   tab.click("Start from")
