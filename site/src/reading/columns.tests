@@ -1,8 +1,5 @@
 // Which of a sheet's columns are read, and when its headings have to be mended first.
-import ./sheets { outcome }
-
-const one_quota = "Rep,Q1 2026\nBo,9"
-const one_deal = "Deal,Rep,Quarter,Amount\nA,Bo,Q1,5"
+import ./examples { one_deal, one_quota, outcome }
 
 // The headings that README.md lists.
 const rep_headings: List<Text> = [

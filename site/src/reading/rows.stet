@@ -1,9 +1,10 @@
 // Reads the rows of a pasted sheet of quotas or deals, finding its columns by their headings.
-import csv
 import unicode
 import ../rules/money { Amount, Cents, Quota, TargetPay }
 import ../rules/quarter { Quarter, unnamed_year }
 import ./cells { DateOrder }
+import ./splitting { Sheet, has_row_count }
+import ./strays { refuse_cut_amounts, refuse_stray_quotes }
 
 pub data Problem { line: Int, message: Text }
 
@@ -18,11 +19,10 @@ pub data QuotaRow {
 pub data DealRow { line: Int, rep: Text, quarter: Quarter, name: Text, amount: Amount }
 pub data Deals { won: List<DealRow> = [], lost_count: Int = 0 }
 
-data Sheet { separator: csv.Separator, header: Header, rows: List<Row> }
-data Row { line: Int, cells: List<Text>, untrimmed: List<Text> }
+pub data Row { line: Int, cells: List<Text>, untrimmed: List<Text> }
 
 // The row of headings, with each one's name, and the quarter that it stands for.
-data Header {
+pub data Header {
   line: Int,
   cells: List<Text>,
   untrimmed: List<Text>,
@@ -61,7 +61,7 @@ pub fn read_quotas(text: Str, edit problems: List<Problem>) -> List<QuotaRow> {
   }
 
   var quotas = List<QuotaRow>()
-  var sheet = split(text, edit problems) else return quotas
+  var sheet = splitting.split(text, edit problems) else return quotas
   header = sheet.header
   is_wide = header.quarters.any(quarter => quarter is not none)
     or (position_of(:closed, header) is none and header.cells.any(it => cells.mentions_quarter(it)))
@@ -79,10 +79,12 @@ pub fn read_quotas(text: Str, edit problems: List<Problem>) -> List<QuotaRow> {
     return quotas
   }
 
-  sheet.refuse_stray_quotes(edit problems, row => has_quota(header, row, is_wide))
+  refuse_stray_quotes(edit sheet, edit problems, row => has_quota(header, row, is_wide))
   for at, quarter in header.quarters {
     has_quotas = if is_wide { quarter is not none } else { position_of(:quota, header) == at }
-    if has_quotas or pay_columns.first()?.at == at { sheet.refuse_cut_amounts(edit problems, at) }
+    if has_quotas or pay_columns.first()?.at == at {
+      refuse_cut_amounts(edit sheet, edit problems, at)
+    }
   }
 
   currencies = positions_of(:currency, header)
@@ -115,7 +117,7 @@ pub fn read_deals(text: Str, order: DateOrder, edit problems: List<Problem>) -> 
       or result.won.all(it => it.quarter.year != unnamed_year)
   }
 
-  sheet = split(text, edit problems) else return Deals {}
+  sheet = splitting.split(text, edit problems) else return Deals {}
   if not has_columns(sheet.header, [:rep, :closed, :amount], edit problems) { return Deals {} }
   refuse_near_misses(sheet.header, :stage, ["stage", "status"], edit problems)
   refuse_near_misses(sheet.header, :currency, ["currency"], edit problems)
@@ -149,12 +151,13 @@ fn deals_in(
   claim if problems.is_empty() { result.won.size + result.lost_count == old sheet.rows.size }
 
   header = sheet.header
-  sheet.refuse_stray_quotes(
+  refuse_stray_quotes(
+    edit sheet,
     edit problems,
     row => row.is_lost(stages) or is_deal(header, row, order),
   )
-  var deals = Deals { lost_count: sheet.leave_out_lost(stages) }
-  if position_of(:amount, header) is some(at) { sheet.refuse_cut_amounts(edit problems, at) }
+  var deals = Deals { lost_count: leave_out_lost(edit sheet, stages) }
+  if position_of(:amount, header) is some(at) { refuse_cut_amounts(edit sheet, edit problems, at) }
 
   spec was_sound = problems.is_empty()
   currencies = positions_of(:currency, header)
@@ -184,139 +187,12 @@ fn deals_in(
   deals
 }
 
-// Leaves out the blank rows.
-fn split(text: Str, edit problems: List<Problem>) -> Sheet? {
-  claim if result is some(sheet) {
-    has_row_count(text, sheet.rows.size)
-  } else {
-    not problems.is_empty()
-  }
-
-  separator = separator_of(text)
-  var rows = rows_of(text, separator) catch error {
-    problems.push(Problem { line: error.line, message: "{error.kind.message()}" })
-    return none
-  }
-
-  if rows.size < 2 {
-    problems.push(Problem { line: 1, message: "Paste a row of headings, and the rows under it." })
-    return none
-  }
-
-  header = Header(rows.remove(0))
-  Sheet { separator, header, rows }
-}
-
-// The guess allows for a title above the headings, and so can settle on a table in a quoted note.
-fn separator_of(text: Str) -> csv.Separator {
-  guess = csv.guess_separator(text)
-  if count_headings(text, guess) != 1 { return guess }
-  others: List<csv.Separator> = ['\t', ',', ';', '|']
-  others.first_where(other => count_headings(text, other) is some(count) and count > 1) else guess
-}
-
-fn count_headings(text: Str, separator: csv.Separator) -> Int? {
-  var reader = csv.reader(text, separator)
-  _ = reader.next() catch _ { return none }
-  reader.row.size
-}
-
-fn rows_of(text: Str, separator: csv.Separator) -> List<Row> {
-  leniency = csv.Leniency { quotes: :allow_stray, trim_around_quotes: true }
-  repaired = csv.repair(text, separator, leniency)
-  var reader = csv.reader(repaired, separator), rows = List<Row>()
-  while reader.next() {
-    row = Row(reader.line, reader.row)
-    if row.cells.any(cell => not cell.is_empty()) { rows.push(row) }
-  }
-
-  rows
-}
-
-// A quoted cell may have several lines, as an address does. But if they could be rows themselves,
-// the quote is a stray one, such as a ditto mark, and would make those rows vanish.
-fn Sheet.refuse_stray_quotes(edit self, edit problems: List<Problem>, is_sound: fn(Row) -> Bool) {
-  claim if problems.is_empty() { old problems.is_empty() and @rows == old @rows }
-
-  message = "A quote here takes in the rows after it. Remove it."
-  if @lines_of(@header.unwrapped()).any(line => is_sound(line)) {
-    problems.push(@header.problem(message))
-  }
-
-  for row in replace(edit @rows, []) {
-    // Prose has commas but no tabs, so a full set of tabs marks a row, even a faulty one.
-    row_count = @lines_of(row).count(line => {
-      is_sound(line) or (@separator == '\t' and line.cells.size == @header.cells.size)
-    })
-
-    if row_count > 1 {
-      problems.push(row.problem(message))
-    } else if @has_merged_cells(row) {
-      problems.push(row.problem("A quote here takes in the cells after it. Remove it."))
-    } else {
-      @rows.push(row)
-    }
-  }
-}
-
-// A spreadsheet copies rows of one width, so a short one with a tab inside a cell has lost a cell.
-fn Sheet.has_merged_cells(self, row: Row) -> Bool {
-  @separator == '\t'
-    and row.cells.size < @header.cells.size
-    and row.untrimmed.any(cell => cell.has('\t'))
-}
-
-// Splits a row that has several lines as if there were no quotes round its line breaks. For any
-// other row, the result is empty.
-fn Sheet.lines_of(self, row: Row) -> List<Row> {
-  if not row.untrimmed.any(cell => has_line_break(cell)) { return [] }
-  var lines = List<Row>(), pending = List<Text>()
-  for cell in row.untrimmed {
-    if not has_line_break(cell) {
-      pending.push(cell)
-      continue
-    }
-
-    for i, part in unicode.split_where(cell, c => c is '\n' | '\r') {
-      if i > 0 { lines.push(Row(row.line, replace(edit pending, []))) }
-      for piece in part.split(@separator) { pending.push(piece) }
-    }
-  }
-
-  lines.push(Row(row.line, pending))
-  lines
-}
-
-fn has_line_break(cell: Str) -> Bool { cell.has('\n') or cell.has('\r') }
-
 // Returns how many rows were lost. One that's too wide stays to be refused, since another of its
 // cells may have been pushed under Stage.
-fn Sheet.leave_out_lost(edit self, stages: [Size]) -> Int {
-  (row_count, width) = (@rows.size, @header.cells.size)
-  @rows.retain(row => row.cells.size > width or not row.is_lost(stages))
-  row_count - @rows.size
-}
-
-// An unquoted 12,500 gets past `check_width` if its row leaves off a later cell. So it's taken for
-// two cells only if the next column is known to have numbers of its own.
-fn Sheet.refuse_cut_amounts(edit self, edit problems: List<Problem>, at: Size) {
-  claim if problems.is_empty() { old problems.is_empty() and @rows == old @rows }
-
-  next_heading = @header.cells.get(at + 1) else return
-  if @separator != ',' or is_quarter(next_heading) { return }
-  if @rows.any(row => row.has_amount(at + 1) and row.rejoined_amount(at) is none) { return }
-
-  for row in replace(edit @rows, []) {
-    if row.rejoined_amount(at) is some(written) {
-      problems.push(
-        row.problem(
-          "“{written}” could be one amount or two cells. Drop the comma, or put a space after it."
-        )
-      )
-    } else {
-      @rows.push(row)
-    }
-  }
+fn leave_out_lost(edit sheet: Sheet, stages: [Size]) -> Int {
+  (row_count, width) = (sheet.rows.size, sheet.header.cells.size)
+  sheet.rows.retain(row => row.cells.size > width or not row.is_lost(stages))
+  row_count - sheet.rows.size
 }
 
 fn is_quarter(heading: Str) -> Bool { cells.read_quarter_heading(heading) is not none }
@@ -522,7 +398,7 @@ fn is_deal(header: Header, row: Row, order: DateOrder) -> Bool {
   true
 }
 
-fn Header.new(row: Row) -> Header {
+pub fn Header.new(row: Row) -> Header {
   Header {
     line: row.line,
     cells: row.cells,
@@ -533,7 +409,7 @@ fn Header.new(row: Row) -> Header {
 }
 
 // The headings as a row, with each known one on a single line, since its quotes aren't stray.
-fn Header.unwrapped(self) -> Row {
+pub fn Header.unwrapped(self) -> Row {
   var row = copy @untrimmed
   for at, name in @names {
     if @quarters[at] is not none or Column.all.any(it => it.has_name(name)) { row[at] = name }
@@ -542,9 +418,9 @@ fn Header.unwrapped(self) -> Row {
   Row(@line, row)
 }
 
-fn Header.problem(self, message: Str) -> Problem { Problem { line: @line, message } }
+pub fn Header.problem(self, message: Str) -> Problem { Problem { line: @line, message } }
 
-fn Row.new(line: Int, take untrimmed: List<Text>) -> Row {
+pub fn Row.new(line: Int, take untrimmed: List<Text>) -> Row {
   Row { line, cells: untrimmed.map(cell => Text(unicode.trim(cell))), untrimmed }
 }
 
@@ -601,17 +477,6 @@ fn Row.check_not_total(self, header: Header) {
   }
 }
 
-fn Row.has_amount(self, at: Int) -> Bool {
-  @cells.get(at) is some(written) and cells.looks_like_amount(written)
-}
-
-// A cell and the next, with their comma put back, if that looks like an amount.
-fn Row.rejoined_amount(self, at: Size) -> Text? {
-  written = "{try @untrimmed.get(at)},{try @untrimmed.get(at + 1)}"
-  if not cells.looks_like_amount(written) { return none }
-  Text(written.trim())
-}
-
 fn Row.cell(self, column: Column, header: Header) -> Text {
   at = position_of(column, header) else return ""
   @cell_at(at)
@@ -649,9 +514,4 @@ fn Row.cents(self, written: Str) -> Cents {
   cells.read_amount(written) else fail @problem("“{written}” isn't an amount such as $12,500.00.")
 }
 
-fn Row.problem(self, message: Str) -> Problem { Problem { line: @line, message } }
-
-// The text has this many rows under its headings, apart from blank ones.
-pub spec fn has_row_count(text: Str, count: Int) -> Bool {
-  if rows_of(text, separator_of(text)) returns rows { count == rows.size - 1 } else { false }
-}
+pub fn Row.problem(self, message: Str) -> Problem { Problem { line: @line, message } }

@@ -6,6 +6,7 @@ import ../rules/quarter { Quarter, unnamed_year }
 import ../rules/team { Deal, Period, Rep }
 import ./cells { DateOrder }
 import ./rows { DealRow, Problem, QuotaRow }
+import ./splitting
 
 // Past this multiple, a quota was probably given in thousands, and a payout could overflow.
 const max_times_quota = 1000
@@ -28,7 +29,7 @@ pub fn Sheets.read(self) -> Contents {
   }
 
   claim if succeeds {
-    rows.has_row_count(@deals, team.count_deals(result.reps) + result.lost_count)
+    splitting.has_row_count(@deals, team.count_deals(result.reps) + result.lost_count)
   }
 
   var problems = Problems {}

@@ -1,20 +1,8 @@
 import decimal
 import ../rules/money
+import ./examples { outcome }
 
 const quotas = "Rep,Quarter,Quota\nAnn Lee,2026 Q2,200\nAnn Lee,2026 Q1,100"
-
-// A line for each quarter of each rep, or else for each problem.
-pub fn outcome(quota_text: Str, deal_text: Str) -> List<Text> {
-  contents = Sheets { quotas: quota_text, deals: deal_text }.read() catch problems {
-    return (problems.quotas + problems.deals).map(problem => "{problem.line}: {problem.message}")
-  }
-
-  contents.reps.flat_map(rep => rep.periods.map(period => {
-    deals = period.deals.map(deal => " {deal.name}={deal.amount}").join("")
-    target_pay = period.target_pay.map(cents => " for {cents}") else ""
-    "{rep.name} {period.quarter.label()} {period.quota}{target_pay}{deals}"
-  }))
-}
 
 test "deals go to their rep and quarter, whatever the case of the name" {
   deals = "Deal,Rep,Date,Amount\nAcme, ann lee ,2026-04-01,70\n\n,,,\nBolt,ANN LEE,Q2 2026,(5.25)"
