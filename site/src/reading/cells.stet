@@ -41,11 +41,6 @@ fn can_reshape(mark: Char, last: Char) -> Bool {
     and not (last <= '~' or last.is_space() or unicode.script(last) == :latin)
 }
 
-// A column's name is its heading in lower case, with no spacing, line breaks or underscores.
-pub fn read_heading(cell: Str) -> Text {
-  read_name(cell).lower_ascii().replace(" ", "").replace("_", "")
-}
-
 // Reads "Won" or "Closed Lost", whatever its case, spacing and punctuation.
 pub fn read_stage(cell: Str) -> Stage? {
   match unicode.split_where(cell, is_spacing_or_punctuation).join("").lower_ascii() {
@@ -107,34 +102,6 @@ pub fn read_quarter(cell: Str) -> Quarter? {
   }
 
   Quarter { year, number: try QuarterNumber.of(number) }
-}
-
-// Spacing makes no difference to a heading, so there "Q32026" is a quarter too.
-pub fn read_quarter_heading(cell: Str) -> Quarter? {
-  if read_quarter(cell) is some(quarter) { return quarter }
-  var name = read_heading(cell)
-  for number in 1..=4 { name = name.replace("q{number}", "q{number} ") }
-  read_quarter(name)
-}
-
-// A quarter is read from its ASCII letters and digits, but a sign such as ¥ or % may change what
-// its heading means.
-pub fn has_odd_sign(heading: Str) -> Bool {
-  for c in heading.chars {
-    is_blank = c.is_space() or unicode.is_default_ignorable(c)
-    is_dash = c == '−' or unicode.category(c) == :dash_punctuation
-    is_apostrophe = c is '\'' | '’' | '‘' | 'ʼ' | '＇'
-    is_plain = c is 'a'..='z' | 'A'..='Z' | '0'..='9' | '$' | '/' | '.' | ',' | '_' | '(' | ')'
-    if not (is_blank or is_dash or is_apostrophe or is_plain) { return true }
-  }
-
-  false
-}
-
-// Whether one of Q1 to Q4 is a word of its own, as in "Q2 (ramp)" but not "HQ1".
-pub fn mentions_quarter(cell: Str) -> Bool {
-  words = unicode.split_where(cell, c => not unicode.is_letter(c) and not c.is_digit())
-  words.any(word => word.lower_ascii() is "q1" | "q2" | "q3" | "q4")
 }
 
 // Reads "2026" or "FY26". With no quarter or date round it, a number such as 5000 isn't a year.

@@ -3,6 +3,7 @@ import unicode
 import ../rules/money { Amount, Cents, Quota, TargetPay }
 import ../rules/quarter { Quarter, unnamed_year }
 import ./cells { DateOrder }
+import ./headings { Column, Header }
 import ./splitting { Sheet, has_row_count }
 import ./strays { refuse_cut_amounts, refuse_stray_quotes }
 
@@ -21,37 +22,6 @@ pub data Deals { won: List<DealRow> = [], lost_count: Int = 0 }
 
 pub data Row { line: Int, cells: List<Text>, untrimmed: List<Text> }
 
-// The row of headings, with each one's name, and the quarter that it stands for.
-pub data Header {
-  line: Int,
-  cells: List<Text>,
-  untrimmed: List<Text>,
-  names: List<Text>,
-  quarters: List<Quarter?>,
-}
-
-// A column of target pay, and how many quarters its figures cover.
-data PayColumn { at: Size, quarter_count: Int }
-
-const quarter_names = "quarter,fiscalquarter,fiscalperiod,period"
-const date_names = "closedate,closed,date"
-
-// A column's names are as `cells.read_heading` gives them, and in order of preference, in case a
-// sheet has several.
-table Column | title: Str                        | names: Str {
-  rep        | "Rep"                             | "rep,salesrep,salesperson,seller,owner,opportunityowner,dealowner,employee"
-  closed     | "Close date or Quarter"           | "{quarter_names},{date_names}"
-  quarter    | "Quarter"                         | quarter_names
-  date       | "Close date"                      | date_names
-  year       | "Year"                            | "year,fiscalyear,fy"
-  amount     | "Amount"                          | "amount,value,acv,arr,bookings,revenue"
-  deal       | "Deal"                            | "deal,dealname,opportunity,opportunityname,account,accountname,customer,id"
-  stage      | "Stage"                           | "stage,dealstage"
-  currency   | "Currency"                        | "currency"
-  quota      | "Quota"                           | "quota,target,amount"
-  target_pay | "Target pay or Annual target pay" | "targetpay,annualtargetpay"
-}
-
 // A sheet has either a row for each rep and quarter, or a column for each quarter.
 pub fn read_quotas(text: Str, edit problems: List<Problem>) -> List<QuotaRow> {
   // Every quota has a year, or none has.
@@ -63,38 +33,25 @@ pub fn read_quotas(text: Str, edit problems: List<Problem>) -> List<QuotaRow> {
   var quotas = List<QuotaRow>()
   var sheet = splitting.split(text, edit problems) else return quotas
   header = sheet.header
-  is_wide = header.quarters.any(quarter => quarter is not none)
-    or (position_of(:closed, header) is none and header.cells.any(it => cells.mentions_quarter(it)))
-  needed: List<Column> = if is_wide { [:rep] } else { [:rep, :closed, :quota] }
-  if not has_columns(header, needed, edit problems) { return quotas }
-  if is_wide and not has_readable_quarters(header, edit problems) { return quotas }
-  refuse_near_misses(header, :target_pay, ["targetpay"], edit problems)
-  refuse_near_misses(header, :currency, ["currency"], edit problems)
-  refuse_rivals(header, needed + [:target_pay], edit problems)
+  problems.extend(header.quota_problems())
   if not problems.is_empty() { return quotas }
 
-  pay_columns = pay_columns_of(header)
-  if pay_columns.size > 1 {
-    problems.push(header.problem("More than one column gives target pay. Keep just one."))
-    return quotas
-  }
-
+  is_wide = header.has_quarters_across()
+  pay_at = header.find(:target_pay)
   refuse_stray_quotes(edit sheet, edit problems, row => has_quota(header, row, is_wide))
   for at, quarter in header.quarters {
-    has_quotas = if is_wide { quarter is not none } else { position_of(:quota, header) == at }
-    if has_quotas or pay_columns.first()?.at == at {
-      refuse_cut_amounts(edit sheet, edit problems, at)
-    }
+    has_quotas = if is_wide { quarter is not none } else { header.find(:quota) == at }
+    if has_quotas or pay_at == at { refuse_cut_amounts(edit sheet, edit problems, at) }
   }
 
-  currencies = positions_of(:currency, header)
+  currencies = header.find_all(:currency)
   for row in sheet.rows {
     {
       row.check_not_total(header)
       found = quotas_in(header, row, is_wide)
       if found.is_empty() { continue }
       row.check_dollars(currencies)
-      target_pay = pay_columns.first().map(column => row.target_pay(column))
+      target_pay = pay_at.map(at => row.target_pay(at, header.quarters_paid(at)))
       quotas.append(found.map(quota => QuotaRow { ..quota, target_pay }))
     } catch problem {
       problems.push(problem)
@@ -102,8 +59,7 @@ pub fn read_quotas(text: Str, edit problems: List<Problem>) -> List<QuotaRow> {
   }
 
   // The years come first, since a second Q1 more often needs its year than removing.
-  faults =
-    year_faults(header, quotas, is_wide) + repeats_in(header, at => header.quarters[at] is not none)
+  faults = year_faults(header, quotas, is_wide) + header.repeats(header.find_quarters())
   problems.extend(faults)
   if faults.is_empty() { quotas } else { [] }
 }
@@ -118,13 +74,10 @@ pub fn read_deals(text: Str, order: DateOrder, edit problems: List<Problem>) -> 
   }
 
   sheet = splitting.split(text, edit problems) else return Deals {}
-  if not has_columns(sheet.header, [:rep, :closed, :amount], edit problems) { return Deals {} }
-  refuse_near_misses(sheet.header, :stage, ["stage", "status"], edit problems)
-  refuse_near_misses(sheet.header, :currency, ["currency"], edit problems)
-  refuse_rivals(sheet.header, [:rep, :closed, :amount, :deal], edit problems)
+  problems.extend(sheet.header.deal_problems())
   if not problems.is_empty() { return Deals {} }
 
-  stages = positions_of(:stage, sheet.header)
+  stages = sheet.header.find_all(:stage)
   deals = deals_in(sheet, stages, order, edit problems)
   faults = missing_years(deals.won.map(it => (it.line, it.quarter)))
   problems.extend(faults)
@@ -157,15 +110,15 @@ fn deals_in(
     row => row.is_lost(stages) or is_deal(header, row, order),
   )
   var deals = Deals { lost_count: leave_out_lost(edit sheet, stages) }
-  if position_of(:amount, header) is some(at) { refuse_cut_amounts(edit sheet, edit problems, at) }
+  if header.find(:amount) is some(at) { refuse_cut_amounts(edit sheet, edit problems, at) }
 
   spec was_sound = problems.is_empty()
-  currencies = positions_of(:currency, header)
+  currencies = header.find_all(:currency)
   for done, row in sheet.rows {
     invariant if problems.is_empty() { was_sound and deals.won.size == done }
     invariant if problems.is_empty() {
       every i, kept in sheet.rows[..done] {
-        deals.won[i].line == kept.line and kept.cells.size <= header.cells.size
+        deals.won[i].line == kept.line and kept.cells.size <= header.width()
       }
     }
 
@@ -181,7 +134,7 @@ fn deals_in(
   }
 
   if deals.won.is_empty() and problems.is_empty() {
-    problems.push(header.problem("Every deal here was lost. Add the ones that were won."))
+    problems.push(header.row.problem("Every deal here was lost. Add the ones that were won."))
   }
 
   deals
@@ -190,92 +143,27 @@ fn deals_in(
 // Returns how many rows were lost. One that's too wide stays to be refused, since another of its
 // cells may have been pushed under Stage.
 fn leave_out_lost(edit sheet: Sheet, stages: [Size]) -> Int {
-  (row_count, width) = (sheet.rows.size, sheet.header.cells.size)
+  (row_count, width) = (sheet.rows.size, sheet.header.width())
   sheet.rows.retain(row => row.cells.size > width or not row.is_lost(stages))
   row_count - sheet.rows.size
 }
 
-fn is_quarter(heading: Str) -> Bool { cells.read_quarter_heading(heading) is not none }
-
-fn has_columns(header: Header, needed: [Column], edit problems: List<Problem>) -> Bool {
-  missing = needed.filter(column => position_of(column, header) is none)
-  for column in missing {
-    problems.push(Problem { line: header.line, message: "No column is headed {column.title}." })
-  }
-
-  missing.is_empty()
-}
-
-// Passing over a heading such as "Status" would pay on lost deals, with nothing to show for it.
-fn refuse_near_misses(header: Header, column: Column, hints: [Str], edit problems: List<Problem>) {
-  if position_of(column, header) is not none { return }
-  for at, name in header.names {
-    if not hints.any(hint => name.contains(hint)) { continue }
-    advice = "Head it {column.title} if that's what it gives, or else remove it."
-    problems.push(header.problem("“{header.cells[at]}” isn't read. {advice}"))
-  }
-}
-
-// Of two columns that compete, one would win in silence. In any sheet, that goes for the quarter
-// and the year, as well as for the columns that are read.
-fn refuse_rivals(header: Header, read: [Column], edit problems: List<Problem>) {
-  single: List<Column> = [:quarter, :year]
-  positions = (single + read).filter_map(column => position_of(column, header))
-  problems.extend(repeats_in(header, at => positions.has(at)))
-
-  for column in single {
-    first = position_of(column, header) else continue
-    for at in positions_of(column, header) {
-      if header.names[at] == header.names[first] { continue }
-      both = "“{header.cells[first]}” and “{header.cells[at]}”"
-      problems.push(header.problem("{both} could each give the {column.name}. Keep just one."))
-    }
-  }
-}
-
-fn repeats_in(header: Header, is_read: fn(Size) -> Bool) -> List<Problem> {
-  var repeats = List<Problem>()
-  for at, name in header.names {
-    if is_read(at) and header.names.find(name) == at and header.names[at + 1..].has(name) {
-      repeats.push(
-        header.problem("More than one column is headed “{header.cells[at]}”. Keep just one.")
-      )
-    }
-  }
-
-  repeats
-}
-
-// Passing over a heading such as "Q2 (ramp)" would lose that quarter's quotas, and reading "Q2 (¥)"
-// would take yen for dollars.
-fn has_readable_quarters(header: Header, edit problems: List<Problem>) -> Bool {
-  unreadable = header.cells.filter(it => {
-    if is_quarter(it) { cells.has_odd_sign(it) } else { cells.mentions_quarter(it) }
-  })
-
-  for heading in unreadable {
-    problems.push(
-      header.problem("“{heading}” isn't a quarter such as Q1 2026. Rename or remove that column.")
-    )
-  }
-
-  unreadable.is_empty()
-}
-
 fn year_faults(header: Header, quotas: [QuotaRow], is_wide: Bool) -> List<Problem> {
   // A Year column gives no year to a row where it's blank, or has a total.
-  has_column = position_of(:year, header) is not none
+  has_column = header.find(:year) is not none
   lacks_years = not has_column or quotas.any(it => it.quarter.year == unnamed_year)
-  if lacks_years and not plain_quarters_rise(header) {
+  if lacks_years and not header.plain_quarters_rise() {
     return [
-      header.problem(
+      header.row.problem(
         "The quarters don't rise from left to right. Give their years, as in Q4 2025."
       ),
     ]
   }
 
   is_in_headings = is_wide and not has_column
-  missing_years(quotas.map(it => (if is_in_headings { header.line } else { it.line }, it.quarter)))
+  missing_years(
+    quotas.map(it => (if is_in_headings { header.row.line } else { it.line }, it.quarter))
+  )
 }
 
 // Takes each quarter of a sheet with its line. Beside Q4 2025, a plain Q1 could be in either year.
@@ -285,43 +173,6 @@ fn missing_years(written: [(Int, Quarter)]) -> List<Problem> {
   Set.of(plain).keys().map(((line, quarter)) => Problem {
     line,
     message: "{quarter.label()} has no year, but other quarters in this sheet do. Give their years, as in Q4 2025.",
-  })
-}
-
-// Headings with no year are taken as one year's, which would be wrong for Q4 and then Q1.
-fn plain_quarters_rise(header: Header) -> Bool {
-  quarters = header.quarters.filter_map(quarter => quarter)
-  plain = quarters.filter(quarter => quarter.year == unnamed_year)
-  for at in 1..plain.size {
-    if plain[at] <= plain[at - 1] { return false }
-  }
-
-  true
-}
-
-fn position_of(column: Column, header: Header) -> Size? {
-  for name in column.names.split(',') {
-    if header.names.find(name) is some(at) { return at }
-  }
-
-  none
-}
-
-// A column that decides whether a row counts mustn't be overlooked, so this finds every one.
-fn positions_of(column: Column, header: Header) -> List<Size> {
-  var positions = List<Size>()
-  for at, name in header.names {
-    if column.has_name(name) { positions.push(at) }
-  }
-
-  positions
-}
-
-fn Column.has_name(self, name: Str) -> Bool { @names.split(',').list().has(name) }
-
-fn pay_columns_of(header: Header) -> List<PayColumn> {
-  positions_of(:target_pay, header).map(at => {
-    PayColumn { at, quarter_count: if header.names[at] == "annualtargetpay" { 4 } else { 1 } }
   })
 }
 
@@ -335,7 +186,7 @@ fn has_quota(header: Header, row: Row, is_wide: Bool) -> Bool {
 }
 
 fn quota_in(header: Header, row: Row) -> QuotaRow {
-  written = row.cell(:closed, header)
+  written = row.cell(:quarter_or_date, header)
   quarter = cells.read_quarter(written)
     else fail row.problem("“{written}” isn't a quarter such as Q1 2026.")
   QuotaRow {
@@ -371,7 +222,7 @@ fn deal_in(header: Header, row: Row, order: DateOrder) -> DealRow {
   claim if succeeds { result.line == row.line }
 
   row.check_width(header)
-  written = row.cell(:closed, header)
+  written = row.cell(:quarter_or_date, header)
   quarter = cells.read_quarter_or_date(written, order) else fail row.problem(date_fault(written))
   amount = Amount.of(row.cents(row.cell(:amount, header)))
     else fail row.problem("A deal can't be over $1 billion.")
@@ -398,35 +249,13 @@ fn is_deal(header: Header, row: Row, order: DateOrder) -> Bool {
   true
 }
 
-pub fn Header.new(row: Row) -> Header {
-  Header {
-    line: row.line,
-    cells: row.cells,
-    untrimmed: row.untrimmed,
-    names: row.cells.map(cell => cells.read_heading(cell)),
-    quarters: row.cells.map(cell => cells.read_quarter_heading(cell)),
-  }
-}
-
-// The headings as a row, with each known one on a single line, since its quotes aren't stray.
-pub fn Header.unwrapped(self) -> Row {
-  var row = copy @untrimmed
-  for at, name in @names {
-    if @quarters[at] is not none or Column.all.any(it => it.has_name(name)) { row[at] = name }
-  }
-
-  Row(@line, row)
-}
-
-pub fn Header.problem(self, message: Str) -> Problem { Problem { line: @line, message } }
-
 pub fn Row.new(line: Int, take untrimmed: List<Text>) -> Row {
   Row { line, cells: untrimmed.map(cell => Text(unicode.trim(cell))), untrimmed }
 }
 
 // Without this, an unquoted 12,500 between commas would be read as 12.
 fn Row.check_width(self, header: Header) {
-  if @cells.size > header.cells.size {
+  if @cells.size > header.width() {
     fail @problem("It has more cells than there are headings. Put quotes round any with a comma.")
   }
 }
@@ -462,11 +291,11 @@ fn Row.check_dollars(self, currencies: [Size]) {
 // Beside the close dates, a Period that isn't a quarter is something else, such as a contract's
 // term.
 fn Row.check_quarter(self, header: Header) {
-  at = position_of(:quarter, header) else return
-  date_at = position_of(:date, header) else return
+  at = header.find(:quarter) else return
+  date_at = header.find(:date) else return
   if cells.read_quarter(@cell_at(at)) is not none { return }
-  heading = "“{header.cells[at]}”"
-  advice = "To go by “{header.cells[date_at]}”, rename or remove {heading}."
+  heading = "“{header.row.cells[at]}”"
+  advice = "To go by “{header.row.cells[date_at]}”, rename or remove {heading}."
   fail @problem("{heading} needs a quarter such as Q1 2026. {advice}")
 }
 
@@ -478,7 +307,7 @@ fn Row.check_not_total(self, header: Header) {
 }
 
 fn Row.cell(self, column: Column, header: Header) -> Text {
-  at = position_of(column, header) else return ""
+  at = header.find(column) else return ""
   @cell_at(at)
 }
 
@@ -503,10 +332,10 @@ fn Row.quota(self, written: Str) -> Quota {
     else fail @problem("A quota has to be above zero, and at most $1 billion.")
 }
 
-fn Row.target_pay(self, column: PayColumn) -> TargetPay {
-  written = @cell_at(column.at)
+fn Row.target_pay(self, at: Size, quarter_count: Int) -> TargetPay {
+  written = @cell_at(at)
   if written.is_empty() { fail @problem("The target pay is missing.") }
-  TargetPay.of(@cents(written) / column.quarter_count)
+  TargetPay.of(@cents(written) / quarter_count)
     else fail @problem("Target pay has to come to between $0.01 and $250,000 a quarter.")
 }
 

@@ -1,6 +1,7 @@
 // Splits pasted text into its headings and rows, whichever separator it has.
 import csv
-import ./rows { Header, Problem, Row }
+import ./headings { Header }
+import ./rows { Problem, Row }
 
 pub data Sheet { separator: csv.Separator, header: Header, rows: List<Row> }
 

@@ -16,13 +16,13 @@ pub fn refuse_stray_quotes(
 
   message = "A quote here takes in the rows after it. Remove it."
   if lines_of(sheet, sheet.header.unwrapped()).any(line => is_sound(line)) {
-    problems.push(sheet.header.problem(message))
+    problems.push(sheet.header.row.problem(message))
   }
 
   for row in replace(edit sheet.rows, []) {
     // Prose has commas but no tabs, so a full set of tabs marks a row, even a faulty one.
     row_count = lines_of(sheet, row).count(line => {
-      is_sound(line) or (sheet.separator == '\t' and line.cells.size == sheet.header.cells.size)
+      is_sound(line) or (sheet.separator == '\t' and line.cells.size == sheet.header.width())
     })
 
     if row_count > 1 {
@@ -38,7 +38,7 @@ pub fn refuse_stray_quotes(
 // A spreadsheet copies rows of one width, so a short one with a tab inside a cell has lost a cell.
 fn has_merged_cells(sheet: Sheet, row: Row) -> Bool {
   sheet.separator == '\t'
-    and row.cells.size < sheet.header.cells.size
+    and row.cells.size < sheet.header.width()
     and row.untrimmed.any(cell => cell.has('\t'))
 }
 
