@@ -46,6 +46,10 @@ pub fn Header.find(self, column: Column) -> Size? {
   column.names.split(',').list().filter_map(name => @names.find(name)).first()
 }
 
+pub fn Header.find_needed(self, column: Column) -> Size {
+  @find(column) else panic("a sheet that lacks a column it needs is refused before it's read")
+}
+
 // Every column that's headed by a quarter, from left to right.
 pub fn Header.find_quarters(self) -> List<Size> { @places_where(at => @quarters[at] is not none) }
 

@@ -5,7 +5,8 @@ import unicode
 import ../rules/quarter { Quarter, unnamed_year }
 import ../rules/team { Deal, Period, Rep }
 import ./cells { DateOrder }
-import ./rows { DealRow, Problem, QuotaRow }
+import ./deal_sheet { DealRow }
+import ./rows { Problem, QuotaRow }
 import ./splitting
 
 // Past this multiple, a quota was probably given in thousands, and a payout could overflow.
@@ -34,7 +35,7 @@ pub fn Sheets.read(self) -> Contents {
 
   var problems = Problems {}
   var quotas = rows.read_quotas(@quotas, edit problems.quotas)
-  var deals = rows.read_deals(@deals, @date_order, edit problems.deals)
+  var deals = deal_sheet.read_deals(@deals, @date_order, edit problems.deals)
   fill_in_year(edit quotas, edit deals.won)
   make_names_distinct(edit deals.won)
   Contents { reps: join(quotas, deals.won, problems).values(), lost_count: deals.lost_count }
