@@ -50,17 +50,11 @@ pub fn Header.find_needed(self, column: Column) -> Size {
   @find(column) else panic("a sheet that lacks a column it needs is refused before it's read")
 }
 
-// Every column that's headed by a quarter, from left to right.
-pub fn Header.find_quarters(self) -> List<Size> { @places_where(at => @quarters[at] is not none) }
-
 fn Header.places_where(self, is_wanted: fn(Size) -> Bool) -> List<Size> {
   List.filled_by(@width(), at => Size(at)).filter(at => is_wanted(at))
 }
 
-// How many quarters a column of target pay is for.
-pub fn Header.quarters_paid(self, at: Size) -> Int {
-  if @names[at] == "annualtargetpay" { 4 } else { 1 }
-}
+pub fn Header.is_annual_pay(self, at: Size) -> Bool { @names[at] == "annualtargetpay" }
 
 // The headings as a row, with each known one on a single line, since its quotes aren't stray.
 pub fn Header.unwrapped(self) -> Row {
@@ -104,8 +98,8 @@ pub fn Header.quota_problems(self) -> List<Problem> {
   ])
 }
 
-// Headings are judged in rounds. One slip can be a problem in several of them, so only the first
-// round that finds any is reported.
+// Headings are judged in rounds, and only the first round that finds a problem is reported. So two
+// columns headed Target pay are called a repeat, and aren't refused again in the last round.
 fn first_round_of(rounds: [List<Problem>]) -> List<Problem> {
   rounds.first_where(problems => not problems.is_empty()) else []
 }
@@ -144,7 +138,7 @@ fn Header.rivals(self, read: [Column]) -> List<Problem> {
 }
 
 // A problem for each of these columns that's the first of several with its name.
-pub fn Header.repeats(self, places: [Size]) -> List<Problem> {
+fn Header.repeats(self, places: [Size]) -> List<Problem> {
   places
     .filter(at => @names.find(@names[at]) == at and @names[at + 1..].has(@names[at]))
     .map(at => @row.problem("More than one column is headed “{@row.cells[at]}”. Keep just one."))
@@ -164,14 +158,36 @@ fn Header.more_than_one(self, column: Column, purpose: Str) -> List<Problem> {
   [@row.problem("More than one column gives {purpose}. Keep just one.")]
 }
 
-// Headings with no year are taken as one year's, which would be wrong for Q4 and then Q1.
-pub fn Header.plain_quarters_rise(self) -> Bool {
-  plain = @quarters.filter_map(quarter => quarter).filter(quarter => quarter.year == unnamed_year)
-  for at in 1..plain.size {
-    if plain[at] <= plain[at - 1] { return false }
+// The columns that are headed by quarters, from left to right. Their faults don't stop the rows
+// being read, so they're kept to be reported along with the rows' own.
+pub data QuarterColumns {
+  line: Int,
+  found: List<(Size, Quarter)>,
+  out_of_order: Problem?,
+  repeats: List<Problem>,
+}
+
+pub fn Header.quarter_columns(self) -> QuarterColumns {
+  var found = List<(Size, Quarter)>()
+  for at, quarter in @quarters {
+    if quarter is some(headed) { found.push((at, headed)) }
   }
 
-  true
+  repeats = @repeats(found.map(((at, _)) => at))
+  QuarterColumns { line: @row.line, found, out_of_order: @out_of_order(), repeats }
+}
+
+// Headings with no year are taken as one year's, which would be wrong for Q4 and then Q1.
+fn Header.out_of_order(self) -> Problem? {
+  plain = @quarters.filter_map(quarter => quarter).filter(quarter => quarter.year == unnamed_year)
+  for at in 1..plain.size {
+    if plain[at] > plain[at - 1] { continue }
+    return @row.problem(
+      "The quarters don't rise from left to right. Give their years, as in Q4 2025."
+    )
+  }
+
+  none
 }
 
 // A column's name is its heading in lower case, with no spacing, line breaks or underscores.

@@ -141,11 +141,6 @@ test "any other currency is refused, in either sheet" {
   }
 }
 
-test "a row with no quota in it needs no currency" {
-  expect outcome("Rep,Q1,Currency\nBo,9,USD\nCy,,EUR", "Deal,Rep,Quarter,Amount\nA,Bo,Q1,5")
-    == ["Bo Q1 900 A=500"]
-}
-
 test "a column whose heading names a quarter is never passed over" {
   word = "{each("Q", "q")}{each(1..=4)}"
   gap = each(" ", "-", "_", "/", ": ", "\u{a0}", "–")
@@ -187,38 +182,6 @@ test "a Year column has to give every row's falling quarters a year" {
   expect outcome("Rep,Year,Q4,Q1\nBo,2026,4,1\nCy,,4,1", one_deal) == [needs_years]
 }
 
-test "a row of totals is refused, in either layout and whatever else it has" {
-  name = each("Total", "TOTAL", "totals", "Grand Total", "gRAND total")
-  typed = each(name, " {name}\u{200b}", name.replace(" ", "\u{a0} "))
-  sheet = each(
-    "Rep,Q1\nBo,9\n{typed},9",
-    "Rep,Q1\nBo,9\n{typed}",
-    "Q1,Sales Rep\n9,Bo\n9,{typed}",
-    "Rep,Quarter,Quota\nBo,Q1,9\n{typed},Q1,9",
-    "Rep,Quarter,Quota\nBo,Q1,9\n{typed},,9",
-  )
-  expect outcome(sheet, one_deal) == ["3: “{name}” isn't a rep. Remove this row."]
-}
-
-test "a rep's name can have Total in it, and a deal's can be just that" {
-  name = each("Total Care Team", "Ann Total", "Totally", "Grand")
-  expect outcome("Rep,Q1\n{name},9", "Deal,Rep,Quarter,Amount\nTotal,{name},Q1,5")
-    == ["{name} Q1 900 Total=500"]
-}
-
-test "each quota gets the target pay of its own row, in either layout" (
-  first: money.TargetPay,
-  second: money.TargetPay,
-) {
-  // An annual figure may have up to three cents that don't divide.
-  (heading, times, extra) = each(("Target pay", 1, 0), ("Annual target pay", 4, each(0, 3)))
-  (a, b) = (decimal.text(first * times + extra, 2), decimal.text(second * times + extra, 2))
-  expect outcome("Rep,{heading},Q1,Q2\nBo,{a},9,8\nCy,{b},,7", one_deal)
-    == ["Bo Q1 900 for {first} A=500", "Bo Q2 800 for {first}", "Cy Q2 700 for {second}"]
-  expect outcome("Rep,Quarter,Quota,{heading}\nBo,Q2,8, {b}\nBo,Q1,9, {a}", one_deal)
-    == ["Bo Q1 900 for {first} A=500", "Bo Q2 800 for {second}"]
-}
-
 test "target pay is found whatever its heading's case and spacing" {
   gap = each(" ", "", "  ", "\u{a0}", "\u{200b} ", "\n")
   (heading, cents) = each(("TARGET{gap}Pay", 20_00), (" annual{gap}Target{gap}PAY", 5_00))
@@ -237,25 +200,6 @@ test "a column that's headed just Target isn't target pay" {
   expect outcome("Rep,Quarter,Target pay\nBo,Q1,5", one_deal) == ["1: No column is headed Quota."]
 }
 
-const out_of_range = "Target pay has to come to between $0.01 and $250,000 a quarter."
-
-test "a target pay that's blank, unreadable or out of range is refused" {
-  (heading, cell, message) = each(
-    ("Annual target pay", "", "The target pay is missing."),
-    ("Annual target pay", "tbd", "“tbd” isn't an amount such as $12,500.00."),
-    ("Annual target pay", each("0.03", "-5", "1000000.04"), out_of_range),
-    ("Target pay", each("0", "(5)", "250000.01"), out_of_range),
-    ("Target pay", "€5", "“€5” isn't an amount such as $12,500.00."),
-  )
-  sheet = each("Rep,{heading},Q1,Q2\nBo,{cell},9,9", "Rep,Quarter,Quota,{heading}\nBo,Q1,9,{cell}")
-  expect outcome(sheet, one_deal) == ["2: {message}"]
-}
-
-test "a row with no quota in it needs no target pay" {
-  expect outcome("Rep,Q1,Target pay\nBo,9,5\nCy{each("", ",,", ",,tbd", ",,0")}", one_deal)
-    == ["Bo Q1 900 for 500 A=500"]
-}
-
 test "two columns of target pay are refused, even if they agree" {
   (heading, cell, fault) = each(
     ("target pay", "5", "is headed “Target pay”"),
@@ -263,11 +207,4 @@ test "two columns of target pay are refused, even if they agree" {
   )
   expect outcome("Rep,Target pay,Q1,{heading}\nBo,5,9,{cell}", one_deal)
     == ["1: More than one column {fault}. Keep just one."]
-}
-
-test "a target pay isn't cut at its comma, or read in another currency" {
-  expect outcome("Rep,Q1,Target pay,Notes\nBo,9000,22,500", one_deal)
-    == ["2: “22,500” could be one amount or two cells. Drop the comma, or put a space after it."]
-  expect outcome("Rep,Q1,Target pay,Currency\nBo,9,5,EUR", one_deal)
-    == ["2: “EUR” isn't USD. Give this row in US dollars, marked USD."]
 }

@@ -6,7 +6,8 @@ import ../rules/quarter { Quarter, unnamed_year }
 import ../rules/team { Deal, Period, Rep }
 import ./cells { DateOrder }
 import ./deal_sheet { DealRow }
-import ./rows { Problem, QuotaRow }
+import ./quota_sheet { QuotaRow }
+import ./rows { Problem }
 import ./splitting
 
 // Past this multiple, a quota was probably given in thousands, and a payout could overflow.
@@ -34,7 +35,7 @@ pub fn Sheets.read(self) -> Contents {
   }
 
   var problems = Problems {}
-  var quotas = rows.read_quotas(@quotas, edit problems.quotas)
+  var quotas = quota_sheet.read_quotas(@quotas, edit problems.quotas)
   var deals = deal_sheet.read_deals(@deals, @date_order, edit problems.deals)
   fill_in_year(edit quotas, edit deals.won)
   make_names_distinct(edit deals.won)
