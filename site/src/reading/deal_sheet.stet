@@ -1,10 +1,12 @@
 // Reads the pasted sheet of deals. Each row is a won deal, a lost one or a problem.
 import ../rules/money { Amount }
 import ../rules/quarter { Quarter, unnamed_year }
-import ./cells { DateOrder }
+import ./dates { DateOrder }
 import ./headings { Header }
+import ./names
 import ./rows { Problem, Row }
 import ./splitting { Sheet, has_row_count }
+import ./stages
 import ./strays { refuse_cut_amounts, refuse_stray_quotes }
 import ./years { in_year, missing_years }
 
@@ -128,14 +130,14 @@ fn leave_out_lost(edit rows: List<Row>, columns: Columns) -> Int {
 
 fn is_lost(row: Row, columns: Columns) -> Bool {
   not columns.stages.is_empty()
-    and columns.stages.all(at => cells.read_stage(row.cell(at)) == :lost)
+    and columns.stages.all(at => stages.read_stage(row.cell(at)) == :lost)
 }
 
 // With no column of stages, every deal was won.
 fn check_won(row: Row, columns: Columns) {
   for at in columns.stages {
     written = row.cell(at)
-    fault = match cells.read_stage(written) {
+    fault = match stages.read_stage(written) {
       some(:won) => continue
       some(:lost) => "Its stages don't agree"
       none if written.is_empty() => "The stage is missing"
@@ -150,7 +152,7 @@ fn check_won(row: Row, columns: Columns) {
 // term.
 fn check_quarter(row: Row, columns: Columns) {
   (heading, date_heading) = columns.quarter_and_date else return
-  if cells.read_quarter(row.cell(columns.quarter_or_date)) is not none { return }
+  if dates.read_quarter(row.cell(columns.quarter_or_date)) is not none { return }
   advice = "To go by “{date_heading}”, rename or remove “{heading}”."
   fail row.problem("“{heading}” needs a quarter such as Q1 2026. {advice}")
 }
@@ -160,20 +162,20 @@ fn deal_in(row: Row, columns: Columns, order: DateOrder) -> DealRow {
 
   row.check_width(columns.width)
   written = row.cell(columns.quarter_or_date)
-  quarter = cells.read_quarter_or_date(written, order) else fail row.problem(date_fault(written))
+  quarter = dates.read_quarter_or_date(written, order) else fail row.problem(date_fault(written))
   amount =
     Amount.of(row.cents(columns.amount)) else fail row.problem("A deal can't be over $1 billion.")
   DealRow {
     line: row.line,
     rep: row.rep(columns.rep),
     quarter: in_year(quarter, row.cell(columns.year), row),
-    name: cells.read_name(row.cell(columns.name)),
+    name: names.read_name(row.cell(columns.name)),
     amount,
   }
 }
 
 fn date_fault(written: Str) -> Text {
-  if cells.lacks_year_before_time(written) {
+  if dates.lacks_year_before_time(written) {
     "“{written}” needs a year before its time, as in Mar 4 2026 10:30."
   } else {
     "“{written}” isn't a quarter, or a date in the chosen order."

@@ -1,7 +1,8 @@
 // Finds a sheet's columns by their headings, and says which headings have to be mended first.
 import unicode
 import ../rules/quarter { Quarter, unnamed_year }
-import ./cells
+import ./dates
+import ./names
 import ./rows { Problem, Row }
 
 const quarter_names = "quarter,fiscalquarter,fiscalperiod,period"
@@ -192,15 +193,15 @@ fn Header.out_of_order(self) -> Problem? {
 
 // A column's name is its heading in lower case, with no spacing, line breaks or underscores.
 fn name_of(heading: Str) -> Text {
-  cells.read_name(heading).lower_ascii().replace(" ", "").replace("_", "")
+  names.read_name(heading).lower_ascii().replace(" ", "").replace("_", "")
 }
 
 // Spacing makes no difference to a heading, so there "Q32026" is a quarter too.
 fn quarter_of(heading: Str) -> Quarter? {
-  if cells.read_quarter(heading) is some(quarter) { return quarter }
+  if dates.read_quarter(heading) is some(quarter) { return quarter }
   var name = name_of(heading)
   for number in 1..=4 { name = name.replace("q{number}", "q{number} ") }
-  cells.read_quarter(name)
+  dates.read_quarter(name)
 }
 
 // A quarter is read from its ASCII letters and digits, but a sign such as ¥ or % may change what

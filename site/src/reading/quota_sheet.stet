@@ -1,8 +1,10 @@
 // Reads the pasted sheet of quotas, in either of its layouts.
 import ../rules/money { Quota, TargetPay }
 import ../rules/quarter { Quarter, unnamed_year }
-import ./cells
+import ./amounts
+import ./dates
 import ./headings { Header, QuarterColumns }
+import ./names
 import ./rows { Problem, Row }
 import ./splitting { Sheet }
 import ./strays { refuse_cut_amounts, refuse_stray_quotes }
@@ -125,7 +127,7 @@ fn year_faults(
 }
 
 fn check_not_total(row: Row, columns: Columns) {
-  name = cells.read_name(row.cell(columns.rep))
+  name = names.read_name(row.cell(columns.rep))
   if name.lower_ascii() is "total" | "totals" | "grand total" {
     fail row.problem("“{name}” isn't a rep. Remove this row.")
   }
@@ -145,7 +147,7 @@ fn quotas_in_row(row: Row, columns: Columns) -> List<QuotaRow> {
 
 fn quota_down(row: Row, columns: Columns, quarter_at: Size, quota_at: Size) -> QuotaRow {
   written = row.cell(quarter_at)
-  quarter = cells.read_quarter(written)
+  quarter = dates.read_quarter(written)
     else fail row.problem("“{written}” isn't a quarter such as Q1 2026.")
   QuotaRow {
     line: row.line,
@@ -159,7 +161,7 @@ fn quota_down(row: Row, columns: Columns, quarter_at: Size, quota_at: Size) -> Q
 fn quotas_across(row: Row, columns: Columns, quarters: QuarterColumns) -> List<QuotaRow> {
   // Beside the quarters, a column that's headed Year may have their total.
   year = row.cell(columns.year)
-  is_total = cells.read_year_alone(year) is none and cells.read_amount(year) is not none
+  is_total = dates.read_year_alone(year) is none and amounts.read_amount(year) is not none
 
   var quotas = List<QuotaRow>()
   for (at, quarter) in quarters.found {

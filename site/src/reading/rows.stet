@@ -2,7 +2,8 @@
 // that finds a fault fails with a Problem.
 import unicode
 import ../rules/money { Cents }
-import ./cells
+import ./amounts
+import ./names
 
 pub data Problem { line: Int, message: Text }
 
@@ -21,14 +22,14 @@ pub fn Row.cell(self, column: Size?) -> Text {
 }
 
 pub fn Row.rep(self, at: Size) -> Text {
-  name = cells.read_name(@cell(at))
+  name = names.read_name(@cell(at))
   if name.is_empty() { fail @problem("The rep's name is missing.") }
   name
 }
 
 pub fn Row.cents(self, at: Size) -> Cents {
   written = @cell(at)
-  cells.read_amount(written) else fail @problem("“{written}” isn't an amount such as $12,500.00.")
+  amounts.read_amount(written) else fail @problem("“{written}” isn't an amount such as $12,500.00.")
 }
 
 // Without this, an unquoted 12,500 between commas would be read as 12.

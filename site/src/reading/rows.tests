@@ -1,6 +1,3 @@
-import decimal
-import unicode
-import ../rules/money
 import ../rules/quarter { QuarterNumber }
 import ./examples { one_deal, outcome, two_quotas }
 import ./sheets { Sheets }
@@ -80,37 +77,6 @@ test "a Year column is passed over if it has the year's total, or the row has a 
     "Rep,Q1,Year\nBo,5000,5000",
     "Deal,Rep,Year,Date,Amount\nA,Bo,{each("2027", "1")},2026-03-01,6",
   ) == ["Bo 2026 Q1 500000 A=600"]
-}
-
-test "a rep is the same person however their name is spaced" {
-  expect outcome(
-    "Rep,Quarter,Quota\nAnn Lee,Q1,9\nAnn  Lee,Q2,9",
-    "Deal,Rep,Quarter,Amount\nAcme,{each("Ann Lee", "Ann\u{a0}Lee")},Q1,3\nBolt,Ann  Lee,Q2,8",
-  ) == ["Ann Lee Q1 900 Acme=300", "Ann Lee Q2 900 Bolt=800"]
-}
-
-test "a mark of direction doesn't make two deals' names differ" {
-  expect outcome("Rep,Q1\nBo,9", "Deal,Rep,Quarter,Amount\nAcme,Bo,Q1,1\nAcme\u{200e},Bo,Q1,1")
-    == ["Bo Q1 900 Acme (line 2)=100 Acme (line 3)=100"]
-}
-
-test "nothing that can't be seen in a name changes what's read" {
-  sheet = "Deal,Rep,Quarter,Amount\nZoé Lee,Zoé Lee,Q1,1\n"
-  expected = outcome(sheet + "Zoé Lee,Zoé Lee,Q2,2", sheet + "Zoé Lee,Zoé Lee,Q2,2")
-  for code in 0..0x110000 {
-    c = Char.of(code) else continue
-    if not c.is_space() and not unicode.is_default_ignorable(c) { continue }
-    for name in ["{c}Zoé Lee", "Zoé{c} Lee", "Zoé {c}Lee", "Zoé Lee{c}"] {
-      disguised = sheet + "\"{name}\",\"{name}\",Q2,2"
-      expect outcome(disguised, disguised) == expected
-    }
-  }
-}
-
-test "a name keeps the joiners that shape its letters or its emoji" {
-  name = each("علی\u{200c}رضا", "👩\u{200d}🔬", "❤\u{fe0f}\u{200d}🔥")
-  expect outcome("Rep,Q1\n{name},9", "Deal,Rep,Quarter,Amount\n{name},{name},Q1,1")
-    == ["{name} Q1 900 {name}=100"]
 }
 
 // Sheets whose only row with a currency is on line 2, in the deals or in either layout of quotas.

@@ -4,7 +4,7 @@ import json { Json }
 import unicode
 import ../rules/quarter { Quarter, unnamed_year }
 import ../rules/team { Deal, Period, Rep }
-import ./cells { DateOrder }
+import ./dates { DateOrder }
 import ./deal_sheet { DealRow }
 import ./quota_sheet { QuotaRow }
 import ./rows { Problem }

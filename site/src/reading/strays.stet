@@ -1,7 +1,7 @@
 // Catches the stray quotes and commas that change how a sheet is split, and so would hide a row or
 // cut an amount short. A row that's refused is taken out of its sheet, so that it's reported once.
 import unicode
-import ./cells
+import ./amounts
 import ./rows { Problem, Row }
 import ./splitting { Sheet }
 
@@ -88,12 +88,12 @@ pub fn refuse_cut_amounts(edit sheet: Sheet, edit problems: List<Problem>, at: S
 }
 
 fn has_amount(row: Row, at: Int) -> Bool {
-  row.cells.get(at) is some(written) and cells.looks_like_amount(written)
+  row.cells.get(at) is some(written) and amounts.looks_like_amount(written)
 }
 
 // A cell and the next, with their comma put back, if that looks like an amount.
 fn rejoined_amount(row: Row, at: Size) -> Text? {
   written = "{try row.untrimmed.get(at)},{try row.untrimmed.get(at + 1)}"
-  if not cells.looks_like_amount(written) { return none }
+  if not amounts.looks_like_amount(written) { return none }
   Text(written.trim())
 }

@@ -1,13 +1,13 @@
 // Gives a plain "Q1" its year, or asks for it.
 import ../rules/quarter { Quarter, unnamed_year }
-import ./cells
+import ./dates
 import ./rows { Problem, Row }
 
 // A plain "Q1" takes the year that's written elsewhere in its row.
 pub fn in_year(quarter: Quarter, written: Str, row: Row) -> Quarter {
   if quarter.year != unnamed_year or written.is_empty() { return quarter }
   year =
-    cells.read_year_alone(written) else fail row.problem("“{written}” isn't a year such as 2026.")
+    dates.read_year_alone(written) else fail row.problem("“{written}” isn't a year such as 2026.")
   Quarter { ..quarter, year }
 }
 

@@ -1,6 +1,6 @@
 import icons { Icon }
 import widgets/menus
-import ../reading/cells
+import ../reading/amounts
 import ../rules/budget
 import ../rules/presets { Preset }
 import ../state/baseline
@@ -54,7 +54,7 @@ view BudgetForm() {
   var problem: Text? = none
 
   fn fit() {
-    cents = cells.read_amount(@typed) else 0
+    cents = amounts.read_amount(@typed) else 0
     if cents <= 0 {
       @problem = "Enter an amount such as $650,000."
     } else if budget.fit(draft.plan, records.reps, cents) is some(fitted) {

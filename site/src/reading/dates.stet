@@ -1,97 +1,17 @@
-// Reads names, stages, amounts, quarters and dates as a spreadsheet writes them. A cell that could
-// be misread is refused.
-import decimal
+// Reads quarters, years and dates as a spreadsheet writes them. One that could be misread is
+// refused.
 import json { Json }
 import time
-import unicode
-import ../rules/money { Cents }
 import ../rules/quarter { Quarter, QuarterNumber, unnamed_year }
 
 // How to read a date such as 3/4/2026.
 pub type DateOrder = month_first | day_first
 pub DateOrder is Json
 
-pub type Stage = won | lost
-
 const months: List<Text> = [
   "january", "february", "march", "april", "may", "june", "july", "august", "september", "october",
   "november", "december",
 ]
-
-// Reps and deals are known by their names, so two names mustn't differ only in what a page doesn't
-// show: their spacing, an invisible character, or how an accent was typed.
-pub fn read_name(cell: Str) -> Text {
-  var visible = "", last: Char = ' '
-  for c in cell.chars {
-    if not unicode.is_default_ignorable(c) {
-      last = c
-    } else if not can_reshape(c, last) {
-      continue
-    }
-
-    visible.push_char(c)
-  }
-
-  unicode.words(unicode.nfc(visible)).join(" ")
-}
-
-// Joiners and variation selectors are invisible, but change how Persian or an emoji is drawn.
-fn can_reshape(mark: Char, last: Char) -> Bool {
-  mark is '\u{200c}' | '\u{200d}' | '\u{fe00}'..='\u{fe0f}' | '\u{e0100}'..='\u{e01ef}'
-    and not (last <= '~' or last.is_space() or unicode.script(last) == :latin)
-}
-
-// Reads "Won" or "Closed Lost", whatever its case, spacing and punctuation.
-pub fn read_stage(cell: Str) -> Stage? {
-  match unicode.split_where(cell, is_spacing_or_punctuation).join("").lower_ascii() {
-    "won" | "closedwon" => :won
-    "lost" | "closedlost" => :lost
-    else => none
-  }
-}
-
-// Outside ASCII, a symbol such as ❌ may change what a stage means.
-fn is_spacing_or_punctuation(c: Char) -> Bool {
-  if c <= '~' { return c is not 'a'..='z' | 'A'..='Z' | '0'..='9' }
-  c.is_space() or unicode.is_default_ignorable(c) or unicode.category(c).label.starts_with("P")
-}
-
-// Reads "1234.5" or "$1,234.50". A minus sign or parentheses make it negative.
-pub fn read_amount(cell: Str) -> Cents? {
-  // $5$6 may be two amounts, and 0,500 may mean a half.
-  number = unicode.trim_where(cell, c => not c.is_digit())
-  if number.has('$') or (number.starts_with("0") and number.has(',')) { return none }
-  read_signed(cell)
-}
-
-// This is true of $5$6 and 0,500 too, though they can't be read.
-pub fn looks_like_amount(cell: Str) -> Bool { read_signed(cell) is not none }
-
-fn read_signed(cell: Str) -> Cents? {
-  bare = cell.replace("$", "")
-  text = bare.trim()
-  if text.strip_prefix("-") is some(rest) { return -(try read_unsigned(rest)) }
-  if text.strip_prefix("(") is some(rest) {
-    return -(try read_unsigned(try rest.strip_suffix(")")))
-  }
-
-  read_unsigned(text)
-}
-
-fn read_unsigned(text: Str) -> Cents? {
-  (whole, fraction) = text.trim().cut('.')
-  groups = whole.split(',').list()
-  if not groups.all(group => group.bytes.all(byte => byte.is_digit())) { return none }
-
-  // Any other comma may be a decimal mark, and dropping it would multiply the amount.
-  is_in_thousands = 1 <= groups[0].size <= 3 and groups[1..].all(group => group.size == 3)
-  if groups.size > 1 and not is_in_thousands { return none }
-
-  // In the same way, 1.500 may mean fifteen hundred.
-  cents = fraction else "0"
-  if text.is_blank() or cents.size > 2 or cents.parse_digits(10) is none { return none }
-  decimal.read("0{whole.replace(",", "")}.{cents}", 2)
-}
 
 // Reads "Q3", "Q3 2026", "2026-Q3" or "FY26 Q3".
 pub fn read_quarter(cell: Str) -> Quarter? {
@@ -183,7 +103,7 @@ fn read_year(word: Str) -> Int? {
 fn is_number(word: Str) -> Bool { word.to_int() is not none }
 
 // Splits a cell into its runs of letters and its runs of digits, in lower case.
-pub fn words_of(cell: Str) -> List<Text> {
+fn words_of(cell: Str) -> List<Text> {
   var spaced = "", was_digit = false
   for byte in cell.lower_ascii().bytes {
     if byte.is_digit() != was_digit { spaced.push(' ') }
