@@ -1,5 +1,4 @@
-// Reads quarters, years and dates as a spreadsheet writes them. One that could be misread is
-// refused.
+// Reads quarters, years and dates as a spreadsheet writes them, and refuses any that are unclear.
 import json { Json }
 import time
 import ../rules/quarter { Quarter, QuarterNumber, unnamed_year }
@@ -43,46 +42,72 @@ pub fn read_quarter_or_date(cell: Str, order: DateOrder) -> Quarter? {
 fn read_date(cell: Str, order: DateOrder) -> time.Date? {
   words = words_of(cell)
   [first, second, third, ..] = words[..] else return none
-  if first.size == 4 and is_number(first) { return date_of(first, second, third) }
+  if is_full_year(first) { return date_of(first, second, third) }
   if has_time_for_year(cell, words) { return none }
   is_day_first = not is_number(second) or (is_number(first) and order == :day_first)
   if is_day_first { date_of(third, second, first) } else { date_of(third, first, second) }
 }
 
-// Whether a date has no year before its time, as in "Mar 4 10:30", "3/4 10 am" or "10:30 12 Mar".
-pub fn lacks_year_before_time(cell: Str) -> Bool { has_time_for_year(cell, words_of(cell)) }
-
-fn has_time_for_year(cell: Str, words: [Text]) -> Bool {
-  [first, _, third, ..] = words else return false
-  if third.size > 2 or (first.size == 4 and is_number(first)) { return false }
-  gaps = gaps_between(words, cell)
-  is_time_first = gaps[0].has(':') or (gaps[0] == "." and gaps[1] == " " and words.size > 3)
-  if is_hour(first) and is_time_first { return true }
-  fourth = words.get(3) else return false
-  if not is_hour(third) { return false }
-
-  // In 3/4/10 or 04MAR10, the third number belongs to the date, and a whole time may follow it.
-  has_minutes = is_number(fourth) and (gaps[2].trim() == ":" or gaps[2] == ".")
-  if gaps[0] == gaps[1] and gaps[1] is "/" | "-" | "." | "" {
-    return has_minutes and not (is_hour(fourth) and gaps.get(3) is some(":" | "."))
+// Says why `read_quarter_or_date` couldn't read a cell.
+pub fn fault_in(cell: Str) -> Text {
+  if has_time_for_year(cell, words_of(cell)) {
+    "“{cell}” needs a year before its time, as in Mar 4 2026 10:30."
+  } else {
+    "“{cell}” isn't a quarter, or a date in the chosen order."
   }
-
-  has_minutes or fourth is "am" | "pm" | "a" | "p" | "h"
 }
 
-fn is_hour(word: Str) -> Bool { word.to_int() is some(0..=24) }
+// A word of a cell, and what lies between it and the next word. The last word has no gap.
+data Word { text: Str, gap: Text }
 
-// What a cell has between each of its words and the next.
-fn gaps_between(words: [Text], cell: Str) -> List<Text> {
+// The third word is taken for the year, so this tells whether a time has put something else there.
+fn has_time_for_year(cell: Str, texts: [Text]) -> Bool {
+  [first, _, third, ..] = texts else return false
+
+  // No time can be in the way in "2026-03-04 10:30" or "Mar 4 2026 10:30".
+  if is_full_year(first) or third.size > 2 { return false }
+  words = with_gaps(texts, cell)
+  has_time_first(words) or has_time_third(words)
+}
+
+fn has_time_first(words: [Word]) -> Bool {
+  [first, second, _, ..] = words else return false
+
+  // A colon makes a time, as in "10:30 12 Mar". So does a dot in "10.30 12 Mar", but not in the
+  // dates "10.3.26" and "10.3 26".
+  is_dotted = first.gap == "." and second.gap == " " and words.size > 3
+  is_hour(first.text) and (first.gap.has(':') or is_dotted)
+}
+
+fn has_time_third(words: [Word]) -> Bool {
+  [first, second, third, fourth, ..] = words else return false
+  if not is_hour(third.text) { return false }
+
+  // As in "Mar 4 10:30" or "Mar 4 10.30".
+  has_minutes = is_number(fourth.text) and (third.gap.trim() == ":" or third.gap == ".")
+
+  // In "3/4/10" or "04MAR10", the third number is joined on like a year. It's an hour only if just
+  // minutes follow it, as in "3/4/10:30", and not a whole time, as in "04MAR10:09:30".
+  if first.gap == second.gap and first.gap is "/" | "-" | "." | "" {
+    is_whole_time_next = is_hour(fourth.text) and fourth.gap is ":" | "."
+    return has_minutes and not is_whole_time_next
+  }
+
+  // As in "3/4 10 am", "3/4 10 p.m." or "4 Mar 10h30".
+  has_minutes or fourth.text is "am" | "pm" | "a" | "p" | "h"
+}
+
+fn with_gaps(texts: [Text], cell: Str) -> List<Word> {
   lower = cell.lower_ascii()
-  var rest: Str = lower, gaps = List<Text>()
-  for at, word in words {
-    (gap, after) = rest.cut_text(word)
-    if at > 0 { gaps.push(gap) }
+  var rest: Str = lower, words = List<Word>()
+  for at, text in texts {
+    (gap, after) = rest.cut_text(text)
+    if at > 0 { words[at - 1].gap = gap }
+    words.push(Word { text, gap: "" })
     rest = after else panic("the words are the cell's own")
   }
 
-  gaps
+  words
 }
 
 fn date_of(year: Str, month: Str, day: Str) -> time.Date? {
@@ -99,6 +124,10 @@ fn read_year(word: Str) -> Int? {
   year = try word.to_int()
   if word.size == 2 { 2000 + year } else if 1000 <= year <= 9999 { year } else { none }
 }
+
+fn is_full_year(word: Str) -> Bool { word.size == 4 and is_number(word) }
+
+fn is_hour(word: Str) -> Bool { word.to_int() is some(0..=24) }
 
 fn is_number(word: Str) -> Bool { word.to_int() is not none }
 

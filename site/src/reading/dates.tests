@@ -56,3 +56,8 @@ test "a colon can join a whole time to a year, but minutes alone make it an hour
   expect label(each("04MAR23:10:30:00", "04/Mar/2023:10:30", "2023:03:04 10:30")) == "2023 Q1"
   expect label(each("Mar-4-10:30", "3/4/10:30", "3/4/10:30:15")) is none
 }
+
+test "a dot between the first two numbers makes a time only if a day and a month follow" {
+  expect label(each("10.3.26", "10.3 26"), order: :day_first) == "2026 Q1"
+  expect label("10.3 12 Mar", order: :day_first) is none
+}

@@ -162,7 +162,8 @@ fn deal_in(row: Row, columns: Columns, order: DateOrder) -> DealRow {
 
   row.check_width(columns.width)
   written = row.cell(columns.quarter_or_date)
-  quarter = dates.read_quarter_or_date(written, order) else fail row.problem(date_fault(written))
+  quarter =
+    dates.read_quarter_or_date(written, order) else fail row.problem(dates.fault_in(written))
   amount =
     Amount.of(row.cents(columns.amount)) else fail row.problem("A deal can't be over $1 billion.")
   DealRow {
@@ -171,14 +172,6 @@ fn deal_in(row: Row, columns: Columns, order: DateOrder) -> DealRow {
     quarter: in_year(quarter, row.cell(columns.year), row),
     name: names.read_name(row.cell(columns.name)),
     amount,
-  }
-}
-
-fn date_fault(written: Str) -> Text {
-  if dates.lacks_year_before_time(written) {
-    "“{written}” needs a year before its time, as in Mar 4 2026 10:30."
-  } else {
-    "“{written}” isn't a quarter, or a date in the chosen order."
   }
 }
 
