@@ -77,7 +77,7 @@ pub fn rate_point(plan: Plan, index: Size) -> Point {
 // on the higher of two lines, the one from 0% and the one from what's been paid before the tier, so
 // it gets there at the lower of their two rates.
 pub fn retroactive_rate_for(plan: Plan, index: Size, lift: F64) -> F64 {
-  (tier, paid) = (plan.tiers[index], plan.paid_by_rates(index))
+  (tier, paid) = (plan.tiers[index], plan.pay_by_rates(index))
   run = F64(tier_width(plan, index)) / 2.0
   height = F64(max(paid, tier.rate * tier.from)) + F64(tier.rate) * run + lift
   min(height / (F64(tier.from) + run), (height - F64(paid)) / run)
@@ -97,7 +97,7 @@ pub fn label_lift(index: Size) -> Int { index % label_rows * label_row_height }
 pub fn uncapped_outline(plan: Plan, max_percent: Int) -> List<Point> {
   var points: List<Point> = [Point { percent: 0.0, pay: 0 }]
   for i, tier in plan.tiers {
-    (top, jump) = (uncapped_at(plan, tier.from), plan.jump(i))
+    (top, jump) = (uncapped_at(plan, tier.from), plan.jump_pay(i))
     if jump > 0 { points.push(Point { ..top, pay: top.pay - jump }) }
     points.push(top)
   }

@@ -117,7 +117,7 @@ fn climbs_step(rising: Shift, plan: Plan) -> Bool {
   for i, tier in plan.tiers {
     is_crossed = rising.sales * 100 < tier.from * rising.quota <= rising.sales_if_held * 100
     if not is_crossed { continue }
-    foot = plan.pay_before_cap(tier.from, 100) - plan.jump(i)
+    foot = plan.pay_before_cap(tier.from, 100) - plan.jump_pay(i)
     if plan.pay(tier.from, 100) > foot { return true }
   }
 
@@ -150,7 +150,7 @@ pub spec fn first_cause(fall: Stretch, rise: Stretch, plan: Plan) -> Cause {
   is_steeper = worth(rise, plan) > worth(fall, plan)
   is_richer = (rise.target_pay else plan.standard) * fall.quota
     > (fall.target_pay else plan.standard) * rise.quota
-  if plan.cap is some(cap) and plan.earned(fall.high, fall.quota) >= cap { return :cap }
+  if plan.cap is some(cap) and plan.owed_before_cap(fall.high, fall.quota) >= cap { return :cap }
   if plan.own_owed(fall.high, fall.quota, fall.target_pay) == 0 { return :floor }
   if reaches_step(rise, plan) { return :step }
   if is_steeper and not is_one_straight_line(plan) { return :rate }
@@ -171,7 +171,7 @@ pub proof fn the_standard_changes_no_cause(fall: Stretch, rise: Stretch, plan: P
 
 spec fn first_cause_as_drawn(fall: Stretch, rise: Stretch, plan: Plan) -> Cause {
   is_steeper = worth(rise, plan) > worth(fall, plan)
-  if plan.cap is some(cap) and plan.earned(fall.high, fall.quota) >= cap { return :cap }
+  if plan.cap is some(cap) and plan.owed_before_cap(fall.high, fall.quota) >= cap { return :cap }
   if plan.owed(fall.high, fall.quota) == 0 { return :floor }
   if reaches_step(rise, plan) { return :step }
   if is_steeper and not is_one_straight_line(plan) { return :rate }
@@ -182,16 +182,19 @@ spec fn first_cause_as_drawn(fall: Stretch, rise: Stretch, plan: Plan) -> Cause 
 
 spec fn reaches_step(rise: Stretch, plan: Plan) -> Bool {
   any i, tier in plan.tiers {
-    plan.owed_at_once(i) > 0
+    plan.jump_owed(i) > 0
       and rise.low * 100 < tier.from * rise.quota <= rise.high * 100
-      and if plan.cap is some(cap) { plan.earned(tier.from, 100) - plan.owed_at_once(i) < cap }
+      and if plan.cap is some(cap) {
+        plan.owed_before_cap(tier.from, 100) - plan.jump_owed(i) < cap
+      }
   }
 }
 
 // A stretch covers (high - low) * 100 / quota points, and a delay's two stretches have the same
 // high - low. So their average pay for a point compares as their pay times their quota does.
 spec fn worth(stretch: Stretch, plan: Plan) -> Int {
-  plan.unrounded(stretch.high, stretch.quota) - plan.unrounded(stretch.low, stretch.quota)
+  plan.owed_times_quota(stretch.high, stretch.quota)
+    - plan.owed_times_quota(stretch.low, stretch.quota)
 }
 
 // The line starts at 0%, and may be split into several tiers.

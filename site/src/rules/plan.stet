@@ -1,4 +1,7 @@
 // A commission plan, and what it pays one person for one quarter.
+//
+// A spec function that checks a running one has its name, with "owed" for "pay", as
+// `owed_before_cap` checks `pay_before_cap`. They share no code, so one slip can't change both.
 import json { Json }
 import ./money { Cents, Quota, TargetPay, dollar, max_target_pay }
 
@@ -59,11 +62,11 @@ pub fn Plan.pay(self, sales: Cents, quota: Quota) -> Cents {
 
 pub fn Plan.pay_before_cap(self, sales: Cents, quota: Quota) -> Cents {
   claim result >= 0
-  claim result == @earned(sales, quota)
+  claim result == @owed_before_cap(sales, quota)
 
   var total = 0, steps = 0
   for i, tier in @tiers {
-    invariant total == range_list(0, i).sum(done => @earned_in_tier(done, sales, quota))
+    invariant total == range_list(0, i).sum(done => @tier_owed(done, sales, quota))
     invariant if @reaches(i, sales, quota) { total == steps + @owed_by_rates(i) }
 
     stretch = @stretch_in_tier(i, sales, quota) else continue
@@ -77,22 +80,21 @@ pub fn Plan.pay_before_cap(self, sales: Cents, quota: Quota) -> Cents {
 
 // The pay with the cap, but before it's rounded. Multiplying it by the quota leaves no fraction.
 pub fn Plan.pay_times_quota(self, sales: Cents, quota: Quota) -> i128 {
-  claim result == @unrounded(sales, quota)
+  claim result == @owed_times_quota(sales, quota)
   claim 0 <= result - @owed(sales, quota) * quota < quota
   claim if @is_straight() { result == @tiers[0].rate * max(sales * 100, 0) }
 
   var total: i128 = 0, steps = 0
   for i, tier in @tiers {
     // Only the last tier that's reached can add a fraction of a cent.
-    spec fraction =
-      total - range_list(0, i).sum(done => @earned_in_tier(done, sales, quota)) * quota
+    spec fraction = total - range_list(0, i).sum(done => @tier_owed(done, sales, quota)) * quota
     spec covered = if i < @tiers.size {
       min(sales * 100, @tiers[i].from * quota)
     } else {
       sales * 100
     }
 
-    invariant total == range_list(0, i).sum(done => @unrounded_in_tier(done, sales, quota))
+    invariant total == range_list(0, i).sum(done => @tier_owed_times_quota(done, sales, quota))
     invariant if @reaches(i, sales, quota) { total == (steps + @owed_by_rates(i)) * quota }
     invariant 0 <= fraction < quota
     invariant if i < @tiers.size and covered == @tiers[i].from * quota { fraction == 0 }
@@ -111,18 +113,18 @@ pub fn Plan.pay_times_quota(self, sales: Cents, quota: Quota) -> i128 {
 }
 
 // How far the curve rises at a tier's threshold, before the cap: its step, and any top-up.
-pub fn Plan.jump(self, i: Size) -> Cents {
+pub fn Plan.jump_pay(self, i: Size) -> Cents {
   require i < @tiers.size
-  claim result == @owed_at_once(i)
+  claim result == @jump_owed(i)
   claim result >= @tiers[i].step and (@is_retroactive or result == @tiers[i].step)
 
   tier = @tiers[i]
   if not @is_retroactive { return tier.step }
-  tier.step + max(0, tier.rate * tier.from - @paid_by_rates(i))
+  tier.step + max(0, tier.rate * tier.from - @pay_by_rates(i))
 }
 
 // What the rates and their top-ups have paid on the way to a tier, before its own top-up.
-pub fn Plan.paid_by_rates(self, i: Size) -> Cents {
+pub fn Plan.pay_by_rates(self, i: Size) -> Cents {
   require i < @tiers.size
   claim result == @owed_by_rates(i)
 
@@ -162,35 +164,35 @@ pub fn Plan.is_straight(self) -> Bool {
 
 // The curve's pay before rounding, times the target pay, over the standard, and rounded down once.
 pub spec fn Plan.own_owed(self, sales: Int, quota: Quota, target_pay: TargetPay?) -> Int {
-  @unrounded(sales, quota) * (target_pay else @standard) / (quota * @standard)
+  @owed_times_quota(sales, quota) * (target_pay else @standard) / (quota * @standard)
 }
 
 pub spec fn Plan.owed(self, sales: Int, quota: Quota) -> Int {
   match @cap {
-    some(cap) => min(cap, @earned(sales, quota))
-    none => @earned(sales, quota)
+    some(cap) => min(cap, @owed_before_cap(sales, quota))
+    none => @owed_before_cap(sales, quota)
   }
 }
 
-pub spec fn Plan.earned(self, sales: Int, quota: Quota) -> Int {
-  range_list(0, @tiers.size).sum(i => @earned_in_tier(i, sales, quota))
+pub spec fn Plan.owed_before_cap(self, sales: Int, quota: Quota) -> Int {
+  range_list(0, @tiers.size).sum(i => @tier_owed(i, sales, quota))
 }
 
 // A tier pays nothing before it's reached, and its full price once it's been passed. So only the
 // tier that the quarter ends in has anything to round.
-pub spec fn Plan.earned_in_tier(self, i: Int, sales: Int, quota: Quota) -> Int {
+pub spec fn Plan.tier_owed(self, i: Int, sales: Int, quota: Quota) -> Int {
   tier = @tiers.get(i) else return 0
   if sales * 100 < tier.from * quota { return 0 }
   if @tiers.get(i + 1) is some(next) and sales * 100 >= next.from * quota {
-    return @owed_at_once(i) + tier.rate * (next.from - tier.from)
+    return @jump_owed(i) + tier.rate * (next.from - tier.from)
   }
 
-  @owed_at_once(i) + tier.rate * (sales * 100 - tier.from * quota) / quota
+  @jump_owed(i) + tier.rate * (sales * 100 - tier.from * quota) / quota
 }
 
 // What reaching a tier earns: its step, and any top-up. That's never negative, even where the rate
 // falls, or selling more would pay less.
-pub spec fn Plan.owed_at_once(self, i: Int) -> Int {
+pub spec fn Plan.jump_owed(self, i: Int) -> Int {
   tier = @tiers.get(i) else return 0
   if not @is_retroactive { return tier.step }
   tier.step + max(0, tier.rate * tier.from - @owed_by_rates(i))
@@ -217,34 +219,23 @@ pub spec fn Plan.owed_in_steps(self, count: Size) -> Int {
 }
 
 // What's owed before it's rounded, times the quota.
-pub spec fn Plan.unrounded(self, sales: Int, quota: Quota) -> Int {
-  total = range_list(0, @tiers.size).sum(i => @unrounded_in_tier(i, sales, quota))
+pub spec fn Plan.owed_times_quota(self, sales: Int, quota: Quota) -> Int {
+  total = range_list(0, @tiers.size).sum(i => @tier_owed_times_quota(i, sales, quota))
   if @cap is some(cap) { min(cap * quota, total) } else { total }
 }
 
-pub spec fn Plan.unrounded_in_tier(self, i: Int, sales: Int, quota: Quota) -> Int {
+pub spec fn Plan.tier_owed_times_quota(self, i: Int, sales: Int, quota: Quota) -> Int {
   tier = @tiers.get(i) else return 0
   if sales * 100 < tier.from * quota { return 0 }
   if @tiers.get(i + 1) is some(next) and sales * 100 >= next.from * quota {
-    return (@owed_at_once(i) + tier.rate * (next.from - tier.from)) * quota
+    return (@jump_owed(i) + tier.rate * (next.from - tier.from)) * quota
   }
 
-  @owed_at_once(i) * quota + tier.rate * (sales * 100 - tier.from * quota)
+  @jump_owed(i) * quota + tier.rate * (sales * 100 - tier.from * quota)
 }
 
-pub proof fn selling_more_never_pays_less(plan: Plan, less: Cents, more: Cents, quota: Quota) {
-  require less <= more
-  claim plan.pay(less, quota) <= plan.pay(more, quota)
-  claim plan.owed(less, quota) <= plan.owed(more, quota)
-
-  // No tier pays less, so neither does their sum, with or without a cap.
-  tiers = range_list(0, plan.tiers.size)
-  prove every i in tiers {
-    plan.earned_in_tier(i, less, quota) <= plan.earned_in_tier(i, more, quota)
-  }
-}
-
-pub proof fn selling_more_never_lowers_own_pay(
+// With no target pay, this is about the curve as it's drawn too.
+pub proof fn selling_more_never_pays_less(
   plan: Plan,
   less: Cents,
   more: Cents,
@@ -277,9 +268,9 @@ pub proof fn a_tier_pays_back_to_the_first_dollar(plan: Plan, i: Size, sales: Ce
 
   spec rate = plan.tiers[i].rate
   spec promised = plan.owed_in_steps(i + 1) + rate * sales * 100 / quota
-  claim plan.earned(sales, quota) >= promised
+  claim plan.owed_before_cap(sales, quota) >= promised
   claim if (every earlier in 0..i { plan.tiers[earlier].rate <= rate }) {
-    plan.earned(sales, quota) == promised
+    plan.owed_before_cap(sales, quota) == promised
   }
 
   passed_tiers_pay_in_full(plan, i, sales, quota)
@@ -309,18 +300,22 @@ pub proof fn going_back_never_pays_less(
   claim plan.own_owed(sales, quota, target_pay) <= retroactive.own_owed(sales, quota, target_pay)
 
   prove every i in range_list(0, plan.tiers.size) {
-    plan.unrounded_in_tier(i, sales, quota) <= retroactive.unrounded_in_tier(i, sales, quota)
+    plan.tier_owed_times_quota(i, sales, quota)
+      <= retroactive.tier_owed_times_quota(i, sales, quota)
   }
 }
 
 pub proof fn unrounded_pay_is_never_negative(plan: Plan, sales: Int, quota: Quota) {
-  claim plan.unrounded(sales, quota) >= 0
+  claim plan.owed_times_quota(sales, quota) >= 0
 }
 
 pub proof fn unrounded_pay_never_falls(plan: Plan, less: Cents, more: Cents, quota: Quota) {
-  claim if less <= more { plan.unrounded(less, quota) <= plan.unrounded(more, quota) }
+  claim if less <= more {
+    plan.owed_times_quota(less, quota) <= plan.owed_times_quota(more, quota)
+  }
 
   prove every i in range_list(0, plan.tiers.size) {
-    less > more or plan.unrounded_in_tier(i, less, quota) <= plan.unrounded_in_tier(i, more, quota)
+    less > more
+      or plan.tier_owed_times_quota(i, less, quota) <= plan.tier_owed_times_quota(i, more, quota)
   }
 }

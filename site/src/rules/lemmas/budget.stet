@@ -34,8 +34,8 @@ proof fn larger_plan_pays_no_less(small: Plan, large: Plan, period: Period) {
 // A higher rate can shrink the next tier's top-up, so it's only together that tiers pay no less.
 proof fn larger_tiers_pay_no_less(small: Plan, large: Plan, count: Size, sales: Int, quota: Quota) {
   require is_at_most(small, large) and count <= small.tiers.size
-  claim range_list(0, count).sum(i => small.unrounded_in_tier(i, sales, quota))
-    <= range_list(0, count).sum(i => large.unrounded_in_tier(i, sales, quota))
+  claim range_list(0, count).sum(i => small.tier_owed_times_quota(i, sales, quota))
+    <= range_list(0, count).sum(i => large.tier_owed_times_quota(i, sales, quota))
 
   if count > 0 {
     last = count - 1
@@ -60,8 +60,8 @@ proof fn larger_terms_come_to_no_less(small: Plan, large: Plan, i: Size) {
 proof fn larger_tier_ends_no_lower(small: Plan, large: Plan, i: Size, sales: Int, quota: Quota) {
   require is_at_most(small, large) and small.reaches(i, sales, quota)
   require small.owed_by_rates(i) <= large.owed_by_rates(i)
-  claim small.owed_by_rates(i) * quota + small.unrounded_in_tier(i, sales, quota)
-    <= large.owed_by_rates(i) * quota + large.unrounded_in_tier(i, sales, quota)
+  claim small.owed_by_rates(i) * quota + small.tier_owed_times_quota(i, sales, quota)
+    <= large.owed_by_rates(i) * quota + large.tier_owed_times_quota(i, sales, quota)
 
   // Each climbs the same stretch at its own rate, from the top of its jump.
   spec end = if small.reaches(i + 1, sales, quota) {
@@ -72,12 +72,11 @@ proof fn larger_tier_ends_no_lower(small: Plan, large: Plan, i: Size, sales: Int
 
   spec stretch = end - small.tiers[i].from * quota
   prove stretch >= 0
-  prove small.unrounded_in_tier(i, sales, quota)
-    == small.owed_at_once(i) * quota + small.tiers[i].rate * stretch
-  prove large.unrounded_in_tier(i, sales, quota)
-    == large.owed_at_once(i) * quota + large.tiers[i].rate * stretch
-  prove small.owed_by_rates(i) + small.owed_at_once(i)
-    <= large.owed_by_rates(i) + large.owed_at_once(i)
+  prove small.tier_owed_times_quota(i, sales, quota)
+    == small.jump_owed(i) * quota + small.tiers[i].rate * stretch
+  prove large.tier_owed_times_quota(i, sales, quota)
+    == large.jump_owed(i) * quota + large.tiers[i].rate * stretch
+  prove small.owed_by_rates(i) + small.jump_owed(i) <= large.owed_by_rates(i) + large.jump_owed(i)
 }
 
 proof fn cost_starts_at_zero(plan: Plan, other: Plan, factor: Int, reps: [Rep]) {
@@ -104,7 +103,7 @@ proof fn pay_starts_at_zero(plan: Plan, other: Plan, factor: Int, period: Period
   spec sales = period.deals.sum(deal => deal.amount)
   if factor == 0 {
     prove every i in range_list(0, other.tiers.size) {
-      other.unrounded_in_tier(i, sales, period.quota) == 0
+      other.tier_owed_times_quota(i, sales, period.quota) == 0
     }
   }
 }

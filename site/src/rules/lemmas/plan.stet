@@ -16,8 +16,8 @@ pub proof fn own_pay_rounds_down(plan: Plan, sales: Cents, quota: Quota, target_
 proof fn only_the_last_tier_adds_a_fraction(plan: Plan, count: Size, sales: Int, quota: Quota) {
   require count <= plan.tiers.size
 
-  spec fraction = range_list(0, count).sum(i => plan.unrounded_in_tier(i, sales, quota))
-    - range_list(0, count).sum(i => plan.earned_in_tier(i, sales, quota)) * quota
+  spec fraction = range_list(0, count).sum(i => plan.tier_owed_times_quota(i, sales, quota))
+    - range_list(0, count).sum(i => plan.tier_owed(i, sales, quota)) * quota
   claim 0 <= fraction < quota
   claim if count < plan.tiers.size and sales * 100 >= plan.tiers[count].from * quota {
     fraction == 0
@@ -33,8 +33,9 @@ pub proof fn passed_tiers_pay_in_full(plan: Plan, count: Size, sales: Int, quota
   require plan.reaches(count, sales, quota)
 
   spec in_full = plan.owed_in_steps(count) + plan.owed_by_rates(count)
-  claim range_list(0, count).sum(i => plan.earned_in_tier(i, sales, quota)) == in_full
-  claim range_list(0, count).sum(i => plan.unrounded_in_tier(i, sales, quota)) == in_full * quota
+  claim range_list(0, count).sum(i => plan.tier_owed(i, sales, quota)) == in_full
+  claim range_list(0, count).sum(i => plan.tier_owed_times_quota(i, sales, quota))
+    == in_full * quota
 
   if count > 0 { passed_tiers_pay_in_full(plan, count - 1, sales, quota) }
 }
@@ -48,10 +49,10 @@ proof fn tiers_out_of_reach_pay_nothing(
 ) {
   require first <= count <= plan.tiers.size and not plan.reaches(first, sales, quota)
   claim not plan.reaches(count, sales, quota)
-  claim range_list(0, count).sum(i => plan.earned_in_tier(i, sales, quota))
-    == range_list(0, first).sum(i => plan.earned_in_tier(i, sales, quota))
-  claim range_list(0, count).sum(i => plan.unrounded_in_tier(i, sales, quota))
-    == range_list(0, first).sum(i => plan.unrounded_in_tier(i, sales, quota))
+  claim range_list(0, count).sum(i => plan.tier_owed(i, sales, quota))
+    == range_list(0, first).sum(i => plan.tier_owed(i, sales, quota))
+  claim range_list(0, count).sum(i => plan.tier_owed_times_quota(i, sales, quota))
+    == range_list(0, first).sum(i => plan.tier_owed_times_quota(i, sales, quota))
 
   if count > first {
     tiers_out_of_reach_pay_nothing(plan, first, count - 1, sales, quota)
