@@ -79,7 +79,7 @@ pub fn rate_point(plan: Plan, index: Size) -> Point {
 pub fn retroactive_rate_for(plan: Plan, index: Size, lift: F64) -> F64 {
   (tier, paid) = (plan.tiers[index], plan.pay_by_rates(index))
   run = F64(tier_width(plan, index)) / 2.0
-  height = F64(max(paid, tier.rate * tier.from)) + F64(tier.rate) * run + lift
+  height = F64(paid + plan.top_up(tier, paid)) + F64(tier.rate) * run + lift
   min(height / (F64(tier.from) + run), (height - F64(paid)) / run)
 }
 

@@ -4,7 +4,8 @@ pub type Cents = Int
 
 pub const dollar = 100
 
-// The limit on a deal or a quota keeps every product in a payout within an Int.
+// The limit on a deal or a quota. Even within it, some products in a payout are too large for an
+// Int, so plan.stet splits those up or works them out in an i128.
 pub const max_amount = 1_000_000_000 * dollar
 
 pub type Quota = Cents where 1 <= it <= max_amount

@@ -64,18 +64,8 @@ pub fn Plan.pay_before_cap(self, sales: Cents, quota: Quota) -> Cents {
   claim result >= 0
   claim result == @owed_before_cap(sales, quota)
 
-  var total = 0, steps = 0
-  for i, tier in @tiers {
-    invariant total == range_list(0, i).sum(done => @tier_owed(done, sales, quota))
-    invariant if @reaches(i, sales, quota) { total == steps + @owed_by_rates(i) }
-
-    stretch = @stretch_in_tier(i, sales, quota) else continue
-    if @is_retroactive { total = max(total, steps + tier.rate * tier.from) }
-    total += tier.step + pro_rata(tier.rate, stretch, quota)
-    steps += tier.step
-  }
-
-  total
+  place = @place_of(sales, quota)
+  place.base + pro_rata(place.rate, place.stretch, quota)
 }
 
 // The pay with the cap, but before it's rounded. Multiplying it by the quota leaves no fraction.
@@ -84,32 +74,21 @@ pub fn Plan.pay_times_quota(self, sales: Cents, quota: Quota) -> i128 {
   claim 0 <= result - @owed(sales, quota) * quota < quota
   claim if @is_straight() { result == @tiers[0].rate * max(sales * 100, 0) }
 
-  var total: i128 = 0, steps = 0
-  for i, tier in @tiers {
-    // Only the last tier that's reached can add a fraction of a cent.
-    spec fraction = total - range_list(0, i).sum(done => @tier_owed(done, sales, quota)) * quota
-    spec covered = if i < @tiers.size {
-      min(sales * 100, @tiers[i].from * quota)
-    } else {
-      sales * 100
-    }
-
-    invariant total == range_list(0, i).sum(done => @tier_owed_times_quota(done, sales, quota))
-    invariant if @reaches(i, sales, quota) { total == (steps + @owed_by_rates(i)) * quota }
-    invariant 0 <= fraction < quota
-    invariant if i < @tiers.size and covered == @tiers[i].from * quota { fraction == 0 }
-    invariant if @is_straight() { total == @tiers[0].rate * max(covered, 0) }
-
-    stretch = @stretch_in_tier(i, sales, quota) else continue
-    if @is_retroactive {
-      total = max(total, i128(steps + tier.rate * tier.from) * quota)
-    }
-
-    total += i128(tier.step) * quota + i128(tier.rate) * stretch
-    steps += tier.step
-  }
-
+  place = @place_of(sales, quota)
+  total = i128(place.base) * quota + i128(place.rate) * place.stretch
   if @cap is some(cap) { min(total, i128(cap) * quota) } else { total }
+}
+
+// Where some sales end on the curve, before the cap. `base` is the pay at the threshold of the last
+// tier that they reach, and `stretch` is how many points they go past it, times the quota, so that
+// nothing is rounded.
+data Place { base: Cents = 0, rate: Rate = 0, stretch: Int = 0 }
+
+fn Plan.place_of(self, sales: Cents, quota: Quota) -> Place {
+  i = @tiers.find_last_where(tier => tier.from * quota <= sales * 100) else return Place {}
+  (tier, by_rates) = (@tiers[i], @pay_by_rates(i))
+  base = @tiers[..=i].sum(reached => reached.step) + by_rates + @top_up(tier, by_rates)
+  Place { base, rate: tier.rate, stretch: sales * 100 - tier.from * quota }
 }
 
 // How far the curve rises at a tier's threshold, before the cap: its step, and any top-up.
@@ -118,9 +97,7 @@ pub fn Plan.jump_pay(self, i: Size) -> Cents {
   claim result == @jump_owed(i)
   claim result >= @tiers[i].step and (@is_retroactive or result == @tiers[i].step)
 
-  tier = @tiers[i]
-  if not @is_retroactive { return tier.step }
-  tier.step + max(0, tier.rate * tier.from - @pay_by_rates(i))
+  @tiers[i].step + @top_up(@tiers[i], @pay_by_rates(i))
 }
 
 // What the rates and their top-ups have paid on the way to a tier, before its own top-up.
@@ -130,20 +107,16 @@ pub fn Plan.pay_by_rates(self, i: Size) -> Cents {
 
   var paid = 0
   for done, tier in @tiers[..i] {
-    if @is_retroactive { paid = max(paid, tier.rate * tier.from) }
-    paid += tier.rate * (@tiers[done + 1].from - tier.from)
+    paid += @top_up(tier, paid) + tier.rate * (@tiers[done + 1].from - tier.from)
   }
 
   paid
 }
 
-// How many points of a tier the sales cover, times the quota, so that nothing is rounded. It's none
-// if they don't reach the tier.
-fn Plan.stretch_in_tier(self, i: Size, sales: Cents, quota: Quota) -> Int? {
-  (start, reached) = (@tiers[i].from * quota, sales * 100)
-  if reached < start { return none }
-  end = if @tiers.get(i + 1) is some(next) { min(reached, next.from * quota) } else { reached }
-  end - start
+// If rates go back, reaching a tier makes up what the rates have paid to its rate on all of the
+// sales. It never takes pay away.
+pub fn Plan.top_up(self, tier: Tier, paid_by_rates: Cents) -> Cents {
+  if @is_retroactive { max(0, tier.rate * tier.from - paid_by_rates) } else { 0 }
 }
 
 // Whole points are paid apart from the fraction, since `rate * stretch` may not fit in an Int.
