@@ -62,7 +62,7 @@ pub fn round_number_from(least: Int) -> Int {
 pub fn percent_of(sales: Cents, quota: Cents) -> F64 { F64(sales) * 100.0 / F64(quota) }
 
 pub fn uncapped_at(plan: Plan, percent: Int) -> Point {
-  Point { percent: F64(percent), pay: plan.pay_before_cap(percent, 100) }
+  Point { percent: F64(percent), pay: plan.pay_before_cap_at(percent) }
 }
 
 // The point by which a tier's slope is dragged. It doesn't move sideways as the rate changes.

@@ -117,8 +117,8 @@ fn climbs_step(rising: Shift, plan: Plan) -> Bool {
   for i, tier in plan.tiers {
     is_crossed = rising.sales * 100 < tier.from * rising.quota <= rising.sales_if_held * 100
     if not is_crossed { continue }
-    foot = plan.pay_before_cap(tier.from, 100) - plan.jump_pay(i)
-    if plan.pay(tier.from, 100) > foot { return true }
+    foot = plan.pay_before_cap_at(tier.from) - plan.jump_pay(i)
+    if plan.pay_at(tier.from) > foot { return true }
   }
 
   false
@@ -184,9 +184,7 @@ spec fn reaches_step(rise: Stretch, plan: Plan) -> Bool {
   any i, tier in plan.tiers {
     plan.jump_owed(i) > 0
       and rise.low * 100 < tier.from * rise.quota <= rise.high * 100
-      and if plan.cap is some(cap) {
-        plan.owed_before_cap(tier.from, 100) - plan.jump_owed(i) < cap
-      }
+      and if plan.cap is some(cap) { plan.owed_before_cap_at(tier.from) - plan.jump_owed(i) < cap }
   }
 }
 

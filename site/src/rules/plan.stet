@@ -68,6 +68,11 @@ pub fn Plan.pay_before_cap(self, sales: Cents, quota: Quota) -> Cents {
   place.base + pro_rata(place.rate, place.stretch, quota)
 }
 
+// The pay at a whole percentage of quota. It's the same whatever the quota, so these take a quota
+// of 100 cents, against which each cent of sales is 1%.
+pub fn Plan.pay_at(self, percent: Int) -> Cents { @pay(percent, 100) }
+pub fn Plan.pay_before_cap_at(self, percent: Int) -> Cents { @pay_before_cap(percent, 100) }
+
 // The pay with the cap, but before it's rounded. Multiplying it by the quota leaves no fraction.
 pub fn Plan.pay_times_quota(self, sales: Cents, quota: Quota) -> i128 {
   claim result == @owed_times_quota(sales, quota)
@@ -150,6 +155,9 @@ pub spec fn Plan.owed(self, sales: Int, quota: Quota) -> Int {
 pub spec fn Plan.owed_before_cap(self, sales: Int, quota: Quota) -> Int {
   range_list(0, @tiers.size).sum(i => @tier_owed(i, sales, quota))
 }
+
+// Against a quota of 100 cents, each cent of sales is 1%.
+pub spec fn Plan.owed_before_cap_at(self, percent: Int) -> Int { @owed_before_cap(percent, 100) }
 
 // A tier pays nothing before it's reached, and its full price once it's been passed. So only the
 // tier that the quarter ends in has anything to round.

@@ -32,5 +32,5 @@ pub fn Preset.plan(self) -> Plan {
   }
 }
 
-expect Preset.all.all(preset => preset.plan().pay(100, 100) == 15_000_00)
+expect Preset.all.all(preset => preset.plan().pay_at(100) == 15_000_00)
 expect Preset.all.all(preset => not preset.plan().is_retroactive)

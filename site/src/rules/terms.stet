@@ -97,7 +97,7 @@ pub fn with_cap(plan: Plan) -> Plan {
   claim result.is_retroactive == plan.is_retroactive
 
   percent = max(150, (plan.tiers.last()?.from else 0) + 25)
-  Plan { ..plan, cap: min(plan.pay_before_cap(percent, 100), max_pay) }
+  Plan { ..plan, cap: min(plan.pay_before_cap_at(percent), max_pay) }
 }
 
 pub fn without_cap(plan: Plan) -> Plan {

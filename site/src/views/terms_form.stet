@@ -95,7 +95,7 @@ view CapCard() {
 
 view StandardCard() {
   label = "Drawn for a target pay of"
-  share = format.share(draft.plan.pay(100, 100), draft.plan.standard)
+  share = format.share(draft.plan.pay_at(100), draft.plan.standard)
 
   <div class="panel">
     <header><h3>"Standard"</h3></header>
