@@ -1,10 +1,10 @@
 // A page for designing a sales commission plan, which shows its cost and the delays it would
 // reward.
-import widgets/shortcuts { Command }
+import widgets/shortcuts
 import widgets/toasts
 import widgets/tooltips
 import ./chart/chart { Chart }
-import ./state/draft
+import ./state/keys
 import ./state/records
 import ./views/evidence { Evidence }
 import ./views/masthead { Masthead }
@@ -12,28 +12,15 @@ import ./views/plan_toolbar { PlanToolbar }
 import ./views/reports { Reports }
 import ./views/summary { Summary }
 import ./views/terms_form { TermsForm }
-import ./views/undoable_input { redo_keys, undo_keys }
-
-type Shortcut = undo | redo | cancel_drag
-
-const commands = [
-  Command { id: Shortcut.undo, label: "Undo", keys: undo_keys },
-  Command { id: Shortcut.redo, label: "Redo", keys: redo_keys },
-  Command { id: Shortcut.cancel_drag, label: "Abandon a drag", keys: "escape" },
-]
-
-fn run(shortcut: Shortcut) {
-  match shortcut {
-    :undo => draft.go_back()
-    :redo => draft.go_forward()
-    :cancel_drag => draft.cancel_drag()
-  }
-}
 
 view Page() {
-  var keys = shortcuts.Listener()
+  var listener = shortcuts.Listener()
 
-  <div class="app" on.keydown={if @keys.press(event, commands) is some(shortcut) { run(shortcut) }}>
+  fn press(event: KeyEvent) {
+    if @listener.press(event, keys.commands) is some(shortcut) { keys.run(shortcut) }
+  }
+
+  <div class="app" on.keydown={press(event)}>
     <Masthead/>
     <main>
       if records.is_usable {

@@ -134,3 +134,13 @@ test "in another text box, the keys undo its own text, and never reach a field o
     expect tab.value(search) == if key == "ctrl+z" { "" } else { "a" }
   }
 }
+
+test "a threshold that New tier turned down, or that was left there, is still just typing" {
+  tab = open_changed_team()
+  before = shown(tab)
+  tab.type("New tier's threshold", "100")
+  tab.press(each("enter", "tab"))
+  tab.focus("New tier's threshold")
+  tab.press("ctrl+z")
+  expect shown(tab) == before
+}

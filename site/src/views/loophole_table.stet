@@ -10,7 +10,7 @@ import ../rules/searches { Search }
 import ../state/draft
 import ../state/results
 import ../state/spotlight
-import ./amount_fields { MoneyField, PercentField }
+import ./amount_fields { AmountField }
 
 data LoopholeRow {
   deal: Text,
@@ -71,9 +71,10 @@ view SearchSettings() {
   <div class="settings">
     <label>
       "List gains of at least"
-      <MoneyField
+      <AmountField
         label="List gains of at least"
-        cents={results.search.least_gain}
+        amount={results.search.least_gain}
+        unit={:cents}
         on.enter={results.set_search(Search {
           ..results.search,
           least_gain: value.clamp(1, max_pay),
@@ -87,9 +88,10 @@ view SearchSettings() {
     </label>
     <label>
       "Assume that a quarter with no record reaches"
-      <PercentField
+      <AmountField
         label="Assume that a quarter with no record reaches"
-        percent={results.search.outlook}
+        amount={results.search.outlook}
+        unit={:percent}
         on.enter={results.set_search(Search {
           ..results.search,
           outlook: value.clamp(0, max_threshold),

@@ -7,8 +7,7 @@ import ../rules/plan { Standard, Threshold, Tier, min_standard }
 import ../rules/terms { Term }
 import ../state/draft
 import ../state/records
-import ./amount_fields { MoneyField, PercentField }
-import ./undoable_input { UndoableInput }
+import ./amount_fields { AmountField, NewThresholdField, Unit }
 
 pub view TermsForm() {
   <RetroactiveSwitch/>
@@ -101,7 +100,12 @@ view StandardCard() {
     <header><h3>"Standard"</h3></header>
     <label class="term long">
       {label}
-      <MoneyField label={label} cents={draft.plan.standard} on.enter={enter_standard(value)}/>
+      <AmountField
+        label={label}
+        amount={draft.plan.standard}
+        unit={:cents}
+        on.enter={enter_standard(value)}
+      />
     </label>
     <p>"At quota, the curve pays {share} of target pay."</p>
   </div>
@@ -112,13 +116,11 @@ fn enter_standard(cents: Cents) {
     return draft.replace(terms.with_standard(draft.plan, standard))
   }
 
-  range = "{format.short(min_standard)} to {format.short(max_target_pay)}"
-  toasts.show("The standard target pay has to be from {range}.", kind: :warning)
+  turn_down("The standard target pay", min_standard, max_target_pay, :cents)
 }
 
 view NewTierCard() {
   var from: Threshold? = none
-  var typed_over: Text? = none
 
   <form
     class="panel new"
@@ -126,18 +128,7 @@ view NewTierCard() {
   >
     <header><h3>"New tier"</h3></header>
     <div class="term">
-      <span class="input">
-        <UndoableInput
-          typed_over={edit @typed_over}
-          on.take_back={@from = none}
-          aria-label="New tier's threshold"
-          placeholder="From"
-          inputmode="numeric"
-          required
-          value={edit @from}
-        />
-        <span>"%"</span>
-      </span>
+      <NewThresholdField label="New tier's threshold" percent={edit @from}/>
       <button>"Add"</button>
     </div>
     <p>"Or double-click the chart where it should begin."</p>
@@ -147,26 +138,34 @@ view NewTierCard() {
 view TermField(name: Str, term: Term, amount: Int) {
   <label class="term">
     {name}
-    if term is :threshold(_) {
-      <PercentField label={term.label()} percent={amount} on.enter={enter(term, value)}/>
-    } else {
-      <MoneyField label={term.label()} cents={amount} on.enter={enter(term, value)}/>
-    }
+    <AmountField
+      label={term.label()}
+      amount={amount}
+      unit={unit_of(term)}
+      on.enter={enter(term, value)}
+    />
   </label>
 }
 
-// A drag stops at a limit, but a number that's typed past one is a slip, so it's turned down.
+fn unit_of(term: Term) -> Unit {
+  if term is :threshold(_) { :percent } else { :cents }
+}
+
 fn enter(term: Term, amount: Int) {
   (least, most) = terms.limits(draft.plan, term)
   if least <= amount <= most {
     return draft.replace(terms.with_value(draft.plan, term, amount))
   }
 
-  range = if term is :threshold(_) {
-    "{least}% to {most}%"
-  } else {
-    "{format.short(least)} to {format.short(most)}"
+  turn_down(term.label(), least, most, unit_of(term))
+}
+
+// A drag stops at a limit, but a number that's typed past one is a slip, so it's turned down.
+fn turn_down(name: Str, least: Int, most: Int, unit: Unit) {
+  range = match unit {
+    :percent => "{least}% to {most}%"
+    :cents => "{format.short(least)} to {format.short(most)}"
   }
 
-  toasts.show("{term.label()} has to be from {range}.", kind: :warning)
+  toasts.show("{name} has to be from {range}.", kind: :warning)
 }
