@@ -64,8 +64,8 @@ pub fn Plan.pay_before_cap(self, sales: Cents, quota: Quota) -> Cents {
   claim result >= 0
   claim result == @owed_before_cap(sales, quota)
 
-  place = @place_of(sales, quota)
-  place.base + pro_rata(place.rate, place.stretch, quota)
+  i = @last_tier_reached(sales, quota) else return 0
+  @pay_on_reaching(i) + pro_rata(@tiers[i].rate, @tiers[i].stretch_to(sales, quota), quota)
 }
 
 // The pay at a whole percentage of quota. It's the same whatever the quota, so these take a quota
@@ -79,21 +79,32 @@ pub fn Plan.pay_times_quota(self, sales: Cents, quota: Quota) -> i128 {
   claim 0 <= result - @owed(sales, quota) * quota < quota
   claim if @is_straight() { result == @tiers[0].rate * max(sales * 100, 0) }
 
-  place = @place_of(sales, quota)
-  total = i128(place.base) * quota + i128(place.rate) * place.stretch
+  i = @last_tier_reached(sales, quota) else return 0
+  stretch = @tiers[i].stretch_to(sales, quota)
+  total = i128(@pay_on_reaching(i)) * quota + i128(@tiers[i].rate) * stretch
   if @cap is some(cap) { min(total, i128(cap) * quota) } else { total }
 }
 
-// Where some sales end on the curve, before the cap. `base` is the pay at the threshold of the last
-// tier that they reach, and `stretch` is how many points they go past it, times the quota, so that
-// nothing is rounded.
-data Place { base: Cents = 0, rate: Rate = 0, stretch: Int = 0 }
+fn Plan.last_tier_reached(self, sales: Cents, quota: Quota) -> Size? {
+  reached = sales * 100
+  for i in reverse 0..@tiers.size {
+    if @tiers[i].from * quota <= reached { return i }
+  }
 
-fn Plan.place_of(self, sales: Cents, quota: Quota) -> Place {
-  i = @tiers.find_last_where(tier => tier.from * quota <= sales * 100) else return Place {}
-  (tier, by_rates) = (@tiers[i], @pay_by_rates(i))
-  base = @tiers[..=i].sum(reached => reached.step) + by_rates + @top_up(tier, by_rates)
-  Place { base, rate: tier.rate, stretch: sales * 100 - tier.from * quota }
+  none
+}
+
+// How many points past its threshold the sales go, times the quota, so that nothing is rounded.
+fn Tier.stretch_to(self, sales: Cents, quota: Quota) -> Int { sales * 100 - @from * quota }
+
+// The pay at the top of a tier's jump, before the cap. It's whole cents, whatever the quota.
+fn Plan.pay_on_reaching(self, i: Size) -> Cents {
+  require i < @tiers.size
+
+  var steps = 0
+  for reached in 0..=i { steps += @tiers[reached].step }
+  by_rates = @pay_by_rates(i)
+  steps + by_rates + @top_up(@tiers[i], by_rates)
 }
 
 // How far the curve rises at a tier's threshold, before the cap: its step, and any top-up.
@@ -111,7 +122,8 @@ pub fn Plan.pay_by_rates(self, i: Size) -> Cents {
   claim result == @owed_by_rates(i)
 
   var paid = 0
-  for done, tier in @tiers[..i] {
+  for done in 0..i {
+    tier = @tiers[done]
     paid += @top_up(tier, paid) + tier.rate * (@tiers[done + 1].from - tier.from)
   }
 
