@@ -65,6 +65,7 @@ pub fn Plan.pay_before_cap(self, sales: Cents, quota: Quota) -> Cents {
   claim result == @owed_before_cap(sales, quota)
 
   i = @last_tier_reached(sales, quota) else return 0
+  proof the_last_tier_adds_its_stretch(self, i, sales, quota)
   @pay_on_reaching(i) + pro_rata(@tiers[i].rate, @tiers[i].stretch_to(sales, quota), quota)
 }
 
@@ -80,12 +81,19 @@ pub fn Plan.pay_times_quota(self, sales: Cents, quota: Quota) -> i128 {
   claim if @is_straight() { result == @tiers[0].rate * max(sales * 100, 0) }
 
   i = @last_tier_reached(sales, quota) else return 0
+  proof the_last_tier_adds_its_stretch(self, i, sales, quota)
   stretch = @tiers[i].stretch_to(sales, quota)
   total = i128(@pay_on_reaching(i)) * quota + i128(@tiers[i].rate) * stretch
   if @cap is some(cap) { min(total, i128(cap) * quota) } else { total }
 }
 
 fn Plan.last_tier_reached(self, sales: Cents, quota: Quota) -> Size? {
+  claim if result is some(i) {
+    @reaches(i, sales, quota) and not @reaches(i + 1, sales, quota)
+  } else {
+    every tier in @tiers { sales * 100 < tier.from * quota }
+  }
+
   reached = sales * 100
   for i in reverse 0..@tiers.size {
     if @tiers[i].from * quota <= reached { return i }
@@ -100,6 +108,7 @@ fn Tier.stretch_to(self, sales: Cents, quota: Quota) -> Int { sales * 100 - @fro
 // The pay at the top of a tier's jump, before the cap. It's whole cents, whatever the quota.
 fn Plan.pay_on_reaching(self, i: Size) -> Cents {
   require i < @tiers.size
+  claim result == @owed_on_reaching(i)
 
   var steps = 0
   for reached in 0..=i { steps += @tiers[reached].step }
@@ -204,6 +213,10 @@ pub spec fn Plan.owed_by_rates(self, i: Int) -> Int {
 
 pub spec fn Plan.reaches(self, i: Int, sales: Int, quota: Quota) -> Bool {
   0 <= i < @tiers.size and sales * 100 >= @tiers[i].from * quota
+}
+
+pub spec fn Plan.owed_on_reaching(self, i: Size) -> Int {
+  @owed_in_steps(i) + @owed_by_rates(i) + @jump_owed(i)
 }
 
 // The steps of the first `count` tiers.

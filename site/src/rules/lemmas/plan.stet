@@ -28,6 +28,19 @@ proof fn only_the_last_tier_adds_a_fraction(plan: Plan, count: Size, sales: Int,
   }
 }
 
+// All that's owed is the pay on reaching the last tier, and its rate on the stretch past that.
+proof fn the_last_tier_adds_its_stretch(plan: Plan, i: Size, sales: Int, quota: Quota) {
+  require plan.reaches(i, sales, quota) and not plan.reaches(i + 1, sales, quota)
+
+  spec on_stretch = plan.tiers[i].rate * (sales * 100 - plan.tiers[i].from * quota)
+  claim plan.owed_before_cap(sales, quota) == plan.owed_on_reaching(i) + on_stretch / quota
+  claim range_list(0, plan.tiers.size).sum(j => plan.tier_owed_times_quota(j, sales, quota))
+    == plan.owed_on_reaching(i) * quota + on_stretch
+
+  passed_tiers_pay_in_full(plan, i, sales, quota)
+  tiers_out_of_reach_pay_nothing(plan, i + 1, plan.tiers.size, sales, quota)
+}
+
 // The tiers before one that's reached have paid their steps, and all that their rates come to.
 pub proof fn passed_tiers_pay_in_full(plan: Plan, count: Size, sales: Int, quota: Quota) {
   require plan.reaches(count, sales, quota)
