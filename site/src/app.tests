@@ -1,7 +1,8 @@
 import test_tabs { css, open_tab }
 import ./pages {
-  across, cost, open_mixed_team, open_preset, open_small_team, set_field, table_rows,
+  cost, open_mixed_team, open_small_team, open_team, set_field, table_rows, target_pay_headings,
 }
+import ./rules/presets { Preset }
 
 with test_tabs
 
@@ -43,14 +44,15 @@ test "a mixed team's cost and pay are given as shares of their target pay" {
 }
 
 test "pay is rounded once, and a quarter with no quota has no target pay" {
-  tab = open_preset(:accelerator, "{across}\nAnn,45000,300000,", ["A,Ann,Q1,130000"])
+  deals = ["A,Ann,Q1,130000"]
+  tab = open_team(Preset.accelerator.plan(), "{target_pay_headings}\nAnn,45000,300000,", deals)
   expect cost(tab) == "$2,000.00" and tab.is_visible("4.4% of $45,000 in target pay")
 }
 
 // Each has a quarter with no sales, whose target pay counts.
 test "the reps can be sorted by their target pay, and by their share of it" {
-  quotas = "{across}\nAnn,20000,1000,1000\nBo,4500,1000,1000\nCy,10000,1000,1000"
-  tab = open_preset(:straight, quotas, ["A,Ann,Q1,900", "B,Bo,Q1,1200", "C,Cy,Q1,150"])
+  quotas = "{target_pay_headings}\nAnn,20000,1000,1000\nBo,4500,1000,1000\nCy,10000,1000,1000"
+  tab = open_team(Preset.straight.plan(), quotas, ["A,Ann,Q1,900", "B,Bo,Q1,1200", "C,Cy,Q1,150"])
   tab.click("Everyone's pay")
   tab.click("Target pay")
   expect tab.texts(css("tbody td:nth-last-child(2)")) == ["$9,000", "$20,000", "$40,000"]

@@ -1,12 +1,11 @@
 // What the page makes of saved sheets whose headings or years could be misread.
 import test_tabs { css }
-import ./pages
+import ./pages { ann_quotas }
 import ./reading/sheets { Sheets }
 import ./rules/presets { Preset }
 
 with test_tabs
 
-const quotas = "Rep,Q1 2026,Q2 2026\nAnn,100000,100000"
 const deals = "Deal,Rep,Quarter,Amount\nA,Ann,Q1,100000\nB,Ann,Q2,100000"
 
 // Ann is at quota in both quarters. Holding A would take her second to the cap.
@@ -27,7 +26,7 @@ fn dated_deals(heading: Str) -> Text {
 
 test "deals go by their Close date, however its heading is spaced" {
   gap = each(" ", "  ", "\u{a0}", "\n", "_", "")
-  expect answer(quotas, dated_deals("\"Close{gap}date\"")) == usual_answer
+  expect answer(ann_quotas, dated_deals("\"Close{gap}date\"")) == usual_answer
 }
 
 fn staged_deals(heading: Str) -> Text {
@@ -40,14 +39,14 @@ fn near_miss(heading: Str, title: Str) -> List<Text> {
 
 test "a lost deal isn't paid on because its column is headed Status" {
   heading = each("Status", "Opportunity Stage", "StageName")
-  expect answer(quotas, staged_deals(heading)) == near_miss(heading, "Stage")
+  expect answer(ann_quotas, staged_deals(heading)) == near_miss(heading, "Stage")
 }
 
 test "Deal_Stage is read, and then a Status is passed over" {
   lines = staged_deals("Deal_Stage").lines()
   (heading, cell) = each(("", ""), (",Status", ",Paid"))
   sheet = lines[0] + heading + lines[1..].map(line => "\n{line}{cell}").join("")
-  expect answer(quotas, sheet) == usual_answer
+  expect answer(ann_quotas, sheet) == usual_answer
 
   tab = test_tabs.open_tab("/")
   tab.click("Edit your data")
@@ -56,8 +55,8 @@ test "Deal_Stage is read, and then a Status is passed over" {
 
 test "a Currency Code isn't passed over, in either sheet" {
   (quota_text, deal_text) = each(
-    (quotas.replace("Q2 2026", "Q2 2026,Currency Code"), Text(deals)),
-    (Text(quotas), deals.replace("Amount", "Amount,Currency Code")),
+    (ann_quotas.replace("Q2 2026", "Q2 2026,Currency Code"), Text(deals)),
+    (Text(ann_quotas), deals.replace("Amount", "Amount,Currency Code")),
   )
   expect answer(quota_text, deal_text) == near_miss("Currency Code", "Currency")
 }
@@ -81,9 +80,9 @@ test "a contract's Period doesn't overrule the Close date" {
   rows = "A,Ann,3/20/2026,4/1/2026 - 3/31/2027,100000\nB,Ann,4/10/2026,5/1/2026,100000"
   fault =
     "“Period” needs a quarter such as Q1 2026. To go by “Close date”, rename or remove “Period”."
-  expect answer(quotas, "Deal,Rep,Close date,Period,Amount\n{rows}")
+  expect answer(ann_quotas, "Deal,Rep,Close date,Period,Amount\n{rows}")
     == ["Line 2: {fault}", "Line 3: {fault}"]
-  expect answer(quotas, "Deal,Rep,Close date,Term,Amount\n{rows}") == usual_answer
+  expect answer(ann_quotas, "Deal,Rep,Close date,Term,Amount\n{rows}") == usual_answer
 }
 
 test "a Period may have quarters beside the Close date, or dates by itself" {
@@ -91,7 +90,7 @@ test "a Period may have quarters beside the Close date, or dates by itself" {
     "Deal,Rep,Close date,Fiscal Period,Amount\nA,Ann,11/5/2025,Q1-2026,100000\nB,Ann,2/5/2026,Q2-2026,100000",
     "Deal,Rep,Period,Amount\nA,Ann,3/20/2026,100000\nB,Ann,4/10/2026,100000",
   )
-  expect answer(quotas, sheet) == usual_answer
+  expect answer(ann_quotas, sheet) == usual_answer
 }
 
 test "a calendar Year doesn't overrule the Fiscal Year" {
@@ -103,7 +102,7 @@ test "a calendar Year doesn't overrule the Fiscal Year" {
 }
 
 test "a Quarter doesn't overrule the Fiscal Quarter" {
-  expect answer(quotas, "Deal,Rep,Quarter,Fiscal Quarter,Amount\nA,Ann,Q1,Q1,100000")
+  expect answer(ann_quotas, "Deal,Rep,Quarter,Fiscal Quarter,Amount\nA,Ann,Q1,Q1,100000")
     == ["Line 1: “Quarter” and “Fiscal Quarter” could each give the quarter. Keep just one."]
 }
 
@@ -113,7 +112,7 @@ fn repeated(heading: Str) -> Text {
 
 test "a second table beside the first doesn't vanish" {
   expect answer(
-    quotas,
+    ann_quotas,
     "Deal,Rep,Quarter,Amount,,Deal,Rep,Quarter,Amount\nA,Ann,Q1,100000,,B,Ann,Q2,100000",
   ) == [repeated("Deal"), repeated("Rep"), repeated("Quarter"), repeated("Amount")]
   expect answer("Rep,Q1 2026,,Rep,Q2 2026\nAnn,100000,,Bo,50000\nBo,50000,,Ann,100000", deals)
@@ -121,7 +120,7 @@ test "a second table beside the first doesn't vanish" {
 }
 
 test "columns that aren't read may share a heading, or have none" {
-  expect answer(quotas, deals.replace("Amount", each("Amount,Notes,Notes", "Amount,,")))
+  expect answer(ann_quotas, deals.replace("Amount", each("Amount,Notes,Notes", "Amount,,")))
     == usual_answer
 }
 
@@ -163,14 +162,15 @@ test "a sign in a quarter's heading isn't ignored" {
 
 test "a quarter's heading may have a dollar sign, or the usual punctuation" {
   heading = each("Q2 2026 ($)", "Q2’26", "2026-Q2", "2026Q2", "Q2 (FY26)")
-  expect answer(quotas.replace("Q2 2026", heading), deals) == usual_answer
+  expect answer(ann_quotas.replace("Q2 2026", heading), deals) == usual_answer
 }
 
 test "a missing column is reported alone, and near misses come before repeats" {
   sheet = "Deal,Rep,Rep,Quarter,Amount,Currency Code,Status\nA,Ann,Ann,Q1,100000,USD,Won"
-  expect answer(quotas, sheet)
+  expect answer(ann_quotas, sheet)
     == near_miss("Status", "Stage") + near_miss("Currency Code", "Currency") + [repeated("Rep")]
-  expect answer(quotas, sheet.replace("Amount", "Sum")) == ["Line 1: No column is headed Amount."]
+  expect answer(ann_quotas, sheet.replace("Amount", "Sum"))
+    == ["Line 1: No column is headed Amount."]
 }
 
 test "a repeated quarter is reported along with the rows' problems, and after its years" {

@@ -37,28 +37,28 @@ pub fn open_small_retroactive_team() -> BrowserTab {
   open_with(Plan { ..capped_plan, is_retroactive: true }, Sheets { quotas, deals })
 }
 
-// A team of one, with quotas in dollars for Q1 and Q2. A deal is written as "A,Q1,5000".
-pub fn open_one_rep(plan: Plan, first_quota: Int, second_quota: Int, rows: [Str]) -> BrowserTab {
-  open_with(plan, Sheets {
-    quotas: "Rep,Q1,Q2\nAnn,{first_quota},{second_quota}",
-    deals: "Rep,Deal,Quarter,Amount\n" + rows.map(row => "Ann,{row}").join("\n"),
-  })
-}
-
 pub const standard_field = "Drawn for a target pay of"
 pub const retroactive_switch = "Rates go back to the first dollar"
-pub const across = "Rep,Target pay,Q1 2026,Q2 2026"
+
+pub const ann_quotas = "Rep,Q1 2026,Q2 2026\nAnn,100000,100000"
+
+// The headings of quotas whose rows give a target pay, and then a quota for each of two quarters.
+pub const target_pay_headings = "Rep,Target pay,Q1 2026,Q2 2026"
+
+// Ann's quotas for a plain Q1 and Q2, in dollars.
+pub fn yearless_quotas(first: Int, second: Int) -> Text { "Rep,Q1,Q2\nAnn,{first},{second}" }
 
 // Each row of the deals is written as "A,Ann,Q1,5000".
-pub fn open_preset(preset: Preset, quota_text: Str, rows: [Str]) -> BrowserTab {
+pub fn open_team(plan: Plan, quota_text: Str, rows: [Str]) -> BrowserTab {
   deal_text = "Deal,Rep,Quarter,Amount\n{rows.join("\n")}"
-  open_with(preset.plan(), Sheets { quotas: quota_text, deals: deal_text })
+  open_with(plan, Sheets { quotas: quota_text, deals: deal_text })
 }
 
 // The opening plan is drawn to pay $15,000 for Q1, and its cap of $34,000 for Q2. Ann is paid twice
 // that, and Bo half.
 pub fn open_mixed_team() -> BrowserTab {
-  open_preset(:accelerator, "{across}\nAnn,30000,100000,100000\nBo,7500,100000,100000", [
+  quota_text = "{target_pay_headings}\nAnn,30000,100000,100000\nBo,7500,100000,100000"
+  open_team(Preset.accelerator.plan(), quota_text, [
     "A,Ann,Q1,100000", "B,Bo,Q1,100000", "C,Ann,Q2,200000", "D,Bo,Q2,200000",
   ])
 }
@@ -85,15 +85,20 @@ pub fn set_field(tab: BrowserTab, field: Str, text: Str) {
 pub fn cost(tab: BrowserTab) -> Text { tab.texts(css("#cost dd"))[0] }
 
 // Each row of the table that's showing, with bars between its cells.
-pub fn table_rows(tab: BrowserTab) -> List<Text> {
-  cells = tab.texts(css("tbody :is(th, td)"))
-  cells.chunks(tab.count(css("thead th"))).list().map(row => row.join(" | "))
+pub fn table_rows(tab: BrowserTab) -> List<Text> { table_cells(tab).map(row => row.join(" | ")) }
+
+// The same, with just the columns that have these headings.
+pub fn table_columns(tab: BrowserTab, headings: [Str]) -> List<Text> {
+  shown = tab.texts(css("thead th"))
+  places = headings.map(heading => shown.find(heading) else panic("no column has that heading"))
+  table_cells(tab).map(row => places.map(at => row[at]).join(" | "))
 }
 
-// The deal and the two totals of each loophole that's listed.
+fn table_cells(tab: BrowserTab) -> List<List<Text>> {
+  cells = tab.texts(css("tbody :is(th, td)"))
+  cells.chunks(tab.count(css("thead th"))).list().map(row => row.map(cell => cell))
+}
+
 pub fn loopholes(tab: BrowserTab) -> List<Text> {
-  table_rows(tab).map(row => {
-    cells = row.split_text(" | ").list()
-    [cells[0], cells[5], cells[6]].join(" | ")
-  })
+  table_columns(tab, ["Deal", "Pay on time", "Pay if held"])
 }

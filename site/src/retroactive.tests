@@ -1,16 +1,16 @@
 // The switch by which rates go back to the first dollar, as it's used on the page.
 import json
 import test_tabs { BrowserTab, css, open_tab }
-import ./pages { cost, open_preset, open_with, retroactive_switch, set_field, table_rows }
+import ./pages { cost, open_team, open_with, retroactive_switch, set_field, table_rows }
 import ./reading/sheets { Sheets }
 import ./rules/plan { Plan, Tier }
-import ./rules/presets
+import ./rules/presets { Preset }
 
 with test_tabs
 
 // The opening plan with the switch on, and one deal for Ann.
 fn open_one_deal(amount: Str, quotas: Str = "Rep,Q1 2026\nAnn,100000") -> BrowserTab {
-  tab = open_preset(:accelerator, quotas, ["A,Ann,Q1,{amount}"])
+  tab = open_team(Preset.accelerator.plan(), quotas, ["A,Ann,Q1,{amount}"])
   tab.click(retroactive_switch)
   tab
 }
@@ -46,7 +46,7 @@ test "a jump makes a steeper stretch into a step" {
   tab = open_with(
     Plan { tiers },
     Sheets {
-      quotas: "Rep,Q1 2026,Q2 2026\nAnn,100000,100000",
+      quotas: pages.ann_quotas,
       deals: "Deal,Rep,Quarter,Amount\nA,Ann,Q1,50000\nB,Ann,Q1,20000\nC,Ann,Q2,90000",
     },
   )
@@ -118,7 +118,7 @@ test "a plan is pinned with its switch, and flipping that changes no other term"
   expect tab.texts(css("#cost .comparison")) == ["$391,731.08 below pinned"]
   expect tab.attribute(css(".pinned"), "points")
     == "0.00,100.00 20.00,100.00 20.00,90.00 50.00,75.00 50.00,58.75 51.67,57.50 100.00,57.50"
-  expect tab.stored(:local, "plan") == json.encode(presets.Preset.accelerator.plan())
+  expect tab.stored(:local, "plan") == json.encode(Preset.accelerator.plan())
 }
 
 test "a preset turns the switch off, and it makes no difference to a straight line" {

@@ -6,7 +6,7 @@ import json
 import test_tabs { BrowserTab, css }
 import ../format
 import ../model { Gain, Team, quarters }
-import ../pages { open_with, set_field, table_rows }
+import ../pages { open_with, set_field, table_columns, table_rows }
 import ../rules/plan { Plan }
 
 const case_count = 40
@@ -134,11 +134,8 @@ fn expect_figures(tab: BrowserTab, case: Case) {
 
 fn expect_loophole_table(tab: BrowserTab, case: Case) {
   // The model has no causes.
-  rows = table_rows(tab).map(row => {
-    cells = row.split_text(" | ").list()
-    (cells[..4] + cells[5..]).join(" | ")
-  })
-
+  rows =
+    table_columns(tab, ["Deal", "Rep", "Amount", "Delay", "Pay on time", "Pay if held", "Gain"])
   expect rows.sorted() == case.listed().map(table_row).sorted()
   largest_first = case.listed().map(gain => gain.cents()).sorted().reversed()
   expect tab.texts(css("td .gain")) == largest_first.map(format.change)

@@ -1,6 +1,6 @@
 import json
 import test_tabs { BrowserTab, css, open_tab }
-import ../pages { across, open_one_rep, open_preset, open_small_team, set_field }
+import ../pages { open_small_team, open_team, set_field, target_pay_headings, yearless_quotas }
 import ../rules/examples { capped_plan }
 import ../rules/presets { Preset }
 
@@ -47,17 +47,18 @@ test "each part of the curve has its own explanation" {
     (70_000, 90_000, "Reaches a step. The move lifts one quarter onto a step"),
     (70_000, 100_000, "Steeper stretch. The same sales earn a higher rate"),
   )
-  tab = open_one_rep(capped_plan, 100_000, 100_000, [
-    "A,Q1,10000",
-    "B,Q1,{others}",
-    "C,Q2,{second}",
+  tab = open_team(capped_plan, yearless_quotas(100_000, 100_000), [
+    "A,Ann,Q1,10000",
+    "B,Ann,Q1,{others}",
+    "C,Ann,Q2,{second}",
   ])
   tab.click("A")
   expect tab.texts(css(".note"))[0].starts_with(note)
 }
 
 test "a lower quota is explained and counted" {
-  tab = open_one_rep(Preset.straight.plan(), 200_000, 100_000, ["A,Q1,100000", "B,Q2,50000"])
+  deals = ["A,Ann,Q1,100000", "B,Ann,Q2,50000"]
+  tab = open_team(Preset.straight.plan(), yearless_quotas(200_000, 100_000), deals)
   expect tab.texts(css(".note"))
     == ["Lower quota. The same sales count for more against a smaller quota."]
   expect causes_found(tab) == ["Lower quota 1"]
@@ -65,8 +66,8 @@ test "a lower quota is explained and counted" {
 
 // Holding A takes Q1 from 70% to −30%, which costs just 70 points, and lifts Q2 by 100.
 test "a refund that's left in an empty quarter isn't blamed on a straight line, or on rounding" {
-  deals = ["A,Q1,100000", "R,Q1,-30000", "B,Q2,50000"]
-  tab = open_one_rep(Preset.straight.plan(), 100_000, 100_000, deals)
+  deals = ["A,Ann,Q1,100000", "R,Ann,Q1,-30000", "B,Ann,Q2,50000"]
+  tab = open_team(Preset.straight.plan(), yearless_quotas(100_000, 100_000), deals)
   expect story(tab) == "Ann gains $4,500.00 by holding A ($100,000) until Q2."
   expect tab.texts(css(".note"))
     == ["Below zero. The move leaves one quarter's sales below zero, where refunds cost nothing."]
@@ -118,8 +119,8 @@ const caveat = "Holding several deals at once isn't tried."
 
 // Holding both A and B would lift Q2 to 90%, which pays $12,500.
 test "the all-clear says that deals are only held one at a time" {
-  deals = ["A,Q1,20000", "B,Q1,20000", "C,Q2,50000"]
-  tab = open_one_rep(Preset.cliff.plan(), 100_000, 100_000, deals)
+  deals = ["A,Ann,Q1,20000", "B,Ann,Q1,20000", "C,Ann,Q2,50000"]
+  tab = open_team(Preset.cliff.plan(), yearless_quotas(100_000, 100_000), deals)
   expect tab.is_visible("No loopholes") and tab.is_visible(caveat)
 }
 
@@ -159,7 +160,7 @@ test "the tally fits in the panel, with a row for rounding" {
 
 test "a raise is explained and counted, with both quarters' target pay" {
   quotas = "Rep,Quarter,Quota,Target pay\nAnn,Q1 2026,100000,15000\nAnn,Q2 2026,120000,24000"
-  tab = open_preset(:straight, quotas, ["A,Ann,Q1,60000"])
+  tab = open_team(Preset.straight.plan(), quotas, ["A,Ann,Q1,60000"])
   expect tab.texts(css(".note")) == [
     "Higher target pay. The same sales earn more in the quarter with the higher target pay.",
     "Target pay is $15,000 in 2026 Q1, and $24,000 in 2026 Q2.",
@@ -168,7 +169,8 @@ test "a raise is explained and counted, with both quarters' target pay" {
 }
 
 test "the arrows stay on the drawn curve, and are labeled with the rep's own dollars" {
-  tab = open_preset(:accelerator, "{across}\nAnn,30000,100000,", ["A,Ann,Q1,30000"])
+  deals = ["A,Ann,Q1,30000"]
+  tab = open_team(Preset.accelerator.plan(), "{target_pay_headings}\nAnn,30000,100000,", deals)
   set_field(tab, "Assume that a quarter with no record reaches", "90")
   expect tab.texts(css(".receipt .total dd")) == ["$20,000.00", "$42,000.00"]
   expect tab.texts(css(".note")) == [
@@ -186,7 +188,8 @@ test "the arrows stay on the drawn curve, and are labeled with the rep's own dol
 
 test "the tally fits in the panel under the notes on target pay and an assumed quarter" {
   quotas = "Rep,Quarter,Quota,Target pay\nAnn,Q1 2026,100000,15000\nAnn,Q2 2026,120000,24000"
-  tab = open_preset(:accelerator, quotas, ["A,Ann,Q1,20000", "B,Ann,Q1,70000", "C,Ann,Q2,60000"])
+  deals = ["A,Ann,Q1,20000", "B,Ann,Q1,70000", "C,Ann,Q2,60000"]
+  tab = open_team(Preset.accelerator.plan(), quotas, deals)
   tab.resize(each(390, 1280), 700)
   tab.store(:local, "search", `{"outlook":90}`)
   (tally, panel) = (tab.bounding_box(css(".tally")), tab.bounding_box(css("#evidence")))

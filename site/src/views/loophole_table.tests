@@ -1,6 +1,9 @@
 import csv
 import test_tabs { BrowserTab, css, open_tab }
-import ../pages { across, open_one_rep, open_preset, open_small_team, set_field, table_rows }
+import ../pages {
+  open_small_team, open_team, set_field, table_columns, table_rows, target_pay_headings,
+  yearless_quotas,
+}
 import ../rules/plan { Tier }
 import ../rules/presets { Preset }
 
@@ -52,7 +55,7 @@ test "a setting that's entered past its limit stops there" {
 }
 
 test "a name like a formula is listed as it is, and downloads as text" {
-  tab = open_preset(:accelerator, "Rep,Q4\nAnn,100000", ["=1+1,Ann,Q4,30000"])
+  tab = open_team(Preset.accelerator.plan(), "Rep,Q4\nAnn,100000", ["=1+1,Ann,Q4,30000"])
   set_field(tab, "Assume that a quarter with no record reaches", "90")
   expect table_rows(tab) == [
     "=1+1 | Ann | $30,000 | Q4 → Next Q1 assumed | Unpaid quarter | $10,000.00 | $21,000.00 | +$11,000.00",
@@ -62,55 +65,56 @@ test "a name like a formula is listed as it is, and downloads as text" {
     == "'=1+1,Ann,Q4,Next Q1 (assumed),30000.00,10000.00,21000.00,11000.00"
 }
 
-// The deal, the cause and the two totals of each row.
 fn verdicts(tab: BrowserTab) -> List<Text> {
-  table_rows(tab).map(row => {
-    cells = row.split_text(" | ").list()
-    [cells[0], cells[4], cells[5], cells[6]].join(" | ")
-  })
+  table_columns(tab, ["Deal", "Cause", "Pay on time", "Pay if held"])
 }
 
 test "on a straight line, a quota that falls is to blame" {
   line = Preset.straight.plan()
-  expect verdicts(open_one_rep(line, 200_000, 100_000, ["A,Q1,100000", "B,Q2,50000"]))
-    == ["A | Lower quota | $15,000.00 | $22,500.00"]
+  deals = ["A,Ann,Q1,100000", "B,Ann,Q2,50000"]
+  tab = open_team(line, yearless_quotas(200_000, 100_000), deals)
+  expect verdicts(tab) == ["A | Lower quota | $15,000.00 | $22,500.00"]
 }
 
 test "pay that's rounded doesn't make one stretch of a straight line steeper" {
   line = Preset.straight.plan()
-  expect verdicts(open_one_rep(line, 210_000, 170_000, ["A,Q1,40000", "B,Q2,50000"]))
-    == ["A | Lower quota | $7,268.90 | $7,941.17"]
+  deals = ["A,Ann,Q1,40000", "B,Ann,Q2,50000"]
+  tab = open_team(line, yearless_quotas(210_000, 170_000), deals)
+  expect verdicts(tab) == ["A | Lower quota | $7,268.90 | $7,941.17"]
 }
 
 test "a lower quota is to blame within one tier, but a step comes first" {
-  deals = ["A,Q1,16000", "B,Q1,144000", "C,Q2,96000"]
-  expect verdicts(open_one_rep(Preset.accelerator.plan(), 200_000, 160_000, deals))
+  deals = ["A,Ann,Q1,16000", "B,Ann,Q1,144000", "C,Ann,Q2,96000"]
+  tab = open_team(Preset.accelerator.plan(), yearless_quotas(200_000, 160_000), deals)
+  expect verdicts(tab)
     == ["B | Reaches a step | $12,000.00 | $33,750.00", "A | Lower quota | $12,000.00 | $12,400.00"]
 }
 
 test "a steeper stretch comes before a lower quota" {
-  deals = ["A,Q1,18000", "B,Q1,142000", "C,Q2,189000"]
-  expect verdicts(open_one_rep(Preset.accelerator.plan(), 200_000, 180_000, deals)) == [
+  deals = ["A,Ann,Q1,18000", "B,Ann,Q1,142000", "C,Ann,Q2,189000"]
+  tab = open_team(Preset.accelerator.plan(), yearless_quotas(200_000, 180_000), deals)
+  expect verdicts(tab) == [
     "B | Steeper stretch | $24,500.00 | $34,000.00",
     "A | Steeper stretch | $24,500.00 | $25,700.00",
   ]
 }
 
 test "for a refund, it's the earlier quota that has to be lower" {
-  deals = ["A,Q1,80000", "R,Q1,-10000", "B,Q2,100000"]
-  expect verdicts(open_one_rep(Preset.straight.plan(), 100_000, 200_000, deals))
-    == ["R | Lower quota | $18,000.00 | $18,750.00"]
+  deals = ["A,Ann,Q1,80000", "R,Ann,Q1,-10000", "B,Ann,Q2,100000"]
+  tab = open_team(Preset.straight.plan(), yearless_quotas(100_000, 200_000), deals)
+  expect verdicts(tab) == ["R | Lower quota | $18,000.00 | $18,750.00"]
 }
 
 test "the largest rate, quota and deal get their cause" {
   steepest = Plan { tiers: [Tier { from: 0, rate: 100_000_00 }] }
-  expect verdicts(open_one_rep(steepest, 1_000_000_000, 800_000_000, ["A,Q1,1000000000"]))
-    == ["A | Lower quota | $10,000,000.00 | $12,500,000.00"]
+  deals = ["A,Ann,Q1,1000000000"]
+  tab = open_team(steepest, yearless_quotas(1_000_000_000, 800_000_000), deals)
+  expect verdicts(tab) == ["A | Lower quota | $10,000,000.00 | $12,500,000.00"]
 }
 
 test "the loopholes can be filtered by cause" {
-  deals = ["A,Q1,16000", "B,Q1,144000", "C,Q2,96000"]
-  tab = open_one_rep(Preset.accelerator.plan(), 200_000, 160_000, deals)
+  deals = ["A,Ann,Q1,16000", "B,Ann,Q1,144000", "C,Ann,Q2,96000"]
+  tab = open_team(Preset.accelerator.plan(), yearless_quotas(200_000, 160_000), deals)
   tab.click("Filter by Cause")
   tab.click("Lower quota")
   expect verdicts(tab) == ["A | Lower quota | $12,000.00 | $12,400.00"]
@@ -124,20 +128,22 @@ test "on a straight line, a deal is worth holding for more target pay per dollar
     ("80000,24000", "A | Lower quota | $9,000.00 | $18,000.00"),
     ("50000,7500", ""),
   )
-  tab = open_preset(:straight, "{first_quarter}\nAnn,Q2 2026,{second}", ["A,Ann,Q1,60000"])
+  deals = ["A,Ann,Q1,60000"]
+  tab = open_team(Preset.straight.plan(), "{first_quarter}\nAnn,Q2 2026,{second}", deals)
   expect verdicts(tab).join("\n") == expected
   expect tab.is_visible("No loopholes") == expected.is_empty()
 }
 
 test "a lower quota isn't to blame if the target pay falls with it" {
   deals = ["A,Ann,Q1,0.10", "B,Ann,Q2,1000.10"]
-  tab = open_preset(:straight, "{first_quarter}\nAnn,Q2 2026,50000,7500", deals)
+  tab = open_team(Preset.straight.plan(), "{first_quarter}\nAnn,Q2 2026,50000,7500", deals)
   set_field(tab, "List gains of at least", "0.01")
   expect verdicts(tab) == ["A | Rounding | $150.02 | $150.03"]
 }
 
 test "a junior rep is past the cap at their own, lower, pay" {
   deals = ["A,Bo,Q1,160000", "B,Bo,Q1,50000"]
-  expect verdicts(open_preset(:accelerator, "{across}\nBo,7500,100000,100000", deals))
+  tab = open_team(Preset.accelerator.plan(), "{target_pay_headings}\nBo,7500,100000,100000", deals)
+  expect verdicts(tab)
     == ["A | Past the cap | $17,000.00 | $18,000.00", "B | Past the cap | $17,000.00 | $18,000.00"]
 }

@@ -1,5 +1,5 @@
 import test_tabs { BrowserTab, css, open_tab }
-import ../pages { cost, deals, loopholes, open_small_team, quotas }
+import ../pages { ann_quotas, cost, deals, loopholes, open_small_team, quotas }
 
 with test_tabs
 
@@ -130,8 +130,6 @@ test "whatever another tab saves, the dialog has this tab's unused edit, or else
   if ending != "leave it open" { first.click("Edit your data") }
   expect first.value("Deals") == if is_edited and not is_finished { mine } else { theirs }
 }
-
-const ann_quotas = "Rep,Q1 2026,Q2 2026\nAnn,100000,100000"
 
 const staged_deals = """
   Deal,Rep,Quarter,Amount,Stage
