@@ -41,6 +41,7 @@ pub const standard_field = "Drawn for a target pay of"
 pub const retroactive_switch = "Rates go back to the first dollar"
 
 pub const ann_quotas = "Rep,Q1 2026,Q2 2026\nAnn,100000,100000"
+pub const ann_deals = "Deal,Rep,Quarter,Amount\nA,Ann,Q1,100000\nB,Ann,Q2,100000"
 
 // The headings of quotas whose rows give a target pay, and then a quota for each of two quarters.
 pub const target_pay_headings = "Rep,Target pay,Q1 2026,Q2 2026"
@@ -101,4 +102,22 @@ fn table_cells(tab: BrowserTab) -> List<List<Text>> {
 
 pub fn loopholes(tab: BrowserTab) -> List<Text> {
   table_columns(tab, ["Deal", "Pay on time", "Pay if held"])
+}
+
+// With `ann_quotas` and `ann_deals`, Ann is at quota in both quarters. Holding A would take her
+// second to the cap.
+pub const usual_answer: List<Text> = ["$30,000.00", "A | $30,000.00 | $34,000.00"]
+
+// The cost and each loophole's totals under the opening plan, or else the problems.
+pub fn answer(quota_text: Str, deal_text: Str) -> List<Text> {
+  tab = open_with(Preset.accelerator.plan(), Sheets { quotas: quota_text, deals: deal_text })
+  if tab.count(css("#unusable")) == 0 { return [cost(tab)] + loopholes(tab) }
+  tab.click("Edit your data")
+  expect tab.is_disabled("Use these")
+  tab.texts(css(".problems li"))
+}
+
+// `ann_deals` with their close dates under this heading, and the days they were opened under Date.
+pub fn dated_deals(heading: Str) -> Text {
+  "Deal,Rep,Date,{heading},Amount\nA,Ann,1/10/2026,3/20/2026,100000\nB,Ann,2/10/2026,4/10/2026,100000"
 }

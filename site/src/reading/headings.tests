@@ -1,4 +1,6 @@
 // Which of a sheet's columns are read, and when its headings have to be mended first.
+import test_tabs { css }
+import ../pages { ann_deals, ann_quotas, answer, dated_deals, usual_answer }
 import ./examples { one_deal, one_quota, outcome }
 
 // The headings that README.md lists.
@@ -258,4 +260,182 @@ test "a quarter's heading is read just if its signs are harmless, wherever they 
       }
     }
   }
+}
+
+test "a column whose heading names a quarter is never passed over" {
+  word = "{each("Q", "q")}{each(1..=4)}"
+  gap = each(" ", "-", "_", "/", ": ", "\u{a0}", "–")
+  heading = each("{word}{gap}2026 (ramp)", "Revised{gap}{word}", "{word}{gap}Q4", "{word}{gap}202")
+  sheet = each("Rep,Q1,{heading}\nBo,9,9", "Rep,{heading},Q1\nBo,,9", "Rep,{heading}\nBo,9")
+  expect outcome(sheet, one_deal)
+    == ["1: “{heading}” isn't a quarter such as Q1 2026. Rename or remove that column."]
+}
+
+test "other headings are passed over, and so are all beside a Quarter column" {
+  heading = each("HQ1", "FAQ 1", "Q10", "Q5 plan", "Q1x", "Q&A 1", "Total", "")
+  sheet = each("Rep,{heading},Q1\nBo,x,9", "Rep,Quarter,Quota,Q2 notes\nBo,Q1,9,x")
+  expect outcome(sheet, one_deal) == ["Bo Q1 900 A=500"]
+}
+
+test "target pay is found whatever its heading's case and spacing" {
+  gap = each(" ", "", "  ", "\u{a0}", "\u{200b} ", "\n")
+  (heading, cents) = each(("TARGET{gap}Pay", 20_00), (" annual{gap}Target{gap}PAY", 5_00))
+  expect outcome("Rep,\"{heading}\",Q1\nBo,$20,9", one_deal) == ["Bo Q1 900 for {cents} A=500"]
+}
+
+test "a column that's headed just Target isn't target pay" {
+  sheet = each(
+    "Rep,Quarter,Target\nBo,Q1,9",
+    "Rep,Quarter,Quota,Target\nBo,Q1,9,5",
+    "Rep,Target,Q1\nBo,5,9",
+  )
+  expect outcome(sheet, one_deal) == ["Bo Q1 900 A=500"]
+  expect outcome("Rep,Quarter,Target pay,Target\nBo,Q1,5,9", one_deal)
+    == ["Bo Q1 900 for 500 A=500"]
+  expect outcome("Rep,Quarter,Target pay\nBo,Q1,5", one_deal) == ["1: No column is headed Quota."]
+}
+
+test "two columns of target pay are refused, even if they agree" {
+  (heading, cell, fault) = each(
+    ("target pay", "5", "is headed “Target pay”"),
+    ("Annual target pay", "20", "gives target pay"),
+  )
+  expect outcome("Rep,Target pay,Q1,{heading}\nBo,5,9,{cell}", one_deal)
+    == ["1: More than one column {fault}. Keep just one."]
+}
+
+// The rest of these save their sheets, and read back what the page makes of them.
+
+test "deals go by their Close date, however its heading is spaced" with test_tabs {
+  gap = each(" ", "  ", "\u{a0}", "\n", "_", "")
+  expect answer(ann_quotas, dated_deals("\"Close{gap}date\"")) == usual_answer
+}
+
+fn staged_deals(heading: Str) -> Text {
+  "Deal,Rep,Quarter,Amount,{heading}\nA,Ann,Q1,100000,Won\nB,Ann,Q2,100000,Won\nC,Ann,Q1,50000,Lost"
+}
+
+fn near_miss(heading: Str, title: Str) -> List<Text> {
+  ["Line 1: “{heading}” isn't read. Head it {title} if that's what it gives, or else remove it."]
+}
+
+test "a lost deal isn't paid on because its column is headed Status" with test_tabs {
+  heading = each("Status", "Opportunity Stage", "StageName")
+  expect answer(ann_quotas, staged_deals(heading)) == near_miss(heading, "Stage")
+}
+
+test "Deal_Stage is read, and then a Status is passed over" with test_tabs {
+  lines = staged_deals("Deal_Stage").lines()
+  (heading, cell) = each(("", ""), (",Status", ",Paid"))
+  sheet = lines[0] + heading + lines[1..].map(line => "\n{line}{cell}").join("")
+  expect answer(ann_quotas, sheet) == usual_answer
+
+  tab = test_tabs.open_tab("/")
+  tab.click("Edit your data")
+  expect tab.has_text(css("#found"), "Left out 1 lost deal.")
+}
+
+test "a Currency Code isn't passed over, in either sheet" with test_tabs {
+  (quota_text, deal_text) = each(
+    (ann_quotas.replace("Q2 2026", "Q2 2026,Currency Code"), Text(ann_deals)),
+    (Text(ann_quotas), ann_deals.replace("Amount", "Amount,Currency Code")),
+  )
+  expect answer(quota_text, deal_text) == near_miss("Currency Code", "Currency")
+}
+
+fn quotas_with_pay(heading: Str) -> Text {
+  "Rep,{heading},Status,Q1 2026,Q2 2026\nAnn,7500,Active,100000,100000"
+}
+
+test "Target_Pay is read, and the quotas may have a Status" with test_tabs {
+  expect answer(quotas_with_pay("Target_Pay"), ann_deals)
+    == ["$15,000.00", "A | $15,000.00 | $17,000.00"]
+}
+
+test "target pay isn't passed over for a note in its heading" with test_tabs {
+  heading = each("Target pay ($)", "Quarterly target pay")
+  expect answer(quotas_with_pay(heading), ann_deals)
+    == near_miss(heading, "Target pay or Annual target pay")
+}
+
+test "a contract's Period doesn't overrule the Close date" with test_tabs {
+  rows = "A,Ann,3/20/2026,4/1/2026 - 3/31/2027,100000\nB,Ann,4/10/2026,5/1/2026,100000"
+  fault =
+    "“Period” needs a quarter such as Q1 2026. To go by “Close date”, rename or remove “Period”."
+  expect answer(ann_quotas, "Deal,Rep,Close date,Period,Amount\n{rows}")
+    == ["Line 2: {fault}", "Line 3: {fault}"]
+  expect answer(ann_quotas, "Deal,Rep,Close date,Term,Amount\n{rows}") == usual_answer
+}
+
+test "a Period may have quarters beside the Close date, or dates by itself" with test_tabs {
+  sheet = each(
+    "Deal,Rep,Close date,Fiscal Period,Amount\nA,Ann,11/5/2025,Q1-2026,100000\nB,Ann,2/5/2026,Q2-2026,100000",
+    "Deal,Rep,Period,Amount\nA,Ann,3/20/2026,100000\nB,Ann,4/10/2026,100000",
+  )
+  expect answer(ann_quotas, sheet) == usual_answer
+}
+
+test "a calendar Year doesn't overrule the Fiscal Year" with test_tabs {
+  fiscal = "Rep,Q1 FY25,Q1 FY26,Q2 FY26\nAnn,50000,100000,100000"
+  rest = "Fiscal Year,Fiscal Quarter,Amount\nA,Ann,2025,2026,Q1,100000\nB,Ann,2026,2026,Q2,100000"
+  expect answer(fiscal, "Deal,Rep,Year,{rest}")
+    == ["Line 1: “Year” and “Fiscal Year” could each give the year. Keep just one."]
+  expect answer(fiscal, "Deal,Rep,Calendar year,{rest}") == usual_answer
+}
+
+test "a Quarter doesn't overrule the Fiscal Quarter" with test_tabs {
+  expect answer(ann_quotas, "Deal,Rep,Quarter,Fiscal Quarter,Amount\nA,Ann,Q1,Q1,100000")
+    == ["Line 1: “Quarter” and “Fiscal Quarter” could each give the quarter. Keep just one."]
+}
+
+fn repeated(heading: Str) -> Text {
+  "Line 1: More than one column is headed “{heading}”. Keep just one."
+}
+
+test "a second table beside the first doesn't vanish" with test_tabs {
+  expect answer(
+    ann_quotas,
+    "Deal,Rep,Quarter,Amount,,Deal,Rep,Quarter,Amount\nA,Ann,Q1,100000,,B,Ann,Q2,100000",
+  ) == [repeated("Deal"), repeated("Rep"), repeated("Quarter"), repeated("Amount")]
+  expect answer("Rep,Q1 2026,,Rep,Q2 2026\nAnn,100000,,Bo,50000\nBo,50000,,Ann,100000", ann_deals)
+    == [repeated("Rep")]
+}
+
+test "columns that aren't read may share a heading, or have none" with test_tabs {
+  expect answer(ann_quotas, ann_deals.replace("Amount", each("Amount,Notes,Notes", "Amount,,")))
+    == usual_answer
+}
+
+test "a sign in a quarter's heading isn't ignored" with test_tabs {
+  (first, second) = each(
+    ("Q1 2026", each("Q2 2026 (¥)", "Q2 2026 (円)", "2026Q2 (€)", "Q2 2026 %")),
+    ("Q1", "Q2 (50%)"),
+  )
+  expect answer("Rep,{first},{second}\nAnn,100000,100000", ann_deals)
+    == ["Line 1: “{second}” isn't a quarter such as Q1 2026. Rename or remove that column."]
+}
+
+test "a quarter's heading may have a dollar sign, or the usual punctuation" with test_tabs {
+  heading = each("Q2 2026 ($)", "Q2’26", "2026-Q2", "2026Q2", "Q2 (FY26)")
+  expect answer(ann_quotas.replace("Q2 2026", heading), ann_deals) == usual_answer
+}
+
+test "a missing column is reported alone, and near misses come before repeats" with test_tabs {
+  sheet = "Deal,Rep,Rep,Quarter,Amount,Currency Code,Status\nA,Ann,Ann,Q1,100000,USD,Won"
+  expect answer(ann_quotas, sheet)
+    == near_miss("Status", "Stage") + near_miss("Currency Code", "Currency") + [repeated("Rep")]
+  expect answer(ann_quotas, sheet.replace("Amount", "Sum"))
+    == ["Line 1: No column is headed Amount."]
+}
+
+test "a repeated quarter is reported along with the rows' problems, and after its years"
+    with test_tabs {
+  expect answer("Rep,Q1 2026,Q1_2026\nAnn,100000,100000\nBo,lots,", ann_deals)
+    == [repeated("Q1 2026"), "Line 3: “lots” isn't an amount such as $12,500.00."]
+  expect answer("Rep,Q1,Q1\nAnn,100000,100000", ann_deals) == [
+    "Line 1: The quarters don't rise from left to right. Give their years, as in Q4 2025.",
+    repeated("Q1"),
+  ]
+  expect answer("Rep,Q1 2026,2026-Q1\nAnn,100000,100000", ann_deals)
+    == ["Line 2: Ann already has a quota for 2026 Q1."]
 }
