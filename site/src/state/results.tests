@@ -82,26 +82,13 @@ test "the cases have assumed quarters, refunds, hidden gains and empty lists" {
 test "all that the page reports matches the model" with test_tabs {
   set_time_limit(10m)
   seed = each(0..case_count)
-  case = Case(seed)
-  tab = case.open()
-  expect_figures(tab, case)
-  expect_loophole_table(tab, case)
-  expect_evidence(tab, case)
-  expect_payouts(tab, case)
-  expect_comparison(tab, case, Case { ..case, plan: model.made_up_plan(seed + case_count) })
+  expect_page_matches(Case(seed), model.made_up_plan(seed + case_count))
 }
 
 test "it matches the model with target pay too" with test_tabs {
   set_time_limit(10m)
   seed = each(0..mixed_count)
-  case = Case.mixed(seed)
-  tab = case.open()
-  expect_figures(tab, case)
-  expect_loophole_table(tab, case)
-  expect_evidence(tab, case)
-  expect_payouts(tab, case)
-  expect_shares_of_target_pay(tab, case)
-  expect_comparison(tab, case, Case { ..case, plan: Case.mixed(seed + mixed_count).plan })
+  expect_page_matches(Case.mixed(seed), Case.mixed(seed + mixed_count).plan)
 }
 
 test "the cases whose rates go back have rates that rise, and rates that fall" {
@@ -116,12 +103,18 @@ test "the cases whose rates go back have rates that rise, and rates that fall" {
 test "it matches the model when rates go back to the first dollar" with test_tabs {
   set_time_limit(10m)
   case = Case.retroactive(each(0..retroactive_count))
+  expect_page_matches(case, Plan { ..case.plan, is_retroactive: false })
+}
+
+// It ends by pinning the case's plan, and comparing the next plan with that.
+fn expect_page_matches(case: Case, next_plan: Plan) {
   tab = case.open()
   expect_figures(tab, case)
   expect_loophole_table(tab, case)
   expect_evidence(tab, case)
   expect_payouts(tab, case)
-  expect_comparison(tab, case, Case { ..case, plan: Plan { ..case.plan, is_retroactive: false } })
+  if case.team.has_target_pay() { expect_shares_of_target_pay(tab, case) }
+  expect_comparison(tab, case, Case { ..case, plan: next_plan })
 }
 
 fn expect_figures(tab: BrowserTab, case: Case) {
@@ -171,11 +164,11 @@ fn expect_evidence(tab: BrowserTab, case: Case) {
 
 fn expect_payouts(tab: BrowserTab, case: Case) {
   tab.click("Everyone's pay")
-  expect downloaded_rows(tab) == case.team.targets.map(target => {
-    sales = case.team.sold(target.rep, target.quarter)
-    var amounts: List<Int> = [target.quota, sales, model.pay(case.plan, sales, target)]
-    if target.target_pay is some(cents) { amounts.push(cents) }
-    "{target.rep},{quarters[target.quarter]},{cells_of(amounts)}"
+  expect downloaded_rows(tab) == case.team.quotas.map(quota => {
+    sales = case.team.sold(quota.rep, quota.quarter)
+    var amounts: List<Int> = [quota.cents, sales, model.pay(case.plan, sales, quota)]
+    if quota.target_pay is some(cents) { amounts.push(cents) }
+    "{quota.rep},{quarters[quota.quarter]},{cells_of(amounts)}"
   })
 
   // The quarters that are drawn add up to the cost, and so do the reps' totals.
@@ -186,13 +179,13 @@ fn expect_payouts(tab: BrowserTab, case: Case) {
 }
 
 fn expect_shares_of_target_pay(tab: BrowserTab, case: Case) {
-  whole = case.team.targets.filter_map(target => target.target_pay).sum()
+  whole = case.team.quotas.filter_map(quota => quota.target_pay).sum()
   share = format.share(case.team.cost(case.plan), whole)
   expect tab.is_visible("{share} of {format.short(whole)} in target pay")
 
   for rep in model.reps {
-    own = Team { ..case.team, targets: case.team.targets.filter(target => target.rep == rep) }
-    target_pay = own.targets.filter_map(target => target.target_pay).sum()
+    own = Team { ..case.team, quotas: case.team.quotas.filter(quota => quota.rep == rep) }
+    target_pay = own.quotas.filter_map(quota => quota.target_pay).sum()
     ending = "| {format.short(target_pay)} | {format.share(own.cost(case.plan), target_pay)}"
     expect table_rows(tab).any(row => row.starts_with(rep) and row.ends_with(ending))
   }
