@@ -68,15 +68,19 @@ The quotas, in either layout, may have a column headed "Target pay", which is a 
 
 ## Limits
 
-- **The quarter after the last starts with no sales, until you change that** under the list. A deal that's held into a quarter with no quota on record lands in one with the same quota and target pay, and no other sales. That hides most delays at the year's end. Any loophole that rests on this is marked "assumed".
+- **The quarter after the last starts with no sales, until you change that** under the list. A deal that's held into a quarter with no quota on record lands in one with the same quota and target pay, and no other sales. That hides most delays at the year's end. Any loophole that rests on this is marked "assumed", but "No loopholes" doesn't mention it, and is shown even for a rep who ends Q4 past the cap with a deal to spare.
 - **Deals are held one at a time.** Holding several could gain more, as the page says whenever it lists no loopholes. "Extra pay at stake" adds up each rep's one best delay.
 - A pinned curve is drawn in its own dollars, for its own standard. So if only the standard has changed, the two curves coincide, though the figures differ.
-- Unpin and "Use these" can't be undone. Unpin discards the pinned plan, and "Use these" replaces the saved sheets.
+- **Some work can be lost for good, and the page doesn't ask first.** Unpin discards the pinned plan, and a pinned plan can't be made the current one again. "Use these" replaces the saved sheets, even after "Fill in the sample". None of that can be undone. A reload forgets what there was to undo, such as the plan that a preset replaced.
+- **Turning the cap off forgets it.** Turning it on again starts a new cap, so the opening plan's $34,000 comes back as $33,750. Undo brings back the old one.
+- **Fitting a budget rounds the plan's amounts, and can bend its shape.** Fitting the same budget again can change the plan again. After a slip of $650 for $650,000, fitting the right budget gives the sample team a first rate of $176.11 in place of $179.72, so undo the slip first.
+- **Saved data that's damaged is replaced with no message.** The opening plan takes the place of a plan that can't be loaded, and the sample team takes the place of such sheets.
+- **Very large sheets are slow, and may be too large to save.** The page says so if they can't be saved, and uses them until it's reloaded. With 1,000 reps and 130,000 deals, loading takes about 6 seconds, and an edit about half a second. One rep with 80,000 deals in a quarter takes about 30 seconds to load.
 - A budget has to be above zero.
 
 ### How a sheet can still be misread
 
-Each of these can give wrong figures with no warning.
+Each of these can give wrong figures with no warning, and the dialog doesn't say which columns it read.
 
 - **A heading in other words is passed over.** A lost deal under "Outcome" is paid on, yen under "CCY" count as dollars, and "OTE" or "Target-pay" isn't target pay. Deals go by a Date even if a "Close-date" is beside it. "2026Q2 (ramp)" loses that quarter's quotas.
 - **The column that comes first in the table above may be the wrong one,** as with an Amount beside the ACV that you pay on, or a second table whose headings all differ from the first's. Beside a Stage, a Status that says "Canceled" is passed over, and so is an "Amount Currency" beside a Currency.
@@ -84,9 +88,9 @@ Each of these can give wrong figures with no warning.
 - **A sheet with no years is taken as one year's,** even if its rows go from Q4 to Q1. A close date doesn't give the Quarter beside it a year, since that may be a fiscal one.
 - **A number beside a quarter is its year,** so "Q2 (50)" is in 2050. Signs are refused only in headings, so in a cell "Q2 (50%)" is too.
 - **Dates go by the calendar,** even against quotas headed "Q1 FY26". One such as 01.03.2026 is read month first, unless you change that in the dialog.
-- **Rows that aren't deals or reps may count.** A Total row among the deals is paid on, and so is a row that's pasted twice. Among the quotas, "Subtotal" is a rep.
+- **Rows that aren't deals or reps may count.** A Total row among the deals is paid on, and so is a row that's pasted twice. Among the quotas, "Subtotal" and "Total:" are reps.
 - **A typed comma can split a cell.** Under four quarters, a typed `182,500, 192,500` is four quotas. In the same way, a target pay typed as `22,500` just before a quarter's column is two cells, which is noticed only if that makes the row too wide. If a row leaves off its last cell, a comma in a name can shift its amount, and `$62,000.00` is $62 if the next column has numbers of its own.
-- Between commas, an unreadable row inside stray quotes may go unnoticed.
+- Between commas, an unreadable row inside stray quotes may go unnoticed. So `"A,Ann,2026-03-01,60k` above `B",Ann,2026-03-01,60000` is one deal.
 - A look-alike letter, such as a Cyrillic A, makes another name. A difference in spacing doesn't.
 
 ## How a cause is chosen
