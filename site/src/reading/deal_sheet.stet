@@ -93,9 +93,7 @@ fn deals_in(
   var deals = Deals { lost_count: leave_out_lost(edit sheet.rows, columns) }
   refuse_cut_amounts(edit sheet, edit problems, columns.amount)
 
-  spec was_sound = problems.is_empty()
   for done, row in sheet.rows {
-    invariant if problems.is_empty() { was_sound and deals.won.size == done }
     invariant if problems.is_empty() {
       every i, kept in sheet.rows[..done] {
         deals.won[i].line == kept.line and kept.cells.size <= columns.width
