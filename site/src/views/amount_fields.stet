@@ -42,23 +42,21 @@ pub view AmountField(label: Str, amount: Int, unit: Unit, on.enter: Int) {
   </span>
 }
 
-// A field for a form, which starts blank and is blanked again when the form takes its number. So
-// whatever it holds counts as typing, even after it's left or its number is turned down.
-pub view NewThresholdField(label: Str, edit percent: Threshold?) {
+// A bare input for a form, which draws its own frame round it. It starts blank, and is blanked
+// again when the form takes its number. So whatever it holds counts as typing, even after it's left
+// or its number is turned down.
+pub view NewThresholdInput(label: Str, edit percent: Threshold?) {
   var typed_over: Text? = none
 
-  <span class="input">
-    <UndoableInput
-      typed_over={edit @typed_over}
-      on.take_back={@percent = none}
-      aria-label={label}
-      placeholder="From"
-      inputmode="numeric"
-      required
-      value={edit @percent}
-    />
-    <span>"%"</span>
-  </span>
+  <UndoableInput
+    typed_over={edit @typed_over}
+    on.take_back={@percent = none}
+    aria-label={label}
+    placeholder="From"
+    inputmode="numeric"
+    required
+    value={edit @percent}
+  />
 }
 
 // `typed_over` is the text from before the typing began, or none if there's no typing to take

@@ -7,7 +7,7 @@ import ../rules/plan { Standard, Threshold, Tier, min_standard }
 import ../rules/terms { Term }
 import ../state/draft
 import ../state/records
-import ./amount_fields { AmountField, NewThresholdField, Unit }
+import ./amount_fields { AmountField, NewThresholdInput, Unit }
 
 pub view TermsForm() {
   <RetroactiveSwitch/>
@@ -128,7 +128,10 @@ view NewTierCard() {
   >
     <header><h3>"New tier"</h3></header>
     <div class="term">
-      <NewThresholdField label="New tier's threshold" percent={edit @from}/>
+      <span class="input">
+        <NewThresholdInput label="New tier's threshold" percent={edit @from}/>
+        <span>"%"</span>
+      </span>
       <button>"Add"</button>
     </div>
     <p>"Or double-click the chart where it should begin."</p>
