@@ -1,6 +1,6 @@
 import decimal
 import ../rules/money
-import ./examples { outcome }
+import ./examples { one_quota, outcome }
 
 const quotas = "Rep,Quarter,Quota\nAnn Lee,2026 Q2,200\nAnn Lee,2026 Q1,100"
 
@@ -154,11 +154,12 @@ test "no quota is lost or changed, in either layout" (
   expect outcome("Rep,Quarter,Quota{down}", deals) == expected
 }
 
+// The quarters have years, since a text such as "20Q1" would make problems of rows that had none.
 test "a row with any text in a cell is either counted or refused" (text: Text) {
-  var cells: List<Text> = ["A", "Bo", "Q1", "1"]
+  var cells: List<Text> = ["A", "Bo", "Q1 2026", "1"]
   cells[each(0..4)] = "\"{text.replace("\"", "\"\"")}\""
-  deals = "Deal,Rep,Quarter,Amount\nB,Bo,Q1,1\n{cells.join(",")}\nC,Bo,Q1,1"
-  contents = Sheets { quotas: "Rep,Q1\nBo,9", deals }.read() catch problems {
+  deals = "Deal,Rep,Quarter,Amount\nB,Bo,Q1 2026,1\n{cells.join(",")}\nC,Bo,Q1 2026,1"
+  contents = Sheets { quotas: one_quota, deals }.read() catch problems {
     expect problems.deals.map(problem => problem.line) == [3]
     return
   }

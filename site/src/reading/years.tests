@@ -66,6 +66,13 @@ test "a date counts as having a year, and a lost deal or a blank quota doesn't c
     == ["3: Q1 has no year, but other quarters in this sheet do. Give their years, as in Q4 2025."]
 }
 
+test "where one deal has a year, it's the others that are reported" {
+  expect outcome("Rep,Q1\nBo,9", "Deal,Rep,Quarter,Amount\nB,Bo,Q1,1\nA,Bo,20Q1,1\nC,Bo,Q1,1") == [
+    "2: Q1 has no year, but other quarters in this sheet do. Give their years, as in Q4 2025.",
+    "4: Q1 has no year, but other quarters in this sheet do. Give their years, as in Q4 2025.",
+  ]
+}
+
 test "a year that can't be read is refused" {
   expect outcome(
     each("Rep,Year,Q1\nBo,last,9", "Rep,Year,Quarter,Quota\nBo,last,Q1,9"),
