@@ -85,7 +85,9 @@ pub fn pay(plan: Plan, sales: Int, quota: Quota) -> Int {
     percent += 1
 
     // Wherever they've got to, they're owed at least this rate on all of it.
-    if plan.is_retroactive { total = max(total, rate * min(sales * 100, percent * quota.cents)) }
+    if plan.is_retroactive {
+      total = max(total, rate * min(sales * 100, percent * quota.cents))
+    }
   }
 
   total += steps
